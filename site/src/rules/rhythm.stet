@@ -1,0 +1,93 @@
+// The two drum sections' tempos, and how they drift together through the warden.
+import ./school { School }
+import ./ticks { ticks_per_second }
+
+// Tempos are in thousandths of a beat a minute, and a drum plays its tempo's worth in each tick.
+const shared_tempo = 114_000
+const widest_spread = 22_000
+const beat_length = 60 * ticks_per_second * 1000
+
+// Accord builds three times as fast as it drains. It goes on building after the tempos have met, so
+// that a short stroll doesn't end the party.
+const accord_gain = 3
+const full_accord = 30 * ticks_per_second * accord_gain
+const most_accord = full_accord + 10 * ticks_per_second
+
+// Once the tempos match, the drum that's behind hurries by this much until the beats match too.
+const hurry = 15_000
+
+type Accord = Int where 0 <= it <= most_accord
+
+// What the warden is doing to bring the schools together.
+pub type Link = dancing_midway | interrupted | absent
+
+// In unison, the two schools' beats have the same `shared_number`.
+pub data Beat { school: School, number: Int, shared_number: Int? = none }
+
+pub type Rhythm { pub readonly accord: Accord, parrot_played: Int, pineapple_played: Int }
+
+pub fn Rhythm.new() -> Rhythm { Rhythm { accord: 0, parrot_played: 0, pineapple_played: 0 } }
+
+pub fn Rhythm.tempo(self, school: School) -> Int {
+  claim if school == :parrot { 92_000 <= result <= 114_000 } else { 114_000 <= result <= 136_000 }
+
+  spread = widest_spread * max(full_accord - @accord, 0) / full_accord
+  if school == :parrot { shared_tempo - spread } else { shared_tempo + spread }
+}
+
+pub fn Rhythm.beats_a_minute(self, school: School) -> Int { (@tempo(school) + 500) / 1000 }
+
+pub fn Rhythm.tempo_gap(self) -> Int { @tempo(:pineapple) - @tempo(:parrot) }
+
+pub fn Rhythm.percent_agreed(self) -> Int { min(@accord, full_accord) * 100 / full_accord }
+
+pub fn Rhythm.is_in_unison(self) -> Bool { @accord >= full_accord and @parrot_lead() == 0 }
+
+// How many beats a school has played, including the part of the one that it's in.
+pub fn Rhythm.count(self, school: School) -> F64 { F64(@played(school)) / F64(beat_length) }
+
+fn Rhythm.played(self, school: School) -> Int {
+  if school == :parrot { @parrot_played } else { @pineapple_played }
+}
+
+fn Rhythm.parrot_lead(self) -> Int { (@parrot_played - @pineapple_played).floor_mod(beat_length) }
+
+fn Rhythm.beat_number(self, school: School) -> Int { @played(school) / beat_length }
+
+// Returns the beats that are struck in this tick.
+pub fn Rhythm.tick(edit self, link: Link) -> List<Beat> {
+  claim match link {
+    :dancing_midway => @tempo_gap() <= max(old @tempo_gap() - 12, 0)
+    :interrupted => @tempo_gap() == old @tempo_gap()
+    :absent => @tempo_gap() >= old @tempo_gap()
+  }
+
+  before = copy self
+  match link {
+    :dancing_midway => @accord = min(@accord + accord_gain, most_accord)
+    :interrupted => {}
+    :absent => @accord = max(@accord - 1, 0)
+  }
+
+  @parrot_played += @tempo(:parrot)
+  @pineapple_played += @tempo(:pineapple)
+  if @accord >= full_accord { @close_ranks() }
+
+  School.all
+    .filter(school => @beat_number(school) > before.beat_number(school))
+    .map(school => @latest_beat(school))
+}
+
+fn Rhythm.close_ranks(edit self) {
+  lead = @parrot_lead()
+  if lead < beat_length / 2 {
+    @pineapple_played += min(lead, hurry)
+  } else {
+    @parrot_played += min(beat_length - lead, hurry)
+  }
+}
+
+fn Rhythm.latest_beat(self, school: School) -> Beat {
+  shared_number = if @is_in_unison() { some(@beat_number(:parrot)) } else { none }
+  Beat { school, number: @beat_number(school), shared_number }
+}
