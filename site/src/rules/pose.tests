@@ -1,0 +1,25 @@
+import ./helpers { posed }
+
+test "at attention he is symmetrical, with his soles on the ground" {
+  pose = Pose.at_attention()
+  (left, right) = (pose.limb(:left_leg).tip, pose.limb(:right_leg).tip)
+  expect left.x < 0.0 and left.x.is_near(-right.x, 1e-9)
+  expect left.y.is_near(-8.0, 1e-9)
+  expect pose.head.distance_to(point(0, -222)) < 0.1
+}
+
+test "an arm opens away from the body" {
+  arm = posed([(:left_upper_arm, 81.0)]).limb(:left_arm)
+  expect arm.tip.distance_to(arm.root + point(-94, 0)) < 1e-6
+}
+
+test "no bone stretches, and nothing sinks into the road" (degrees: [i8; part_count], topple: i8) {
+  pose = posed(Part.all.map(part => (part, F64(degrees[Int(part)]) * 2.0)), topple: F64(topple))
+  expect pose.points().all(at => at.y < -7.9)
+  for limb in Limb.all {
+    bones = pose.limb(limb)
+    length = if limb is :left_leg | :right_leg { 52.0 } else { 47.0 }
+    expect bones.root.distance_to(bones.joint).is_near(length, 1e-6)
+    expect bones.joint.distance_to(bones.tip).is_near(length, 1e-6)
+  }
+}
