@@ -1,9 +1,26 @@
-import ./anatomy { Part, part_count }
+import ./anatomy { Limb, Part, part_count }
+import ./point { point }
 import ./pose { Pose }
+import ./pulse { Pulse, Touch }
+import ./rhythm { Beat }
+import ./school { School }
+import ./street
 
 // He stands to attention, apart from these joints.
 pub fn posed(bends: [(Part, F64)], topple: F64 = 0.0) -> Pose {
   var angles = [0.0; part_count]
   for (part, angle) in bends { angles[Int(part)] = angle }
   Pose(angles, topple: topple)
+}
+
+// Sends a real ring out to a limb that's this far from the drums.
+pub fn touch_on(limb: Limb, school: School, distance: F64 = 300.0, number: Int = 1) -> Touch {
+  var tips = [point(9000, 9000); 4]
+  tips[Int(limb)] = street.drums_of(school) + point(distance, 0)
+  var pulse = Pulse(Beat { school, number })
+  while pulse.is_visible() {
+    if pulse.spread(tips) is some(touch) { return touch }
+  }
+
+  panic("the limb is out of range")
 }

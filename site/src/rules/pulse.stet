@@ -1,0 +1,75 @@
+// The rings that spread from the drums, and the moment when one reaches the warden.
+import ./anatomy { Limb }
+import ./point { Point }
+import ./rhythm { Beat }
+import ./street
+
+// A ring is a band this wide, just inside its radius. It's drawn until it has gone its range.
+pub const band_width = 22.0
+pub const range = 520.0
+const growth_per_tick = 2.5
+
+// Where the warden's hands and feet are in the street, in the order of `Limb.all`.
+pub type Tips = [Point; 4]
+
+pub type Pulse { pub readonly beat: Beat, pub readonly radius: F64, pub readonly touch: Touch? }
+
+// Evidence that a ring reached him. Only this module can make one, and no school can move a part of
+// him without one.
+pub type Touch {
+  pub readonly beat: Beat,
+  pub readonly limb: Limb,
+  pub readonly at: Point,
+  pub readonly radius: F64,
+}
+  claim is_on_ring(distance_from_drums(@beat, @at), @radius)
+
+fn distance_from_drums(beat: Beat, at: Point) -> F64 {
+  street.drums_of(beat.school).distance_to(at)
+}
+
+fn is_on_ring(distance: F64, radius: F64) -> Bool {
+  radius - band_width <= distance <= radius and radius < range
+}
+
+pub fn Pulse.new(beat: Beat) -> Pulse { Pulse { beat, radius: 0.0, touch: none } }
+
+pub fn Pulse.is_visible(self) -> Bool { @radius < range }
+
+// Grows the ring by a tick. It touches him once at most, on whichever hand or foot is nearest.
+pub fn Pulse.spread(edit self, tips: Tips) -> Touch? {
+  claim if result is some(touch) {
+    touch.beat == @beat
+      and identical(touch.at, tips[Int(touch.limb)])
+      and identical(touch.radius, @radius)
+      and @is_visible()
+  }
+
+  claim if result is some(touch) {
+    every tip in tips {
+      not (distance_from_drums(@beat, tip) < distance_from_drums(@beat, touch.at))
+    }
+  }
+
+  claim if result is not none { old @touch is none and @touch is not none }
+  claim if old @touch is not none { @touch is not none }
+
+  @radius += growth_per_tick
+  if @touch is not none { return none }
+
+  limb = nearest_limb(@beat, tips)
+  at = tips[Int(limb)]
+  if not is_on_ring(distance_from_drums(@beat, at), @radius) { return none }
+  @touch = Touch { beat: @beat, limb, at, radius: @radius }
+  @touch
+}
+
+fn nearest_limb(beat: Beat, tips: Tips) -> Limb {
+  var nearest = Limb.left_arm
+  for limb in Limb.all {
+    distance = distance_from_drums(beat, tips[Int(limb)])
+    if distance < distance_from_drums(beat, tips[Int(nearest)]) { nearest = limb }
+  }
+
+  nearest
+}

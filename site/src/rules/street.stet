@@ -1,0 +1,27 @@
+// Where things stand in the picture.
+import ./point { Point, point }
+import ./school { School }
+
+pub const width = 1000.0
+pub const height = 600.0
+
+// One drum section is up the street and the other is down it. From the middle, that puts a hand
+// nearest to one and a foot nearest to the other, which is what splits him at the waist.
+pub fn drums_of(school: School) -> Point {
+  match school {
+    :parrot => point(105, 335)
+    :pineapple => point(895, 530)
+  }
+}
+
+// The roundel that's painted on the road, midway between the schools.
+pub const middle = point(500, 480)
+pub const roundel_radius = point(125, 72)
+
+pub fn is_midway(feet: Point) -> Bool {
+  offset = feet - middle
+  point(offset.x / roundel_radius.x, offset.y / roundel_radius.y).length() <= 1.0
+}
+
+expect is_midway(point(620, 480)) and is_midway(point(500, 410))
+expect not is_midway(point(630, 480)) and not is_midway(point(600, 540))
