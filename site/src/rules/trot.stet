@@ -1,0 +1,54 @@
+// How the warden follows the pointer. His place is in whole numbers, so that he arrives exactly.
+import ./point { Point, point }
+
+const per_unit = 16
+const top_pace = 40
+
+// He slows down as he arrives, by covering this fraction of what's left in each tick.
+const easing = 22
+
+// The road in front of the floats.
+type Across = Int where 30 * per_unit <= it <= 970 * per_unit
+type Down = Int where 335 * per_unit <= it <= 590 * per_unit
+
+pub data Spot { x: Across, y: Down }
+
+pub fn Spot.nearest(to: Point) -> Spot {
+  scaled = to * F64(per_unit)
+  Spot {
+    x: scaled.x.to_int_clamped(30 * per_unit, 970 * per_unit),
+    y: scaled.y.to_int_clamped(335 * per_unit, 590 * per_unit),
+  }
+}
+
+pub fn Spot.point(self) -> Point { point(F64(@x), F64(@y)) / F64(per_unit) }
+
+pub fn Spot.gap(self, other: Spot) -> Int { (other.x - @x).abs() + (other.y - @y).abs() }
+
+pub fn Spot.step_toward(self, goal: Spot) -> Spot {
+  claim result == goal or result.gap(goal) < @gap(goal)
+
+  (across, down) = ((goal.x - @x).abs(), (goal.y - @y).abs())
+
+  // This is within an eighth of the true distance.
+  distance = max(across, down) + min(across, down) / 2
+  if distance == 0 { return self }
+  pace = min(distance / easing + 2, top_pace)
+  Spot {
+    x: approach(@x, goal.x, across * pace / distance),
+    y: approach(@y, goal.y, down * pace / distance),
+  }
+}
+
+fn approach(from: Int, to: Int, step: Int) -> Int {
+  if from < to { min(from + max(step, 1), to) } else { max(from - max(step, 1), to) }
+}
+
+expect Spot.nearest(point(-50, 20)).point() == point(30, 335)
+expect Spot.nearest(point(500, 480)).point() == point(500, 480)
+
+test "he gets from anywhere to anywhere in five seconds" (start: Spot, goal: Spot) {
+  var spot = start
+  for _ in 0..600 { spot = spot.step_toward(goal) }
+  expect spot == goal
+}
