@@ -1,0 +1,56 @@
+// Everything that happens in the street, a tick at a time.
+import ./point { point }
+import ./pulse { Pulse, Touch }
+import ./rhythm { Link, Rhythm }
+import ./street
+import ./trot { Spot }
+import ./warden { Warden }
+
+// He starts within earshot of just one school, so the first thing to happen is easy to follow.
+pub const post = Spot.nearest(point(330, 535))
+
+// Tempos that are at least this close can't pull him over.
+const safe_percent_agreed = 70
+
+pub type Parade {
+  pub readonly ticks: Int = 0,
+  pub readonly rhythm: Rhythm = Rhythm(),
+  pub readonly pulses: List<Pulse> = [],
+  pub readonly warden: Warden = Warden(post),
+}
+
+pub fn Parade.new() -> Parade { Parade {} }
+
+pub fn Parade.link(self) -> Link {
+  if not street.is_midway(@warden.feet()) { return :absent }
+  is_dancing = @warden.balance.stance() == :upright and @warden.nerves.is_shared()
+  if is_dancing { :dancing_midway } else { :interrupted }
+}
+
+pub fn Parade.tick(edit self, goal: Spot) {
+  // Whatever else is going on, he gets nearer to the pointer, and nearer to being back on his feet.
+  claim @warden.spot == goal or @warden.spot.gap(goal) < old @warden.spot.gap(goal)
+  claim if old @warden.balance.ticks_until_up > 0 {
+    @warden.balance.ticks_until_up == old @warden.balance.ticks_until_up - 1
+  }
+
+  // The tempos drift together through him, and in no other way.
+  claim (@rhythm.tempo_gap() < old @rhythm.tempo_gap())
+    == (old @link() == :dancing_midway and old @rhythm.tempo_gap() > 0)
+
+  @ticks += 1
+  for beat in @rhythm.tick(@link()) { @pulses.push(Pulse(beat)) }
+  touches = spread(edit @pulses, @warden)
+  @warden.tick(goal, touches, @rhythm.percent_agreed() < safe_percent_agreed)
+}
+
+fn spread(edit pulses: List<Pulse>, warden: Warden) -> List<Touch> {
+  tips = warden.tips()
+  var touches = List<Touch>()
+  for edit pulse in pulses {
+    if pulse.spread(tips) is some(touch) { touches.push(touch) }
+  }
+
+  pulses.retain(pulse => pulse.is_visible())
+  touches
+}

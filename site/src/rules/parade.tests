@@ -1,0 +1,82 @@
+import ./anatomy { Part }
+import ./pose { Pose }
+import ./ticks { ticks_per_second }
+
+const middle = Spot.nearest(street.middle)
+
+fn lead(edit parade: Parade, goal: Spot, seconds: Int) {
+  for _ in 0..seconds * ticks_per_second { parade.tick(goal) }
+}
+
+test "he doesn't move a muscle until the first ring reaches him, and then it's one forearm" {
+  var parade = Parade()
+  while parade.pulses.all(pulse => pulse.touch is none) {
+    expect parade.warden.pose == Pose.at_attention()
+    parade.tick(post)
+  }
+
+  for _ in 0..30 { parade.tick(post) }
+  expect Part.all.filter(part => not parade.warden.joints.is_at_rest(part)) == [:left_forearm]
+}
+
+test "wherever he's led, each hold comes from a ring that lately lay on his limb" (
+  goals: [Spot; 3],
+) {
+  var parade = Parade(), seen = List<(Touch, Int)>()
+  for tick in 0..900 {
+    tips = parade.warden.tips()
+    parade.tick(goals[tick / 300])
+    for pulse in parade.pulses {
+      touch = pulse.touch else continue
+      if seen.any(((other, _)) => other.beat == pulse.beat) { continue }
+      distance = street.drums_of(pulse.beat.school).distance_to(tips[Int(touch.limb)])
+      expect 0.0 <= pulse.radius - distance <= 22.0
+      seen.push((touch, tick))
+    }
+
+    for part in Part.all {
+      hold = parade.warden.nerves.hold_on(part) else continue
+      expect seen.any(((touch, then)) => touch == hold.touch and tick - then <= 170)
+    }
+  }
+}
+
+test "beside a school, he is all theirs" {
+  var parade = Parade()
+  lead(edit parade, Spot.nearest(point(250, 480)), 8)
+  expect parade.warden.nerves.count_held(:parrot) == 11
+  lead(edit parade, Spot.nearest(point(760, 480)), 8)
+  expect parade.warden.nerves.count_held(:pineapple) == 11
+}
+
+test "in the middle his hips and shoulders are mostly in different schools" {
+  var parade = Parade(), split_seconds = 0
+  lead(edit parade, middle, 5)
+  for _ in 0..20 {
+    lead(edit parade, middle, 1)
+    if parade.warden.nerves.is_split(:hips, :shoulders) { split_seconds += 1 }
+  }
+
+  expect split_seconds > 10
+}
+
+test "anywhere on the roundel brings unison within a minute" {
+  var parade = Parade()
+  offset = each(
+    point(0, 0),
+    point(-124, 0),
+    point(124, 0),
+    point(0, -71),
+    point(0, 71),
+    point(-88, -50),
+    point(88, 50),
+  )
+  lead(edit parade, Spot.nearest(street.middle + offset), 60)
+  expect parade.rhythm.is_in_unison()
+}
+
+test "off the roundel, the tempos stay apart" {
+  var parade = Parade()
+  lead(edit parade, post, 60)
+  expect parade.rhythm.tempo_gap() == 44_000
+}

@@ -1,0 +1,75 @@
+// The whole warden: where he is, who holds what, and the pose that results.
+import math { tau }
+import ./anatomy { Limb }
+import ./balance { Balance, Pull }
+import ./joints { Joints }
+import ./nerves { Nerves }
+import ./point { Point }
+import ./pose { Angles, Pose }
+import ./pulse { Tips, Touch }
+import ./trot { Spot }
+
+const stride_length = 105.0
+
+pub type Warden {
+  pub readonly spot: Spot,
+  pub readonly nerves: Nerves = Nerves(),
+  pub readonly balance: Balance = Balance(),
+  pub readonly joints: Joints = Joints(),
+  pub readonly pose: Pose = Pose.at_attention(),
+  distance_trotted: F64 = 0.0,
+  fall_direction: F64 = 1.0,
+}
+
+pub fn Warden.new(spot: Spot) -> Warden { Warden { spot } }
+
+pub fn Warden.feet(self) -> Point { @spot.point() }
+
+pub fn Warden.tips(self) -> Tips {
+  var tips = [@feet(); 4]
+  for limb in Limb.all { tips[Int(limb)] += @pose.limb(limb).tip }
+  tips
+}
+
+pub fn Warden.tick(edit self, goal: Spot, touches: [Touch], do_tempos_clash: Bool) {
+  // He follows even when he's flat on his back.
+  claim @spot == goal or @spot.gap(goal) < old @spot.gap(goal)
+  claim if old @balance.ticks_until_up > 0 {
+    @balance.ticks_until_up == old @balance.ticks_until_up - 1
+  }
+
+  before = @feet()
+  @spot = @spot.step_toward(goal)
+  step = @feet() - before
+  @distance_trotted += step.length()
+
+  for touch in touches { @nerves.feel(touch) }
+  @nerves.tick()
+  @joints.tick(@nerves, step.x)
+
+  if @balance.stance() == :upright {
+    @fall_direction = if @pose.head.x < 0.0 { -1.0 } else { 1.0 }
+  }
+
+  @balance.tick(if do_tempos_clash { pull_on(@nerves) } else { 0 })
+
+  angles = with_knees_up(@joints.angles(), @distance_trotted, step.length())
+  @pose = Pose(angles, topple: @balance.topple() * @fall_direction)
+}
+
+fn pull_on(nerves: Nerves) -> Pull {
+  if nerves.is_split(:left_shin, :right_shin) { return 3 }
+  if nerves.is_shared() { 2 } else { 0 }
+}
+
+// Adds a regulation trot to whatever else his legs are doing.
+fn with_knees_up(take angles: Angles, distance: F64, pace: F64) -> Angles {
+  swing = (distance / stride_length * tau).sin() * min(pace, 1.0)
+  for leg in [Limb.left_leg, Limb.right_leg] {
+    lift = max(swing * leg.outward, 0.0)
+    angles[Int(leg.inner)] += lift * 48.0
+    angles[Int(leg.outer)] -= lift * 92.0
+  }
+
+  angles
+}
