@@ -2,7 +2,10 @@
 import ./point { point }
 import ./pulse { Pulse, Touch }
 import ./rhythm { Link, Rhythm }
+import ./school { School }
+import ./signal { Signal }
 import ./street
+import ./traffic { Traffic }
 import ./trot { Spot }
 import ./warden { Warden }
 
@@ -17,6 +20,7 @@ pub type Parade {
   pub readonly rhythm: Rhythm = Rhythm(),
   pub readonly pulses: List<Pulse> = [],
   pub readonly warden: Warden = Warden(post),
+  pub readonly traffic: Traffic = Traffic(),
 }
 
 pub fn Parade.new() -> Parade { Parade {} }
@@ -38,10 +42,16 @@ pub fn Parade.tick(edit self, goal: Spot) {
   claim (@rhythm.tempo_gap() < old @rhythm.tempo_gap())
     == (old @link() == :dancing_midway and old @rhythm.tempo_gap() > 0)
 
+  // The floats obey the pose that's drawn.
+  claim every school: School {
+    @traffic.has_obeyed(old @traffic, school, Signal.seen(@warden.pose, school))
+  }
+
   @ticks += 1
   for beat in @rhythm.tick(@link()) { @pulses.push(Pulse(beat)) }
   touches = spread(edit @pulses, @warden)
   @warden.tick(goal, touches, @rhythm.percent_agreed() < safe_percent_agreed)
+  @traffic.tick(Signal.seen(@warden.pose, :parrot), Signal.seen(@warden.pose, :pineapple))
 }
 
 fn spread(edit pulses: List<Pulse>, warden: Warden) -> List<Touch> {

@@ -1,0 +1,27 @@
+fn wave(edit traffic: Traffic, for_parrot: Signal, for_pineapple: Signal, ticks: Int) {
+  for _ in 0..ticks { traffic.tick(for_parrot, for_pineapple) }
+}
+
+fn positions(traffic: Traffic) -> List<F64> { School.all.map(school => traffic.position(school)) }
+
+test "waved on together, the floats bump once in the middle" {
+  var traffic = Traffic()
+  wave(edit traffic, :advance, :advance, 100)
+  expect not traffic.is_nosing
+  wave(edit traffic, :advance, :advance, 400)
+
+  // After 171 ticks each has gone 11,484, and the pineapple moves first into the 32 that are left.
+  expect School.all.map(school => Int(traffic.truck(school).progress)) == [14_484, 14_516]
+  expect traffic.is_nosing and traffic.ticks_since_bump == 328
+}
+
+test "they can be backed apart, and bumped again" {
+  var traffic = Traffic()
+  wave(edit traffic, :advance, :advance, 500)
+  wave(edit traffic, :back_up, :back_up, 500)
+  expect positions(traffic) == [225.0, 775.0] and not traffic.is_nosing
+  wave(edit traffic, :advance, :wait, 500)
+  expect positions(traffic) == [435.0, 775.0] and not traffic.is_nosing
+  wave(edit traffic, :wait, :advance, 500)
+  expect positions(traffic) == [435.0, 695.0] and traffic.is_nosing
+}
