@@ -1,10 +1,14 @@
 // Everything that happens in the street, a tick at a time.
+import ./card { Card }
 import ./point { point }
+import ./procedure { Procedure }
 import ./pulse { Pulse, Touch }
 import ./rhythm { Link, Rhythm }
 import ./school { School }
 import ./signal { Signal }
+import ./snapshot { Snapshot }
 import ./street
+import ./tangle
 import ./traffic { Traffic }
 import ./trot { Spot }
 import ./warden { Warden }
@@ -21,6 +25,7 @@ pub type Parade {
   pub readonly pulses: List<Pulse> = [],
   pub readonly warden: Warden = Warden(post),
   pub readonly traffic: Traffic = Traffic(),
+  pub readonly card: Card = Card(),
 }
 
 pub fn Parade.new() -> Parade { Parade {} }
@@ -29,6 +34,22 @@ pub fn Parade.link(self) -> Link {
   if not street.is_midway(@warden.feet()) { return :absent }
   is_dancing = @warden.balance.stance() == :upright and @warden.nerves.is_shared()
   if is_dancing { :dancing_midway } else { :interrupted }
+}
+
+pub fn Parade.snapshot(self) -> Snapshot {
+  claim identical(result.pose, @warden.pose) and identical(result.nerves, @warden.nerves)
+
+  Snapshot {
+    tick: @ticks,
+    pose: @warden.pose,
+    tangle: tangle.score(@warden.pose),
+    run_up: @warden.run_up(),
+    nerves: @warden.nerves,
+    stance: @warden.balance.stance(),
+    topple: @warden.balance.topple(),
+    traffic: @traffic,
+    is_in_unison: @rhythm.is_in_unison(),
+  }
 }
 
 pub fn Parade.tick(edit self, goal: Spot) {
@@ -47,11 +68,15 @@ pub fn Parade.tick(edit self, goal: Spot) {
     @traffic.has_obeyed(old @traffic, school, Signal.seen(@warden.pose, school))
   }
 
+  // A panel can only take the pose that he's in right now.
+  claim every procedure: Procedure { @card.is_faithful(old @card, procedure, @snapshot()) }
+
   @ticks += 1
   for beat in @rhythm.tick(@link()) { @pulses.push(Pulse(beat)) }
   touches = spread(edit @pulses, @warden)
   @warden.tick(goal, touches, @rhythm.percent_agreed() < safe_percent_agreed)
   @traffic.tick(Signal.seen(@warden.pose, :parrot), Signal.seen(@warden.pose, :pineapple))
+  @card.watch(@snapshot())
 }
 
 fn spread(edit pulses: List<Pulse>, warden: Warden) -> List<Touch> {

@@ -80,3 +80,22 @@ test "off the roundel, the tempos stay apart" {
   lead(edit parade, post, 60)
   expect parade.rhythm.tempo_gap() == 44_000
 }
+
+test "following the hints fills the card, with poses that he struck and the way he got there" {
+  var parade = Parade(), struck: List<Pose> = [Pose.at_attention()]
+  for (x, y, seconds) in [
+    (330, 535, 8), (760, 480, 10), (500, 590, 15), (500, 335, 15), (500, 480, 50),
+  ] {
+    for _ in 0..seconds * ticks_per_second {
+      parade.tick(Spot.nearest(point(F64(x), F64(y))))
+      struck.push(parade.warden.pose)
+    }
+  }
+
+  expect Procedure.all.filter(procedure => parade.card.panel(procedure) is none) == []
+  for procedure in Procedure.all {
+    shot = parade.card.panel(procedure)?.shot else continue
+    expect shot.pose == struck[shot.tick]
+    expect shot.run_up == [struck[shot.tick - 28], struck[shot.tick - 14]]
+  }
+}

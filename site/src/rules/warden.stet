@@ -10,6 +10,7 @@ import ./pulse { Tips, Touch }
 import ./trot { Spot }
 
 const stride_length = 105.0
+const remembered_ticks = 28
 
 pub type Warden {
   pub readonly spot: Spot,
@@ -17,6 +18,7 @@ pub type Warden {
   pub readonly balance: Balance = Balance(),
   pub readonly joints: Joints = Joints(),
   pub readonly pose: Pose = Pose.at_attention(),
+  recent_poses: List<Pose> = [Pose.at_attention()],
   distance_trotted: F64 = 0.0,
   fall_direction: F64 = 1.0,
 }
@@ -29,6 +31,11 @@ pub fn Warden.tips(self) -> Tips {
   var tips = [@feet(); 4]
   for limb in Limb.all { tips[Int(limb)] += @pose.limb(limb).tip }
   tips
+}
+
+// His poses of about a quarter and an eighth of a second ago.
+pub fn Warden.run_up(self) -> [Pose; 2] {
+  [@recent_poses[0], @recent_poses[@recent_poses.size / 2]]
 }
 
 pub fn Warden.tick(edit self, goal: Spot, touches: [Touch], do_tempos_clash: Bool) {
@@ -54,6 +61,8 @@ pub fn Warden.tick(edit self, goal: Spot, touches: [Touch], do_tempos_clash: Boo
   @balance.tick(if do_tempos_clash { pull_on(@nerves) } else { 0 })
 
   angles = with_knees_up(@joints.angles(), @distance_trotted, step.length())
+  if @recent_poses.size == remembered_ticks { _ = @recent_poses.remove(0) }
+  @recent_poses.push(@pose)
   @pose = Pose(angles, topple: @balance.topple() * @fall_direction)
 }
 

@@ -1,0 +1,52 @@
+// The card's twelve procedures, and what has to be happening for a pose to illustrate each.
+import ./anatomy { part_count }
+import ./school { School }
+import ./signal { Signal }
+import ./snapshot { Snapshot }
+
+// A blank panel shows its hint, and a filled one shows its caption.
+pub table Procedure | caption: Str                                       | hint: Str {
+  first_contact     | "Locate the nearest samba. It may be inside you."  | "Let a pulse reach him."
+  all_parrot        | "If taken by the Parrot, flap normally."           | "Lead him over to the green drums."
+  all_pineapple     | "If taken by the Pineapple, remain spiky."         | "Lead him over to the pink drums."
+  split_waist       | "Hips and shoulders may use separate exits."       | "Stand him between the schools."
+  split_arms        | "Fit one samba to each arm before helping others." | "Between the schools, at the very front."
+  split_legs        | "Legs may have shifted during the parade."         | "Between the schools, up by the floats."
+  wave_on           | "Wave both floats on. There is plenty of room."    | "Get both of his hands up."
+  send_back         | "Send both floats back, as you always intended."   | "Get both of his arms out."
+  nosing            | "Insert parrot into pineapple until it clicks."    | "Keep both floats coming."
+  brace             | "Adopt the brace position. Continue to direct traffic." | "Let both schools pull until he gives."
+  recover           | "Return warden to the upright position."           | "What goes down must get up."
+  unison            | "You are now the samba. No further action is needed." | "Keep him dancing on the roundel."
+}
+
+pub const procedure_count = 12
+expect Procedure.all.size == procedure_count
+
+pub fn Procedure.number(self) -> Int { Int(self) + 1 }
+
+// These may be over before the camera is ready, so their first picture doesn't wait for it.
+pub fn Procedure.is_fleeting(self) -> Bool { self is :nosing | :brace | :recover }
+
+pub fn Procedure.is_shown_by(self, shot: Snapshot) -> Bool {
+  nerves = shot.nerves
+  if shot.stance != :upright and not @is_fleeting() { return false }
+  match self {
+    :first_contact => 1 <= nerves.count_held(:parrot) + nerves.count_held(:pineapple) <= 2
+    :all_parrot => nerves.count_held(:parrot) == part_count
+    :all_pineapple => nerves.count_held(:pineapple) == part_count
+    :split_waist => nerves.is_split(:hips, :shoulders)
+    :split_arms => nerves.is_split(:left_forearm, :right_forearm)
+    :split_legs => nerves.is_split(:left_shin, :right_shin)
+    :wave_on => are_both_told(shot, :advance)
+    :send_back => are_both_told(shot, :back_up)
+    :nosing => shot.traffic.is_nosing
+    :brace => shot.stance == :lying
+    :recover => shot.stance == :rising and 25.0 < shot.topple < 50.0
+    :unison => shot.is_in_unison and nerves.is_shared()
+  }
+}
+
+fn are_both_told(shot: Snapshot, signal: Signal) -> Bool {
+  School.all.all(school => shot.traffic.truck(school).signal == signal)
+}
