@@ -1,0 +1,22 @@
+// The page's state: the parade, where the warden is being led, and the clock that drives them.
+import ./rules/parade { Parade, post }
+import ./rules/point { Point }
+import ./rules/ticks { tick_seconds }
+import ./rules/trot { Spot }
+
+// A hidden tab gets no frames, so a long gap counts as a short one.
+const longest_frame_seconds = 0.25
+
+pub var parade = Parade()
+pub var goal = post
+var unspent_seconds = 0.0
+
+pub fn lead_to(place: Point) { @goal = Spot.nearest(place) }
+
+pub fn advance(seconds: F64) {
+  @unspent_seconds += min(seconds, longest_frame_seconds)
+  while @unspent_seconds >= tick_seconds {
+    @unspent_seconds -= tick_seconds
+    @parade.tick(@goal)
+  }
+}

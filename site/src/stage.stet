@@ -1,0 +1,45 @@
+// The canvas that shows the street.
+import browser
+import ./art/pen { Pen }
+import ./art/scene
+import ./rules/point { point }
+import ./rules/street
+import ./show
+
+// More pixels than this would cost frames, and hardly look sharper.
+const most_pixels_across = 2200
+
+pub view Stage() {
+  <canvas
+    id="street"
+    role="img"
+    aria-label="A traffic warden between two samba schools"
+    on.pointerdown={follow(event)}
+    on.pointermove={follow(event)}
+    on.mount={await animate(element)}
+  ></canvas>
+}
+
+fn follow(event: PointerEvent) {
+  show.lead_to(point(event.x * street.width / event.width, event.y * street.height / event.height))
+}
+
+fn animate(canvas: HTMLCanvasElement) {
+  var last_frame = await Window.next_frame()
+  loop {
+    now = await Window.next_frame()
+    show.advance((now - last_frame) / 1000.0)
+    last_frame = now
+    fit_to_screen(canvas)
+    pen = Pen.on(canvas, street.width) else return
+    scene.draw(pen, show.parade, show.goal.point())
+  }
+}
+
+fn fit_to_screen(canvas: HTMLCanvasElement) {
+  width =
+    (F64(canvas.client_width) * window.device_pixel_ratio).to_int_clamped(2, most_pixels_across)
+  if canvas.width == width { return }
+  canvas.width = width
+  canvas.height = (F64(width) * street.height / street.width).floor()
+}
