@@ -1,15 +1,27 @@
 // The whole street, from the back to the front.
 import ../rules/parade { Parade }
 import ../rules/point { Point, point }
+import ../rules/school { School }
+import ../rules/signal { arm_watched_by }
 import ../rules/street
 import ../rules/warden { Warden }
+import ./backdrop
 import ./colors
 import ./figure
+import ./floats
 import ./pen { Pen }
 import ./rings
 
+const lane_y = 300.0
+
 pub fn draw(pen: Pen, parade: Parade, goal: Point) {
-  pen.box(point(0, 0), street.width, street.height, colors.road)
+  backdrop.draw(pen)
+  backdrop.draw_roundel(pen, parade.rhythm, street.is_midway(parade.warden.feet()))
+  pen.placed(
+    point(0, lane_y),
+    () => floats.draw(pen, parade.traffic, school => parade.rhythm.count(school)),
+  )
+  for school in School.all { draw_sight_line(pen, parade, school) }
   for pulse in parade.pulses { rings.draw_ring(pen, pulse) }
   pen.hoop(goal, point(17, 7), 2.5, colors.white)
   for pulse in parade.pulses { rings.draw_burst(pen, pulse) }
@@ -20,4 +32,18 @@ fn draw_warden(pen: Pen, warden: Warden) {
   pen.oval(warden.feet(), 46.0 + warden.balance.topple() * 0.7, 9, colors.shadow)
   pen.placed(warden.feet(), () => figure.draw(pen, warden.pose, warden.nerves))
   rings.draw_sparks(pen, warden)
+}
+
+// A dotted line joins each driver's sign to the glove that it answers to.
+fn draw_sight_line(pen: Pen, parade: Parade, school: School) {
+  if parade.traffic.truck(school).signal == :wait { return }
+  sign = point(
+    parade.traffic.position(school) + floats.sign_at.x * school.facing,
+    lane_y + floats.sign_at.y,
+  )
+  glove = parade.warden.tips()[Int(arm_watched_by(school))]
+  dots = (sign.distance_to(glove) / 12.0).to_int_clamped(0, 100)
+  for i in 2..max(dots, 2) {
+    pen.disc(sign + (glove - sign).with_length(F64(i) * 12.0), 1.8, "#d5d4f5")
+  }
 }
