@@ -4,12 +4,15 @@ import ../rules/point { Point, point }
 import ../rules/school { School }
 import ../rules/signal { arm_watched_by }
 import ../rules/street
+import ../rules/ticks { tick_seconds }
+import ../rules/troupe
 import ../rules/warden { Warden }
 import ./backdrop
 import ./colors
 import ./figure
 import ./floats
 import ./pen { Pen }
+import ./performers
 import ./rings
 
 const lane_y = 300.0
@@ -22,10 +25,22 @@ pub fn draw(pen: Pen, parade: Parade, goal: Point) {
     () => floats.draw(pen, parade.traffic, school => parade.rhythm.count(school)),
   )
   for school in School.all { draw_sight_line(pen, parade, school) }
+  draw_schools(pen, parade)
   for pulse in parade.pulses { rings.draw_ring(pen, pulse) }
   pen.hoop(goal, point(17, 7), 2.5, colors.white)
+
+  // He is drawn over everyone, so that no pulse reaches him out of sight.
   for pulse in parade.pulses { rings.draw_burst(pen, pulse) }
   draw_warden(pen, parade.warden)
+}
+
+fn draw_schools(pen: Pen, parade: Parade) {
+  for school in School.all {
+    members = troupe.members(school, F64(parade.ticks) * tick_seconds, parade.warden.feet())
+    for performer in members.sorted_by(member => member.feet.y.to_int_clamped()) {
+      performers.draw(pen, performer, parade.rhythm.count(school))
+    }
+  }
 }
 
 fn draw_warden(pen: Pen, warden: Warden) {

@@ -1,0 +1,21 @@
+import ./rhythm { Rhythm }
+
+test "every pulse leaves just as the mallets land, even while the tempos change" {
+  var rhythm = Rhythm()
+  for _ in 0..5000 {
+    for beat in rhythm.tick(:dancing_midway) {
+      expect mallet_height(rhythm.count(beat.school)) < 0.06
+    }
+  }
+}
+
+test "the big drum is always where the pulses start" (school: School, seconds: u8) {
+  lead = members(school, F64(seconds), street.drums_of(school))[0]
+  expect lead.feet + big_drum_at == street.drums_of(school)
+}
+
+test "a dancer steps aside for him, and otherwise keeps her place" {
+  place = point(200, 500)
+  expect giving_way(place, point(230, 500)).x < 150.0
+  expect giving_way(place, point(400, 500)) == place
+}
