@@ -15,7 +15,7 @@ pub fn drums_of(school: School) -> Point {
 }
 
 // The roundel that's painted on the road, midway between the schools.
-pub const middle = point(500, 480)
+pub const middle = point(500, 505)
 pub const roundel_radius = point(125, 72)
 
 pub fn is_midway(feet: Point) -> Bool {
@@ -23,5 +23,5 @@ pub fn is_midway(feet: Point) -> Bool {
   point(offset.x / roundel_radius.x, offset.y / roundel_radius.y).length() <= 1.0
 }
 
-expect is_midway(point(620, 480)) and is_midway(point(500, 410))
-expect not is_midway(point(630, 480)) and not is_midway(point(600, 540))
+expect is_midway(point(620, 505)) and is_midway(point(500, 435))
+expect not is_midway(point(630, 505)) and not is_midway(point(600, 565))

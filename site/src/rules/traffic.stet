@@ -96,7 +96,9 @@ fn Truck.driven(self, signal: Signal, room: Int) -> Truck {
   progress = match signal {
     :advance => min(@progress + min(speed, room), furthest)
     :wait => @progress
-    :back_up => max(@progress - speed, 0)
+
+    // They reverse in a fluster, which leaves room for a good run at the next bump.
+    :back_up => max(@progress - speed * 2, 0)
   }
 
   // The figure is top-heavy, and is left behind when the truck moves.
