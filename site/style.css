@@ -1,5 +1,137 @@
 @import "stet/look";
 
-/* The build works out the page's colors from this one. `stet doc PAGE-PARTS.look` has the other settings, and the classes. */
-@palette { color: #2a5bd7 }
-#street { display: block; width: 100%; aspect-ratio: 5 / 3; touch-action: none }
+@palette { color: #191a38 }
+
+:root {
+  --ink: #191a38;
+  --paper: #fbf8ef;
+  --red: #d42521;
+  --parrot: #12c9a0;
+  --pineapple: #ff4d9a;
+  --font-sans: "Helvetica Neue", Helvetica, Arial, sans-serif;
+  --font-heading: var(--font-sans);
+}
+
+body { display: grid; min-height: 100dvh; background: var(--ink) }
+
+/* On a small screen the card is one column, with the panels under the street. */
+.safety-card { padding: .6em; background: var(--paper); color: var(--ink); font-size: 13px; line-height: 1.15 }
+
+.safety-card > header {
+  display: flex;
+  flex-wrap: wrap;
+  gap: .7em 1em;
+  align-items: center;
+  justify-content: space-between;
+  margin-bottom: .6em;
+  padding: .7em 1.2em;
+  border-radius: .7em;
+  background: var(--red);
+  color: white;
+
+  h1 { color: inherit; font-size: 2.6em; font-weight: 800; line-height: 1; letter-spacing: -.02em; text-transform: uppercase }
+  p { margin: .1em 0 0; color: inherit; font-size: .95em }
+}
+
+.spread { display: grid; grid-template-columns: repeat(auto-fill, minmax(11em, 1fr)); gap: .6em }
+.spread > ol { display: contents; list-style: none }
+
+.stage { grid-column: 1 / -1; overflow: hidden; border-radius: .7em; background: var(--ink) }
+#street { display: block; width: min(100%, 150dvh); margin: auto; aspect-ratio: 5 / 3; cursor: crosshair; touch-action: none }
+.notice { display: grid; place-content: center; height: 3.2em; margin: 0; padding: 0 1em; color: white; font-size: 1.15em; font-weight: 700; text-align: center }
+
+.panel { position: relative; display: grid; grid-template-rows: auto 1fr; margin: 0 }
+.panel.blank { border: .15em dashed #b9b6a8; border-radius: .7em; color: #5d5c66 }
+
+.print {
+  position: relative;
+  display: grid;
+  grid-row: 1 / -1;
+  grid-template: auto 1fr / 100%;
+  gap: 0;
+  overflow: hidden;
+  border: .15em solid var(--ink);
+  border-radius: .7em;
+  background: white;
+  animation: stamp .55s cubic-bezier(.2, 1.3, .4, 1);
+}
+
+.print canvas, .placeholder { width: 100%; aspect-ratio: 4 / 3 }
+.placeholder { display: grid; place-content: center; justify-items: center; gap: .6em; color: #75736a; font-size: .8em; letter-spacing: .08em; text-transform: uppercase }
+.placeholder svg { width: 3.4em; height: 3.4em; margin-top: 2em; color: #cfccbd }
+.caption, .hint { display: grid; align-items: center; min-height: 3em; padding: 0 .45em; text-align: center }
+.caption { font-size: .94em; font-weight: 700 }
+.revision { position: absolute; top: .5em; right: .6em; color: #4c6372; font-size: .8em; font-weight: 700 }
+
+.numeral {
+  position: absolute;
+  top: .4em;
+  left: .4em;
+  display: grid;
+  place-content: center;
+  width: 1.7em;
+  height: 1.7em;
+  border-radius: 50%;
+  background: var(--ink);
+  color: white;
+  font-size: 1.15em;
+  pointer-events: none;
+}
+
+.blank .numeral { background: #dedbcd; color: #5d5c66 }
+
+@keyframes stamp {
+  from { scale: 1.35; rotate: -5deg; opacity: 0; box-shadow: 0 0 0 1em #ffc933 }
+}
+
+.gauge {
+  display: grid;
+  grid-column: 1 / -1;
+  grid-template-columns: 1fr 1fr;
+  align-content: center;
+  gap: .7em .4em;
+  padding: .7em;
+  border-radius: .7em;
+  background: var(--ink);
+  color: white;
+  text-align: center;
+
+  p { margin: 0 }
+}
+
+.tempo { display: grid; align-content: start }
+.tempo b { font-size: 2.7em; line-height: 1; font-variant-numeric: tabular-nums }
+.tempo small { margin-bottom: .5em; color: inherit; font-size: .9em }
+.tempo span { color: white; font-size: .95em }
+.tempo-parrot { color: var(--parrot) }
+.tempo-pineapple { color: var(--pineapple) }
+.accord { display: flex; grid-column: 1 / -1; justify-content: space-between; height: .9em; overflow: hidden; border-radius: 1em; background: #3b3a6b }
+.accord-parrot { background: var(--parrot) }
+.accord-pineapple { background: var(--pineapple) }
+.agreed { grid-column: 1 / -1; font-weight: 700 }
+
+/* With room, the whole card scales to fit the window, and the panels run round the street. */
+@media (min-width: 900px) and (min-height: 560px) {
+  .safety-card {
+    --card-width: min(98.5vw, 146dvh);
+    width: var(--card-width);
+    margin: auto;
+    padding: .8em;
+    border-radius: 1.3em;
+    font-size: calc(var(--card-width) / 100);
+  }
+
+  .spread { grid-template: repeat(4, 14.55em) / repeat(7, minmax(0, 1fr)) }
+  .stage { display: grid; grid-area: 1 / 2 / 4 / 7; grid-template: minmax(0, 1fr) auto / 100% }
+  .notice { height: auto }
+  .gauge { grid-area: 4 / 4 }
+  .panel:nth-child(2) { grid-area: 2 / 1 }
+  .panel:nth-child(3) { grid-area: 3 / 1 }
+  .panel:nth-child(10) { grid-area: 3 / 7 }
+  .panel:nth-child(11) { grid-area: 2 / 7 }
+  .panel:nth-child(12) { grid-area: 1 / 7 }
+}
+
+@media (prefers-reduced-motion: reduce) {
+  .print { animation: none }
+}

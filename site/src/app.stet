@@ -1,8 +1,27 @@
+import ./gauge { Gauge }
+import ./panels { Slot }
+import ./rules/notice
+import ./rules/procedure { Procedure }
+import ./show
 import ./stage { Stage }
 
 view Page() {
-  <main>
-    <h1>"In case of samba"</h1>
-    <Stage/>
+  <main class="safety-card light">
+    <header>
+      <hgroup>
+        <h1>"In case of samba"</h1>
+        <p>"Department of Traffic · Safety instructions · Do not remove from intersection"</p>
+      </hgroup>
+    </header>
+    <div class="spread">
+      <div class="stage">
+        <p class="notice" role="status">{notice.of(show.parade)}</p>
+        <Stage/>
+      </div>
+      <Gauge/>
+      <ol aria-label="Official procedure">
+        for procedure in Procedure.all { <Slot procedure={procedure}/> }
+      </ol>
+    </div>
   </main>
 }

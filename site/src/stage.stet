@@ -37,8 +37,10 @@ fn animate(canvas: HTMLCanvasElement) {
 }
 
 fn fit_to_screen(canvas: HTMLCanvasElement) {
-  width =
-    (F64(canvas.client_width) * window.device_pixel_ratio).to_int_clamped(2, most_pixels_across)
+  width = (F64(canvas.client_width) * max(window.device_pixel_ratio, 1.5)).to_int_clamped(
+    2,
+    most_pixels_across,
+  )
   if canvas.width == width { return }
   canvas.width = width
   canvas.height = (F64(width) * street.height / street.width).floor()

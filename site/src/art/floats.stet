@@ -14,19 +14,22 @@ const leaf_greens: List<Text> = ["#1f9d55", "#55cf5f"]
 // Draws both floats at their places along y = 0. `count` is in beats, and moves wings and leaves.
 pub fn draw(pen: Pen, traffic: Traffic, count: fn(School) -> F64) {
   for school in School.all {
-    truck = traffic.truck(school)
-    swing = (count(school) * pi).cos()
-    pen.placed(point(traffic.position(school), 0), () => {
-      pen.placed(
-        point(0, -58),
-        () => draw_figure(pen, school, swing, traffic.is_nosing),
-        turn: truck.sway,
-      )
-      draw_truck(pen, truck, livery(school))
-    }, facing: school.facing)
+    place = point(traffic.position(school), 0)
+    pen.placed(place, () => draw_one(pen, traffic, school, count(school)), facing: school.facing)
   }
 
   draw_splash(pen, traffic)
+}
+
+pub fn draw_one(pen: Pen, traffic: Traffic, school: School, count: F64) {
+  truck = traffic.truck(school)
+  swing = (count * pi).cos()
+  pen.placed(
+    point(0, -58),
+    () => draw_figure(pen, school, swing, traffic.is_nosing),
+    turn: truck.sway,
+  )
+  draw_truck(pen, truck, livery(school))
 }
 
 // The sign on which a driver shows what the warden seems to have said.

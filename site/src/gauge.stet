@@ -1,0 +1,23 @@
+// The two tempos, and how near they have come.
+import ./rules/school { School }
+import ./show
+
+pub view Gauge() {
+  live percent = show.parade.rhythm.percent_agreed()
+
+  <section class="gauge" aria-label="Tempos">
+    for school in School.all {
+      <p class="tempo tempo-{school.name}">
+        <b>"{show.parade.rhythm.beats_a_minute(school)}"</b>
+        <small>"bpm"</small>
+        <span lang="pt">{school.full_name}</span>
+      </p>
+    }
+    <div class="accord" aria-hidden="true">
+      for school in School.all {
+        <i class="accord-{school.name}" style.width="{F64(@percent) / 2.0}%"></i>
+      }
+    </div>
+    <p class="agreed">"{@percent}% in step"</p>
+  </section>
+}

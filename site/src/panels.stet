@@ -1,0 +1,41 @@
+// The numbered panels round the edge of the card.
+import browser
+import icons { Icon }
+import ./art/diagram
+import ./art/pen { Pen }
+import ./rules/procedure { Procedure }
+import ./rules/snapshot { Snapshot }
+import ./show
+
+pub view Slot(procedure: Procedure) {
+  // The parade changes on every frame, and this keeps the panel from being redrawn as often.
+  live revision = show.parade.card.panel(procedure)?.revision
+
+  <li class="panel" class.blank={@revision is none}>
+    if @revision is some(revision) {
+      <div class="print" key={revision}>
+        <canvas
+          width="480"
+          height="360"
+          aria-hidden="true"
+          on.mount={print(element, procedure)}
+        ></canvas>
+        <span class="caption">{procedure.caption}</span>
+        if revision > 1 { <span class="revision">"Rev. {revision}"</span> }
+      </div>
+    } else {
+      <div class="placeholder"><Icon name={icons.camera}/>"Awaiting incident"</div>
+      <span class="hint">{procedure.hint}</span>
+    }
+    <b class="numeral" aria-hidden="true">"{procedure.number()}"</b>
+  </li>
+}
+
+fn print(canvas: HTMLCanvasElement, procedure: Procedure) {
+  if show.parade.card.panel(procedure) is some(panel) { paint(canvas, procedure, panel.shot) }
+}
+
+pub fn paint(canvas: HTMLCanvasElement, procedure: Procedure, shot: Snapshot) {
+  pen = Pen.on(canvas, diagram.width) else return
+  diagram.draw(pen, procedure, shot)
+}
