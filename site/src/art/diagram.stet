@@ -8,6 +8,7 @@ import ./arrow_art
 import ./colors { ink, livery, white }
 import ./figure
 import ./floats
+import ./flourishes
 import ./pen { Pen }
 import ../rules/pose { Pose }
 
@@ -32,6 +33,7 @@ pub fn draw(pen: Pen, procedure: Procedure, shot: Snapshot) {
   room = if procedure == :nosing { point(68, 56) } else { point(width, ground) }
   Framing { feet, scale } = framing(shot.pose, arrows, room)
   pen.placed(feet, () => {
+    if procedure == :unison { flourishes.draw_regalia(pen, shot.pose, 0.75) }
     figure.draw(pen, shot.pose, shot.nerves)
     for arrow in arrows { arrow_art.draw(pen, arrow) }
   }, scale: scale)

@@ -11,6 +11,7 @@ import ./backdrop
 import ./colors
 import ./figure
 import ./floats
+import ./flourishes
 import ./pen { Pen }
 import ./performers
 import ./rings
@@ -18,7 +19,12 @@ import ./rings
 const lane_y = 300.0
 
 pub fn draw(pen: Pen, parade: Parade, goal: Point) {
+  glory = parade.glory()
   backdrop.draw(pen)
+  if glory > 0.0 {
+    pen.faded(glory, () => flourishes.draw_fireworks(pen, parade.rhythm.count(:parrot)))
+  }
+
   backdrop.draw_roundel(pen, parade.rhythm, street.is_midway(parade.warden.feet()))
   pen.placed(
     point(0, lane_y),
@@ -26,12 +32,17 @@ pub fn draw(pen: Pen, parade: Parade, goal: Point) {
   )
   for school in School.all { draw_sight_line(pen, parade, school) }
   draw_schools(pen, parade)
+  if glory > 0.0 {
+    flourishes.draw_confetti(pen, F64(parade.ticks) * tick_seconds, glory)
+  }
+
   for pulse in parade.pulses { rings.draw_ring(pen, pulse) }
   pen.hoop(goal, point(17, 7), 2.5, colors.white)
 
   // He is drawn over everyone, so that no pulse reaches him out of sight.
   for pulse in parade.pulses { rings.draw_burst(pen, pulse) }
-  draw_warden(pen, parade.warden)
+  draw_warden(pen, parade.warden, glory)
+  flourishes.draw_viewfinder(pen, parade)
 }
 
 fn draw_schools(pen: Pen, parade: Parade) {
@@ -43,8 +54,12 @@ fn draw_schools(pen: Pen, parade: Parade) {
   }
 }
 
-fn draw_warden(pen: Pen, warden: Warden) {
+fn draw_warden(pen: Pen, warden: Warden, glory: F64) {
   pen.oval(warden.feet(), 46.0 + warden.balance.topple() * 0.7, 9, colors.shadow)
+  if glory > 0.0 {
+    pen.placed(warden.feet(), () => flourishes.draw_regalia(pen, warden.pose, glory))
+  }
+
   pen.placed(warden.feet(), () => figure.draw(pen, warden.pose, warden.nerves))
   rings.draw_sparks(pen, warden)
 }

@@ -9,6 +9,7 @@ import ./signal { Signal }
 import ./snapshot { Snapshot }
 import ./street
 import ./tangle
+import ./ticks { ticks_per_second }
 import ./traffic { Traffic }
 import ./trot { Spot }
 import ./warden { Warden }
@@ -26,9 +27,13 @@ pub type Parade {
   pub readonly warden: Warden = Warden(post),
   pub readonly traffic: Traffic = Traffic(),
   pub readonly card: Card = Card(),
+  glory_ticks: Int = 0,
 }
 
 pub fn Parade.new() -> Parade { Parade {} }
+
+// How far the celebrations have got, from 0 to 1. They take a second to start, and to stop.
+pub fn Parade.glory(self) -> F64 { F64(@glory_ticks) / F64(ticks_per_second) }
 
 pub fn Parade.link(self) -> Link {
   if not street.is_midway(@warden.feet()) { return :absent }
@@ -73,6 +78,8 @@ pub fn Parade.tick(edit self, goal: Spot) {
 
   @ticks += 1
   for beat in @rhythm.tick(@link()) { @pulses.push(Pulse(beat)) }
+  @glory_ticks =
+    (@glory_ticks + if @rhythm.is_in_unison() { 1 } else { -1 }).clamp(0, ticks_per_second)
   touches = spread(edit @pulses, @warden)
   @warden.tick(goal, touches, @rhythm.percent_agreed() < safe_percent_agreed)
   @traffic.tick(Signal.seen(@warden.pose, :parrot), Signal.seen(@warden.pose, :pineapple))

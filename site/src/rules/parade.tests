@@ -1,6 +1,5 @@
 import ./anatomy { Part }
 import ./pose { Pose }
-import ./ticks { ticks_per_second }
 
 const middle = Spot.nearest(street.middle)
 
@@ -72,13 +71,13 @@ test "anywhere on the roundel brings unison within a minute" {
     point(88, 50),
   )
   lead(edit parade, Spot.nearest(street.middle + offset), 60)
-  expect parade.rhythm.is_in_unison()
+  expect parade.rhythm.is_in_unison() and parade.glory() == 1.0
 }
 
 test "off the roundel, the tempos stay apart" {
   var parade = Parade()
   lead(edit parade, post, 60)
-  expect parade.rhythm.tempo_gap() == 44_000
+  expect parade.rhythm.tempo_gap() == 44_000 and parade.glory() == 0.0
 }
 
 test "following the hints fills the card, with poses that he struck and the way he got there" {

@@ -2,15 +2,18 @@
 import ./point { Point }
 import ./pose { Bones, Pose }
 
-const at_attention = Pose.at_attention().points()
+const at_attention = from_pelvis(Pose.at_attention())
 const points_per_crossing = 12
 
 // He scores for how far he is from standing to attention, and for each pair of limbs that cross.
 pub fn score(pose: Pose) -> Int {
   var displacement = 0.0
-  for i, at in pose.points() { displacement += at.distance_to(at_attention[i]) }
+  for i, at in from_pelvis(pose) { displacement += at.distance_to(at_attention[i]) }
   (displacement / 16.0).to_int_clamped(0, 1000) + points_per_crossing * crossings(pose)
 }
+
+// Measuring from here gives him no credit for merely being low down.
+fn from_pelvis(pose: Pose) -> List<Point> { pose.points().map(at => at - pose.pelvis) }
 
 fn crossings(pose: Pose) -> Int {
   var count = 0
