@@ -33,6 +33,30 @@ body { display: grid; min-height: 100dvh; background: var(--ink) }
   p { margin: .1em 0 0; color: inherit; font-size: .95em }
 }
 
+.controls { display: flex; flex: 0 1 33em; gap: .4em }
+
+.controls button {
+  flex: 1;
+  flex-direction: column;
+  gap: .25em;
+  height: 3.7em;
+  min-height: 0;
+  padding: 0 .2em;
+  border: 0;
+  border-radius: .5em;
+  background: #a91613;
+  color: white;
+  font-size: 1em;
+  font-weight: 700;
+  line-height: 1;
+  white-space: nowrap;
+
+  svg { width: 1.4em; height: 1.4em }
+  &:hover { background: var(--ink) }
+  &:focus-visible { outline: .2em solid white }
+  &[aria-pressed="true"] { background: white; color: var(--red) }
+}
+
 .spread { display: grid; grid-template-columns: repeat(auto-fill, minmax(11em, 1fr)); gap: .6em }
 .spread > ol { display: contents; list-style: none }
 

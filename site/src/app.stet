@@ -1,3 +1,5 @@
+import widgets/dialog
+import ./controls { Controls }
 import ./gauge { Gauge }
 import ./panels { Slot }
 import ./rules/notice
@@ -6,16 +8,23 @@ import ./show
 import ./stage { Stage }
 
 view Page() {
-  <main class="safety-card light">
+  <main class="safety-card light" on.keydown={controls.press(event)}>
     <header>
       <hgroup>
         <h1>"In case of samba"</h1>
         <p>"Department of Traffic · Safety instructions · Do not remove from intersection"</p>
       </hgroup>
+      <Controls/>
     </header>
     <div class="spread">
       <div class="stage">
-        <p class="notice" role="status">{notice.of(show.parade)}</p>
+        <p class="notice" role="status">
+          if show.is_paused {
+            "The samba is paused. Press Play when it is safe to do so."
+          } else {
+            "{notice.of(show.parade)}"
+          }
+        </p>
         <Stage/>
       </div>
       <Gauge/>
@@ -23,5 +32,6 @@ view Page() {
         for procedure in Procedure.all { <Slot procedure={procedure}/> }
       </ol>
     </div>
+    <dialog.ConfirmDialog/>
   </main>
 }

@@ -1,4 +1,4 @@
-import test_tabs { becomes_true, css, wait }
+import test_tabs { becomes_true, css, open_blank_tab, wait }
 import ./helpers { filled_panels, open_page, orange, point_at_street, street_color }
 
 with test_tabs
@@ -6,7 +6,7 @@ with test_tabs
 test "he starts at his post in his own orange vest, with a blank card" {
   tab = open_page()
   wait(600ms)
-  expect street_color(tab, 330, 374) == orange
+  expect street_color(tab, 330, 370) == orange
   expect filled_panels(tab) == [] and tab.count(css(".hint")) == 12
   expect tab.texts(css(".tempo b")) == ["92", "136"]
 }
@@ -27,4 +27,82 @@ test "on the roundel he falls, gets up and unites the schools, which part when h
 
   point_at_street(tab, 250, 480)
   expect becomes_true(15s, () => tab.has_text(css(".notice"), "drifting apart"))
+}
+
+test "he trots to the pointer, where the whistle gets him his own vest back for a while" {
+  tab = open_page()
+  point_at_street(tab, 680, 560)
+  wait(6s)
+  tab.press("w")
+  wait(4600ms)
+  expect tab.has_text(css(".notice"), "Order is restored")
+  expect street_color(tab, 680, 395) == orange
+  wait(5s)
+  expect street_color(tab, 680, 395) != orange
+}
+
+test "the arrow keys lead him too" {
+  tab = open_page()
+  tab.click("Whistle")
+  tab.key_down("right")
+  for _ in 0..4 { tab.key_repeat("right") }
+  tab.key_up("right")
+  for key in ["up", "up", "down", "left"] { tab.press(key) }
+  wait(4s)
+  expect street_color(tab, 330.0 + 4.0 * 34.0, 370.0 - 34.0) == orange
+}
+
+test "pausing stops the parade, and playing carries on from there" {
+  tab = open_page()
+  tab.click("Pause")
+  tab.click("Whistle")
+  wait(5s)
+  expect filled_panels(tab) == [] and tab.has_text(css(".notice"), "paused")
+  tab.press("p")
+  wait(3s)
+  expect filled_panels(tab) == ["1"] and tab.is_visible("Pause")
+}
+
+test "someone who asks for less motion finds it paused" {
+  tab = open_blank_tab()
+  tab.set_reduced_motion(true)
+  tab.visit("/")
+  wait(100ms)
+  expect tab.is_visible("Play") and street_color(tab, 330, 370) == orange
+}
+
+test "time in another tab isn't made up afterward" {
+  tab = open_page()
+  wait(400ms)
+  tab.hide()
+  wait(10m)
+  tab.show()
+  wait(400ms)
+  expect filled_panels(tab) == []
+}
+
+test "a new card has to be confirmed, and then starts blank" {
+  tab = open_page()
+  wait(3s)
+  tab.click("New card")
+  tab.click("Cancel")
+  expect filled_panels(tab) == ["1"]
+  tab.click("New card")
+  tab.click("Start over")
+  expect filled_panels(tab) == []
+  wait(3s)
+  expect filled_panels(tab) == ["1"]
+}
+
+test "on a phone the card fits, and a finger leads him even after it's interrupted" {
+  tab = open_page()
+  tab.resize(360, 740, pixel_ratio: 3.0)
+  expect not tab.overflows_horizontally(css("html"))
+  tab.tap("Whistle")
+  width = tab.bounding_box(css("#street")).width
+  tab.finger_down(css("#street"), width * 0.3, width * 0.2)
+  tab.finger_move(css("#street"), width * 0.6, width * 0.5)
+  tab.cancel_touch()
+  wait(4600ms)
+  expect street_color(tab, 600, 335) == orange
 }

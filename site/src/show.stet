@@ -9,11 +9,24 @@ const longest_frame_seconds = 0.25
 
 pub var parade = Parade()
 pub var goal = post
+pub var is_paused = Window.matches_media("(prefers-reduced-motion: reduce)")
 var unspent_seconds = 0.0
 
 pub fn lead_to(place: Point) { @goal = Spot.nearest(place) }
 
+pub fn toggle_pause() { @is_paused = not @is_paused }
+
+pub fn blow_whistle() {
+  if not @is_paused { @parade.blow_whistle() }
+}
+
+pub fn start_over() {
+  @parade = Parade()
+  @goal = post
+}
+
 pub fn advance(seconds: F64) {
+  if @is_paused { return }
   @unspent_seconds += min(seconds, longest_frame_seconds)
   while @unspent_seconds >= tick_seconds {
     @unspent_seconds -= tick_seconds

@@ -13,7 +13,7 @@ pub view Stage() {
   <canvas
     id="street"
     role="img"
-    aria-label="A traffic warden between two samba schools"
+    aria-label="A traffic warden between two samba schools. Lead him with the pointer or the arrow keys."
     on.pointerdown={follow(event)}
     on.pointermove={follow(event)}
     on.mount={await animate(element)}

@@ -1,5 +1,5 @@
-// What's drawn over the street for an occasion: a viewfinder when a panel is taken, and a party
-// when the schools are in unison.
+// What's drawn over the street for an occasion: a viewfinder when a panel is taken, his whistle,
+// and a party when the schools are in unison.
 import math { pi }
 import ../rules/parade { Parade }
 import ../rules/point { Point, point, rising }
@@ -9,6 +9,7 @@ import ./colors { ink, livery, white }
 import ./pen { Pen }
 
 const viewfinder_ticks = 90
+const whistle_ticks = 110
 
 const party_colors: List<Text> = [
   livery(:parrot).main,
@@ -34,6 +35,16 @@ pub fn draw_viewfinder(pen: Pen, parade: Parade) {
     pen.disc(center - half, 19, white)
     pen.label("{procedure.number()}", center - half + point(0, 1), 22, ink)
   })
+}
+
+pub fn draw_whistle(pen: Pen, parade: Parade) {
+  if parade.ticks_since_whistle >= whistle_ticks { return }
+  head = parade.warden.feet() + parade.warden.pose.head
+  side = if head.x < street.middle.x { 1.0 } else { -1.0 }
+  bubble = head + point(side * 104.0, -34)
+  pen.polygon([head + point(side * 16.0, 12), bubble - point(0, 14), bubble + point(0, 20)], white)
+  pen.oval(bubble, 66, 27, white)
+  pen.label("PRRRT!", bubble, 25, ink)
 }
 
 // A rocket bursts on every beat, and lasts for three.

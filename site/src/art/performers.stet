@@ -11,14 +11,16 @@ const sides = [-1.0, 1.0]
 
 data Look { colors: Livery, skin: Text }
 
-pub fn draw(pen: Pen, performer: Performer, count: F64) {
+pub fn draw(pen: Pen, performer: Performer, count: F64, is_on_break: Bool) {
+  // During a break, the drummers freeze with their mallets in the air.
+  drum_count = if is_on_break { 0.5 } else { count }
   look = Look { colors: livery(performer.school), skin: skins[performer.number % skins.size] }
   pen.oval(performer.feet, 28, 6, shadow)
   pen.placed(
     performer.feet,
     () => match performer.role {
-      :lead_drummer => draw_lead_drummer(pen, look, count)
-      :drummer => draw_drummer(pen, look, count)
+      :lead_drummer => draw_lead_drummer(pen, look, drum_count)
+      :drummer => draw_drummer(pen, look, drum_count)
       :passista => draw_passista(pen, look, count)
       :baiana => draw_baiana(pen, look, count)
       :flag_bearer => draw_flag_bearer(pen, look, count)

@@ -42,6 +42,7 @@ pub fn draw(pen: Pen, parade: Parade, goal: Point) {
   // He is drawn over everyone, so that no pulse reaches him out of sight.
   for pulse in parade.pulses { rings.draw_burst(pen, pulse) }
   draw_warden(pen, parade.warden, glory)
+  flourishes.draw_whistle(pen, parade)
   flourishes.draw_viewfinder(pen, parade)
 }
 
@@ -49,7 +50,7 @@ fn draw_schools(pen: Pen, parade: Parade) {
   for school in School.all {
     members = troupe.members(school, F64(parade.ticks) * tick_seconds, parade.warden.feet())
     for performer in members.sorted_by(member => member.feet.y.to_int_clamped()) {
-      performers.draw(pen, performer, parade.rhythm.count(school))
+      performers.draw(pen, performer, parade.rhythm.count(school), parade.is_on_break())
     }
   }
 }

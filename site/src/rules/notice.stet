@@ -2,6 +2,10 @@
 import ./parade { Parade }
 
 pub fn of(parade: Parade) -> Text {
+  if parade.is_on_break() {
+    return "The drummers think that was a cue. Order is restored, briefly."
+  }
+
   if parade.rhythm.is_in_unison() {
     return "Both schools are now one samba. Traffic is flowing normally."
   }
@@ -15,8 +19,8 @@ pub fn of(parade: Parade) -> Text {
   }
 
   if parade.rhythm.percent_agreed() > 0 {
-    return "The tempos are drifting apart. Return him to the roundel."
+    return "The tempos are drifting apart. Return him to the circle."
   }
 
-  "Point at the road and the warden will follow. Stand him between the schools."
+  "Lead the warden with your pointer or the arrow keys. Try the circle in the middle."
 }

@@ -20,6 +20,8 @@ pub const post = Spot.nearest(point(330, 535))
 // Tempos that are at least this close can't pull him over.
 const safe_percent_agreed = 70
 
+const break_ticks = 5 * ticks_per_second
+
 pub type Parade {
   pub readonly ticks: Int = 0,
   pub readonly rhythm: Rhythm = Rhythm(),
@@ -27,6 +29,7 @@ pub type Parade {
   pub readonly warden: Warden = Warden(post),
   pub readonly traffic: Traffic = Traffic(),
   pub readonly card: Card = Card(),
+  pub readonly ticks_since_whistle: Int = break_ticks,
   glory_ticks: Int = 0,
 }
 
@@ -34,6 +37,13 @@ pub fn Parade.new() -> Parade { Parade {} }
 
 // How far the celebrations have got, from 0 to 1. They take a second to start, and to stop.
 pub fn Parade.glory(self) -> F64 { F64(@glory_ticks) / F64(ticks_per_second) }
+
+// The drummers take his whistle as the cue for a break, and keep count through it.
+pub fn Parade.blow_whistle(edit self) {
+  if not @is_on_break() { @ticks_since_whistle = 0 }
+}
+
+pub fn Parade.is_on_break(self) -> Bool { @ticks_since_whistle < break_ticks }
 
 pub fn Parade.link(self) -> Link {
   if not street.is_midway(@warden.feet()) { return :absent }
@@ -77,7 +87,9 @@ pub fn Parade.tick(edit self, goal: Spot) {
   claim every procedure: Procedure { @card.is_faithful(old @card, procedure, @snapshot()) }
 
   @ticks += 1
-  for beat in @rhythm.tick(@link()) { @pulses.push(Pulse(beat)) }
+  @ticks_since_whistle += 1
+  beats = @rhythm.tick(@link())
+  if not @is_on_break() { @pulses.append(beats.map(beat => Pulse(beat))) }
   @glory_ticks =
     (@glory_ticks + if @rhythm.is_in_unison() { 1 } else { -1 }).clamp(0, ticks_per_second)
   touches = spread(edit @pulses, @warden)

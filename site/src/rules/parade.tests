@@ -98,3 +98,15 @@ test "following the hints fills the card, with poses that he struck and the way 
     expect shot.run_up == [struck[shot.tick - 28], struck[shot.tick - 14]]
   }
 }
+
+test "the whistle stops the pulses, so he comes to a dead stop, and then it all starts again" {
+  var parade = Parade()
+  lead(edit parade, middle, 6)
+  parade.blow_whistle()
+  lead(edit parade, middle, 3)
+  parade.blow_whistle()
+  lead(edit parade, middle, 2)
+  expect parade.warden.pose == Pose.at_attention()
+  lead(edit parade, middle, 3)
+  expect parade.warden.nerves.is_shared()
+}

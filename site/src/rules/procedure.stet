@@ -17,7 +17,7 @@ pub table Procedure | caption: Str                                       | hint:
   nosing            | "Insert parrot into pineapple until it clicks."    | "Keep both floats coming."
   brace             | "Adopt the brace position. Continue to direct traffic." | "Let both schools pull until he gives."
   recover           | "Return warden to the upright position."           | "What goes down must get up."
-  unison            | "You are now the samba. No further action is needed." | "Keep him dancing on the roundel."
+  unison            | "You are now the samba. No further action is needed." | "Keep him dancing in the circle."
 }
 
 pub const procedure_count = 12

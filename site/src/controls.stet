@@ -1,0 +1,65 @@
+// The buttons in the card's header, and the keys.
+import icons { Icon }
+import widgets/dialog
+import widgets/shortcuts { Command }
+import ./rules/point { point }
+import ./show
+
+type Order = left | right | up | down | whistle | pause
+
+const key_step = 34.0
+
+const commands = [
+  Command { id: Order.left, label: "Lead him left", keys: "left" },
+  Command { id: Order.right, label: "Lead him right", keys: "right" },
+  Command { id: Order.up, label: "Lead him up", keys: "up" },
+  Command { id: Order.down, label: "Lead him down", keys: "down" },
+  Command { id: Order.whistle, label: "Whistle", keys: "w" },
+  Command { id: Order.pause, label: "Pause or play", keys: "p" },
+]
+
+var listener = shortcuts.Listener()
+
+pub fn press(key: KeyEvent) {
+  order = @listener.press(key, commands) else return
+  match order {
+    :left => nudge(-1, 0)
+    :right => nudge(1, 0)
+    :up => nudge(0, -1)
+    :down => nudge(0, 1)
+    :whistle => show.blow_whistle()
+    :pause => if not key.repeat { show.toggle_pause() }
+  }
+}
+
+fn nudge(x: F64, y: F64) { show.lead_to(show.goal.point() + point(x, y) * key_step) }
+
+action ask_to_start_over() {
+  skip if running
+
+  detail = "This card's panels will be lost."
+  if await dialog.confirm(
+    "Start a new card?",
+    detail: detail,
+    accept: "Start over",
+    is_destructive: true,
+  ) {
+    show.start_over()
+  }
+}
+
+pub view Controls() {
+  <div class="controls">
+    <button aria-keyshortcuts="w" on.click={show.blow_whistle()}>
+      <Icon name={icons.megaphone}/>"Whistle"
+    </button>
+    <button aria-keyshortcuts="p" on.click={show.toggle_pause()}>
+      if show.is_paused {
+        <Icon name={icons.play}/>"Play"
+      } else {
+        <Icon name={icons.pause}/>"Pause"
+      }
+    </button>
+    <button on.click={ask_to_start_over()}><Icon name={icons.rotate_ccw}/>"New card"</button>
+  </div>
+}
