@@ -73,6 +73,12 @@ body { display: grid; min-height: 100dvh; background: var(--ink) }
   grid-row: 1 / -1;
   grid-template: auto 1fr / 100%;
   gap: 0;
+  height: auto;
+  padding: 0;
+  color: inherit;
+  font: inherit;
+  white-space: normal;
+  cursor: zoom-in;
   overflow: hidden;
   border: .15em solid var(--ink);
   border-radius: .7em;
@@ -80,10 +86,12 @@ body { display: grid; min-height: 100dvh; background: var(--ink) }
   animation: stamp .55s cubic-bezier(.2, 1.3, .4, 1);
 }
 
+.print canvas { animation: flash .7s ease-out }
+.print:hover { box-shadow: 0 0 0 .25em var(--red) }
 .print canvas, .placeholder { width: 100%; aspect-ratio: 4 / 3 }
 .placeholder { display: grid; place-content: center; justify-items: center; gap: .6em; color: #75736a; font-size: .8em; letter-spacing: .08em; text-transform: uppercase }
 .placeholder svg { width: 3.4em; height: 3.4em; margin-top: 2em; color: #cfccbd }
-.caption, .hint { display: grid; align-items: center; min-height: 3em; padding: 0 .45em; text-align: center }
+.caption, .hint { display: grid; align-items: center; min-height: 3em; padding: 0 .45em; text-align: center; text-wrap: balance }
 .caption { font-size: .94em; font-weight: 700 }
 .revision { position: absolute; top: .5em; right: .6em; color: #4c6372; font-size: .8em; font-weight: 700 }
 
@@ -103,6 +111,10 @@ body { display: grid; min-height: 100dvh; background: var(--ink) }
 }
 
 .blank .numeral { background: #dedbcd; color: #5d5c66 }
+
+@keyframes flash {
+  from { opacity: 0; scale: 1.2 }
+}
 
 @keyframes stamp {
   from { scale: 1.35; rotate: -5deg; opacity: 0; box-shadow: 0 0 0 1em #ffc933 }
@@ -134,6 +146,27 @@ body { display: grid; min-height: 100dvh; background: var(--ink) }
 .accord-pineapple { background: var(--pineapple) }
 .agreed { grid-column: 1 / -1; font-weight: 700 }
 
+dialog.report[open] { display: grid; gap: 1.4rem; align-items: center; width: min(62rem, 94vw); max-width: none; padding: 1.2rem; background: var(--paper); color: var(--ink); font-size: 15px; line-height: 1.3 }
+.report canvas { width: 100%; border-radius: .6rem; outline: 2px solid var(--ink) }
+
+.account {
+  display: grid;
+  gap: .9rem;
+
+  > * { margin: 0 }
+  h2 { font-size: 1.6rem; font-weight: 800; line-height: 1.1 }
+  ul { display: grid; gap: .6rem; padding: 0 }
+  li { display: grid; margin: 0; padding-left: .7rem; border-left: .4rem solid #8494b8 }
+  b::first-letter { text-transform: uppercase }
+  .by-parrot { border-color: var(--parrot) }
+  .by-pineapple { border-color: var(--pineapple) }
+  .reference { color: var(--red); font-size: .8rem; font-weight: 700; letter-spacing: .06em; text-transform: uppercase }
+}
+
+@media (min-width: 700px) {
+  dialog.report[open] { grid-template-columns: 3fr 2fr; row-gap: 0 }
+}
+
 /* With room, the whole card scales to fit the window, and the panels run round the street. */
 @media (min-width: 900px) and (min-height: 560px) {
   .safety-card {
@@ -157,5 +190,5 @@ body { display: grid; min-height: 100dvh; background: var(--ink) }
 }
 
 @media (prefers-reduced-motion: reduce) {
-  .print { animation: none }
+  .print, .print canvas { animation: none }
 }

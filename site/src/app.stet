@@ -2,6 +2,7 @@ import widgets/dialog
 import ./controls { Controls }
 import ./gauge { Gauge }
 import ./panels { Slot }
+import ./report { Report }
 import ./rules/notice
 import ./rules/procedure { Procedure }
 import ./show
@@ -32,6 +33,9 @@ view Page() {
         for procedure in Procedure.all { <Slot procedure={procedure}/> }
       </ol>
     </div>
+    if show.open_report is some(procedure) and show.parade.card.panel(procedure) is some(panel) {
+      <Report procedure={procedure} shot={panel.shot} on.close={show.read_report(none)}/>
+    }
     <dialog.ConfirmDialog/>
   </main>
 }

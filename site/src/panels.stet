@@ -13,8 +13,9 @@ pub view Slot(procedure: Procedure) {
 
   <li class="panel" class.blank={@revision is none}>
     if @revision is some(revision) {
-      <div class="print" key={revision}>
+      <button class="print" aria-haspopup="dialog" on.click={show.read_report(procedure)}>
         <canvas
+          key={revision}
           width="480"
           height="360"
           aria-hidden="true"
@@ -22,7 +23,7 @@ pub view Slot(procedure: Procedure) {
         ></canvas>
         <span class="caption">{procedure.caption}</span>
         if revision > 1 { <span class="revision">"Rev. {revision}"</span> }
-      </div>
+      </button>
     } else {
       <div class="placeholder"><Icon name={icons.camera}/>"Awaiting incident"</div>
       <span class="hint">{procedure.hint}</span>

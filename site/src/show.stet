@@ -1,6 +1,7 @@
 // The page's state: the parade, where the warden is being led, and the clock that drives them.
 import ./rules/parade { Parade, post }
 import ./rules/point { Point }
+import ./rules/procedure { Procedure }
 import ./rules/ticks { tick_seconds }
 import ./rules/trot { Spot }
 
@@ -10,14 +11,21 @@ const longest_frame_seconds = 0.25
 pub var parade = Parade()
 pub var goal = post
 pub var is_paused = Window.matches_media("(prefers-reduced-motion: reduce)")
+
+// The parade waits while a panel's report is open.
+pub var open_report: Procedure? = none
 var unspent_seconds = 0.0
+
+pub live is_running = not @is_paused and @open_report is none
+
+pub fn read_report(procedure: Procedure?) { @open_report = procedure }
 
 pub fn lead_to(place: Point) { @goal = Spot.nearest(place) }
 
 pub fn toggle_pause() { @is_paused = not @is_paused }
 
 pub fn blow_whistle() {
-  if not @is_paused { @parade.blow_whistle() }
+  if @is_running { @parade.blow_whistle() }
 }
 
 pub fn start_over() {
@@ -26,7 +34,7 @@ pub fn start_over() {
 }
 
 pub fn advance(seconds: F64) {
-  if @is_paused { return }
+  if not @is_running { return }
   @unspent_seconds += min(seconds, longest_frame_seconds)
   while @unspent_seconds >= tick_seconds {
     @unspent_seconds -= tick_seconds

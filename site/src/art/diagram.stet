@@ -1,5 +1,4 @@
 // The picture in a panel: a frozen pose, in the manner of an airline safety card.
-import ../rules/arrows { Arrow }
 import ../rules/point { Point, point }
 import ../rules/procedure { Procedure }
 import ../rules/school { School }
@@ -10,7 +9,6 @@ import ./figure
 import ./floats
 import ./flourishes
 import ./pen { Pen }
-import ../rules/pose { Pose }
 
 pub const width = 200.0
 pub const height = 150.0
@@ -18,7 +16,7 @@ const ground = 138.0
 const wall = "#dcebf2"
 
 // Where his feet go in the picture, and how large he is.
-data Framing { feet: Point, scale: F64 }
+pub data Framing { feet: Point, scale: F64 }
 
 pub fn draw(pen: Pen, procedure: Procedure, shot: Snapshot) {
   pen.box(point(0, 0), width, height, if procedure == :unison { "#ffeeb3" } else { wall })
@@ -29,18 +27,19 @@ pub fn draw(pen: Pen, procedure: Procedure, shot: Snapshot) {
     else => draw_sound_waves(pen, shot)
   }
 
-  arrows = arrow_art.laid_out(shot)
-  room = if procedure == :nosing { point(68, 56) } else { point(width, ground) }
-  Framing { feet, scale } = framing(shot.pose, arrows, room)
+  Framing { feet, scale } = framing(procedure, shot)
   pen.placed(feet, () => {
     if procedure == :unison { flourishes.draw_regalia(pen, shot.pose, 0.75) }
     figure.draw(pen, shot.pose, shot.nerves)
-    for arrow in arrows { arrow_art.draw(pen, arrow) }
+    for arrow in arrow_art.laid_out(shot) { arrow_art.draw(pen, arrow) }
   }, scale: scale)
 }
 
-// Fits the whole pose and its arrows into this much of the picture's bottom left.
-fn framing(pose: Pose, arrows: [Arrow], room: Point) -> Framing {
+// Fits the whole pose and its arrows into the picture, or into the inset of a collision.
+pub fn framing(procedure: Procedure, shot: Snapshot) -> Framing {
+  room = if procedure == :nosing { point(68, 56) } else { point(width, ground) }
+  pose = shot.pose
+  arrows = arrow_art.laid_out(shot)
   plume = pose.chest.toward(pose.head, 2.0)
   var left = 0.0, right = 0.0, top = 0.0
   for at in pose.points()

@@ -1,0 +1,51 @@
+import test_tabs { css, wait }
+import ./helpers { filled_panels, green, open_page, orange }
+import ./rules/parade { Parade, post }
+
+with test_tabs
+
+// What the card holds after the warden has been left at his post for this long.
+fn expected_shot(procedure: Procedure, seconds: Int) -> Snapshot {
+  var parade = Parade()
+  for _ in 0..seconds * 120 { parade.tick(post) }
+  parade.card.panel(procedure)?.shot else panic("the panel is blank")
+}
+
+test "a panel and its report show the pose that he struck, in the colors that he wore" {
+  tab = open_page()
+  tab.resize(1920, 1200)
+  wait(8s)
+  first = expected_shot(:first_contact, 8)
+  second = expected_shot(:all_parrot, 8)
+  for (procedure, shot, vest) in [
+    (Procedure.first_contact, first, orange),
+    (Procedure.all_parrot, second, green),
+  ] {
+    framing = diagram.framing(procedure, shot)
+    on_vest = framing.feet + shot.pose.chest.toward(shot.pose.waist, 0.5) * framing.scale
+    panel = ".panel:nth-child({procedure.number()})"
+    tab.click(css("{panel} button"))
+    for canvas in [css(".report canvas"), css("{panel} canvas")] {
+      at = on_vest * (tab.bounding_box(canvas).width / diagram.width)
+      expect tab.color_at(canvas, at.x, at.y) == vest
+    }
+
+    tab.press("escape")
+  }
+}
+
+test "a report traces the first twitch to the first pulse, and the parade waits while it's read" {
+  tab = open_page()
+  wait(3s)
+  tab.click(css(".print"))
+  expect tab.texts(css(".report .by-parrot b")) == ["Left forearm"]
+  expect tab.texts(css(".report li span"))
+    == ["Still on duty.", "Parrot pulse no. 1, which entered by the left hand."]
+  expect tab.texts(css(".floats"))
+    == ["The parrot was waiting. The pineapple was waiting. The warden was calm."]
+  wait(6s)
+  tab.click("Return to the intersection")
+  expect filled_panels(tab) == ["1"]
+  wait(6s)
+  expect filled_panels(tab).has("2")
+}
