@@ -106,3 +106,15 @@ test "on a phone the card fits, and a finger leads him even after it's interrupt
   wait(4600ms)
   expect street_color(tab, 600, 335) == orange
 }
+
+test "sound is off until it's asked for, and the parade carries on with it" {
+  tab = open_page()
+  expect tab.attribute("Sound", "aria-pressed") == "false"
+  tab.click("Sound")
+  expect tab.attribute("Sound", "aria-pressed") == "true"
+  expect becomes_true(30s, () => filled_panels(tab).has("9"))
+  tab.click("Whistle")
+  expect tab.has_text(css(".notice"), "Order is restored")
+  tab.click("Sound")
+  expect tab.attribute("Sound", "aria-pressed") == "false"
+}

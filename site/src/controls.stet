@@ -4,6 +4,7 @@ import widgets/dialog
 import widgets/shortcuts { Command }
 import ./rules/point { point }
 import ./show
+import ./sound
 
 type Order = left | right | up | down | whistle | pause
 
@@ -50,6 +51,9 @@ action ask_to_start_over() {
 
 pub view Controls() {
   <div class="controls">
+    <button aria-pressed={sound.is_on} on.click={sound.toggle()}>
+      <Icon name={if sound.is_on { icons.volume_2 } else { icons.volume_x }}/>"Sound"
+    </button>
     <button aria-keyshortcuts="w" on.click={show.blow_whistle()}>
       <Icon name={icons.megaphone}/>"Whistle"
     </button>

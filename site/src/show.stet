@@ -4,6 +4,7 @@ import ./rules/point { Point }
 import ./rules/procedure { Procedure }
 import ./rules/ticks { tick_seconds }
 import ./rules/trot { Spot }
+import ./sound
 
 // A hidden tab gets no frames, so a long gap counts as a short one.
 const longest_frame_seconds = 0.25
@@ -25,7 +26,9 @@ pub fn lead_to(place: Point) { @goal = Spot.nearest(place) }
 pub fn toggle_pause() { @is_paused = not @is_paused }
 
 pub fn blow_whistle() {
-  if @is_running { @parade.blow_whistle() }
+  if not @is_running or @parade.is_on_break() { return }
+  @parade.blow_whistle()
+  sound.whistle()
 }
 
 pub fn start_over() {
@@ -35,9 +38,13 @@ pub fn start_over() {
 
 pub fn advance(seconds: F64) {
   if not @is_running { return }
+  rhythm_before = copy @parade.rhythm
   @unspent_seconds += min(seconds, longest_frame_seconds)
   while @unspent_seconds >= tick_seconds {
     @unspent_seconds -= tick_seconds
     @parade.tick(@goal)
+    if @parade.traffic.ticks_since_bump == 0 { sound.squawk() }
   }
+
+  if not @parade.is_on_break() { sound.drum(rhythm_before, @parade.rhythm) }
 }
