@@ -1,4 +1,6 @@
 import widgets/dialog
+import widgets/toasts
+import ./art/poster { small_print }
 import ./controls { Controls }
 import ./gauge { Gauge }
 import ./panels { Slot }
@@ -13,7 +15,7 @@ view Page() {
     <header>
       <hgroup>
         <h1>"In case of samba"</h1>
-        <p>"Department of Traffic · Safety instructions · Do not remove from intersection"</p>
+        <p>{small_print}</p>
       </hgroup>
       <Controls/>
     </header>
@@ -37,5 +39,6 @@ view Page() {
       <Report procedure={procedure} shot={panel.shot} on.close={show.read_report(none)}/>
     }
     <dialog.ConfirmDialog/>
+    <toasts.ToastList/>
   </main>
 }

@@ -1,7 +1,11 @@
 // The buttons in the card's header, and the keys.
+import browser
 import icons { Icon }
 import widgets/dialog
 import widgets/shortcuts { Command }
+import widgets/toasts
+import ./art/pen { Pen }
+import ./art/poster
 import ./rules/point { point }
 import ./show
 import ./sound
@@ -49,6 +53,19 @@ action ask_to_start_over() {
   }
 }
 
+action save_card() {
+  skip if running
+
+  canvas = document.create_element("canvas")
+  canvas.width = poster.width * 3.0
+  canvas.height = poster.height * 3.0
+  if Pen.on(canvas, poster.width) is some(pen) { poster.draw(pen, show.parade.card) }
+  match await canvas.blob("image/png") {
+    some(picture) => Files.download(File([picture], "in-case-of-samba.png"))
+    none => toasts.show("This browser couldn't make the picture.", kind: :error)
+  }
+}
+
 pub view Controls() {
   <div class="controls">
     <button aria-pressed={sound.is_on} on.click={sound.toggle()}>
@@ -64,6 +81,7 @@ pub view Controls() {
         <Icon name={icons.pause}/>"Pause"
       }
     </button>
+    <button on.click={save_card()}><Icon name={icons.download}/>"Save card"</button>
     <button on.click={ask_to_start_over()}><Icon name={icons.rotate_ccw}/>"New card"</button>
   </div>
 }

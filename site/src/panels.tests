@@ -1,4 +1,4 @@
-import test_tabs { css, wait }
+import test_tabs { becomes_true, css, wait }
 import ./helpers { filled_panels, green, open_page, orange }
 import ./rules/parade { Parade, post }
 
@@ -48,4 +48,18 @@ test "a report traces the first twitch to the first pulse, and the parade waits 
   expect filled_panels(tab) == ["1"]
   wait(6s)
   expect filled_panels(tab).has("2")
+}
+
+test "the card is saved as a picture, with whatever panels it has so far" {
+  tab = open_page()
+  tab.click("Pause")
+  tab.click("Save card")
+  expect becomes_true(10s, () => tab.downloads().size == 1)
+  tab.click("Play")
+  wait(8s)
+  tab.click("Save card")
+  expect becomes_true(10s, () => tab.downloads().size == 2)
+  files = tab.downloads()
+  expect files.all(file => file.name == "in-case-of-samba.png" and file.body[1..4] == "PNG".bytes)
+  expect files[1].body.size > files[0].body.size
 }

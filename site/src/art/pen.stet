@@ -39,6 +39,15 @@ pub fn Pen.faded(self, opacity: F64, draw: fn()) {
   @context.restore()
 }
 
+pub fn Pen.clipped(self, width: F64, height: F64, draw: fn()) {
+  @context.save()
+  @context.begin_path()
+  @context.rect(0, 0, width, height)
+  @context.clip()
+  draw()
+  @context.restore()
+}
+
 pub fn Pen.disc(self, at: Point, radius: F64, color: Str) { @oval(at, radius, radius, color) }
 
 pub fn Pen.oval(self, at: Point, across: F64, down: F64, color: Str, turn: F64 = 0.0) {
@@ -111,10 +120,10 @@ pub fn Pen.shape(self, path: Str, color: Str) {
   @context.fill(Path2D(path))
 }
 
-// Writes bold text that's centered on `at`, or starts there.
-pub fn Pen.label(self, text: Str, at: Point, size: F64, color: Str, is_centered: Bool = true) {
+// Writes bold text that's centered on `at`.
+pub fn Pen.label(self, text: Str, at: Point, size: F64, color: Str) {
   @context.font = "700 {size}px 'Helvetica Neue', Helvetica, Arial, sans-serif"
-  @context.text_align = if is_centered { :center } else { :left }
+  @context.text_align = :center
   @context.text_baseline = :middle
   @context.fill_style = color
   @context.fill_text(text, at.x, at.y)
