@@ -33,7 +33,7 @@ body { display: grid; min-height: 100dvh; background: var(--ink) }
   p { margin: .1em 0 0; color: inherit; font-size: .95em }
 }
 
-.controls { display: flex; flex: 0 1 33em; gap: .4em }
+.controls { display: flex; flex: 1 1 33em; gap: .4em }
 
 .controls button {
   flex: 1;
@@ -91,9 +91,9 @@ body { display: grid; min-height: 100dvh; background: var(--ink) }
 .print canvas, .placeholder { width: 100%; aspect-ratio: 4 / 3 }
 .placeholder { display: grid; place-content: center; justify-items: center; gap: .6em; color: #75736a; font-size: .8em; letter-spacing: .08em; text-transform: uppercase }
 .placeholder svg { width: 3.4em; height: 3.4em; margin-top: 2em; color: #cfccbd }
-.caption, .hint { display: grid; align-items: center; min-height: 3em; padding: 0 .45em; text-align: center; text-wrap: balance }
+.caption, .hint { display: grid; align-items: center; min-height: 3em; padding: .3em .45em; text-align: center; text-wrap: balance }
 .caption { font-size: .94em; font-weight: 700 }
-.revision { position: absolute; top: .5em; right: .6em; color: #4c6372; font-size: .8em; font-weight: 700 }
+.revision { position: absolute; top: .5em; right: .6em; padding: .15em .45em; border-radius: 1em; background: white; color: #4c6372; font-size: .8em; font-weight: 700 }
 
 .numeral {
   position: absolute;
@@ -180,6 +180,7 @@ dialog.report[open] { display: grid; gap: 1.4rem; align-items: center; width: mi
 
   .spread { grid-template: repeat(4, 14.55em) / repeat(7, minmax(0, 1fr)) }
   .stage { display: grid; grid-area: 1 / 2 / 4 / 7; grid-template: minmax(0, 1fr) auto / 100% }
+  .controls { flex-grow: 0 }
   .notice { height: auto }
   .gauge { grid-area: 4 / 4 }
   .panel:nth-child(2) { grid-area: 2 / 1 }

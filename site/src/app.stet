@@ -5,10 +5,12 @@ import ./controls { Controls }
 import ./gauge { Gauge }
 import ./panels { Slot }
 import ./report { Report }
-import ./rules/notice
+import ./rules/notice { Notice }
 import ./rules/procedure { Procedure }
 import ./show
 import ./stage { Stage }
+
+live notice = if show.is_paused { Notice.paused } else { Notice.about(show.parade) }
 
 view Page() {
   <main class="safety-card light" on.keydown={controls.press(event)}>
@@ -21,13 +23,7 @@ view Page() {
     </header>
     <div class="spread">
       <div class="stage">
-        <p class="notice" role="status">
-          if show.is_paused {
-            "The samba is paused. Press Play when it is safe to do so."
-          } else {
-            "{notice.of(show.parade)}"
-          }
-        </p>
+        <p class="notice" role="status">{@notice.words}</p>
         <Stage/>
       </div>
       <Gauge/>

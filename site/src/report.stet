@@ -13,7 +13,10 @@ pub view Report(procedure: Procedure, shot: Snapshot, on.close) {
     <canvas
       width="1200"
       height="900"
-      aria-hidden="true"
+      role="img"
+      aria-label="The warden's pose"
+      tabindex="-1"
+      autofocus
       on.mount={panels.paint(element, procedure, shot)}
     ></canvas>
     <div class="account">

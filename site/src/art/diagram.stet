@@ -40,7 +40,7 @@ pub fn framing(procedure: Procedure, shot: Snapshot) -> Framing {
   room = if procedure == :nosing { point(68, 56) } else { point(width, ground) }
   pose = shot.pose
   arrows = arrow_art.laid_out(shot)
-  plume = pose.chest.toward(pose.head, 2.0)
+  plume = pose.chest.toward(pose.head, if procedure == :unison { 2.6 } else { 2.0 })
   var left = 0.0, right = 0.0, top = 0.0
   for at in pose.points()
       + [plume]

@@ -1,10 +1,13 @@
 import ./anatomy { Limb, Part, part_count }
+import ./parade { Parade }
 import ./point { point }
 import ./pose { Pose }
 import ./pulse { Pulse, Touch }
 import ./rhythm { Beat }
 import ./school { School }
 import ./street
+import ./ticks { ticks_per_second }
+import ./trot { Spot }
 
 // He stands to attention, apart from these joints.
 pub fn posed(bends: [(Part, F64)], topple: F64 = 0.0) -> Pose {
@@ -23,4 +26,8 @@ pub fn touch_on(limb: Limb, school: School, distance: F64 = 300.0, number: Int =
   }
 
   panic("the limb is out of range")
+}
+
+pub fn lead(edit parade: Parade, goal: Spot, seconds: Int) {
+  for _ in 0..seconds * ticks_per_second { parade.tick(goal) }
 }

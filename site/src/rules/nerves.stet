@@ -57,7 +57,17 @@ spec fn Nerves.is_held_by(self, part: Part, touch: Touch) -> Bool {
   @hold_on(part) is some(hold) and identical(hold.touch, touch)
 }
 
+// Whether a touch is anywhere in him, either on its way or holding a part.
+pub spec fn Nerves.carries(self, touch: Touch) -> Bool {
+  (any tremor in @tremors { identical(tremor.touch, touch) })
+    or (any part: Part { @is_held_by(part, touch) })
+}
+
 pub fn Nerves.tick(edit self) {
+  claim every touch: Touch {
+    if @carries(touch) { (old self).carries(touch) }
+  }
+
   // A part is taken only by a pulse that he has felt, just as that pulse gets there from its limb.
   claim every part: Part {
     if @hold_on(part) is some(hold) {

@@ -2,7 +2,7 @@
 import ./card { Card }
 import ./point { point }
 import ./procedure { Procedure }
-import ./pulse { Pulse, Touch }
+import ./pulse { Pulse, Tips, Touch }
 import ./rhythm { Link, Rhythm }
 import ./school { School }
 import ./signal { Signal }
@@ -74,6 +74,13 @@ pub fn Parade.tick(edit self, goal: Spot) {
     @warden.balance.ticks_until_up == old @warden.balance.ticks_until_up - 1
   }
 
+  // Anything new in his nerves is from a ring that lay on that hand or foot in this very tick.
+  claim every touch: Touch {
+    if @warden.nerves.carries(touch) {
+      (old @warden.nerves).carries(touch) or touch.is_on(old @warden.tips())
+    }
+  }
+
   // The tempos drift together through him, and in no other way.
   claim (@rhythm.tempo_gap() < old @rhythm.tempo_gap())
     == (old @link() == :dancing_midway and old @rhythm.tempo_gap() > 0)
@@ -92,14 +99,15 @@ pub fn Parade.tick(edit self, goal: Spot) {
   if not @is_on_break() { @pulses.append(beats.map(beat => Pulse(beat))) }
   @glory_ticks =
     (@glory_ticks + if @rhythm.is_in_unison() { 1 } else { -1 }).clamp(0, ticks_per_second)
-  touches = spread(edit @pulses, @warden)
+  touches = spread(edit @pulses, @warden.tips())
   @warden.tick(goal, touches, @rhythm.percent_agreed() < safe_percent_agreed)
   @traffic.tick(Signal.seen(@warden.pose, :parrot), Signal.seen(@warden.pose, :pineapple))
   @card.watch(@snapshot())
 }
 
-fn spread(edit pulses: List<Pulse>, warden: Warden) -> List<Touch> {
-  tips = warden.tips()
+fn spread(edit pulses: List<Pulse>, tips: Tips) -> List<Touch> {
+  claim every touch in result { touch.is_on(tips) }
+
   var touches = List<Touch>()
   for edit pulse in pulses {
     if pulse.spread(tips) is some(touch) { touches.push(touch) }

@@ -1,11 +1,8 @@
 import ./anatomy { Part }
+import ./helpers { lead }
 import ./pose { Pose }
 
 const middle = Spot.nearest(street.middle)
-
-fn lead(edit parade: Parade, goal: Spot, seconds: Int) {
-  for _ in 0..seconds * ticks_per_second { parade.tick(goal) }
-}
 
 test "he doesn't move a muscle until the first ring reaches him, and then it's one forearm" {
   var parade = Parade()

@@ -30,7 +30,7 @@ pub fn Procedure.is_fleeting(self) -> Bool { self is :nosing | :brace | :recover
 
 pub fn Procedure.is_shown_by(self, shot: Snapshot) -> Bool {
   nerves = shot.nerves
-  if shot.stance != :upright and not @is_fleeting() { return false }
+  if shot.stance != :upright and self is not :brace | :recover { return false }
   match self {
     :first_contact => 1 <= nerves.count_held(:parrot) + nerves.count_held(:pineapple) <= 2
     :all_parrot => nerves.count_held(:parrot) == part_count
@@ -42,7 +42,7 @@ pub fn Procedure.is_shown_by(self, shot: Snapshot) -> Bool {
     :send_back => are_both_told(shot, :back_up)
     :nosing => shot.traffic.is_nosing
     :brace => shot.stance == :lying
-    :recover => shot.stance == :rising and 25.0 < shot.topple < 50.0
+    :recover => shot.stance == :rising and 20.0 < shot.topple < 40.0
     :unison => shot.is_in_unison and nerves.is_shared()
   }
 }

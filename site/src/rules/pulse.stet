@@ -24,6 +24,8 @@ pub type Touch {
 }
   claim is_on_ring(distance_from_drums(@beat, @at), @radius)
 
+pub spec fn Touch.is_on(self, tips: Tips) -> Bool { identical(@at, tips[Int(@limb)]) }
+
 fn distance_from_drums(beat: Beat, at: Point) -> F64 {
   street.drums_of(beat.school).distance_to(at)
 }
@@ -39,10 +41,7 @@ pub fn Pulse.is_visible(self) -> Bool { @radius < range }
 // Grows the ring by a tick. It touches him once at most, on whichever hand or foot is nearest.
 pub fn Pulse.spread(edit self, tips: Tips) -> Touch? {
   claim if result is some(touch) {
-    touch.beat == @beat
-      and identical(touch.at, tips[Int(touch.limb)])
-      and identical(touch.radius, @radius)
-      and @is_visible()
+    touch.beat == @beat and touch.is_on(tips) and identical(touch.radius, @radius) and @is_visible()
   }
 
   claim if result is some(touch) {

@@ -23,6 +23,10 @@ pub fn Spot.nearest(to: Point) -> Spot {
 
 pub fn Spot.point(self) -> Point { point(F64(@x), F64(@y)) / F64(per_unit) }
 
+pub fn Spot.offset_from(self, other: Spot) -> Point {
+  point(F64(@x - other.x), F64(@y - other.y)) / F64(per_unit)
+}
+
 pub fn Spot.gap(self, other: Spot) -> Int { (other.x - @x).abs() + (other.y - @y).abs() }
 
 pub fn Spot.step_toward(self, goal: Spot) -> Spot {

@@ -1,6 +1,6 @@
 // The whole warden: where he is, who holds what, and the pose that results.
 import math { tau }
-import ./anatomy { Limb }
+import ./anatomy { Limb, Part }
 import ./balance { Balance, Pull }
 import ./joints { Joints }
 import ./nerves { Nerves }
@@ -45,9 +45,23 @@ pub fn Warden.tick(edit self, goal: Spot, touches: [Touch], do_tempos_clash: Boo
     @balance.ticks_until_up == old @balance.ticks_until_up - 1
   }
 
-  before = @feet()
+  // Nothing gets into him but the touches that he's given.
+  claim every touch: Touch {
+    if @nerves.carries(touch) {
+      (old @nerves).carries(touch) or any given in touches { identical(given, touch) }
+    }
+  }
+
+  // While he stands still, a joint that no school holds doesn't start to move.
+  claim every part: Part {
+    if old @spot == goal and (old @joints).is_at_rest(part) and @nerves.hold_on(part) is none {
+      @joints.is_at_rest(part)
+    }
+  }
+
+  before = @spot
   @spot = @spot.step_toward(goal)
-  step = @feet() - before
+  step = @spot.offset_from(before)
   @distance_trotted += step.length()
 
   for touch in touches { @nerves.feel(touch) }
