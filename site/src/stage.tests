@@ -1,0 +1,62 @@
+import test_tabs { TestColor, css, wait }
+import ./helpers { green, open_page, point_at_street, street_color }
+import ./rules/parade { Parade }
+import ./rules/school { School }
+import ./rules/signal { Signal }
+import ./rules/trot { Spot }
+
+with test_tabs
+
+table sign_color(signal: Signal) -> TestColor {
+  :advance => TestColor { r: 17, g: 138, b: 67, a: 255 }
+  :wait    => TestColor { r: 25, g: 26, b: 56, a: 255 }
+  :back_up => TestColor { r: 221, g: 42, b: 38, a: 255 }
+}
+
+// A passing ring tints a sign, so this finds the one that it's most like.
+fn read_sign(seen: TestColor) -> Signal? {
+  Signal.all.min_by(signal => {
+    color = sign_color(signal)
+    (color.r - seen.r).abs() + (color.g - seen.g).abs() + (color.b - seen.b).abs()
+  })
+}
+
+test "the gloves, floats, signs and tempos on the screen are those that the rules give" {
+  tab = open_page()
+  tab.press("p")
+  point_at_street(tab, 500, 570)
+  wait(1s)
+  tab.press("p")
+
+  var parade = Parade()
+  for _ in 0..8 {
+    wait(1s)
+    for _ in 0..120 { parade.tick(Spot.nearest(point(500, 570))) }
+    for school in School.all {
+      sign = street_color(tab, parade.traffic.position(school) + 15.0 * school.facing, 280)
+      expect read_sign(sign) == parade.traffic.truck(school).signal
+      glove = parade.warden.tips()[Int(signal.arm_watched_by(school))]
+      expect street_color(tab, glove.x, glove.y) == TestColor { r: 255, g: 255, b: 255, a: 255 }
+    }
+  }
+
+  expect tab.texts(css(".tempo b"))
+    == School.all.map(school => "{parade.rhythm.beats_a_minute(school)}")
+}
+
+test "the first ring can be seen on its way to him" {
+  tab = open_page()
+  tab.press("p")
+  wait(1s)
+  expect street_color(tab, 210, 335) != green
+  tab.press("p")
+
+  // The first Parrot beat is at tick 79, so after 120 ticks its ring has grown by 2.5 for 42.
+  wait(1s)
+  expect street_color(tab, 210, 335) == green
+}
+
+test "random clicks and keys break nothing" {
+  set_time_limit(120s)
+  open_page().run_random_steps(30)
+}
