@@ -1,21 +1,19 @@
-import ./helpers { touch_on }
-import ./nerves { Nerves }
 import ./parade { Parade }
+import ./traffic { Traffic }
 
-// A moment in which one school holds one forearm.
-fn first_contact(tick: Int, tangle: Int) -> Snapshot {
-  var nerves = Nerves()
-  nerves.feel(touch_on(:left_arm, :parrot))
-  nerves.tick()
-  Snapshot { ..Parade().snapshot(), tick, tangle, nerves }
+// A moment in which he waves both floats on.
+fn waving(tick: Int, tangle: Int) -> Snapshot {
+  var traffic = Traffic()
+  traffic.tick(:advance, :advance)
+  Snapshot { ..Parade().snapshot(), tick, tangle, traffic }
 }
 
 fn fling(edit card: Card, tick: Int, peak: Int) {
-  for i, tangle in [0, peak - 5, peak, peak - 1, 0] { card.watch(first_contact(tick + i, tangle)) }
+  for i, tangle in [0, peak - 5, peak, peak - 1, 0] { card.watch(waving(tick + i, tangle)) }
 }
 
 fn kept(card: Card) -> (Int, Int)? {
-  panel = try card.panel(:first_contact)
+  panel = try card.panel(:wave_on)
   (panel.shot.tick, panel.revision)
 }
 
@@ -35,6 +33,6 @@ test "the camera rests between pictures, but never misses his first fall" {
   fling(edit card, 0, 30)
   fling(edit card, 100, 90)
   expect kept(card) == (3, 1)
-  card.watch(Snapshot { ..first_contact(110, 0), stance: :lying })
+  card.watch(Snapshot { ..waving(110, 0), stance: :lying })
   expect card.latest == :brace
 }

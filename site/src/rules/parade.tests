@@ -107,3 +107,15 @@ test "the whistle stops the pulses, so he comes to a dead stop, and then it all 
   lead(edit parade, middle, 3)
   expect parade.warden.nerves.is_shared()
 }
+
+test "wherever he runs at the start, his first contact is recorded" (goal: Spot) {
+  var parade = Parade()
+  lead(edit parade, goal, 5)
+  expect parade.card.panel(:first_contact) is not none
+}
+
+test "his first contact is recorded even if his tangle has no peak before he's taken over" {
+  var parade = Parade()
+  lead(edit parade, Spot { x: 8362, y: 7400 }, 5)
+  expect parade.card.panel(:first_contact) is not none
+}

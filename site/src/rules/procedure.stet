@@ -1,5 +1,5 @@
 // The card's twelve procedures, and what has to be happening for a pose to illustrate each.
-import ./anatomy { part_count }
+import ./anatomy { Part, part_count }
 import ./school { School }
 import ./signal { Signal }
 import ./snapshot { Snapshot }
@@ -20,19 +20,21 @@ pub table Procedure | caption: Str                                       | hint:
   unison            | "You are now the samba. No further action is needed." | "Keep him dancing in the circle."
 }
 
+const fling_ticks = 24
+
 pub const procedure_count = 12
 expect Procedure.all.size == procedure_count
 
 pub fn Procedure.number(self) -> Int { Int(self) + 1 }
 
 // These may be over before the camera is ready, so their first picture doesn't wait for it.
-pub fn Procedure.is_fleeting(self) -> Bool { self is :nosing | :brace | :recover }
+pub fn Procedure.is_fleeting(self) -> Bool { self is :first_contact | :nosing | :brace | :recover }
 
 pub fn Procedure.is_shown_by(self, shot: Snapshot) -> Bool {
   nerves = shot.nerves
   if shot.stance != :upright and self is not :brace | :recover { return false }
   match self {
-    :first_contact => 1 <= nerves.count_held(:parrot) + nerves.count_held(:pineapple) <= 2
+    :first_contact => is_just_starting(shot)
     :all_parrot => nerves.count_held(:parrot) == part_count
     :all_pineapple => nerves.count_held(:pineapple) == part_count
     :split_waist => nerves.is_split(:hips, :shoulders)
@@ -45,6 +47,12 @@ pub fn Procedure.is_shown_by(self, shot: Snapshot) -> Bool {
     :recover => shot.stance == :rising and 20.0 < shot.topple < 40.0
     :unison => shot.is_in_unison and nerves.is_shared()
   }
+}
+
+// Only a few parts are held, and one has had time to fling itself out.
+fn is_just_starting(shot: Snapshot) -> Bool {
+  holds = Part.all.filter_map(part => shot.nerves.hold_on(part))
+  holds.size <= 3 and holds.any(hold => hold.age >= fling_ticks)
 }
 
 fn are_both_told(shot: Snapshot, signal: Signal) -> Bool {
