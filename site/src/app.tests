@@ -108,6 +108,7 @@ test "on a phone the card fits, and a finger leads him even after it's interrupt
 }
 
 test "sound is off until it's asked for, and the parade carries on with it" {
+  set_time_limit(120s)
   tab = open_page()
   expect tab.attribute("Sound", "aria-pressed") == "false"
   tab.click("Sound")

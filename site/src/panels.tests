@@ -1,5 +1,6 @@
 import test_tabs { becomes_true, css, wait }
-import ./helpers { filled_panels, green, open_page, orange }
+import ./helpers { filled_panels, green, open_page, orange, white }
+import ./rules/anatomy { Limb }
 import ./rules/parade { Parade, post }
 
 with test_tabs
@@ -26,8 +27,13 @@ test "a panel and its report show the pose that he struck, in the colors that he
     panel = ".panel:nth-child({procedure.number()})"
     tab.click(css("{panel} button"))
     for canvas in [css(".report canvas"), css("{panel} canvas")] {
-      at = on_vest * (tab.bounding_box(canvas).width / diagram.width)
+      zoom = tab.bounding_box(canvas).width / diagram.width
+      at = on_vest * zoom
       expect tab.color_at(canvas, at.x, at.y) == vest
+      for arm in [Limb.left_arm, Limb.right_arm] {
+        glove = (framing.feet + shot.pose.limb(arm).tip * framing.scale) * zoom
+        expect tab.color_at(canvas, glove.x, glove.y) == white
+      }
     }
 
     tab.press("escape")
@@ -62,4 +68,25 @@ test "the card is saved as a picture, with whatever panels it has so far" {
   files = tab.downloads()
   expect files.all(file => file.name == "in-case-of-samba.png" and file.body[1..4] == "PNG".bytes)
   expect files[1].body.size > files[0].body.size
+}
+
+test "each report says what each float was doing" {
+  set_time_limit(120s)
+  tab = open_page()
+  wait(20s)
+  tab.press("p")
+  var have_floats_differed = false
+  for procedure in Procedure.all.filter(it => filled_panels(tab).has("{it.number()}")) {
+    traffic = expected_shot(procedure, 20).traffic
+    (parrot, pineapple) = (traffic.truck(:parrot).signal, traffic.truck(:pineapple).signal)
+    if parrot != pineapple { have_floats_differed = true }
+    tab.click(css(".panel:nth-child({procedure.number()}) button"))
+    expect tab.has_text(
+      css(".floats"),
+      "parrot was {parrot.doing}. The pineapple was {pineapple.doing}.",
+    )
+    tab.press("escape")
+  }
+
+  expect have_floats_differed
 }

@@ -1,5 +1,5 @@
 import test_tabs { TestColor, css, wait }
-import ./helpers { green, open_page, point_at_street, street_color }
+import ./helpers { green, open_page, point_at_street, street_color, white }
 import ./rules/parade { Parade }
 import ./rules/school { School }
 import ./rules/signal { Signal }
@@ -36,7 +36,7 @@ test "the gloves, floats, signs and tempos on the screen are those that the rule
       sign = street_color(tab, parade.traffic.position(school) + 15.0 * school.facing, 280)
       expect read_sign(sign) == parade.traffic.truck(school).signal
       glove = parade.warden.tips()[Int(signal.arm_watched_by(school))]
-      expect street_color(tab, glove.x, glove.y) == TestColor { r: 255, g: 255, b: 255, a: 255 }
+      expect street_color(tab, glove.x, glove.y) == white
     }
   }
 

@@ -119,3 +119,34 @@ test "his first contact is recorded even if his tangle has no peak before he's t
   lead(edit parade, Spot { x: 8362, y: 7400 }, 5)
   expect parade.card.panel(:first_contact) is not none
 }
+
+test "the tempos don't close while he's down, or while either school has no hold on him" {
+  var parade = Parade(), idle_ticks = 0
+  for tick in 0..25 * ticks_per_second {
+    if tick == 18 * ticks_per_second { parade.blow_whistle() }
+    is_idle = parade.warden.balance.ticks_until_up > 0
+      or School.all.any(school => parade.warden.nerves.count_held(school) == 0)
+    gap = parade.rhythm.tempo_gap()
+    parade.tick(middle)
+    if not is_idle { continue }
+    expect parade.rhythm.tempo_gap() == gap
+    idle_ticks += 1
+  }
+
+  expect idle_ticks > 6 * ticks_per_second
+}
+
+test "a caption about a split is always true of its picture" {
+  var parade = Parade()
+  lead(edit parade, Spot.nearest(point(each(460.0, 500.0, 540.0), each(440.0, 560.0))), 60)
+  splits = [
+    (Procedure.split_waist, Part.hips, Part.shoulders),
+    (Procedure.split_arms, Part.left_forearm, Part.right_forearm),
+    (Procedure.split_legs, Part.left_shin, Part.right_shin),
+  ]
+
+  for (procedure, one, other) in splits {
+    nerves = parade.card.panel(procedure)?.shot.nerves else panic("the panel is blank")
+    expect School.all.all(school => nerves.owner(one) == school or nerves.owner(other) == school)
+  }
+}
