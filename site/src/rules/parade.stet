@@ -14,7 +14,7 @@ import ./traffic { Traffic }
 import ./trot { Spot }
 import ./warden { Warden }
 
-// He starts within earshot of just one school, so the first thing to happen is easy to follow.
+// Only one school can reach him as he stands here, so the first thing to happen is easy to follow.
 pub const post = Spot.nearest(point(330, 535))
 
 // Tempos that are at least this close can't pull him over.
