@@ -1,0 +1,66 @@
+// A model of what's painted, as small dabs that follow each outline.
+import ../rules/anatomy { Limb }
+import ../rules/point { Point, point }
+import ../rules/pose { Bones, Pose }
+
+pub data Dab { at: Point, radius: F64 }
+
+// All of him but his feathers.
+pub fn flesh(pose: Pose) -> List<Dab> {
+  cap = [point(-14, -14), point(-21, -24), point(0, -29), point(21, -24), point(14, -14)]
+  head = filled(cap, 4.5) + filled([point(0, -2), point(0, 4)], 18.5)
+  vest = filled([point(-18, -1), point(18, -1), point(11, 38), point(-11, 38)], 9.5)
+  seat = filled([point(-9, -30), point(9, -30), point(14, 2), point(-14, 2)], 9.5)
+  worn(head, pose.head, pose.head - pose.chest)
+    + filled([pose.chest, pose.head], 8)
+    + worn(vest, pose.chest, pose.chest - pose.waist)
+    + worn(seat, pose.pelvis, pose.waist - pose.pelvis)
+    + Limb.all.flat_map(limb => limb_flesh(limb, pose.limb(limb)))
+}
+
+fn limb_flesh(limb: Limb, bones: Bones) -> List<Dab> {
+  Bones { root, joint, tip } = bones
+  out = limb.outward
+  (radius, end) = if limb.root == :hips {
+    shoe = filled([point(0, -2), point(15.0 * out, 3), point(-2.0 * out, 3)], 7.5)
+    (11.0, worn(shoe, tip, joint - tip))
+  } else {
+    thumb = filled([point(0, 1), point(-11.0 * out, -3)], 5.5)
+    (9.5, worn(filled([point(0, -7), point(0, -1)], 10.5) + thumb, tip, tip - joint))
+  }
+
+  bow = (tip - root) * 0.16
+  curved(root, joint - bow, joint, radius) + curved(tip, joint + bow, joint, radius) + end
+}
+
+fn curved(from: Point, control: Point, to: Point, radius: F64) -> List<Dab> {
+  List.filled_by(11, i => {
+    along = F64(i) / 10.0
+    Dab { at: from.toward(control, along).toward(control.toward(to, along), along), radius }
+  })
+}
+
+// Joins each corner to every other.
+fn filled(corners: [Point], radius: F64) -> List<Dab> {
+  var dabs = List<Dab>()
+  for i, from in corners {
+    for to in corners[..i] { dabs.append(curved(from, from.toward(to, 0.5), to, radius)) }
+  }
+
+  dabs
+}
+
+// Moves a shape to `at`, with its top toward `up`.
+fn worn(shape: [Dab], at: Point, up: Point) -> List<Dab> {
+  down = up.with_length(-1)
+  right = point(down.y, -down.x)
+  shape.map(dab => Dab { ..dab, at: at + right * dab.at.x + down * dab.at.y })
+}
+
+pub fn placed(dabs: [Dab], origin: Point, scale: F64 = 1.0) -> List<Dab> {
+  dabs.map(dab => Dab { at: origin + dab.at * scale, radius: dab.radius * scale })
+}
+
+pub fn Dab.is_within(self, width: F64, height: F64) -> Bool {
+  @radius <= @at.x <= width - @radius and @radius <= @at.y <= height - @radius
+}
