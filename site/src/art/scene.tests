@@ -1,6 +1,18 @@
+import ../rules/anatomy { Limb, Part, part_count }
+import ../rules/helpers as poses { posed }
+import ../rules/pose { Pose }
 import ../rules/ticks { ticks_per_second }
 import ../rules/trot { Spot }
 import ./helpers { flesh, placed }
+
+// A sway of the hips also slides him sideways, so it's the one angle whose size matters here.
+const widest_sway = 65
+type Sway = Int where -widest_sway <= it <= widest_sway
+
+fn is_in_sight(pose: Pose, feet: [Point]) -> Bool {
+  dabs = flesh(pose)
+  feet.all(at => placed(dabs, at).all(dab => dab.is_within(1000, 600)))
+}
 
 // Leads him as the pointer does, and expects to see all of him and each pulse that reaches him.
 fn lead_in_sight(edit parade: Parade, pointer: Point, ticks: Int) {
@@ -10,8 +22,8 @@ fn lead_in_sight(edit parade: Parade, pointer: Point, ticks: Int) {
       expect 0.0 < touch.at.x < 1000.0 and 0.0 < touch.at.y < 600.0
     }
 
-    dabs = placed(flesh(parade.warden.pose), parade.warden.feet())
-    expect dabs.first_where(dab => not dab.is_within(1000, 600)) == none
+    expect is_in_sight(parade.warden.pose, [parade.warden.feet()])
+    expect parade.warden.joints.angles()[Int(Part.hips)].abs() <= F64(widest_sway)
   }
 }
 
@@ -38,4 +50,33 @@ test "led to an edge as he falls, he slides toward it in sight, and is up in thr
   }
 
   expect parade.warden.balance.stance() == :upright
+}
+
+const corners = [point(0, 0), point(1000, 600)].map(corner => Spot.nearest(corner).point())
+
+test "any pose at all is in sight, wherever he can stand" (
+  degrees: [i8; part_count],
+  sway: Sway,
+  topple: i8,
+) {
+  bends = Part.all.map(part => (part, F64(degrees[Int(part)]) * 1.5)) + [(Part.hips, F64(sway))]
+  expect is_in_sight(posed(bends, topple: F64(topple)), corners)
+}
+
+// A pose that's drawn at random is seldom at full stretch.
+test "a straight limb is in sight whichever way it points, wherever he can stand" {
+  sway = F64(each(-widest_sway, 0, widest_sway))
+  for topple in -120..=120 by 10 {
+    for swing in 0..360 by 5 {
+      bends = Limb.all.map(limb => (limb.inner, F64(swing))) + [(Part.hips, sway)]
+      expect is_in_sight(posed(bends, topple: F64(topple)), corners)
+    }
+  }
+}
+
+test "he stays in sight however he's led" (pointers: [(u8, u8); 4]) {
+  var parade = Parade()
+  for (x, y) in pointers {
+    lead_in_sight(edit parade, point(F64(x) * 4.0, F64(y) * 2.4), 2 * ticks_per_second)
+  }
 }
