@@ -52,6 +52,24 @@ test "the arrow keys lead him too" {
   expect street_color(tab, 330.0 + 4.0 * 34.0, 370.0 - 34.0) == orange
 }
 
+test "a held key leads him as far as the pointer can, and one press brings him back" {
+  tab = open_page()
+  tab.click("Whistle")
+  if each("key", "pointer") == "key" {
+    tab.key_down("right")
+    for _ in 0..30 { tab.key_repeat("right") }
+    tab.key_up("right")
+  } else {
+    point_at_street(tab, 999, 535)
+  }
+
+  wait(3200ms)
+  expect street_color(tab, 808, 370) == orange
+  tab.press("left")
+  wait(1600ms)
+  expect street_color(tab, 808.0 - 34.0, 370) == orange and street_color(tab, 808, 370) != orange
+}
+
 test "pausing stops the parade, and playing carries on from there" {
   tab = open_page()
   tab.click("Pause")

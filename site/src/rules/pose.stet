@@ -6,6 +6,11 @@ import ./point { Point, hanging, point, rising }
 const arm_bone = 47.0
 const leg_bone = 52.0
 
+// How far anything but a feather can get from the spot of ground beneath him. To the side, that's
+// his trunk, an arm and a glove in one line, as he lies. Below, it's his cap when he's on his head.
+pub const side_reach = 192
+pub const downward_reach = 17
+
 // An angle in degrees for each part, which is 0 when he stands to attention. A limb's angles open
 // outward, and the others lean to the right.
 pub type Angles = [F64; part_count]

@@ -1,5 +1,7 @@
 // How the warden follows the pointer. His place is in whole numbers, so that he arrives exactly.
 import ./point { Point, point }
+import ./pose { downward_reach, side_reach }
+import ./street
 
 const per_unit = 16
 const top_pace = 40
@@ -7,17 +9,22 @@ const top_pace = 40
 // He slows down as he arrives, by covering this fraction of what's left in each tick.
 const easing = 22
 
-// The road in front of the floats.
-type Across = Int where 30 * per_unit <= it <= 970 * per_unit
-type Down = Int where 335 * per_unit <= it <= 590 * per_unit
+// The road in front of the floats, as far as he can go and still be in the picture in any pose.
+const leftmost = side_reach * per_unit
+const rightmost = (street.width.to_int_clamped() - side_reach) * per_unit
+const rearmost = 335 * per_unit
+const foremost = (street.height.to_int_clamped() - downward_reach) * per_unit
+
+type Across = Int where leftmost <= it <= rightmost
+type Down = Int where rearmost <= it <= foremost
 
 pub data Spot { x: Across, y: Down }
 
 pub fn Spot.nearest(to: Point) -> Spot {
   scaled = to * F64(per_unit)
   Spot {
-    x: scaled.x.to_int_clamped(30 * per_unit, 970 * per_unit),
-    y: scaled.y.to_int_clamped(335 * per_unit, 590 * per_unit),
+    x: scaled.x.to_int_clamped(leftmost, rightmost),
+    y: scaled.y.to_int_clamped(rearmost, foremost),
   }
 }
 
@@ -48,7 +55,9 @@ fn approach(from: Int, to: Int, step: Int) -> Int {
   if from < to { min(from + max(step, 1), to) } else { max(from - max(step, 1), to) }
 }
 
-expect Spot.nearest(point(-50, 20)).point() == point(30, 335)
+expect Spot.nearest(point(-50, 20)).point() == point(192, 335)
+expect Spot.nearest(point(999, 599)).point() == point(808, 583)
+expect Spot.nearest(point(999, 400)).point() == point(808, 400)
 expect Spot.nearest(point(500, 480)).point() == point(500, 480)
 
 test "he gets from anywhere to anywhere in five seconds" (start: Spot, goal: Spot) {
