@@ -1,9 +1,11 @@
-import test_tabs { TestColor, css, wait }
+import test_tabs { BrowserTab, TestColor, css, wait }
 import ./helpers { green, open_page, point_at_street, street_color, white }
+import ./rules/anatomy { Limb }
 import ./rules/parade { Parade }
 import ./rules/school { School }
 import ./rules/signal { Signal }
 import ./rules/trot { Spot }
+import ./rules/warden { Warden }
 
 with test_tabs
 
@@ -42,6 +44,42 @@ test "the gloves, floats, signs and tempos on the screen are those that the rule
 
   expect tab.texts(css(".tempo b"))
     == School.all.map(school => "{parade.rhythm.beats_a_minute(school)}")
+}
+
+table sleeve_color(owner: School?) -> TestColor {
+  none             => TestColor { r: 207, g: 220, b: 238, a: 255 }
+  some(:parrot)    => green
+  some(:pineapple) => TestColor { r: 255, g: 77, b: 154, a: 255 }
+}
+
+// Much else is as white as a glove, so this looks for the cuff beside it too.
+fn is_hand_seen(tab: BrowserTab, warden: Warden, arm: Limb) -> Bool {
+  glove = warden.tips()[Int(arm)]
+  up_sleeve = warden.pose.limb(arm).joint - warden.pose.limb(arm).tip
+  street_color(tab, glove.x, glove.y) == white and [0.0, -20.0, 20.0].any(turn => {
+    cuff = glove + up_sleeve.with_length(13).turned(turn)
+    street_color(tab, cuff.x, cuff.y) == sleeve_color(warden.nerves.owner(arm.outer))
+  })
+}
+
+test "the whistle's bubble doesn't hide the hand that Parrot pulse no. 8 has just reached" {
+  tab = open_page()
+  tab.press("p")
+  point_at_street(tab, 500, 535)
+  wait(1s)
+  tab.press("p")
+  wait(6s)
+  tab.press("w")
+  wait(400ms)
+
+  var parade = Parade()
+  for tick in 0..768 {
+    if tick == 720 { parade.blow_whistle() }
+    parade.tick(Spot.nearest(point(500, 535)))
+  }
+
+  expect parade.warden.nerves.hold_on(:left_forearm)?.touch.beat.number == 8
+  expect is_hand_seen(tab, parade.warden, :left_arm)
 }
 
 test "the first ring can be seen on its way to him" {
