@@ -52,11 +52,12 @@ table sleeve_color(owner: School?) -> TestColor {
   some(:pineapple) => TestColor { r: 255, g: 77, b: 154, a: 255 }
 }
 
-// Much else is as white as a glove, so this looks for the cuff beside it too.
+// Much else is as white as a glove, so this looks for the cuff beside it too, on either side of
+// any spark.
 fn is_hand_seen(tab: BrowserTab, warden: Warden, arm: Limb) -> Bool {
   glove = warden.tips()[Int(arm)]
   up_sleeve = warden.pose.limb(arm).joint - warden.pose.limb(arm).tip
-  street_color(tab, glove.x, glove.y) == white and [0.0, -20.0, 20.0].any(turn => {
+  street_color(tab, glove.x, glove.y) == white and [0.0, -15.0, 15.0, -20.0, 20.0].any(turn => {
     cuff = glove + up_sleeve.with_length(13).turned(turn)
     street_color(tab, cuff.x, cuff.y) == sleeve_color(warden.nerves.owner(arm.outer))
   })
@@ -80,6 +81,33 @@ test "the whistle's bubble doesn't hide the hand that Parrot pulse no. 8 has jus
 
   expect parade.warden.nerves.hold_on(:left_forearm)?.touch.beat.number == 8
   expect is_hand_seen(tab, parade.warden, :left_arm)
+}
+
+test "both hands are seen in every frame, through a whistle and the camera's viewfinder" {
+  set_time_limit(120s)
+  pointer = each(point(560, 400), point(650, 535), point(999, 335))
+  tab = open_page()
+  tab.press("p")
+  point_at_street(tab, pointer.x, pointer.y)
+  wait(1s)
+  tab.press("p")
+
+  var parade = Parade()
+  for frame in 0..60 {
+    if frame == 45 {
+      tab.press("w")
+      parade.blow_whistle()
+    }
+
+    wait(200ms)
+    for _ in 0..24 { parade.tick(Spot.nearest(pointer)) }
+    expect is_hand_seen(tab, parade.warden, :right_arm)
+
+    // His right arm may pass in front of his left hand.
+    (hand, arm) = (parade.warden.pose.limb(:left_arm).tip, parade.warden.pose.limb(:right_arm))
+    if [arm.root, arm.joint, arm.tip].any(at => at.distance_to(hand) < 35.0) { continue }
+    expect is_hand_seen(tab, parade.warden, :left_arm)
+  }
 }
 
 test "the first ring can be seen on its way to him" {
