@@ -38,12 +38,13 @@ pub fn draw(pen: Pen, parade: Parade, goal: Point) {
 
   for pulse in parade.pulses { rings.draw_ring(pen, pulse) }
   pen.hoop(goal, point(17, 7), 2.5, colors.white)
-
-  // He is drawn over everyone, so that no pulse reaches him out of sight.
-  for pulse in parade.pulses { rings.draw_burst(pen, pulse) }
-  draw_warden(pen, parade.warden, glory)
+  draw_shadow_and_regalia(pen, parade.warden, glory)
   flourishes.draw_whistle(pen, parade)
   flourishes.draw_viewfinder(pen, parade)
+
+  // He is drawn over everything, so that no pulse reaches him out of sight.
+  for pulse in parade.pulses { rings.draw_burst(pen, pulse) }
+  draw_warden(pen, parade.warden)
 }
 
 fn draw_schools(pen: Pen, parade: Parade) {
@@ -55,12 +56,14 @@ fn draw_schools(pen: Pen, parade: Parade) {
   }
 }
 
-fn draw_warden(pen: Pen, warden: Warden, glory: F64) {
+fn draw_shadow_and_regalia(pen: Pen, warden: Warden, glory: F64) {
   pen.oval(warden.feet(), 46.0 + warden.balance.topple() * 0.7, 9, colors.shadow)
   if glory > 0.0 {
     pen.placed(warden.feet(), () => flourishes.draw_regalia(pen, warden.pose, glory))
   }
+}
 
+fn draw_warden(pen: Pen, warden: Warden) {
   pen.placed(warden.feet(), () => figure.draw(pen, warden.pose, warden.nerves))
   rings.draw_sparks(pen, warden)
 }
