@@ -1,7 +1,9 @@
 import test_tabs { becomes_true, css, wait }
+import ./art/helpers as dabs { painted }
 import ./helpers { filled_panels, green, open_page, orange, white }
 import ./rules/anatomy { Limb }
 import ./rules/parade { Parade, post }
+import ./rules/point { point }
 
 with test_tabs
 
@@ -37,6 +39,35 @@ test "a panel and its report show the pose that he struck, in the colors that he
     }
 
     tab.press("escape")
+  }
+}
+
+test "after 40 seconds no label covers him or an arrow, and they cover no sign, in any window" {
+  set_time_limit(120s)
+  tab = open_page()
+  wait(40s)
+  tab.press("p")
+  wait(1s)
+  expect filled_panels(tab) == ["1", "2", "5", "6", "7", "8", "9", "10", "11"]
+  expect tab.count(css(".revision")) == 3
+
+  var parade = Parade()
+  for _ in 0..40 * 120 { parade.tick(post) }
+  for (width, height) in [(1440, 900), (390, 800)] {
+    tab.resize(width, height)
+    for procedure in Procedure.all {
+      panel = parade.card.panel(procedure) else continue
+      paint = painted(procedure, panel.shot)
+      slot = ".panel:nth-child({procedure.number()})"
+      picture = tab.bounding_box(css("{slot} canvas"))
+      zoom = picture.width / diagram.width
+      for label in tab.bounding_boxes(css("{slot} .numeral, {slot} .revision")) {
+        corner = point(label.x - picture.x, label.y - picture.y) / zoom
+        expect not paint.any(dab => dab.touches(corner, point(label.width, label.height) / zoom))
+      }
+
+      if procedure is :wave_on | :send_back { expect not paint.any(dab => dab.touches_a_sign()) }
+    }
   }
 }
 

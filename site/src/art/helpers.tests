@@ -1,7 +1,12 @@
 // A model of what's painted, as small dabs that follow each outline.
 import ../rules/anatomy { Limb }
+import ../rules/arrows { Arrow }
 import ../rules/point { Point, point }
 import ../rules/pose { Bones, Pose }
+import ../rules/procedure { Procedure }
+import ../rules/snapshot { Snapshot }
+import ./arrow_art
+import ./diagram
 
 pub data Dab { at: Point, radius: F64 }
 
@@ -31,6 +36,20 @@ fn limb_flesh(limb: Limb, bones: Bones) -> List<Dab> {
 
   bow = (tip - root) * 0.16
   curved(root, joint - bow, joint, radius) + curved(tip, joint + bow, joint, radius) + end
+}
+
+// He and his arrows, where a panel has them.
+pub fn painted(procedure: Procedure, shot: Snapshot) -> List<Dab> {
+  framing = diagram.framing(procedure, shot)
+  dabs = flesh(shot.pose) + arrow_art.laid_out(shot).flat_map(arrow_dabs)
+  placed(dabs, framing.feet, scale: framing.scale)
+}
+
+fn arrow_dabs(arrow: Arrow) -> List<Dab> {
+  control = arrow.through * 2.0 - (arrow.from + arrow.to) / 2.0
+  head = filled([point(0, 0), point(13.64, 22), point(-13.64, 22), point(0, 15)], 3.5)
+  curved(arrow.from, control, arrow.to + (control - arrow.to).with_length(22), 8)
+    + worn(head, arrow.to, arrow.to - control)
 }
 
 fn curved(from: Point, control: Point, to: Point, radius: F64) -> List<Dab> {
@@ -63,4 +82,15 @@ pub fn placed(dabs: [Dab], origin: Point, scale: F64 = 1.0) -> List<Dab> {
 
 pub fn Dab.is_within(self, width: F64, height: F64) -> Bool {
   @radius <= @at.x <= width - @radius and @radius <= @at.y <= height - @radius
+}
+
+// Whether it touches a disc or a pill with this top left corner and size.
+pub fn Dab.touches(self, corner: Point, size: Point) -> Bool {
+  end = size.y / 2.0
+  nearest = corner + point(max(min(@at.x - corner.x, size.x - end), end), end)
+  @at.distance_to(nearest) < @radius + end
+}
+
+pub fn Dab.touches_a_sign(self) -> Bool {
+  [9.0, 161.0].any(left => @touches(point(left, 52), point(30, 30)))
 }
