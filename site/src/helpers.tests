@@ -3,6 +3,7 @@ import test_tabs { BrowserTab, TestColor, css, open_tab }
 // His vest shows this color 165 above his feet, when he stands to attention.
 pub const orange = TestColor { r: 255, g: 122, b: 31, a: 255 }
 pub const white = TestColor { r: 255, g: 255, b: 255, a: 255 }
+pub const red = TestColor { r: 221, g: 42, b: 38, a: 255 }
 pub const green = TestColor { r: 18, g: 201, b: 160, a: 255 }
 
 // The parade is the same at any frame rate, and a low one is quicker to test.

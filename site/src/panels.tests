@@ -1,9 +1,10 @@
-import test_tabs { becomes_true, css, wait }
+import test_tabs { TestColor, becomes_true, css, wait }
 import ./art/helpers as dabs { painted }
-import ./helpers { filled_panels, green, open_page, orange, white }
+import ./helpers { filled_panels, green, open_page, orange, red, white }
 import ./rules/anatomy { Limb }
 import ./rules/parade { Parade, post }
-import ./rules/point { point }
+import ./rules/point { Point, point, rising }
+import ./saved_picture { Picture }
 
 with test_tabs
 
@@ -99,6 +100,51 @@ test "the card is saved as a picture, with whatever panels it has so far" {
   files = tab.downloads()
   expect files.all(file => file.name == "in-case-of-samba.png" and file.body[1..4] == "PNG".bytes)
   expect files[1].body.size > files[0].body.size
+}
+
+fn saved_color(card: Picture, procedure: Procedure, at: Point) -> TestColor {
+  corner = point(F64(12 + Int(procedure) % 3 * 212), F64(108 + Int(procedure) / 3 * 204))
+  pixel = (corner + at) * 3.0
+  card.color_at(pixel.x.to_int_clamped(), pixel.y.to_int_clamped())
+}
+
+fn circle(center: Point, radius: F64) -> List<Point> {
+  List.filled_by(90, i => center + rising(F64(i) * 4.0) * radius)
+}
+
+test "on the saved card too, he and his arrows are clear of the numbers and the signs" {
+  set_time_limit(120s)
+  tab = open_page()
+  wait(40s)
+  tab.press("p")
+  tab.click("Save card")
+  expect becomes_true(10s, () => tab.downloads().size == 1)
+  card = Picture(tab.downloads()[0].body)
+  ink = TestColor { r: 25, g: 26, b: 56, a: 255 }
+  skin = TestColor { r: 211, g: 154, b: 108, a: 255 }
+
+  var parade = Parade()
+  for _ in 0..40 * 120 { parade.tick(post) }
+  for procedure in Procedure.all {
+    panel = parade.card.panel(procedure) else continue
+    paint = painted(procedure, panel.shot)
+    expect circle(point(19, 19), 12.4).all(at => saved_color(card, procedure, at) == ink)
+    expect not paint.any(dab => dab.touches(point(6, 6), point(26, 26)))
+    if procedure is :wave_on | :send_back {
+      for sign in [point(24, 67), point(176, 67)] {
+        expect circle(sign, 14).all(at => saved_color(card, procedure, at) == white)
+      }
+    } else if procedure != :nosing {
+      // His face, gloves, shoes, cap and arrows are nowhere but where the model has them.
+      for i in 0..198 * 148 {
+        at = point(F64(i % 198 + 1), F64(i / 198 + 1))
+        if at.distance_to(point(19, 19)) < 13.0 { continue }
+        if [white, red, skin].has(saved_color(card, procedure, at)) {
+          expect paint.any(dab => dab.at.distance_to(at) <= dab.radius + 0.5)
+        }
+      }
+    }
+  }
 }
 
 test "each report says what each float was doing" {
