@@ -1,5 +1,5 @@
-import test_tabs { TestColor, becomes_true, css, wait }
-import ./art/helpers as dabs { painted }
+import test_tabs { BrowserTab, TestColor, becomes_true, css, wait }
+import ./art/helpers as dabs { number_area, painted, revision_area }
 import ./helpers { filled_panels, green, open_page, orange, red, white }
 import ./rules/anatomy { Limb }
 import ./rules/parade { Parade, post }
@@ -43,7 +43,36 @@ test "a panel and its report show the pose that he struck, in the colors that he
   }
 }
 
-test "after 40 seconds no label covers him or an arrow, and they cover no sign, in any window" {
+// The top left corner and the size of a panel's labels, in the units of its picture.
+fn areas_of(tab: BrowserTab, procedure: Procedure, labels: Str) -> List<(Point, Point)> {
+  slot = ".panel:nth-child({procedure.number()})"
+  picture = tab.bounding_box(css("{slot} canvas"))
+  zoom = picture.width / diagram.width
+  tab.bounding_boxes(css("{slot} {labels}")).map(box => {
+    (point(box.x - picture.x, box.y - picture.y) / zoom, point(box.width, box.height) / zoom)
+  })
+}
+
+test "in a window of any size, each label keeps to its own part of the picture" {
+  set_time_limit(120s)
+  tab = open_page()
+  wait(40s)
+  tab.press("p")
+  wait(1s)
+  for width in [240, 280, 310, 320, 360, 390, 460, 465, 620, 768, 899, 900, 1024, 1440, 2560] {
+    for height in [400, 560, 1440] {
+      tab.resize(width, height)
+      for (label, (corner, size)) in [(".numeral", number_area), (".revision", revision_area)] {
+        (at, extent) = areas_of(tab, :split_arms, label)[0]
+        expect corner.x <= at.x and at.x + extent.x <= corner.x + size.x
+        expect corner.y <= at.y and at.y + extent.y <= corner.y + size.y
+        expect not tab.overflows_horizontally(css(label))
+      }
+    }
+  }
+}
+
+test "after 40 seconds no label covers him or an arrow, and they cover no sign" {
   set_time_limit(120s)
   tab = open_page()
   wait(40s)
@@ -59,12 +88,8 @@ test "after 40 seconds no label covers him or an arrow, and they cover no sign, 
     for procedure in Procedure.all {
       panel = parade.card.panel(procedure) else continue
       paint = painted(procedure, panel.shot)
-      slot = ".panel:nth-child({procedure.number()})"
-      picture = tab.bounding_box(css("{slot} canvas"))
-      zoom = picture.width / diagram.width
-      for label in tab.bounding_boxes(css("{slot} .numeral, {slot} .revision")) {
-        corner = point(label.x - picture.x, label.y - picture.y) / zoom
-        expect not paint.any(dab => dab.touches(corner, point(label.width, label.height) / zoom))
+      for (corner, size) in areas_of(tab, procedure, ":is(.numeral, .revision)") {
+        expect not paint.any(dab => dab.touches(corner, size))
       }
 
       if procedure is :wave_on | :send_back { expect not paint.any(dab => dab.touches_a_sign()) }

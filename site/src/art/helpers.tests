@@ -8,6 +8,10 @@ import ../rules/snapshot { Snapshot }
 import ./arrow_art
 import ./diagram
 
+// The top left corner and the size of the part of a panel's picture that each label may cover.
+pub const number_area = (point(4, 4), point(31, 31))
+pub const revision_area = (point(143.5, 5), point(50, 20))
+
 pub data Dab { at: Point, radius: F64 }
 
 // All of him but his feathers.
