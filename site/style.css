@@ -64,7 +64,8 @@ body { display: grid; min-height: 100dvh; background: var(--ink) }
 #street { display: block; width: min(100%, 150dvh); margin: auto; aspect-ratio: 5 / 3; cursor: crosshair; touch-action: none }
 .notice { display: grid; place-content: center; height: 3.2em; margin: 0; padding: 0 1em; color: white; font-size: 1.15em; font-weight: 700; text-align: center }
 
-.panel { position: relative; display: grid; grid-template-rows: auto 1fr; margin: 0 }
+/* The labels scale with the panel, so they stay on the patches that diagram.stet keeps clear. */
+.panel { container-type: inline-size; position: relative; display: grid; grid-template-rows: auto 1fr; margin: 0 }
 .panel.blank { border: .15em dashed #b9b6a8; border-radius: .7em; color: #5d5c66 }
 
 .print {
@@ -93,12 +94,12 @@ body { display: grid; min-height: 100dvh; background: var(--ink) }
 .placeholder svg { width: 3.4em; height: 3.4em; margin-top: 2em; color: #cfccbd }
 .caption, .hint { display: grid; align-items: center; min-height: 3em; padding: .3em .45em; text-align: center; text-wrap: balance }
 .caption { font-size: .94em; font-weight: 700 }
-.revision { position: absolute; top: .5em; right: .6em; padding: .15em .45em; border-radius: 1em; background: white; color: #4c6372; font-size: .8em; font-weight: 700 }
+.revision { position: absolute; top: .5em; right: .6em; width: 4em; padding: .15em 0; border-radius: 1em; background: white; color: #4c6372; font-size: 5.9cqw; font-weight: 700; text-align: center; white-space: nowrap }
 
 .numeral {
   position: absolute;
-  top: .4em;
-  left: .4em;
+  top: .37em;
+  left: .37em;
   display: grid;
   place-content: center;
   width: 1.7em;
@@ -106,7 +107,7 @@ body { display: grid; min-height: 100dvh; background: var(--ink) }
   border-radius: 50%;
   background: var(--ink);
   color: white;
-  font-size: 1.15em;
+  font-size: 8.5cqw;
   pointer-events: none;
 }
 

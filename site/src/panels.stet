@@ -1,7 +1,7 @@
 // The numbered panels round the edge of the card.
 import browser
 import icons { Icon }
-import ./art/diagram
+import ./art/diagram { Labels }
 import ./art/pen { Pen }
 import ./rules/procedure { Procedure }
 import ./rules/snapshot { Snapshot }
@@ -22,7 +22,9 @@ pub view Slot(procedure: Procedure) {
           on.mount={print(element, procedure)}
         ></canvas>
         <span class="caption">{procedure.caption}</span>
-        if revision > 1 { <span class="revision">"Rev. {revision}"</span> }
+        if labels_of(revision) == :number_and_revision {
+          <span class="revision">"Rev. {revision}"</span>
+        }
       </button>
     } else {
       <div class="placeholder"><Icon name={icons.camera}/>"Awaiting incident"</div>
@@ -32,11 +34,16 @@ pub view Slot(procedure: Procedure) {
   </li>
 }
 
-fn print(canvas: HTMLCanvasElement, procedure: Procedure) {
-  if show.parade.card.panel(procedure) is some(panel) { paint(canvas, procedure, panel.shot) }
+fn labels_of(revision: Int) -> Labels {
+  if revision > 1 { :number_and_revision } else { :number }
 }
 
-pub fn paint(canvas: HTMLCanvasElement, procedure: Procedure, shot: Snapshot) {
+fn print(canvas: HTMLCanvasElement, procedure: Procedure) {
+  panel = show.parade.card.panel(procedure) else return
+  paint(canvas, procedure, panel.shot, labels_of(panel.revision))
+}
+
+pub fn paint(canvas: HTMLCanvasElement, procedure: Procedure, shot: Snapshot, labels: Labels) {
   pen = Pen.on(canvas, diagram.width) else return
-  diagram.draw(pen, procedure, shot)
+  diagram.draw(pen, procedure, shot, labels)
 }

@@ -25,11 +25,14 @@ test "a panel and its report show the pose that he struck, in the colors that he
     (Procedure.first_contact, first, orange),
     (Procedure.all_parrot, second, green),
   ] {
-    framing = diagram.framing(procedure, shot)
-    on_vest = framing.feet + shot.pose.chest.toward(shot.pose.waist, 0.5) * framing.scale
     panel = ".panel:nth-child({procedure.number()})"
     tab.click(css("{panel} button"))
-    for canvas in [css(".report canvas"), css("{panel} canvas")] {
+    for (canvas, labels) in [
+      (css(".report canvas"), Labels.unlabeled),
+      (css("{panel} canvas"), Labels.number),
+    ] {
+      framing = diagram.framing(procedure, shot, labels)
+      on_vest = framing.feet + shot.pose.chest.toward(shot.pose.waist, 0.5) * framing.scale
       zoom = tab.bounding_box(canvas).width / diagram.width
       at = on_vest * zoom
       expect tab.color_at(canvas, at.x, at.y) == vest
@@ -87,7 +90,7 @@ test "after 40 seconds no label covers him or an arrow, and they cover no sign" 
     tab.resize(width, height)
     for procedure in Procedure.all {
       panel = parade.card.panel(procedure) else continue
-      paint = painted(procedure, panel.shot)
+      paint = painted(procedure, panel.shot, labels_of(panel.revision))
       for (corner, size) in areas_of(tab, procedure, ":is(.numeral, .revision)") {
         expect not paint.any(dab => dab.touches(corner, size))
       }
@@ -152,7 +155,7 @@ test "on the saved card too, he and his arrows are clear of the numbers and the 
   for _ in 0..40 * 120 { parade.tick(post) }
   for procedure in Procedure.all {
     panel = parade.card.panel(procedure) else continue
-    paint = painted(procedure, panel.shot)
+    paint = painted(procedure, panel.shot, :number)
     expect circle(point(19, 19), 12.4).all(at => saved_color(card, procedure, at) == ink)
     expect not paint.any(dab => dab.touches(point(6, 6), point(26, 26)))
     if procedure is :wave_on | :send_back {

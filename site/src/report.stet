@@ -17,7 +17,7 @@ pub view Report(procedure: Procedure, shot: Snapshot, on.close) {
       aria-label="The warden's pose"
       tabindex="-1"
       autofocus
-      on.mount={panels.paint(element, procedure, shot)}
+      on.mount={panels.paint(element, procedure, shot, :unlabeled)}
     ></canvas>
     <div class="account">
       <p class="reference">

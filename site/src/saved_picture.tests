@@ -1,6 +1,6 @@
 // Reads the PNG that a browser makes of a canvas, so that a test can look at the saved card.
-import cursor/low_bits { Reader }
 import test_tabs { TestColor }
+import cursor/low_bits { Reader }
 
 pub type Picture { pub readonly width: Int, rows: List<u8> }
 

@@ -1,16 +1,23 @@
 // A panel's red arrows, and where they go so that they don't hide him.
 import ../rules/anatomy { Part }
 import ../rules/arrows { Arrow }
-import ../rules/point { Point, point }
+import ../rules/point { Point, point, rising }
+import ../rules/pose { Pose }
 import ../rules/snapshot { Snapshot }
 import ./colors { red, white }
 import ./pen { Pen }
 
 const clearance = 36.0
+const head_length = 22.0
+
+// The steps by which an arrow may get out of the way, shortest first. Any further, and it would
+// seem to belong to another part of him.
+const dodges =
+  [point(0, 0)] + List.filled_by(10 * 16, i => rising(F64(i % 16) * 22.5) * F64(6 + i / 16 * 6))
 
 // Each arrow keeps the direction of its move, and slides out sideways until it's in the clear.
 pub fn laid_out(shot: Snapshot) -> List<Arrow> {
-  var obstacles = shot.pose.points() + Part.all.map(part => shot.pose.middle_of(part))
+  var obstacles = points_of(shot.pose)
   var placed = List<Arrow>()
   for move in arrows.of(shot) {
     var arrow = tidied(move)
@@ -21,6 +28,34 @@ pub fn laid_out(shot: Snapshot) -> List<Arrow> {
   }
 
   placed
+}
+
+// Moves each arrow that has no room to the nearest place that has, without turning it, or returns
+// none if there isn't one nearby. `has_room` is asked about circles that cover an arrow.
+pub fn fitted(arrows: [Arrow], pose: Pose, has_room: fn(Point, F64) -> Bool) -> List<Arrow>? {
+  var obstacles = points_of(pose), placed = List<Arrow>()
+  for arrow in arrows {
+    dodge = try dodges.first_where(step => {
+      moved = shifted(arrow, step)
+      fits(moved, has_room) and not is_crowded(moved, obstacles)
+    })
+
+    obstacles.extend(points_along(shifted(arrow, dodge)))
+    placed.push(shifted(arrow, dodge))
+  }
+
+  placed
+}
+
+fn fits(arrow: Arrow, has_room: fn(Point, F64) -> Bool) -> Bool {
+  (control, neck) = shaft_of(arrow)
+  has_room(neck.toward(arrow.to, 0.3), 19) and [0.0, 0.15, 0.3, 0.5, 0.7].all(along => {
+    has_room(arrow.from.toward(control, along).toward(control.toward(neck, along), along), 11)
+  })
+}
+
+fn points_of(pose: Pose) -> List<Point> {
+  pose.points() + Part.all.map(part => pose.middle_of(part))
 }
 
 // Gives an arrow a standard length and a gentle bow to the side that the real path took, and lifts
@@ -48,10 +83,15 @@ fn is_crowded(arrow: Arrow, obstacles: [Point]) -> Bool {
   points_along(arrow).any(at => obstacles.any(other => at.distance_to(other) < clearance))
 }
 
-pub fn draw(pen: Pen, arrow: Arrow) {
+// The control point of the shaft's curve, and the point where it meets the head.
+fn shaft_of(arrow: Arrow) -> (Point, Point) {
   control = arrow.from.toward(arrow.to, 0.5).toward(arrow.through, 2.0)
-  ahead = (arrow.to - control).with_length(22)
-  neck = arrow.to - ahead
+  (control, arrow.to - (arrow.to - control).with_length(head_length))
+}
+
+pub fn draw(pen: Pen, arrow: Arrow) {
+  (control, neck) = shaft_of(arrow)
+  ahead = arrow.to - neck
   head = [arrow.to, neck + ahead.turned(90) * 0.62, neck - ahead.turned(90) * 0.62]
   for (color, edge) in [(white, 3.5), (red, 0.5)] {
     pen.curve(arrow.from, control, neck, 9.0 + edge * 2.0, color)

@@ -1,4 +1,5 @@
 // The picture in a panel: a frozen pose, in the manner of an airline safety card.
+import ../rules/arrows { Arrow }
 import ../rules/point { Point, point }
 import ../rules/procedure { Procedure }
 import ../rules/school { School }
@@ -15,10 +16,24 @@ pub const height = 150.0
 const ground = 138.0
 const wall = "#dcebf2"
 
-// Where his feet go in the picture, and how large he is.
-pub data Framing { feet: Point, scale: F64 }
+// What will be laid over the picture.
+pub type Labels = unlabeled | number | number_and_revision
 
-pub fn draw(pen: Pen, procedure: Procedure, shot: Snapshot) {
+// A disc, or a pill whose ends are `stretch` to either side, that he and his arrows keep out of.
+data Patch { center: Point, radius: F64, stretch: F64 = 0.0 }
+
+// style.css and poster.stet put the labels inside these. The number is as dark as his outline, and
+// would seem to sit on him without a gap round it.
+const number_patch = Patch { center: point(19.5, 19.5), radius: 20 }
+const revision_patch = Patch { center: point(168.5, 15), radius: 10, stretch: 15 }
+
+// The steps to either side by which he may make room, shortest first.
+const sidesteps = List.filled_by(41, i => i * 2 - 40).sorted_by(step => step.abs())
+
+// Where his feet go in the picture, how large he is, and where his arrows are from his feet.
+pub data Framing { feet: Point, scale: F64, arrows: List<Arrow> }
+
+pub fn draw(pen: Pen, procedure: Procedure, shot: Snapshot, labels: Labels) {
   pen.box(point(0, 0), width, height, if procedure == :unison { "#ffeeb3" } else { wall })
   pen.box(point(0, ground - 6.0), width, height - ground + 6.0, "#b7cfdc")
   match procedure {
@@ -27,16 +42,58 @@ pub fn draw(pen: Pen, procedure: Procedure, shot: Snapshot) {
     else => draw_sound_waves(pen, shot)
   }
 
-  Framing { feet, scale } = framing(procedure, shot)
+  Framing { feet, scale, arrows } = framing(procedure, shot, labels)
   pen.placed(feet, () => {
     if procedure == :unison { flourishes.draw_regalia(pen, shot.pose, 0.75) }
     figure.draw(pen, shot.pose, shot.nerves)
-    for arrow in arrow_art.laid_out(shot) { arrow_art.draw(pen, arrow) }
+    for arrow in arrows { arrow_art.draw(pen, arrow) }
   }, scale: scale)
 }
 
+// Keeps him and his arrows clear of the labels and the signs. The arrows give way first, then he
+// steps aside, and he shrinks only if neither makes room.
+pub fn framing(procedure: Procedure, shot: Snapshot, labels: Labels) -> Framing {
+  patches = patches_in(procedure, labels)
+  full = full_framing(procedure, shot)
+  for percent in reverse 1..=100 {
+    scale = full.scale * F64(percent) / 100.0
+    for sidestep in sidesteps {
+      room = Room { feet: full.feet + point(F64(sidestep), 0), scale, patches }
+      if not figure.fits(shot.pose, (at, radius) => room.holds(at, radius)) { continue }
+      fitted = arrow_art.fitted(full.arrows, shot.pose, (at, radius) => room.holds(at, radius))
+      if fitted is some(arrows) { return Framing { feet: room.feet, scale, arrows } }
+    }
+  }
+
+  panic("nothing covers the middle of the ground, so he fits there once he's small enough")
+}
+
+fn patches_in(procedure: Procedure, labels: Labels) -> List<Patch> {
+  var patches = List<Patch>()
+  if labels != :unlabeled { patches.push(number_patch) }
+  if labels == :number_and_revision { patches.push(revision_patch) }
+  if procedure is :wave_on | :send_back { patches.append(School.all.map(sign_patch)) }
+  patches
+}
+
+// The picture as he finds it, when he's at this place and size.
+data Room { feet: Point, scale: F64, patches: [Patch] }
+
+// Whether a circle that's measured from his feet is wholly in the picture, and on no patch.
+fn Room.holds(self, at: Point, full_radius: F64) -> Bool {
+  (center, radius) = (@feet + at * @scale, full_radius * @scale)
+  radius <= center.x <= width - radius
+    and radius <= center.y <= height - radius
+    and @patches.all(patch => patch.distance_to(center) >= radius)
+}
+
+fn Patch.distance_to(self, at: Point) -> F64 {
+  offset = at - @center
+  point(max(offset.x.abs() - @stretch, 0.0), offset.y).length() - @radius
+}
+
 // Fits the whole pose and its arrows into the picture, or into the inset of a collision.
-pub fn framing(procedure: Procedure, shot: Snapshot) -> Framing {
+fn full_framing(procedure: Procedure, shot: Snapshot) -> Framing {
   room = if procedure == :nosing { point(68, 56) } else { point(width, ground) }
   pose = shot.pose
   arrows = arrow_art.laid_out(shot)
@@ -51,7 +108,7 @@ pub fn framing(procedure: Procedure, shot: Snapshot) -> Framing {
   }
 
   scale = min(0.6, min(room.x / (right - left), room.y / -top))
-  Framing { feet: point(room.x / 2.0 - (left + right) / 2.0 * scale, ground), scale }
+  Framing { feet: point(room.x / 2.0 - (left + right) / 2.0 * scale, ground), scale, arrows }
 }
 
 // The floats fill the picture, and he appears in an inset.
@@ -70,16 +127,23 @@ fn draw_collision(pen: Pen, shot: Snapshot) {
 
 fn edge_of(school: School) -> F64 { width / 2.0 - school.facing * width / 2.0 }
 
+fn sign_patch(school: School) -> Patch {
+  Patch { center: point(edge_of(school) + school.facing * 24.0, 67), radius: 15 }
+}
+
 fn draw_signs(pen: Pen, shot: Snapshot) {
   for school in School.all {
     pen.placed(point(edge_of(school), ground - 3.0), () => {
       pen.placed(point(22, 0), () => floats.draw_one(pen, shot.traffic, school, 0.5), scale: 0.17)
-      pen.placed(
-        point(24, -68),
-        () => floats.draw_sign(pen, shot.traffic.truck(school).signal),
-        scale: 0.75,
-      )
     }, facing: school.facing)
+
+    sign = sign_patch(school)
+    pen.placed(
+      sign.center,
+      () => floats.draw_sign(pen, shot.traffic.truck(school).signal),
+      scale: sign.radius / floats.sign_radius,
+      facing: school.facing,
+    )
   }
 }
 

@@ -2,7 +2,11 @@ import ../rules/anatomy { Part, part_count }
 import ../rules/helpers as poses { posed }
 import ../rules/parade { Parade }
 import ../rules/pose { Pose }
+import ../rules/trot { Spot }
 import ./helpers { number_area, painted, revision_area }
+
+// He has to stay this far from the number, for it not to seem to sit on him.
+const gap = 4.0
 
 data Tangle { degrees: [i8; part_count], topple: i8 }
 
@@ -10,18 +14,62 @@ fn Tangle.pose(self) -> Pose {
   posed(Part.all.map(part => (part, F64(@degrees[Int(part)]) * 1.5)), topple: F64(@topple))
 }
 
-fn expect_readable(procedure: Procedure, shot: Snapshot) {
-  for dab in painted(procedure, shot) {
+fn expect_readable(procedure: Procedure, shot: Snapshot, labels: Labels) {
+  for dab in painted(procedure, shot, labels) {
     expect dab.is_within(200, 150)
-    for (corner, size) in [number_area, revision_area] { expect not dab.touches(corner, size) }
+    if labels != :unlabeled {
+      expect not dab.touches(number_area.0 - gap, number_area.1 + gap * 2.0)
+    }
+
+    if labels == :number_and_revision { expect not dab.touches(revision_area.0, revision_area.1) }
     if procedure is :wave_on | :send_back { expect not dab.touches_a_sign() }
+  }
+
+  // No arrow is dropped, turned or bent to make room, or taken far from its part of him.
+  (struck, drawn) = (arrow_art.laid_out(shot), framing(procedure, shot, labels).arrows)
+  expect drawn.size == struck.size
+  for i, arrow in struck {
+    step = drawn[i].from - arrow.from
+    expect step.length() < 61.0
+    expect drawn[i].through.distance_to(arrow.through + step) < 1e-6
+    expect drawn[i].to.distance_to(arrow.to + step) < 1e-6
   }
 }
 
 test "any pose and its arrows are wholly in any panel, clear of its labels and signs" (
   tangles: [Tangle; 3],
+  labels: Labels,
 ) {
   run_up = [tangles[0].pose(), tangles[1].pose()]
   shot = Snapshot { ..Parade().snapshot(), pose: tangles[2].pose(), run_up }
-  for procedure in Procedure.all { expect_readable(procedure, shot) }
+  for procedure in Procedure.all { expect_readable(procedure, shot, labels) }
+}
+
+test "he is clear of a sign that he leans toward" {
+  expect_readable(
+    :wave_on,
+    Snapshot { ..Parade().snapshot(), pose: posed([], topple: -36) },
+    :number,
+  )
+}
+
+test "as he dances he seldom has to shrink, and then by little" {
+  var parade = Parade(), sizes = List<F64>()
+  goal = Spot.nearest(each(point(330, 535), point(500, 505), point(760, 480)))
+  for tick in 0..60 * 120 {
+    parade.tick(goal)
+    if tick % 17 != 0 { continue }
+    shot = parade.snapshot()
+    for procedure in Procedure.all.filter(it => it.is_shown_by(shot)) {
+      expect_readable(procedure, shot, :number_and_revision)
+      size =
+        framing(procedure, shot, :number_and_revision).scale / full_framing(procedure, shot).scale
+
+      // With both arms out, he is wider than the space between the signs.
+      expect size > if procedure == :send_back { 0.75 } else { 0.8 }
+      sizes.push(size)
+    }
+  }
+
+  expect sizes.count(size => size < 0.95) < sizes.size / 10
 }

@@ -13,6 +13,10 @@ const vest = "#ff7a1f"
 const skin = "#d39a6c"
 const outline = 2.5
 
+// These allow for his cap, and for the toe of a shoe.
+const head_radius = 31.0
+const flesh_radius = 23.0
+
 // Draws him standing on the origin.
 pub fn draw(pen: Pen, pose: Pose, nerves: Nerves) {
   draw_collar(pen, pose, nerves)
@@ -23,6 +27,14 @@ pub fn draw(pen: Pen, pose: Pose, nerves: Nerves) {
   draw_vest(pen, pose, nerves)
   pen.placed(pose.head, () => draw_head(pen, nerves), turn: lean(pose.chest, pose.head))
   for arm in [Limb.left_arm, Limb.right_arm] { draw_arm(pen, pose, nerves, arm) }
+}
+
+// Whether there's room for all of him but his feathers. `has_room` is asked about circles that
+// cover him.
+pub fn fits(pose: Pose, has_room: fn(Point, F64) -> Bool) -> Bool {
+  has_room(pose.head + (pose.head - pose.chest).with_length(8), head_radius)
+    and pose.points().all(at => has_room(at, flesh_radius))
+    and Part.all.all(part => has_room(pose.middle_of(part), flesh_radius))
 }
 
 fn cloth(nerves: Nerves, part: Part, uniform: Str) -> Text {

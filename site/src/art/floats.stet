@@ -8,6 +8,7 @@ import ./colors { Livery, gold, ink, livery, red, shadow, white }
 import ./pen { Pen }
 
 pub const sign_at = point(20, -34)
+pub const sign_radius = 20.0
 const splash_ticks = 110
 const leaf_greens: List<Text> = ["#1f9d55", "#55cf5f"]
 
@@ -34,7 +35,7 @@ pub fn draw_one(pen: Pen, traffic: Traffic, school: School, count: F64) {
 
 // The sign on which a driver shows what the warden seems to have said.
 pub fn draw_sign(pen: Pen, signal: Signal) {
-  pen.disc(point(0, 0), 20, white)
+  pen.disc(point(0, 0), sign_radius, white)
   match signal {
     :advance => {
       pen.disc(point(0, 0), 17, "#118a43")

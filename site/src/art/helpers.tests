@@ -5,8 +5,7 @@ import ../rules/point { Point, point }
 import ../rules/pose { Bones, Pose }
 import ../rules/procedure { Procedure }
 import ../rules/snapshot { Snapshot }
-import ./arrow_art
-import ./diagram
+import ./diagram { Labels }
 
 // The top left corner and the size of the part of a panel's picture that each label may cover.
 pub const number_area = (point(4, 4), point(31, 31))
@@ -43,9 +42,9 @@ fn limb_flesh(limb: Limb, bones: Bones) -> List<Dab> {
 }
 
 // He and his arrows, where a panel has them.
-pub fn painted(procedure: Procedure, shot: Snapshot) -> List<Dab> {
-  framing = diagram.framing(procedure, shot)
-  dabs = flesh(shot.pose) + arrow_art.laid_out(shot).flat_map(arrow_dabs)
+pub fn painted(procedure: Procedure, shot: Snapshot, labels: Labels) -> List<Dab> {
+  framing = diagram.framing(procedure, shot, labels)
+  dabs = flesh(shot.pose) + framing.arrows.flat_map(arrow_dabs)
   placed(dabs, framing.feet, scale: framing.scale)
 }
 
@@ -57,8 +56,9 @@ fn arrow_dabs(arrow: Arrow) -> List<Dab> {
 }
 
 fn curved(from: Point, control: Point, to: Point, radius: F64) -> List<Dab> {
-  List.filled_by(11, i => {
-    along = F64(i) / 10.0
+  steps = (from.distance_to(to) * 2.0 / radius).to_int_clamped() + 1
+  List.filled_by(steps + 1, i => {
+    along = F64(i) / F64(steps)
     Dab { at: from.toward(control, along).toward(control.toward(to, along), along), radius }
   })
 }

@@ -35,7 +35,11 @@ fn draw_panel(pen: Pen, card: Card, procedure: Procedure) {
   pen.box(point(-2, -2), diagram.width + 4.0, panel_height + 4.0, ink, rounding: 3)
   pen.box(point(0, 0), diagram.width, panel_height, white)
   if card.panel(procedure) is some(panel) {
-    pen.clipped(diagram.width, diagram.height, () => diagram.draw(pen, procedure, panel.shot))
+    pen.clipped(
+      diagram.width,
+      diagram.height,
+      () => diagram.draw(pen, procedure, panel.shot, :number),
+    )
     (first, second) = in_two_lines(procedure.caption)
     pen.label(first, point(center, diagram.height + 14.0), 13, ink)
     pen.label(second, point(center, diagram.height + 29.0), 13, ink)
