@@ -75,6 +75,14 @@ test "in a window of any size, each label keeps to its own part of the picture" 
   }
 }
 
+test "the number is already at the picture's edge as a new panel is stamped on the card" {
+  tab = open_page()
+  tab.set_frame_rate(10)
+  expect becomes_true(5s, () => tab.count(css(".print")) == 1)
+  (corner, _) = areas_of(tab, :first_contact, ".numeral")[0]
+  expect 0.0 < corner.x < 6.0
+}
+
 test "after 40 seconds no label covers him or an arrow, and they cover no sign" {
   set_time_limit(120s)
   tab = open_page()
