@@ -66,6 +66,7 @@ body { display: grid; min-height: 100dvh; background: var(--ink) }
 
 /* The labels scale with the panel, so they stay on the patches that diagram.stet keeps clear. */
 .panel { container-type: inline-size; position: relative; display: grid; grid-template-rows: auto 1fr; margin: 0 }
+.panel:not(.blank) { border-radius: .7em; animation: stamp .55s cubic-bezier(.2, 1.3, .4, 1) }
 .panel.blank { border: .15em dashed #b9b6a8; border-radius: .7em; color: #5d5c66 }
 
 .print {
@@ -84,7 +85,6 @@ body { display: grid; min-height: 100dvh; background: var(--ink) }
   border: .15em solid var(--ink);
   border-radius: .7em;
   background: white;
-  animation: stamp .55s cubic-bezier(.2, 1.3, .4, 1);
 }
 
 .print canvas { animation: flash .7s ease-out }
@@ -114,7 +114,7 @@ body { display: grid; min-height: 100dvh; background: var(--ink) }
 .blank .numeral { background: #dedbcd; color: #5d5c66 }
 
 @keyframes flash {
-  from { opacity: 0; scale: 1.2 }
+  from { opacity: 0 }
 }
 
 @keyframes stamp {
@@ -192,5 +192,5 @@ dialog.report[open] { display: grid; gap: 1.4rem; align-items: center; width: mi
 }
 
 @media (prefers-reduced-motion: reduce) {
-  .print, .print canvas { animation: none }
+  .panel:not(.blank), .print canvas { animation: none }
 }

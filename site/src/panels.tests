@@ -49,9 +49,12 @@ test "a panel and its report show the pose that he struck, in the colors that he
 // The top left corner and the size of a panel's labels, in the units of its picture.
 fn areas_of(tab: BrowserTab, procedure: Procedure, labels: Str) -> List<(Point, Point)> {
   slot = ".panel:nth-child({procedure.number()})"
-  picture = tab.bounding_box(css("{slot} canvas"))
+
+  // They're measured at one moment, since the panel may be moving.
+  boxes = tab.bounding_boxes(css("{slot} canvas, {slot} {labels}"))
+  picture = boxes[0]
   zoom = picture.width / diagram.width
-  tab.bounding_boxes(css("{slot} {labels}")).map(box => {
+  boxes[1..].map(box => {
     (point(box.x - picture.x, box.y - picture.y) / zoom, point(box.width, box.height) / zoom)
   })
 }
