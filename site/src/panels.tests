@@ -1,6 +1,6 @@
 import test_tabs { BrowserTab, TestColor, becomes_true, css, wait }
 import ./art/helpers as dabs { number_area, painted, revision_area }
-import ./helpers { filled_panels, green, open_page, orange, red, white }
+import ./helpers { filled_panels, green, open_page, orange, point_at_street, red, white }
 import ./rules/anatomy { Limb }
 import ./rules/parade { Parade, post }
 import ./rules/point { Point, point, rising }
@@ -183,6 +183,21 @@ test "on the saved card too, he and his arrows are clear of the numbers and the 
         }
       }
     }
+  }
+}
+
+test "a sign is whole even when his feathers reach it" {
+  set_time_limit(120s)
+  tab = open_page()
+  tab.press("p")
+  point_at_street(tab, 440, 420)
+  wait(1s)
+  tab.press("p")
+  wait(19s)
+  canvas = css(".panel:nth-child(7) canvas")
+  zoom = tab.bounding_box(canvas).width / diagram.width
+  for at in circle(point(24, 67), 14) + circle(point(176, 67), 14) {
+    expect tab.color_at(canvas, at.x * zoom, at.y * zoom) == white
   }
 }
 
