@@ -170,6 +170,7 @@ test "on the saved card too, he and his arrows are clear of the numbers and the 
     expect circle(point(19, 19), 12.4).all(at => saved_color(card, procedure, at) == ink)
     expect not paint.any(dab => dab.touches(point(6, 6), point(26, 26)))
     if procedure is :wave_on | :send_back {
+      expect not paint.any(dab => dab.touches_a_sign())
       for sign in [point(24, 67), point(176, 67)] {
         expect circle(sign, 14).all(at => saved_color(card, procedure, at) == white)
       }

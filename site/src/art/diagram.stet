@@ -38,7 +38,7 @@ pub fn draw(pen: Pen, procedure: Procedure, shot: Snapshot, labels: Labels) {
   pen.box(point(0, ground - 6.0), width, height - ground + 6.0, "#b7cfdc")
   match procedure {
     :nosing => draw_collision(pen, shot)
-    :wave_on | :send_back => draw_signs(pen, shot)
+    :wave_on | :send_back => draw_small_floats(pen, shot)
     else => draw_sound_waves(pen, shot)
   }
 
@@ -48,6 +48,9 @@ pub fn draw(pen: Pen, procedure: Procedure, shot: Snapshot, labels: Labels) {
     figure.draw(pen, shot.pose, shot.nerves)
     for arrow in arrows { arrow_art.draw(pen, arrow) }
   }, scale: scale)
+
+  // The framing leaves out his feathers, which go behind the signs.
+  if has_signs(procedure) { draw_signs(pen, shot) }
 }
 
 // Keeps him and his arrows clear of the labels and the signs. The arrows give way first, then he
@@ -72,7 +75,7 @@ fn patches_in(procedure: Procedure, labels: Labels) -> List<Patch> {
   var patches = List<Patch>()
   if labels != :unlabeled { patches.push(number_patch) }
   if labels == :number_and_revision { patches.push(revision_patch) }
-  if procedure is :wave_on | :send_back { patches.append(School.all.map(sign_patch)) }
+  if has_signs(procedure) { patches.append(School.all.map(sign_patch)) }
   patches
 }
 
@@ -127,16 +130,22 @@ fn draw_collision(pen: Pen, shot: Snapshot) {
 
 fn edge_of(school: School) -> F64 { width / 2.0 - school.facing * width / 2.0 }
 
+fn has_signs(procedure: Procedure) -> Bool { procedure is :wave_on | :send_back }
+
 fn sign_patch(school: School) -> Patch {
   Patch { center: point(edge_of(school) + school.facing * 24.0, 67), radius: 15 }
 }
 
-fn draw_signs(pen: Pen, shot: Snapshot) {
+fn draw_small_floats(pen: Pen, shot: Snapshot) {
   for school in School.all {
     pen.placed(point(edge_of(school), ground - 3.0), () => {
       pen.placed(point(22, 0), () => floats.draw_one(pen, shot.traffic, school, 0.5), scale: 0.17)
     }, facing: school.facing)
+  }
+}
 
+fn draw_signs(pen: Pen, shot: Snapshot) {
+  for school in School.all {
     sign = sign_patch(school)
     pen.placed(
       sign.center,
