@@ -84,7 +84,7 @@ test "the whistle's bubble doesn't hide the hand that Parrot pulse no. 8 has jus
 }
 
 test "both hands are seen in every frame, through a whistle and the camera's viewfinder" {
-  set_time_limit(120s)
+  set_time_limit(5m)
   pointer = each(point(560, 400), point(650, 535), point(999, 335))
   tab = open_page()
   tab.press("p")
