@@ -1,3 +1,4 @@
+import random
 import ./anatomy { Limb, Part, part_count }
 import ./parade { Parade }
 import ./point { point }
@@ -30,4 +31,18 @@ pub fn touch_on(limb: Limb, school: School, distance: F64 = 300.0, number: Int =
 
 pub fn lead(edit parade: Parade, goal: Spot, seconds: Int) {
   for _ in 0..seconds * ticks_per_second { parade.tick(goal) }
+}
+
+// His goal in each tick of a minute, in which the pointer jumps every second or two.
+pub fn drawn_walk(seed: Int) -> List<Spot> {
+  var draws = random.new(u64(seed)), goal = Spot.nearest(street.middle), goals = List<Spot>()
+  for _ in 0..60 * ticks_per_second {
+    if draws.below(200) == 0 {
+      goal = Spot.nearest(point(draws.float() * street.width, draws.float() * street.height))
+    }
+
+    goals.push(goal)
+  }
+
+  goals
 }

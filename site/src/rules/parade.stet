@@ -77,8 +77,17 @@ pub fn Parade.tick(edit self, goal: Spot) {
   // Anything new in his nerves is from a ring that lay on that hand or foot in this very tick.
   claim every touch: Touch {
     if @warden.nerves.carries(touch) {
-      (old @warden.nerves).carries(touch) or touch.is_on(old @warden.tips())
+      (old @warden.nerves).carries(touch)
+        or (touch.is_on(old @warden.tips()) and touch.is_from(@pulses))
     }
+  }
+
+  // No ring passes him untouched.
+  claim every pulse in @pulses { not pulse.has_missed(old @warden.tips()) }
+
+  // A ring stays in the street until it has gone its range.
+  claim every ring in old @pulses {
+    ring.is_fading() or any pulse in @pulses { pulse.beat == ring.beat }
   }
 
   // The tempos drift together through him, and in no other way.
@@ -106,7 +115,12 @@ pub fn Parade.tick(edit self, goal: Spot) {
 }
 
 fn spread(edit pulses: List<Pulse>, tips: Tips) -> List<Touch> {
-  claim every touch in result { touch.is_on(tips) }
+  claim every touch in result { touch.is_on(tips) and touch.is_from(pulses) }
+  claim every ring in old pulses {
+    ring.is_fading() or any pulse in pulses { pulse.beat == ring.beat }
+  }
+
+  claim every pulse in pulses { not pulse.has_missed(tips) }
 
   var touches = List<Touch>()
   for edit pulse in pulses {

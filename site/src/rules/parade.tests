@@ -1,5 +1,5 @@
 import ./anatomy { Part }
-import ./helpers { lead }
+import ./helpers { drawn_walk, lead }
 import ./pose { Pose }
 
 const middle = Spot.nearest(street.middle)
@@ -35,6 +35,26 @@ test "wherever he's led, each hold comes from a ring that lately lay on his limb
       expect seen.any(((touch, then)) => touch == hold.touch and tick - then <= 170)
     }
   }
+}
+
+test "in 120 walks of a minute, no ring passes him untouched" {
+  set_time_limit(120s)
+  var passed = Set<(Int, School, Int)>()
+  for seed in 0..120 {
+    var parade = Parade()
+    for goal in drawn_walk(seed) {
+      tips = parade.warden.tips()
+      parade.tick(goal)
+      for pulse in parade.pulses {
+        drums = street.drums_of(pulse.beat.school)
+        if pulse.touch is none and tips.any(tip => drums.distance_to(tip) <= pulse.radius) {
+          _ = passed.add((seed, pulse.beat.school, pulse.beat.number))
+        }
+      }
+    }
+  }
+
+  expect passed.size == 0
 }
 
 test "beside a school, he is all theirs" {

@@ -12,7 +12,11 @@ pub fn hanging(degrees: F64) -> Point {
 // A step of length 1. At 0 degrees it stands straight up, and at 90 it points to the right.
 pub fn rising(degrees: F64) -> Point { hanging(180.0 - degrees) }
 
-pub fn Point.length(self) -> F64 { (@x * @x + @y * @y).sqrt() }
+pub fn Point.length(self) -> F64 {
+  claim not (result < 0.0)
+
+  (@x * @x + @y * @y).sqrt()
+}
 
 pub fn Point.distance_to(self, other: Point) -> F64 { (other - self).length() }
 

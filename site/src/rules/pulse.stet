@@ -26,6 +26,11 @@ pub type Touch {
 
 pub spec fn Touch.is_on(self, tips: Tips) -> Bool { identical(@at, tips[Int(@limb)]) }
 
+// Whether one of these rings has just made it.
+pub spec fn Touch.is_from(self, pulses: [Pulse]) -> Bool {
+  any pulse in pulses { pulse.beat == @beat and identical(pulse.radius, @radius) }
+}
+
 fn distance_from_drums(beat: Beat, at: Point) -> F64 {
   street.drums_of(beat.school).distance_to(at)
 }
@@ -37,6 +42,15 @@ fn is_on_ring(distance: F64, radius: F64) -> Bool {
 pub fn Pulse.new(beat: Beat) -> Pulse { Pulse { beat, radius: 0.0, touch: none } }
 
 pub fn Pulse.is_visible(self) -> Bool { @radius < range }
+
+pub spec fn Pulse.is_fading(self) -> Bool { not (@radius + growth_per_tick < range) }
+
+// Whether it has got as far as a hand or a foot, in sight, and hasn't touched him.
+pub spec fn Pulse.has_missed(self, tips: Tips) -> Bool {
+  @is_visible()
+    and @touch is none
+    and any tip in tips { distance_from_drums(@beat, tip) <= @radius }
+}
 
 // Grows the ring by a tick. It touches him once at most, on whichever hand or foot is nearest.
 pub fn Pulse.spread(edit self, tips: Tips) -> Touch? {
@@ -53,21 +67,39 @@ pub fn Pulse.spread(edit self, tips: Tips) -> Touch? {
   claim if result is not none { old @touch is none and @touch is not none }
   claim if old @touch is not none { @touch is not none }
 
+  // It can't stall on its way, or slip past him.
+  claim result is not none or identical(@radius, old @radius + growth_per_tick)
+  claim not @has_missed(tips)
+  claim @beat == old @beat
+  claim identical(@touch, if result is none { old @touch } else { result })
+
   @radius += growth_per_tick
-  if @touch is not none { return none }
+  if @touch is not none or not @is_visible() { return none }
 
   limb = nearest_limb(@beat, tips)
   at = tips[Int(limb)]
-  if not is_on_ring(distance_from_drums(@beat, at), @radius) { return none }
+  distance = distance_from_drums(@beat, at)
+
+  // A flung limb can cross the whole band in one tick. The ring then snags on it.
+  if distance < @radius - band_width {
+    prove 0.0 <= distance <= range - band_width + 0.5
+    @radius = distance + (band_width - 1.0)
+    prove is_on_ring(distance, @radius)
+  }
+
+  if not is_on_ring(distance, @radius) { return none }
   @touch = Touch { beat: @beat, limb, at, radius: @radius }
   @touch
 }
 
 fn nearest_limb(beat: Beat, tips: Tips) -> Limb {
-  var nearest = Limb.left_arm
+  var nearest = Limb.left_arm, shortest = F64.infinity()
   for limb in Limb.all {
     distance = distance_from_drums(beat, tips[Int(limb)])
-    if distance < distance_from_drums(beat, tips[Int(nearest)]) { nearest = limb }
+    if distance < shortest {
+      nearest = limb
+      shortest = distance
+    }
   }
 
   nearest

@@ -23,3 +23,13 @@ test "a ring that has faded touches nobody" {
 test "a limb on top of the drums is touched at once" {
   expect touches_of([point(105, 335); 4]).map(touch => touch.radius) == [2.5]
 }
+
+test "a hand that's flung right through a ring in one tick is still touched" {
+  var pulse = Pulse(Beat { school: :parrot, number: 7 })
+  for _ in 0..80 { expect pulse.spread([point(306, 335); 4]) is none }
+
+  // The band would now lie from 180.5 to 202.5, and his right hand has gone from 201 to 175.
+  touch = pulse.spread([point(306, 335), point(280, 335), point(306, 335), point(306, 335)])
+  expect touch?.limb == Limb.right_arm
+  expect 175.0 <= pulse.radius <= 175.0 + 22.0
+}
