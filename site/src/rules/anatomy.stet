@@ -38,6 +38,25 @@ pub fn depth(entry: Limb, part: Part) -> Int {
 
 pub const deepest = 5
 
+// The part that a pulse from the end of a limb passes just before it gets to this one.
+pub fn part_before(entry: Limb, part: Part) -> Part? {
+  claim (result is none) == (part == entry.outer)
+  claim if result is some(other) {
+    (hangs_from(part, other) or hangs_from(other, part))
+      and depth(entry, other) == depth(entry, part) - 1
+  }
+
+  if part == entry.outer { return none }
+  if part == entry.inner { return entry.outer }
+  if part == entry.root { return entry.inner }
+  for limb in Limb.all {
+    if part == limb.outer { return limb.inner }
+    if part == limb.inner { return limb.root }
+  }
+
+  if part == :head { Part.shoulders } else { entry.root }
+}
+
 // The half of the trunk that a part hangs from, and how many joints from it the part is.
 table attachment(part: Part) -> (Part, Int) {
   :shoulders                                   => (:shoulders, 0)

@@ -1,5 +1,5 @@
 // How a pulse that has reached the warden travels inward, and which school gets each part of him.
-import ./anatomy { Part, deepest, depth, part_count }
+import ./anatomy { Part, deepest, depth, part_before, part_count }
 import ./pulse { Touch }
 import ./school { School }
 
@@ -63,6 +63,14 @@ pub spec fn Nerves.carries(self, touch: Touch) -> Bool {
     or (any part: Part { @is_held_by(part, touch) })
 }
 
+// A part that has changed schools is where the pulse came in, or is next to one that the school
+// already held, on the side that the pulse came from.
+pub spec fn Nerves.has_spread_inward(self, before: Nerves, part: Part) -> Bool {
+  hold = @hold_on(part) else return true
+  neighbor = part_before(hold.touch.limb, part) else return true
+  before.owner(part) == hold.touch.beat.school or before.owner(neighbor) == hold.touch.beat.school
+}
+
 pub fn Nerves.tick(edit self) {
   claim every touch: Touch {
     if @carries(touch) { (old self).carries(touch) }
@@ -77,8 +85,16 @@ pub fn Nerves.tick(edit self) {
     }
   }
 
+  claim every part: Part { @has_spread_inward(old self, part) }
+
+  before = copy self
   @loosen_holds()
-  for tremor in copy @tremors { @conduct(tremor) }
+  for tremor in before.tremors {
+    invariant every part: Part { @has_spread_inward(before, part) }
+
+    @conduct(tremor, before)
+  }
+
   for edit tremor in @tremors { tremor.age += 1 }
   @tremors.retain(tremor => tremor.age <= deepest * ticks_per_joint)
 }
@@ -90,12 +106,28 @@ fn Nerves.loosen_holds(edit self) {
   }
 }
 
-fn Nerves.conduct(edit self, tremor: Tremor) {
+fn Nerves.conduct(edit self, tremor: Tremor, before: Nerves) {
+  claim identical(@tremors, old @tremors)
+  claim every part: Part {
+    identical(@hold_on(part), old @hold_on(part))
+      or (identical(@hold_on(part), some(Hold { touch: tremor.touch }))
+        and arrives(tremor, part)
+        and before.has_way_to(part, tremor.touch))
+  }
+
   for part in Part.all {
     joints = depth(tremor.touch.limb, part)
     if joints > tremor.reach or tremor.age != joints * ticks_per_joint { continue }
+    if not before.has_way_to(part, tremor.touch) { continue }
     if @yields(part, tremor.touch) { @holds[Int(part)] = Hold { touch: tremor.touch } }
   }
+}
+
+// A pulse can pass through a rival's part and renew a hold beyond it, but a school never jumps a
+// gap to take a new one.
+fn Nerves.has_way_to(self, part: Part, touch: Touch) -> Bool {
+  neighbor = part_before(touch.limb, part) else return true
+  @owner(neighbor) == touch.beat.school or @owner(part) == touch.beat.school
 }
 
 fn Nerves.yields(self, part: Part, touch: Touch) -> Bool {

@@ -45,6 +45,31 @@ test "the nearer school pushes its rival back down the limb" {
   expect parts_of(nerves, :pineapple) == [:right_thigh, :right_shin]
 }
 
+test "a pulse takes nothing new beyond a part that it can't take" {
+  var nerves = Nerves()
+  far = touch_on(:left_arm, :parrot, distance: 500.0)
+  near = touch_on(:right_arm, :pineapple, distance: 100.0)
+  for _ in 0..3 { beat(edit nerves, [far, near]) }
+  expect nerves.owner(:shoulders) == :pineapple
+
+  // Taking a leg as well lets the Parrot reach as deep as his head, which nobody holds.
+  nerves.feel(touch_on(:left_leg, :parrot))
+  nerves.tick()
+  beat(edit nerves, [far])
+  expect parts_of(nerves, :parrot)
+    == [:hips, :left_upper_arm, :left_forearm, :left_thigh, :left_shin]
+}
+
+test "a school keeps a part that its rival has cut it off from, while its pulses keep coming" {
+  var nerves = Nerves()
+  far = touch_on(:left_arm, :parrot, distance: 500.0)
+  for _ in 0..5 { beat(edit nerves, [far]) }
+  beat(edit nerves, [touch_on(:left_arm, :pineapple, distance: 100.0)])
+  beat(edit nerves, [touch_on(:left_arm, :parrot, distance: 500.0, number: 2)])
+  expect parts_of(nerves, :pineapple) == [:left_forearm]
+  expect nerves.hold_on(:head)?.touch.beat.number == 2
+}
+
 test "when the pulses stop, he gets his body back" {
   var nerves = Nerves()
   for _ in 0..6 { beat(edit nerves, [touch_on(:left_leg, :parrot)]) }

@@ -1,4 +1,5 @@
 // Everything that happens in the street, a tick at a time.
+import ./anatomy { Part }
 import ./card { Card }
 import ./point { point }
 import ./procedure { Procedure }
@@ -81,6 +82,9 @@ pub fn Parade.tick(edit self, goal: Spot) {
         or (touch.is_on(old @warden.tips()) and touch.is_from(@pulses))
     }
   }
+
+  // A school takes him over from that limb inward.
+  claim every part: Part { @warden.nerves.has_spread_inward(old @warden.nerves, part) }
 
   // No ring passes him untouched.
   claim every pulse in @pulses { not pulse.has_missed(old @warden.tips()) }

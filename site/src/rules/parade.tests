@@ -1,4 +1,4 @@
-import ./anatomy { Part }
+import ./anatomy { Limb }
 import ./helpers { drawn_walk, lead }
 import ./pose { Pose }
 
@@ -55,6 +55,37 @@ test "in 120 walks of a minute, no ring passes him untouched" {
   }
 
   expect passed.size == 0
+}
+
+// The parts from the end of a limb to the shoulders.
+table way_up(limb: Limb) -> List<Part> {
+  :left_arm  => [:left_forearm, :left_upper_arm, :shoulders]
+  :right_arm => [:right_forearm, :right_upper_arm, :shoulders]
+  :left_leg  => [:left_shin, :left_thigh, :hips, :shoulders]
+  :right_leg => [:right_shin, :right_thigh, :hips, :shoulders]
+}
+
+// A part's neighbor on the side of a limb, worked out without the code's help.
+fn neighbor_toward(limb: Limb, part: Part) -> Part {
+  if way_up(limb).find(part) is some(at) { return way_up(limb)[at - 1] }
+  for way in Limb.all.map(way_up) {
+    if way.find(part) is some(at) { return way[at + 1] }
+  }
+
+  :shoulders
+}
+
+test "however he's led, a school never jumps a part to take the next" (seed: u16) {
+  var parade = Parade()
+  for goal in drawn_walk(seed) {
+    before = copy parade.warden.nerves
+    parade.tick(goal)
+    for part in Part.all {
+      touch = parade.warden.nerves.hold_on(part)?.touch else continue
+      if before.owner(part) == touch.beat.school or part == touch.limb.outer { continue }
+      expect before.owner(neighbor_toward(touch.limb, part)) == touch.beat.school
+    }
+  }
 }
 
 test "beside a school, he is all theirs" {

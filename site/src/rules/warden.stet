@@ -52,6 +52,8 @@ pub fn Warden.tick(edit self, goal: Spot, touches: [Touch], do_tempos_clash: Boo
     }
   }
 
+  claim every part: Part { @nerves.has_spread_inward(old @nerves, part) }
+
   // While he stands still, a joint that no school holds doesn't start to move.
   claim every part: Part {
     if old @spot == goal and (old @joints).is_at_rest(part) and @nerves.hold_on(part) is none {
