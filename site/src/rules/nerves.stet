@@ -18,6 +18,12 @@ pub data Tremor { touch: Touch, reach: Int, age: Int = 0 }
 pub data Hold { touch: Touch, age: Int = 0 }
 
 pub type Nerves { pub readonly tremors: List<Tremor>, holds: [Hold?; part_count] }
+  claim every tremor in @tremors {
+    0 <= tremor.age <= deepest * ticks_per_joint and tremor.reach >= 0
+  }
+  claim every slot in @holds {
+    if slot is some(hold) { 0 <= hold.age <= hold_ticks }
+  }
 
 pub fn Nerves.new() -> Nerves { Nerves { tremors: [], holds: [none; part_count] } }
 
@@ -48,6 +54,20 @@ pub fn Nerves.feel(edit self, touch: Touch) {
   @tremors.push(Tremor { touch, reach: @count_held(touch.beat.school) })
 }
 
+pub fn Nerves.feel_all(edit self, touches: [Touch]) {
+  claim identical(@holds, old @holds)
+  claim every touch in touches {
+    any tremor in @tremors { identical(tremor.touch, touch) and tremor.age == 0 }
+  }
+
+  claim every tremor in @tremors {
+    (any earlier in old @tremors { identical(earlier, tremor) })
+      or any touch in touches { identical(touch, tremor.touch) }
+  }
+
+  for touch in touches { @feel(touch) }
+}
+
 // Whether this is the tick in which the tremor gets to the part.
 spec fn arrives(tremor: Tremor, part: Part) -> Bool {
   tremor.age == depth(tremor.touch.limb, part) * ticks_per_joint
@@ -61,6 +81,32 @@ spec fn Nerves.is_held_by(self, part: Part, touch: Touch) -> Bool {
 pub spec fn Nerves.carries(self, touch: Touch) -> Bool {
   (any tremor in @tremors { identical(tremor.touch, touch) })
     or (any part: Part { @is_held_by(part, touch) })
+}
+
+// Whether a touch has at most this many ticks left in him.
+pub spec fn Nerves.sheds(self, touch: Touch, within: Int) -> Bool {
+  (every tremor in @tremors {
+    if identical(tremor.touch, touch) {
+      deepest * ticks_per_joint - tremor.age + 1 + hold_ticks < within
+    }
+  })
+    and every part: Part {
+      if @hold_on(part) is some(hold) and identical(hold.touch, touch) {
+        hold_ticks - hold.age < within
+      }
+    }
+}
+
+pub spec fn Nerves.has_counted_down(self, before: Nerves, touch: Touch) -> Bool {
+  every ticks in 1..=180 {
+    if before.sheds(touch, ticks) { @sheds(touch, ticks - 1) }
+  }
+}
+
+// The countdown is never over a second and a half, and at its end the touch is gone from him.
+pub proof fn every_hold_ends(nerves: Nerves, touch: Touch) {
+  claim nerves.sheds(touch, 180)
+  claim nerves.sheds(touch, 0) == not nerves.carries(touch)
 }
 
 // A part that has changed schools is where the pulse came in, or is next to one that the school
@@ -86,10 +132,31 @@ pub fn Nerves.tick(edit self) {
   }
 
   claim every part: Part { @has_spread_inward(old self, part) }
+  claim every touch: Touch { @has_counted_down(old self, touch) }
+
+  // A pulse never leaves the limb that it enters to itself.
+  claim every tremor in old @tremors {
+    if tremor.age == 0 { @hold_on(tremor.touch.limb.outer) is not none }
+  }
 
   before = copy self
   @loosen_holds()
-  for tremor in before.tremors {
+  for done, tremor in before.tremors {
+    invariant every other in before.tremors[..done] {
+      if other.age == 0 { @hold_on(other.touch.limb.outer) is not none }
+    }
+
+    invariant every part: Part {
+      if @hold_on(part) is some(hold) {
+        (before.hold_on(part) is some(was)
+            and identical(hold.touch, was.touch)
+            and hold.age == was.age + 1)
+          or any other in before.tremors {
+            identical(other.touch, hold.touch) and arrives(other, part)
+          }
+      }
+    }
+
     invariant every part: Part { @has_spread_inward(before, part) }
 
     @conduct(tremor, before)
@@ -100,6 +167,15 @@ pub fn Nerves.tick(edit self) {
 }
 
 fn Nerves.loosen_holds(edit self) {
+  claim identical(@tremors, old @tremors)
+  claim every part: Part {
+    if @hold_on(part) is some(hold) {
+      (old self).hold_on(part) is some(was)
+        and identical(hold.touch, was.touch)
+        and hold.age == was.age + 1
+    }
+  }
+
   for edit slot in @holds {
     hold = slot else continue
     slot = if hold.age < hold_ticks { some(Hold { ..hold, age: hold.age + 1 }) } else { none }
@@ -108,6 +184,7 @@ fn Nerves.loosen_holds(edit self) {
 
 fn Nerves.conduct(edit self, tremor: Tremor, before: Nerves) {
   claim identical(@tremors, old @tremors)
+  claim if tremor.age == 0 and tremor.reach >= 0 { @hold_on(tremor.touch.limb.outer) is not none }
   claim every part: Part {
     identical(@hold_on(part), old @hold_on(part))
       or (identical(@hold_on(part), some(Hold { touch: tremor.touch }))

@@ -86,6 +86,18 @@ pub fn Parade.tick(edit self, goal: Spot) {
   // A school takes him over from that limb inward.
   claim every part: Part { @warden.nerves.has_spread_inward(old @warden.nerves, part) }
 
+  // Every hold runs out, counting from the tick in which its ring touched him.
+  claim every touch: Touch {
+    touch.is_from(@pulses) or @warden.nerves.has_counted_down(old @warden.nerves, touch)
+  }
+
+  // A limb that a ring has just touched is held by one school or the other.
+  claim every pulse in @pulses {
+    if pulse.touch is some(touch) and not touch.is_among(old @pulses) {
+      @warden.nerves.hold_on(touch.limb.outer) is not none
+    }
+  }
+
   // No ring passes him untouched.
   claim every pulse in @pulses { not pulse.has_missed(old @warden.tips()) }
 
@@ -122,6 +134,12 @@ fn spread(edit pulses: List<Pulse>, tips: Tips) -> List<Touch> {
   claim every touch in result { touch.is_on(tips) and touch.is_from(pulses) }
   claim every ring in old pulses {
     ring.is_fading() or any pulse in pulses { pulse.beat == ring.beat }
+  }
+
+  claim every pulse in pulses {
+    if pulse.touch is some(touch) and not touch.is_among(old pulses) {
+      any made in result { identical(made, touch) }
+    }
   }
 
   claim every pulse in pulses { not pulse.has_missed(tips) }

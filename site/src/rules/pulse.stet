@@ -31,6 +31,10 @@ pub spec fn Touch.is_from(self, pulses: [Pulse]) -> Bool {
   any pulse in pulses { pulse.beat == @beat and identical(pulse.radius, @radius) }
 }
 
+pub spec fn Touch.is_among(self, pulses: [Pulse]) -> Bool {
+  any pulse in pulses { identical(pulse.touch, some(self)) }
+}
+
 fn distance_from_drums(beat: Beat, at: Point) -> F64 {
   street.drums_of(beat.school).distance_to(at)
 }

@@ -53,6 +53,10 @@ pub fn Warden.tick(edit self, goal: Spot, touches: [Touch], do_tempos_clash: Boo
   }
 
   claim every part: Part { @nerves.has_spread_inward(old @nerves, part) }
+  claim every touch in touches { @nerves.hold_on(touch.limb.outer) is not none }
+  claim every touch: Touch {
+    @nerves.has_counted_down(old @nerves, touch) or any given in touches { identical(given, touch) }
+  }
 
   // While he stands still, a joint that no school holds doesn't start to move.
   claim every part: Part {
@@ -66,7 +70,7 @@ pub fn Warden.tick(edit self, goal: Spot, touches: [Touch], do_tempos_clash: Boo
   step = @spot.offset_from(before)
   @distance_trotted += step.length()
 
-  for touch in touches { @nerves.feel(touch) }
+  @nerves.feel_all(touches)
   @nerves.tick()
   @joints.tick(@nerves, step.x)
 
