@@ -47,6 +47,8 @@ pub fn Balance.stance(self) -> Stance {
 
 // How far over he is, in degrees. He drops like a plank, bounces once, and is winched back up.
 pub fn Balance.topple(self) -> F64 {
+  claim if @ticks_until_up == 0 { result == 0.0 }
+
   elapsed = F64(fall_ticks - @ticks_until_up)
   match @stance() {
     :upright => 0.0

@@ -5,16 +5,37 @@ import ./pose { Angles }
 import ./steps
 import ./ticks { tick_seconds }
 
+part proofs/joints
+
 const stiffness = 210.0
 const damping = 12.0
 
 data Joint { angle: F64 = 0.0, speed: F64 = 0.0 }
 
 pub type Joints { joints: [Joint; part_count] }
+  claim every part: Part { @joints[Int(part)].is_tame(widest_target(part)) }
+
+spec fn widest_target(part: Part) -> F64 {
+  if part == :hips { 38.0 } else { 202.0 }
+}
+
+// No run of targets that are within `widest` of zero can pump a joint out of this ellipse.
+spec fn Joint.is_tame(self, widest: F64) -> Bool {
+  @angle.abs() <= 1.82 * widest
+    and @speed.abs() <= 27.0 * widest
+    and @swing() <= 665.0 * widest * widest
+}
+
+spec fn Joint.swing(self) -> F64 {
+  210.0 * @angle * @angle + 5.0 * @angle * @speed + @speed * @speed
+}
 
 pub fn Joints.new() -> Joints { Joints { joints: [Joint {}; part_count] } }
 
 pub fn Joints.angles(self) -> Angles {
+  claim every part: Part { identical(result[Int(part)], @joints[Int(part)].angle) }
+  claim result[Int(Part.hips)].abs() <= 70.0
+
   var angles = [0.0; part_count]
   for i, joint in @joints { angles[i] = joint.angle }
   angles
@@ -22,28 +43,70 @@ pub fn Joints.angles(self) -> Angles {
 
 pub fn Joints.is_at_rest(self, part: Part) -> Bool { @joints[Int(part)] == Joint {} }
 
+// The angle that's asked of a part: the step of the pulse that holds it, and the lean of his trot.
+spec fn angle_asked(nerves: Nerves, part: Part, drift: F64) -> F64 {
+  match nerves.hold_on(part) {
+    some(hold) => steps.angle(hold.touch.beat, part) + drift * slipstream(part)
+    none => 0.0 + drift * slipstream(part)
+  }
+}
+
+pub spec fn Joints.have_followed(self, before: Joints, nerves: Nerves, drift: F64) -> Bool {
+  every part: Part {
+    @joints[Int(part)].has_settled(before.joints[Int(part)], angle_asked(nerves, part, drift))
+  }
+}
+
+// Each tick takes a tenth of a joint's wobble, and once that's slight, it stops on its target.
+spec fn Joint.has_settled(self, before: Joint, target: F64) -> Bool {
+  @wobble(target) <= 0.9 * before.wobble(target) + 0.0001
+    and (before.wobble(target) >= 0.005 or (@angle == target and @speed == 0.0))
+}
+
+// A measure of the spring's energy, which unlike the true energy falls at an even rate.
+spec fn Joint.wobble(self, target: F64) -> F64 {
+  bend = @angle - target
+  210.0 * bend * bend + 10.25 * bend * @speed + 0.9 * @speed * @speed
+}
+
 // `drift` is how fast he is moving to the right, in units a tick.
 pub fn Joints.tick(edit self, nerves: Nerves, drift: F64) {
+  proved require drift.abs() <= 2.6
+
+  claim @have_followed(old self, nerves, drift)
   claim every part: Part {
     if (old self).is_at_rest(part) and nerves.hold_on(part) is none and drift == 0.0 {
       @is_at_rest(part)
     }
   }
 
-  for part in Part.all {
+  for i, part in Part.all {
+    invariant every other: Part {
+      if Int(other) < i {
+        @joints[Int(other)].is_tame(widest_target(other))
+          and @joints[Int(other)].has_settled(
+            (old @joints)[Int(other)],
+            angle_asked(nerves, other, drift),
+          )
+      } else {
+        identical(@joints[Int(other)], (old @joints)[Int(other)])
+      }
+    }
+
     step = if nerves.hold_on(part) is some(hold) { steps.angle(hold.touch.beat, part) } else { 0.0 }
-    @joints[Int(part)].swing_toward(step + drift * slipstream(part))
+    target = step + drift * slipstream(part)
+    prove target.abs() <= widest_target(part) by { cases part }
+    proof stays_tame(@joints[i], target, widest_target(part))
+    proof settles(@joints[i], target)
+    @joints[i] = @joints[i].swung_toward(target)
   }
 }
 
-fn Joint.swing_toward(edit self, target: F64) {
-  if (target - @angle).abs() < 0.01 and @speed.abs() < 0.1 {
-    self = Joint { angle: target }
-    return
-  }
+fn Joint.swung_toward(self, target: F64) -> Joint {
+  if (target - @angle).abs() < 0.01 and @speed.abs() < 0.1 { return Joint { angle: target } }
 
-  @speed += ((target - @angle) * stiffness - @speed * damping) * tick_seconds
-  @angle += @speed * tick_seconds
+  speed = @speed + ((target - @angle) * stiffness - @speed * damping) * tick_seconds
+  Joint { angle: @angle + speed * tick_seconds, speed }
 }
 
 // As he trots to the right, he leads with his chest, and his head and arms trail behind.

@@ -98,6 +98,8 @@ pub fn Parade.tick(edit self, goal: Spot) {
     }
   }
 
+  claim @warden.is_moved_only_by_holds_and_trot(old @warden)
+
   // No ring passes him untouched.
   claim every pulse in @pulses { not pulse.has_missed(old @warden.tips()) }
 

@@ -159,6 +159,17 @@ test "the whistle stops the pulses, so he comes to a dead stop, and then it all 
   expect parade.warden.nerves.is_shared()
 }
 
+test "from any moment, five seconds with no pulse leave him exactly at attention" (seed: u16) {
+  var parade = Parade()
+  for tick, goal in drawn_walk(seed)[..2400] {
+    parade.tick(goal)
+    if tick % 401 != 400 { continue }
+    var warden = copy parade.warden
+    for _ in 0..5 * ticks_per_second { warden.tick(parade.warden.spot, [], true) }
+    expect warden.pose == Pose.at_attention()
+  }
+}
+
 test "wherever he runs at the start, his first contact is recorded" (goal: Spot) {
   var parade = Parade()
   lead(edit parade, goal, 5)

@@ -47,6 +47,8 @@ const shared_routine = Routine {
 }
 
 pub fn angle(beat: Beat, part: Part) -> F64 {
+  claim result.abs() <= if part == :hips { 38.0 } else { 170.0 }
+
   if beat.shared_number is some(number) { return shared_routine.angle(number, part) }
   match beat.school {
     :parrot => parrot_routine.angle(beat.number, part)

@@ -31,6 +31,9 @@ pub fn Spot.nearest(to: Point) -> Spot {
 pub fn Spot.point(self) -> Point { point(F64(@x), F64(@y)) / F64(per_unit) }
 
 pub fn Spot.offset_from(self, other: Spot) -> Point {
+  claim if (@x - other.x).abs() <= top_pace { result.x.abs() <= 2.6 }
+  claim if self == other { result.x == 0.0 and result.length() == 0.0 }
+
   point(F64(@x - other.x), F64(@y - other.y)) / F64(per_unit)
 }
 
@@ -38,6 +41,9 @@ pub fn Spot.gap(self, other: Spot) -> Int { (other.x - @x).abs() + (other.y - @y
 
 pub fn Spot.step_toward(self, goal: Spot) -> Spot {
   claim result == goal or result.gap(goal) < @gap(goal)
+
+  // He trots there, and never jumps.
+  claim (result.x - @x).abs() <= top_pace and (result.y - @y).abs() <= top_pace
 
   (across, down) = ((goal.x - @x).abs(), (goal.y - @y).abs())
 

@@ -28,6 +28,8 @@ pub fn Warden.new(spot: Spot) -> Warden { Warden { spot } }
 pub fn Warden.feet(self) -> Point { @spot.point() }
 
 pub fn Warden.tips(self) -> Tips {
+  claim every limb: Limb { identical(result[Int(limb)], @feet() + @pose.limb(limb).tip) }
+
   var tips = [@feet(); 4]
   for limb in Limb.all { tips[Int(limb)] += @pose.limb(limb).tip }
   tips
@@ -36,6 +38,20 @@ pub fn Warden.tips(self) -> Tips {
 // His poses of about a quarter and an eighth of a second ago.
 pub fn Warden.run_up(self) -> [Pose; 2] {
   [@recent_poses[0], @recent_poses[@recent_poses.size / 2]]
+}
+
+// Each joint has swung toward what its hold and his trot ask of it. His pose is that of his joints,
+// tipped by any fall, and with his knees up only if he has just taken a step.
+pub spec fn Warden.is_moved_only_by_holds_and_trot(self, before: Warden) -> Bool {
+  step = @spot.offset_from(before.spot)
+  angles = if @spot == before.spot {
+    @joints.angles()
+  } else {
+    with_knees_up(@joints.angles(), @distance_trotted, step.length())
+  }
+
+  @joints.have_followed(before.joints, @nerves, step.x)
+    and identical(@pose, Pose(angles, topple: @balance.topple() * @fall_direction))
 }
 
 pub fn Warden.tick(edit self, goal: Spot, touches: [Touch], do_tempos_clash: Bool) {
@@ -65,6 +81,8 @@ pub fn Warden.tick(edit self, goal: Spot, touches: [Touch], do_tempos_clash: Boo
     }
   }
 
+  claim @is_moved_only_by_holds_and_trot(old self)
+
   before = @spot
   @spot = @spot.step_toward(goal)
   step = @spot.offset_from(before)
@@ -80,10 +98,15 @@ pub fn Warden.tick(edit self, goal: Spot, touches: [Touch], do_tempos_clash: Boo
 
   @balance.tick(if do_tempos_clash { pull_on(@nerves) } else { 0 })
 
-  angles = with_knees_up(@joints.angles(), @distance_trotted, step.length())
   if @recent_poses.size == remembered_ticks { _ = @recent_poses.remove(0) }
   @recent_poses.push(@pose)
-  @pose = Pose(angles, topple: @balance.topple() * @fall_direction)
+  @pose = pose_of(@joints, @balance.topple() * @fall_direction, @distance_trotted, step.length())
+}
+
+fn pose_of(joints: Joints, topple: F64, distance: F64, pace: F64) -> Pose {
+  claim if pace == 0.0 { identical(result, Pose(joints.angles(), topple: topple)) }
+
+  Pose(with_knees_up(joints.angles(), distance, pace), topple: topple)
 }
 
 fn pull_on(nerves: Nerves) -> Pull {
@@ -93,6 +116,12 @@ fn pull_on(nerves: Nerves) -> Pull {
 
 // Adds a regulation trot to whatever else his legs are doing.
 fn with_knees_up(take angles: Angles, distance: F64, pace: F64) -> Angles {
+  claim every part: Part {
+    part is :left_thigh | :left_shin | :right_thigh | :right_shin
+      or identical(result[Int(part)], (old angles)[Int(part)])
+  }
+
+  if pace == 0.0 { return angles }
   swing = (distance / stride_length * tau).sin() * min(pace, 1.0)
   for leg in [Limb.left_leg, Limb.right_leg] {
     lift = max(swing * leg.outward, 0.0)
