@@ -63,6 +63,28 @@ test "any pose at all is in sight, wherever he can stand" (
   expect is_in_sight(posed(bends, topple: F64(topple)), corners)
 }
 
+// The proof stops at his joints and these margins, so this covers the rest of the way.
+test "his cap, gloves, shoes and clothes are within the margins that the proof allows" (
+  degrees: [i8; part_count],
+  topple: i8,
+) {
+  pose = posed(Part.all.map(part => (part, F64(degrees[Int(part)]) * 1.5)), topple: F64(topple))
+  var margins = [pose.pelvis, pose.waist, pose.chest].map(at => (at, 23.0)) + [(pose.head, 36.9)]
+  for limb in Limb.all {
+    bones = pose.limb(limb)
+    margins.extend([(bones.root, 23.0), (bones.joint, 23.0)])
+    margins.push((bones.tip, if limb.root == :hips { 23.0 } else { 18.0 }))
+  }
+
+  for dab in flesh(pose) {
+    for side in [point(1, 0), point(-1, 0), point(0, 1), point(0, -1)] {
+      expect margins.any(((joint, margin)) => {
+        (dab.at.x - joint.x) * side.x + (dab.at.y - joint.y) * side.y + dab.radius <= margin
+      })
+    }
+  }
+}
+
 // A pose that's drawn at random is seldom at full stretch.
 test "a straight limb is in sight whichever way it points, wherever he can stand" {
   sway = F64(each(-widest_sway, 0, widest_sway))

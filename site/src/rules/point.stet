@@ -6,11 +6,35 @@ pub fn point(x: F64, y: F64) -> Point { Point { x, y } }
 
 // A step of length 1. At 0 degrees it hangs straight down, and at 90 it points to the right.
 pub fn hanging(degrees: F64) -> Point {
-  point(degrees.to_radians().sin(), degrees.to_radians().cos())
+  claim result.is_unit() and result.leans_by(degrees)
+
+  step = point(degrees.to_radians().sin(), degrees.to_radians().cos())
+
+  // The prover knows nothing of sine and cosine, so the two facts that it needs are checked here.
+  if not (step.is_unit() and step.leans_by(degrees)) { panic("no angle here is infinite or NaN") }
+  step
 }
 
 // A step of length 1. At 0 degrees it stands straight up, and at 90 it points to the right.
-pub fn rising(degrees: F64) -> Point { hanging(180.0 - degrees) }
+pub fn rising(degrees: F64) -> Point {
+  claim result.is_unit() and result.leans_by(degrees)
+
+  step = hanging(degrees)
+  point(step.x, -step.y)
+}
+
+// Whether it's no more than `reach` from the origin, both across and down.
+pub spec fn Point.is_inside(self, reach: F64) -> Bool { @x.abs() <= reach and @y.abs() <= reach }
+
+// Whether it's no longer than 1, allowing for rounding.
+pub fn Point.is_unit(self) -> Bool {
+  @x.abs() <= 1.000001 and @y.abs() <= 1.000001 and @x * @x + @y * @y <= 1.000001
+}
+
+// Up to 70 degrees, a sine is at least an eightieth of its angle.
+pub fn Point.leans_by(self, degrees: F64) -> Bool {
+  degrees.abs() > 70.0 or 80.0 * @x * degrees >= degrees * degrees - 0.001
+}
 
 pub fn Point.length(self) -> F64 {
   claim not (result < 0.0)
@@ -28,10 +52,20 @@ pub fn Point.with_length(self, length: F64) -> Point {
 }
 
 // Turns clockwise about the origin.
-pub fn Point.turned(self, degrees: F64) -> Point {
-  (sin, cos) = (degrees.to_radians().sin(), degrees.to_radians().cos())
-  point(@x * cos - @y * sin, @x * sin + @y * cos)
+pub fn Point.turned(self, degrees: F64) -> Point { @tipped(rising(degrees)) }
+
+// Turns about the origin, so that what pointed straight up points along the unit step `up`.
+pub fn Point.tipped(self, up: Point) -> Point {
+  point(-@x * up.y - @y * up.x, @x * up.x - @y * up.y)
 }
 
 expect rising(0).turned(90).distance_to(point(1, 0)) < 1e-9
 expect point(3, 4).with_length(10) == point(6, 8)
+
+test "sine and cosine pass their check at every hundredth of a degree, and at extreme angles" {
+  for hundredths in -72_000..=72_000 {
+    expect hanging(F64(hundredths) / 100.0).length().is_near(1.0, 1e-12)
+  }
+
+  for degrees in [1e-320, -1e-160, 1e15] { expect hanging(degrees).length().is_near(1.0, 1e-12) }
+}

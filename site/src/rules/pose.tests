@@ -23,3 +23,15 @@ test "no bone stretches, and nothing sinks into the road" (degrees: [i8; part_co
     expect bones.joint.distance_to(bones.tip).is_near(length, 1e-6)
   }
 }
+
+test "a fall turns all of him together" (degrees: [i8; part_count], topple: i8) {
+  bends = Part.all.map(part => (part, F64(degrees[Int(part)])))
+  (upright, fallen) = (posed(bends), posed(bends, topple: F64(topple)))
+  (sin, cos) = (F64(topple).to_radians().sin(), F64(topple).to_radians().cos())
+  for i, at in upright.points() {
+    Point { x, y } = at - upright.pelvis
+    expect fallen.points()[i]
+        .distance_to(fallen.pelvis + point(x * cos - y * sin, x * sin + y * cos))
+      < 1e-9
+  }
+}

@@ -1,6 +1,6 @@
 // How the warden follows the pointer. His place is in whole numbers, so that he arrives exactly.
 import ./point { Point, point }
-import ./pose { downward_reach, side_reach }
+import ./pose { downward_reach, side_reach, upward_reach }
 import ./street
 
 const per_unit = 16
@@ -28,7 +28,12 @@ pub fn Spot.nearest(to: Point) -> Spot {
   }
 }
 
-pub fn Spot.point(self) -> Point { point(F64(@x), F64(@y)) / F64(per_unit) }
+pub fn Spot.point(self) -> Point {
+  claim F64(side_reach) - 0.001 <= result.x <= street.width - F64(side_reach) + 0.001
+  claim F64(upward_reach) <= result.y <= street.height - F64(downward_reach) + 0.001
+
+  point(F64(@x), F64(@y)) / F64(per_unit)
+}
 
 pub fn Spot.offset_from(self, other: Spot) -> Point {
   claim if (@x - other.x).abs() <= top_pace { result.x.abs() <= 2.6 }

@@ -22,6 +22,8 @@ pub type Warden {
   distance_trotted: F64 = 0.0,
   fall_direction: F64 = 1.0,
 }
+  // A Spot leaves this much room round him, so he stays in the picture.
+  claim @pose.is_within_reach()
 
 pub fn Warden.new(spot: Spot) -> Warden { Warden { spot } }
 
@@ -104,6 +106,7 @@ pub fn Warden.tick(edit self, goal: Spot, touches: [Touch], do_tempos_clash: Boo
 }
 
 fn pose_of(joints: Joints, topple: F64, distance: F64, pace: F64) -> Pose {
+  claim result.is_within_reach()
   claim if pace == 0.0 { identical(result, Pose(joints.angles(), topple: topple)) }
 
   Pose(with_knees_up(joints.angles(), distance, pace), topple: topple)
