@@ -1,7 +1,7 @@
 // A panel's red arrows, and where they go so that they don't hide him.
 import ../rules/anatomy { Part }
 import ../rules/arrows { Arrow }
-import ../rules/point { Point, point, rising }
+import ../rules/point { Circle, Point, point, rising }
 import ../rules/pose { Pose }
 import ../rules/snapshot { Snapshot }
 import ./colors { red, white }
@@ -31,13 +31,17 @@ pub fn laid_out(shot: Snapshot) -> List<Arrow> {
 }
 
 // Moves each arrow that has no room to the nearest place that has, without turning it, or returns
-// none if there isn't one nearby. `has_room` is asked about circles that cover an arrow.
-pub fn fitted(arrows: [Arrow], pose: Pose, has_room: fn(Point, F64) -> Bool) -> List<Arrow>? {
+// none if there isn't one nearby.
+pub fn fitted(arrows: [Arrow], pose: Pose, has_room: fn(Arrow) -> Bool) -> List<Arrow>? {
+  claim if result is some(all) {
+    all.size == arrows.size and every arrow in all { has_room(arrow) }
+  }
+
   var obstacles = points_of(pose), placed = List<Arrow>()
   for arrow in arrows {
     dodge = try dodges.first_where(step => {
       moved = shifted(arrow, step)
-      fits(moved, has_room) and not is_crowded(moved, obstacles)
+      has_room(moved) and not is_crowded(moved, obstacles)
     })
 
     obstacles.extend(points_along(shifted(arrow, dodge)))
@@ -47,11 +51,14 @@ pub fn fitted(arrows: [Arrow], pose: Pose, has_room: fn(Point, F64) -> Bool) -> 
   placed
 }
 
-fn fits(arrow: Arrow, has_room: fn(Point, F64) -> Bool) -> Bool {
+// Circles that cover an arrow.
+pub fn cover(arrow: Arrow) -> List<Circle> {
   (control, neck) = shaft_of(arrow)
-  has_room(neck.toward(arrow.to, 0.3), 19) and [0.0, 0.15, 0.3, 0.5, 0.7].all(along => {
-    has_room(arrow.from.toward(control, along).toward(control.toward(neck, along), along), 11)
-  })
+  [Circle { center: neck.toward(arrow.to, 0.3), radius: 19 }]
+    + [0.0, 0.15, 0.3, 0.5, 0.7].map(along => {
+      center = arrow.from.toward(control, along).toward(control.toward(neck, along), along)
+      Circle { center, radius: 11 }
+    })
 }
 
 fn points_of(pose: Pose) -> List<Point> {
@@ -62,7 +69,7 @@ fn points_of(pose: Pose) -> List<Point> {
 // it clear of the ground.
 fn tidied(move: Arrow) -> Arrow {
   ahead = (move.to - move.from).with_length(1)
-  sideways = ahead.turned(90)
+  sideways = point(-ahead.y, ahead.x)
   detour = move.through - move.from
   bow = (detour.x * sideways.x + detour.y * sideways.y).clamp(-14.0, 14.0)
   half = ahead * (move.length() / 2.0).clamp(30.0, 46.0)

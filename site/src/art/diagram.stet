@@ -1,6 +1,7 @@
 // The picture in a panel: a frozen pose, in the manner of an airline safety card.
 import ../rules/arrows { Arrow }
-import ../rules/point { Point, point }
+import ../rules/point { Circle, Point, point }
+import ../rules/pose { Pose }
 import ../rules/procedure { Procedure }
 import ../rules/school { School }
 import ../rules/snapshot { Snapshot }
@@ -10,6 +11,8 @@ import ./figure
 import ./floats
 import ./flourishes
 import ./pen { Pen }
+
+part proofs/diagram
 
 pub const width = 200.0
 pub const height = 150.0
@@ -56,22 +59,54 @@ pub fn draw(pen: Pen, procedure: Procedure, shot: Snapshot, labels: Labels) {
 // Keeps him and his arrows clear of the labels and the signs. The arrows give way first, then he
 // steps aside, and he shrinks only if neither makes room.
 pub fn framing(procedure: Procedure, shot: Snapshot, labels: Labels) -> Framing {
+  claim never panics
+  claim if shot.pose.is_within_reach() { result.is_clear(shot.pose, patches_in(procedure, labels)) }
+
   patches = patches_in(procedure, labels)
   full = full_framing(procedure, shot)
+  cover = figure.cover(shot.pose)
   for percent in reverse 1..=100 {
     scale = full.scale * F64(percent) / 100.0
     for sidestep in sidesteps {
       room = Room { feet: full.feet + point(F64(sidestep), 0), scale, patches }
-      if not figure.fits(shot.pose, (at, radius) => room.holds(at, radius)) { continue }
-      fitted = arrow_art.fitted(full.arrows, shot.pose, (at, radius) => room.holds(at, radius))
+      if not room.holds_all(cover) { continue }
+      fitted =
+        arrow_art.fitted(full.arrows, shot.pose, arrow => room.holds_all(arrow_art.cover(arrow)))
       if fitted is some(arrows) { return Framing { feet: room.feet, scale, arrows } }
     }
   }
 
-  panic("nothing covers the middle of the ground, so he fits there once he's small enough")
+  // No pose is known to get this far. Nothing covers the middle of the ground, so any fits there.
+  last_resort(shot.pose, patches)
+}
+
+// Whether he and his arrows are wholly in the picture, and on no patch.
+spec fn Framing.is_clear(self, pose: Pose, patches: [Patch]) -> Bool {
+  room = Room { feet: @feet, scale: @scale, patches }
+  room.holds_all(figure.cover(pose))
+    and every arrow in @arrows { room.holds_all(arrow_art.cover(arrow)) }
+}
+
+fn last_resort(pose: Pose, patches: [Patch]) -> Framing {
+  claim if pose.is_within_reach() and (every patch in patches { patch.is_high() }) {
+    result.is_clear(pose, patches)
+  }
+
+  spec room = Room { feet: point(width / 2.0, ground), scale: 0.1, patches }
+  prove every circle in figure.cover(pose) {
+    if figure.is_near_feet(circle) and (every patch in patches { patch.is_high() }) {
+      room.holds(circle)
+    }
+  } by {
+    middle_is_clear(room, circle)
+  }
+
+  Framing { feet: point(width / 2.0, ground), scale: 0.1, arrows: [] }
 }
 
 fn patches_in(procedure: Procedure, labels: Labels) -> List<Patch> {
+  claim every patch in result { patch.is_high() }
+
   var patches = List<Patch>()
   if labels != :unlabeled { patches.push(number_patch) }
   if labels == :number_and_revision { patches.push(revision_patch) }
@@ -82,9 +117,11 @@ fn patches_in(procedure: Procedure, labels: Labels) -> List<Patch> {
 // The picture as he finds it, when he's at this place and size.
 data Room { feet: Point, scale: F64, patches: [Patch] }
 
+fn Room.holds_all(self, circles: [Circle]) -> Bool { circles.all(circle => @holds(circle)) }
+
 // Whether a circle that's measured from his feet is wholly in the picture, and on no patch.
-fn Room.holds(self, at: Point, full_radius: F64) -> Bool {
-  (center, radius) = (@feet + at * @scale, full_radius * @scale)
+fn Room.holds(self, circle: Circle) -> Bool {
+  (center, radius) = (@feet + circle.center * @scale, circle.radius * @scale)
   radius <= center.x <= width - radius
     and radius <= center.y <= height - radius
     and @patches.all(patch => patch.distance_to(center) >= radius)

@@ -73,3 +73,13 @@ test "as he dances he seldom has to shrink, and then by little" {
 
   expect sizes.count(size => size < 0.95) < sizes.size / 10
 }
+
+test "a pose too large to fit at any size is still given a framing" {
+  giant = Snapshot {
+    ..Parade().snapshot(),
+    pose: Pose { ..Pose.at_attention(), head: point(0, 1e6) },
+  }
+
+  expect framing(:wave_on, giant, :number)
+    == Framing { feet: point(100, 138), scale: 0.1, arrows: [] }
+}

@@ -2,8 +2,8 @@
 // that school's colors. His face never changes.
 import ../rules/anatomy { Limb, Part }
 import ../rules/nerves { Nerves }
-import ../rules/point { Point, point, rising }
-import ../rules/pose { Pose }
+import ../rules/point { Circle, Point, point, rising }
+import ../rules/pose { Pose, is_about_him }
 import ./colors { gold, ink, livery, white }
 import ./pen { Pen }
 
@@ -29,12 +29,30 @@ pub fn draw(pen: Pen, pose: Pose, nerves: Nerves) {
   for arm in [Limb.left_arm, Limb.right_arm] { draw_arm(pen, pose, nerves, arm) }
 }
 
-// Whether there's room for all of him but his feathers. `has_room` is asked about circles that
-// cover him.
-pub fn fits(pose: Pose, has_room: fn(Point, F64) -> Bool) -> Bool {
-  has_room(pose.head + (pose.head - pose.chest).with_length(8), head_radius)
-    and pose.points().all(at => has_room(at, flesh_radius))
-    and Part.all.all(part => has_room(pose.middle_of(part), flesh_radius))
+// Circles that cover all of him but his feathers.
+pub fn cover(pose: Pose) -> List<Circle> {
+  claim if pose.is_within_reach() {
+    every circle in result { is_near_feet(circle) }
+  }
+
+  body = pose.points() + Part.all.map(part => pose.middle_of(part))
+  prove if pose.is_within_reach() {
+    every at in body { is_about_him(at) }
+  }
+
+  [head_circle(pose)] + body.map(center => Circle { center, radius: flesh_radius })
+}
+
+fn head_circle(pose: Pose) -> Circle {
+  claim if pose.is_within_reach() { is_near_feet(result) }
+
+  prove if pose.is_within_reach() { is_about_him(pose.head) and is_about_him(pose.chest) }
+  prove if pose.is_within_reach() { (pose.head - pose.chest).is_inside(1000.0) }
+  Circle { center: pose.head + (pose.head - pose.chest).with_length(8), radius: head_radius }
+}
+
+pub spec fn is_near_feet(circle: Circle) -> Bool {
+  circle.center.is_inside(400.0) and circle.center.y <= 50.0 and 0.0 <= circle.radius <= head_radius
 }
 
 fn cloth(nerves: Nerves, part: Part, uniform: Str) -> Text {

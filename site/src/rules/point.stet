@@ -2,6 +2,8 @@
 pub data Point { x: F64, y: F64 }
 pub Point is vector
 
+pub data Circle { center: Point, radius: F64 }
+
 pub fn point(x: F64, y: F64) -> Point { Point { x, y } }
 
 // A step of length 1. At 0 degrees it hangs straight down, and at 90 it points to the right.
@@ -46,9 +48,11 @@ pub fn Point.distance_to(self, other: Point) -> F64 { (other - self).length() }
 
 pub fn Point.toward(self, other: Point, fraction: F64) -> Point { self + (other - self) * fraction }
 
-// A step of no length has no direction, and stays as it is.
+// A step of next to no length has no direction, and stays as it is.
 pub fn Point.with_length(self, length: F64) -> Point {
-  if @length() == 0.0 { self } else { self * (length / @length()) }
+  claim if @is_inside(1000.0) and length == 8.0 { result.is_inside(10.0) }
+
+  if @length() < 1e-6 { self } else { self * (length / @length()) }
 }
 
 // Turns clockwise about the origin.

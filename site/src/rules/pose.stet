@@ -46,6 +46,8 @@ spec fn has_room(at: Point, flesh: F64) -> Bool {
     and at.y + flesh <= F64(downward_reach)
 }
 
+pub spec fn is_about_him(at: Point) -> Bool { at.is_inside(340.0) and at.y <= 10.0 }
+
 spec fn is_arm(index: Int) -> Bool { index == Int(Limb.left_arm) or index == Int(Limb.right_arm) }
 
 // `topple` is how far he has tipped over to the right, in degrees.
@@ -60,16 +62,31 @@ pub fn Pose.at_attention() -> Pose { Pose([0.0; part_count]) }
 pub fn Pose.limb(self, limb: Limb) -> Bones { @limbs[Int(limb)] }
 
 pub fn Pose.middle_of(self, part: Part) -> Point {
+  claim if @is_within_reach() { is_about_him(result) }
+
+  proof if @is_within_reach() { joints_are_about_him(self) }
   for limb in Limb.all {
     bones = @limb(limb)
-    if part == limb.outer { return bones.joint.toward(bones.tip, 0.5) }
-    if part == limb.inner { return bones.root.toward(bones.joint, 0.5) }
+    if part == limb.outer { return along(bones.joint, bones.tip, 0.5) }
+    if part == limb.inner { return along(bones.root, bones.joint, 0.5) }
   }
 
-  if part == :head { @head } else if part == :hips { @pelvis } else { @chest.toward(@waist, 0.3) }
+  if part == :head { @head } else if part == :hips { @pelvis } else { along(@chest, @waist, 0.3) }
+}
+
+fn along(from: Point, to: Point, fraction: F64) -> Point {
+  proved require fraction == 0.3 or fraction == 0.5
+
+  claim if is_joint(from) and is_joint(to) { is_about_him(result) }
+
+  from.toward(to, fraction)
 }
 
 pub fn Pose.points(self) -> List<Point> {
+  claim if @is_within_reach() {
+    every at in result { is_about_him(at) }
+  }
+
   var points: List<Point> = [@pelvis, @waist, @chest, @head]
   for bones in @limbs { points.extend([bones.root, bones.joint, bones.tip]) }
   points

@@ -159,3 +159,14 @@ proof fn hips_are_compact(sway: F64, tilt: Point, up: Point) {
   tipping_keeps_length(left_hip - waist, 40.0, up)
   tipping_keeps_length(right_hip - waist, 40.0, up)
 }
+
+spec fn is_joint(at: Point) -> Bool { at.is_inside(320.0) and at.y <= 0.0 }
+
+proof fn joints_are_about_him(pose: Pose) {
+  require pose.is_within_reach()
+
+  claim is_joint(pose.head), is_joint(pose.pelvis), is_joint(pose.chest), is_joint(pose.waist)
+  claim every bones in pose.limbs {
+    is_joint(bones.root) and is_joint(bones.joint) and is_joint(bones.tip)
+  }
+}
