@@ -46,7 +46,21 @@ pub fn Parade.blow_whistle(edit self) {
 
 pub fn Parade.is_on_break(self) -> Bool { @ticks_since_whistle < break_ticks }
 
+// He is on his feet in the circle, and each school holds a part of him.
+spec fn Parade.is_dancing_midway(self) -> Bool {
+  street.is_midway(@warden.feet())
+    and @warden.balance.ticks_until_up == 0
+    and every school: School {
+      any part: Part {
+        @warden.nerves.hold_on(part) is some(hold) and hold.touch.beat.school == school
+      }
+    }
+}
+
 pub fn Parade.link(self) -> Link {
+  claim (result == :dancing_midway) == @is_dancing_midway()
+  claim (result == :absent) == not street.is_midway(@warden.feet())
+
   if not street.is_midway(@warden.feet()) { return :absent }
   is_dancing = @warden.balance.stance() == :upright and @warden.nerves.is_shared()
   if is_dancing { :dancing_midway } else { :interrupted }
@@ -110,11 +124,18 @@ pub fn Parade.tick(edit self, goal: Spot) {
 
   // The tempos drift together through him, and in no other way.
   claim (@rhythm.tempo_gap() < old @rhythm.tempo_gap())
-    == (old @link() == :dancing_midway and old @rhythm.tempo_gap() > 0)
+    == ((old self).is_dancing_midway() and old @rhythm.tempo_gap() > 0)
+
+  // At this rate they meet in 31 seconds, and they can part only once he has left the circle.
+  claim if (old self).is_dancing_midway() {
+    @rhythm.tempo_gap() <= max(old @rhythm.tempo_gap() - 12, 0)
+  }
+
+  claim if street.is_midway(old @warden.feet()) { @rhythm.tempo_gap() <= old @rhythm.tempo_gap() }
 
   // The floats obey the pose that's drawn.
   claim every school: School {
-    @traffic.has_obeyed(old @traffic, school, Signal.seen(@warden.pose, school))
+    @traffic.has_obeyed(old @traffic, school, Signal.shown_to(school, @warden.pose))
   }
 
   // A panel can only take the pose that he's in right now.

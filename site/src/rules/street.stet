@@ -19,6 +19,17 @@ pub const middle = point(500, 505)
 pub const roundel_radius = point(125, 72)
 
 pub fn is_midway(feet: Point) -> Bool {
+  // It's the ellipse that's painted, give or take a tenth of a unit.
+  spec across = (feet.x - 500.0) / 125.0
+  spec down = (feet.y - 505.0) / 72.0
+  claim if feet.is_inside(1000.0) {
+    if result {
+      across * across + down * down <= 1.001
+    } else {
+      across * across + down * down >= 0.999
+    }
+  }
+
   offset = feet - middle
   point(offset.x / roundel_radius.x, offset.y / roundel_radius.y).length() <= 1.0
 }

@@ -63,6 +63,19 @@ pub spec fn Traffic.has_obeyed(self, before: Traffic, school: School, signal: Si
   obeys(before.truck(school), @truck(school), signal, @room())
 }
 
+// More progress is nearer the other school, and the floats' middles stay at least 259 apart.
+pub proof fn progress_is_forward(before: Traffic, after: Traffic, school: School) {
+  claim if after.truck(school).progress > before.truck(school).progress {
+    if school == :parrot {
+      after.position(school) > before.position(school)
+    } else {
+      after.position(school) < before.position(school)
+    }
+  }
+
+  claim after.position(:pineapple) - after.position(:parrot) >= 259.0
+}
+
 pub fn Traffic.tick(edit self, for_parrot: Signal, for_pineapple: Signal) {
   claim @has_obeyed(old self, :parrot, for_parrot)
   claim @has_obeyed(old self, :pineapple, for_pineapple)
