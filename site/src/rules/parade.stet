@@ -133,6 +133,20 @@ pub fn Parade.tick(edit self, goal: Spot) {
 
   claim if street.is_midway(old @warden.feet()) { @rhythm.tempo_gap() <= old @rhythm.tempo_gap() }
 
+  // Whatever he does, the drummers keep time. Outside a break each beat sends a ring, and no ring
+  // starts in any other way.
+  claim every school: School { @rhythm.has_kept_time(old @rhythm, school) }
+  claim every school: School {
+    if @rhythm.has_struck(old @rhythm, school) and not @is_on_break() {
+      any pulse in @pulses { pulse.beat.school == school and pulse.radius <= 2.5 }
+    }
+  }
+
+  claim every pulse in @pulses {
+    (any ring in old @pulses { ring.beat == pulse.beat })
+      or (@rhythm.has_struck(old @rhythm, pulse.beat.school) and not @is_on_break())
+  }
+
   // The floats obey the pose that's drawn.
   claim every school: School {
     @traffic.has_obeyed(old @traffic, school, Signal.shown_to(school, @warden.pose))
@@ -163,6 +177,16 @@ fn spread(edit pulses: List<Pulse>, tips: Tips) -> List<Touch> {
     if pulse.touch is some(touch) and not touch.is_among(old pulses) {
       any made in result { identical(made, touch) }
     }
+  }
+
+  claim every ring in old pulses {
+    if identical(ring.radius, 0.0) {
+      any pulse in pulses { pulse.beat == ring.beat and pulse.radius <= 2.5 }
+    }
+  }
+
+  claim every pulse in pulses {
+    any ring in old pulses { ring.beat == pulse.beat }
   }
 
   claim every pulse in pulses { not pulse.has_missed(tips) }

@@ -73,6 +73,7 @@ pub fn Pulse.spread(edit self, tips: Tips) -> Touch? {
 
   // It can't stall on its way, or slip past him.
   claim result is not none or identical(@radius, old @radius + growth_per_tick)
+  claim if identical(old @radius, 0.0) { @radius <= 2.5 }
   claim not @has_missed(tips)
   claim @beat == old @beat
   claim identical(@touch, if result is none { old @touch } else { result })

@@ -25,6 +25,7 @@ pub type Link = dancing_midway | interrupted | absent
 pub data Beat { school: School, number: Int, shared_number: Int? = none }
 
 pub type Rhythm { pub readonly accord: Accord, parrot_played: Int, pineapple_played: Int }
+  claim @parrot_played >= 0 and @pineapple_played >= 0
 
 pub fn Rhythm.new() -> Rhythm { Rhythm { accord: 0, parrot_played: 0, pineapple_played: 0 } }
 
@@ -54,6 +55,20 @@ fn Rhythm.parrot_lead(self) -> Int { (@parrot_played - @pineapple_played).floor_
 
 fn Rhythm.beat_number(self, school: School) -> Int { @played(school) / beat_length }
 
+// A drum section never stalls or skips. It plays between 92 and 136 beats a minute, and exactly
+// its tempo for as long as the tempos differ.
+pub spec fn Rhythm.has_kept_time(self, before: Rhythm, school: School) -> Bool {
+  step = @played(school) - before.played(school)
+  92_000 <= step <= 136_000 and (step == @tempo(school) or @tempo_gap() == 0)
+}
+
+pub spec fn Rhythm.has_struck(self, before: Rhythm, school: School) -> Bool {
+  @beat_number(school) != before.beat_number(school)
+}
+
+// How far apart the two schools' beats fall.
+spec fn Rhythm.stagger(self) -> Int { min(@parrot_lead(), beat_length - @parrot_lead()) }
+
 // Returns the beats that are struck in this tick.
 pub fn Rhythm.tick(edit self, link: Link) -> List<Beat> {
   claim match link {
@@ -61,6 +76,18 @@ pub fn Rhythm.tick(edit self, link: Link) -> List<Beat> {
     :interrupted => @tempo_gap() == old @tempo_gap()
     :absent => @tempo_gap() >= old @tempo_gap()
   }
+
+  claim every school: School { @has_kept_time(old self, school) }
+  claim every school: School {
+    result.count(beat => beat.school == school) == if @has_struck(old self, school) { 1 } else { 0 }
+  }
+
+  claim every beat in result {
+    @has_struck(old self, beat.school) and beat.number == (old self).beat_number(beat.school) + 1
+  }
+
+  // Once the tempos have met, the beats close up within two seconds, and stay together.
+  claim if @accord >= full_accord { @stagger() <= max((old self).stagger() - 15_000, 0) }
 
   before = copy self
   match link {

@@ -32,17 +32,36 @@ fn dancers(school: School) -> [(Role, Point); 3] {
 }
 
 pub fn members(school: School, seconds: F64, warden: Point) -> List<Performer> {
+  // Nobody drops out or defects, and the big drum is always where the rings start.
+  claim result.size == 10 and every member in result { member.school == school }
+  claim result[0].role == :lead_drummer and every i in 1..7 { result[i].role == :drummer }
+  claim result[7].role == :flag_bearer and result[8].role == :baiana and result[9].role == :passista
+  claim result[0].feet + big_drum_at == street.drums_of(school)
+
+  // Wherever he stands, he moves no drummer, and moves a dancer only sideways.
+  claim every i, offset in ranks {
+    identical(result[1 + i].feet, street.drums_of(school) + offset + lag_at(school, seconds) * 0.4)
+  }
+
+  claim every i, dancer in dancers(school) { result[7 + i].feet.y == dancer.1.y }
+
   lead = street.drums_of(school) - big_drum_at
   var troupe: List<Performer> = [Performer { school, role: :lead_drummer, number: 0, feet: lead }]
 
-  // The big drum gets there first, and the others follow it in from their end of the street.
-  lag = point(-320.0 * school.facing * max(1.0 - seconds / entrance_seconds, 0.0).powi(3), 0)
+  lag = lag_at(school, seconds)
   for offset in ranks {
     feet = street.drums_of(school) + offset + lag * 0.4
     troupe.push(Performer { school, role: :drummer, number: troupe.size, feet })
   }
 
-  for (role, place) in dancers(school) {
+  spec drummers = troupe
+  for done, (role, place) in dancers(school) {
+    invariant troupe.size == 7 + done and identical(troupe[..7], drummers[..])
+    invariant every i in 0..done {
+      troupe[7 + i].role == dancers(school)[i].0 and troupe[7 + i].feet.y == dancers(school)[i].1.y
+    }
+
+    prove giving_way(place + lag, warden).y == place.y by { cases school, done }
     troupe.push(Performer {
       school,
       role,
@@ -52,6 +71,11 @@ pub fn members(school: School, seconds: F64, warden: Point) -> List<Performer> {
   }
 
   troupe
+}
+
+// The big drum gets there first, and the others follow it in from their end of the street.
+fn lag_at(school: School, seconds: F64) -> Point {
+  point(-320.0 * school.facing * max(1.0 - seconds / entrance_seconds, 0.0).powi(3), 0)
 }
 
 fn giving_way(place: Point, warden: Point) -> Point {

@@ -19,3 +19,21 @@ test "a dancer steps aside for him, and otherwise keeps her place" {
   expect giving_way(place, point(230, 500)).x < 150.0
   expect giving_way(place, point(400, 500)) == place
 }
+
+test "as he crosses the street, each dancer glides, and stays near her place and in the picture" (
+  school: School,
+  row: u8,
+) {
+  places = members(school, 3, point(500, 0))
+  var before = members(school, 3, point(192, 335.0 + F64(row)))
+  for x in 192..=808 {
+    now = members(school, 3, point(F64(x), 335.0 + F64(row)))
+    for i, member in now {
+      expect member.feet.distance_to(before[i].feet) < 3.5
+      expect member.feet.distance_to(places[i].feet) < 55.0
+      expect 25.0 < member.feet.x < 975.0 and 300.0 < member.feet.y < 600.0
+    }
+
+    before = now
+  }
+}
