@@ -6,11 +6,23 @@ import ./gauge { Gauge }
 import ./panels { Slot }
 import ./report { Report }
 import ./rules/notice { Notice }
+import ./rules/parade { Parade }
+import ./rules/playback { Playback }
 import ./rules/procedure { Procedure }
 import ./show
 import ./stage { Stage }
 
-live notice = if show.is_paused { Notice.paused } else { Notice.about(show.parade) }
+// These cover every handler, including any that's added later. A card is thrown away only after a
+// yes, the parade moves only with the frames, and only the pointer and the keys lead him.
+claim before Playback.start_over(_) { dialog.confirm returned true }
+claim never uses Parade.tick except [stage.animate]
+claim never uses Playback.lead_to except [stage.follow, controls.press]
+
+live notice = if show.playback.is_paused {
+  Notice.paused
+} else {
+  Notice.about(show.playback.parade)
+}
 
 view Page() {
   <main class="safety-card light" on.keydown={controls.press(event)}>
@@ -31,7 +43,8 @@ view Page() {
         for procedure in Procedure.all { <Slot procedure={procedure}/> }
       </ol>
     </div>
-    if show.open_report is some(procedure) and show.parade.card.panel(procedure) is some(panel) {
+    if show.playback.open_report is some(procedure)
+        and show.playback.parade.card.panel(procedure) is some(panel) {
       <Report procedure={procedure} shot={panel.shot} on.close={show.read_report(none)}/>
     }
     <dialog.ConfirmDialog/>

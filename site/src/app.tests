@@ -81,6 +81,14 @@ test "pausing stops the parade, and playing carries on from there" {
   expect filled_panels(tab) == ["1"] and tab.is_visible("Pause")
 }
 
+test "holding P pauses once" {
+  tab = open_page()
+  tab.key_down("p")
+  tab.key_repeat("p")
+  tab.key_up("p")
+  expect tab.is_visible("Play")
+}
+
 test "someone who asks for less motion finds it paused" {
   tab = open_blank_tab()
   tab.set_reduced_motion(true)

@@ -37,7 +37,9 @@ pub fn press(key: KeyEvent) {
   }
 }
 
-fn nudge(x: F64, y: F64) { show.lead_to(show.goal.point() + point(x, y) * key_step) }
+fn nudge(x: F64, y: F64) {
+  show.lead_to(show.playback.goal.point() + point(x, y) * key_step)
+}
 
 action ask_to_start_over() {
   skip if running
@@ -59,7 +61,7 @@ action save_card() {
   canvas = document.create_element("canvas")
   canvas.width = poster.width * 3.0
   canvas.height = poster.height * 3.0
-  if Pen.on(canvas, poster.width) is some(pen) { poster.draw(pen, show.parade.card) }
+  if Pen.on(canvas, poster.width) is some(pen) { poster.draw(pen, show.playback.parade.card) }
   match await canvas.blob("image/png") {
     some(picture) => Files.download(File([picture], "in-case-of-samba.png"))
     none => toasts.show("This browser couldn't make the picture.", kind: :error)
@@ -75,7 +77,7 @@ pub view Controls() {
       <Icon name={icons.megaphone}/>"Whistle"
     </button>
     <button aria-keyshortcuts="p" on.click={show.toggle_pause()}>
-      if show.is_paused {
+      if show.playback.is_paused {
         <Icon name={icons.play}/>"Play"
       } else {
         <Icon name={icons.pause}/>"Pause"

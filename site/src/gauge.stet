@@ -3,12 +3,12 @@ import ./rules/school { School }
 import ./show
 
 pub view Gauge() {
-  live percent = show.parade.rhythm.percent_agreed()
+  live percent = show.playback.parade.rhythm.percent_agreed()
 
   <section class="gauge" aria-label="Tempos">
     for school in School.all {
       <p class="tempo tempo-{school.name}">
-        <b>"{show.parade.rhythm.beats_a_minute(school)}"</b>
+        <b>"{show.playback.parade.rhythm.beats_a_minute(school)}"</b>
         <small>"bpm"</small>
         <span lang="pt">{school.full_name}</span>
       </p>

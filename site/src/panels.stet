@@ -9,7 +9,7 @@ import ./show
 
 pub view Slot(procedure: Procedure) {
   // The parade changes on every frame, and this keeps the panel from being redrawn as often.
-  live revision = show.parade.card.panel(procedure)?.revision
+  live revision = show.playback.parade.card.panel(procedure)?.revision
 
   <li class="panel" class.blank={@revision is none}>
     if @revision is some(revision) {
@@ -39,7 +39,7 @@ fn labels_of(revision: Int) -> Labels {
 }
 
 fn print(canvas: HTMLCanvasElement, procedure: Procedure) {
-  panel = show.parade.card.panel(procedure) else return
+  panel = show.playback.parade.card.panel(procedure) else return
   paint(canvas, procedure, panel.shot, labels_of(panel.revision))
 }
 

@@ -2,6 +2,7 @@
 import browser
 import ./art/pen { Pen }
 import ./art/scene
+import ./rules/playback { Playback }
 import ./rules/point { point }
 import ./rules/street
 import ./show
@@ -20,11 +21,16 @@ pub view Stage() {
   ></canvas>
 }
 
-fn follow(event: PointerEvent) {
+pub fn follow(event: PointerEvent) {
+  claim Playback.lead_to.calls.size == 1
+  claim before Playback.lead_to(_, place) {
+    identical(place, point(event.x * 1000.0 / event.width, event.y * 600.0 / event.height))
+  }
+
   show.lead_to(point(event.x * street.width / event.width, event.y * street.height / event.height))
 }
 
-fn animate(canvas: HTMLCanvasElement) {
+pub fn animate(canvas: HTMLCanvasElement) {
   var last_frame = await Window.next_frame()
   loop {
     now = await Window.next_frame()
@@ -32,7 +38,7 @@ fn animate(canvas: HTMLCanvasElement) {
     last_frame = now
     fit_to_screen(canvas)
     pen = Pen.on(canvas, street.width) else return
-    scene.draw(pen, show.parade, show.goal.point())
+    scene.draw(pen, show.playback.parade, show.playback.goal.point())
   }
 }
 

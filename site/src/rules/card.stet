@@ -39,6 +39,12 @@ pub spec fn Card.is_faithful(self, before: Card, procedure: Procedure, shot: Sna
       })
 }
 
+pub spec fn Card.keeps_panels_of(self, before: Card) -> Bool {
+  every procedure: Procedure {
+    before.panel(procedure) is none or @panel(procedure) is not none
+  }
+}
+
 pub fn Card.watch(edit self, shot: Snapshot) {
   claim every procedure: Procedure { @is_faithful(old self, procedure, shot) }
 

@@ -41,7 +41,17 @@ pub fn Parade.glory(self) -> F64 { F64(@glory_ticks) / F64(ticks_per_second) }
 
 // The drummers take his whistle as the cue for a break, and keep count through it.
 pub fn Parade.blow_whistle(edit self) {
+  claim @has_taken_a_break(old self)
+
   if not @is_on_break() { @ticks_since_whistle = 0 }
+}
+
+// A break has begun, or one that was under way is no longer for it, and nothing else has changed.
+pub spec fn Parade.has_taken_a_break(self, before: Parade) -> Bool {
+  identical(
+    self,
+    if before.is_on_break() { before } else { Parade { ..before, ticks_since_whistle: 0 } },
+  )
 }
 
 pub fn Parade.is_on_break(self) -> Bool { @ticks_since_whistle < break_ticks }
@@ -83,6 +93,8 @@ pub fn Parade.snapshot(self) -> Snapshot {
 }
 
 pub fn Parade.tick(edit self, goal: Spot) {
+  claim @ticks == old @ticks + 1 and @ticks_since_whistle == old @ticks_since_whistle + 1
+
   // Whatever else is going on, he gets nearer to the pointer, and nearer to being back on his feet.
   claim @warden.spot == goal or @warden.spot.gap(goal) < old @warden.spot.gap(goal)
   claim if old @warden.balance.ticks_until_up > 0 {

@@ -21,6 +21,12 @@ type Down = Int where rearmost <= it <= foremost
 pub data Spot { x: Across, y: Down }
 
 pub fn Spot.nearest(to: Point) -> Spot {
+  // It's the nearest place where he may stand, to within a sixteenth of a unit.
+  claim if to.is_inside(1e6) {
+    (F64(result.x) / 16.0 - to.x.clamp(192.0, 808.0)).abs() < 0.063
+      and (F64(result.y) / 16.0 - to.y.clamp(335.0, 583.0)).abs() < 0.063
+  }
+
   scaled = to * F64(per_unit)
   Spot {
     x: scaled.x.to_int_clamped(leftmost, rightmost),
