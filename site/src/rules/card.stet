@@ -48,6 +48,15 @@ pub spec fn Card.keeps_panels_of(self, before: Card) -> Bool {
 pub fn Card.watch(edit self, shot: Snapshot) {
   claim every procedure: Procedure { @is_faithful(old self, procedure, shot) }
 
+  // A fleeting moment always fills a blank panel, though another may be ahead of its own.
+  claim every fleeting: Procedure {
+    if fleeting.is_fleeting()
+        and fleeting.is_shown_by(shot)
+        and (old self).panel(fleeting) is none {
+      @latest is some(taken) and (old self).panel(taken) is none and @panel(taken) is not none
+    }
+  }
+
   // The moment to catch is the top of a fling, just as he starts to untangle.
   is_peak = @is_tangle_rising and shot.tangle < @last_tangle
   if shot.tangle != @last_tangle { @is_tangle_rising = shot.tangle > @last_tangle }

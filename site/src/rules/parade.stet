@@ -78,6 +78,9 @@ pub fn Parade.link(self) -> Link {
 
 pub fn Parade.snapshot(self) -> Snapshot {
   claim identical(result.pose, @warden.pose) and identical(result.nerves, @warden.nerves)
+  claim result.tick == @ticks and result.stance == @warden.balance.stance()
+  claim identical(result.traffic, @traffic) and result.is_in_unison == @rhythm.is_in_unison()
+  claim result.pose.is_within_reach()
 
   Snapshot {
     tick: @ticks,

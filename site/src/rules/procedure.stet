@@ -30,7 +30,33 @@ pub fn Procedure.number(self) -> Int { Int(self) + 1 }
 // These may be over before the camera is ready, so their first picture doesn't wait for it.
 pub fn Procedure.is_fleeting(self) -> Bool { self is :first_contact | :nosing | :brace | :recover }
 
+spec fn Procedure.is_caption_true_of(self, shot: Snapshot) -> Bool {
+  signals = (shot.traffic.truck(:parrot).signal, shot.traffic.truck(:pineapple).signal)
+  match self {
+    :first_contact => any part: Part { shot.nerves.hold_on(part) is not none }
+    :all_parrot => every part: Part { shot.nerves.owner(part) == :parrot }
+    :all_pineapple => every part: Part { shot.nerves.owner(part) == :pineapple }
+    :split_waist => has_one_each(shot, :hips, :shoulders)
+    :split_arms => has_one_each(shot, :left_forearm, :right_forearm)
+    :split_legs => has_one_each(shot, :left_shin, :right_shin)
+    :wave_on => signals == (Signal.advance, Signal.advance)
+    :send_back => signals == (Signal.back_up, Signal.back_up)
+    :nosing => shot.traffic.is_nosing
+    :brace => shot.stance == :lying
+    :recover => shot.stance == :rising
+    :unison => shot.is_in_unison
+  }
+}
+
+spec fn has_one_each(shot: Snapshot, one: Part, other: Part) -> Bool {
+  every school: School {
+    shot.nerves.owner(one) == school or shot.nerves.owner(other) == school
+  }
+}
+
 pub fn Procedure.is_shown_by(self, shot: Snapshot) -> Bool {
+  claim if result { @is_caption_true_of(shot) }
+
   nerves = shot.nerves
   if shot.stance != :upright and self is not :brace | :recover { return false }
   match self {
