@@ -2,6 +2,7 @@ import test_tabs { BrowserTab, TestColor, css, wait }
 import ./helpers { green, open_page, point_at_street, street_color, white }
 import ./rules/anatomy { Limb }
 import ./rules/parade { Parade }
+import ./rules/pulse { Pulse }
 import ./rules/school { School }
 import ./rules/signal { Signal }
 import ./rules/trot { Spot }
@@ -17,10 +18,7 @@ table sign_color(signal: Signal) -> TestColor {
 
 // A passing ring tints a sign, so this finds the one that it's most like.
 fn read_sign(seen: TestColor) -> Signal? {
-  Signal.all.min_by(signal => {
-    color = sign_color(signal)
-    (color.r - seen.r).abs() + (color.g - seen.g).abs() + (color.b - seen.b).abs()
-  })
+  Signal.all.min_by(signal => difference(sign_color(signal), seen))
 }
 
 test "the gloves, floats, signs and tempos on the screen are those that the rules give" {
@@ -120,6 +118,52 @@ test "the first ring can be seen on its way to him" {
   // The first Parrot beat is at tick 79, so after 120 ticks its ring has grown by 2.5 for 42.
   wait(1s)
   expect street_color(tab, 210, 335) == green
+}
+
+fn difference(one: TestColor, other: TestColor) -> Int {
+  (one.r - other.r).abs() + (one.g - other.g).abs() + (one.b - other.b).abs()
+}
+
+// Its edge has to be much more like its school's color than the road just ahead of it is. Another
+// ring or a dancer may be in the way, so this looks in three directions.
+fn is_ring_seen(tab: BrowserTab, pulse: Pulse) -> Bool {
+  school = pulse.beat.school
+  toward_road = if school == :parrot { point(1, 0.4) } else { point(-1, 0) }
+  [0.0, -5.0, 5.0].any(turn => {
+    unlike = [pulse.radius, pulse.radius + 6.0].map(radius => {
+      at = street.drums_of(school) + toward_road.turned(turn).with_length(radius)
+      difference(street_color(tab, at.x, at.y), sleeve_color(school))
+    })
+
+    unlike[0] * 3 < unlike[1] * 2
+  })
+}
+
+test "every ring is seen to the end of its range, and his shoes are where the rings find them" {
+  set_time_limit(120s)
+  tab = open_page()
+  tab.resize(1920, 1200)
+  tab.press("p")
+  point_at_street(tab, 500, 400)
+  wait(1s)
+  tab.press("p")
+
+  var parade = Parade(), widest = 0.0
+  for _ in 0..16 {
+    wait(200ms)
+    for _ in 0..24 { parade.tick(Spot.nearest(point(500, 400))) }
+    for pulse in parade.pulses.filter(it => it.radius > 130.0) {
+      expect is_ring_seen(tab, pulse)
+      widest = max(widest, pulse.radius)
+    }
+
+    for leg in [Limb.left_leg, Limb.right_leg] {
+      shoe = parade.warden.tips()[Int(leg)]
+      expect street_color(tab, shoe.x, shoe.y) == white
+    }
+  }
+
+  expect widest > 505.0
 }
 
 test "random clicks and keys break nothing" {
