@@ -122,6 +122,12 @@ fn mallets_of(tab: BrowserTab, school: School) -> List<Mallets> {
   }))
 }
 
+// This looks at the drummer who is nearest the middle of the street.
+fn is_front_mallet_up(tab: BrowserTab, school: School) -> Bool {
+  feet = lineup_of(school).drummers[if school == :parrot { 3 } else { 0 }]
+  shows(tab, school, feet, point(28, -97.6), white)
+}
+
 // Whether all three dancers have a hand in the air, in front of them at 1, or behind at -1.
 fn are_arms_up(tab: BrowserTab, school: School, side: F64) -> Bool {
   lineup = lineup_of(school)
@@ -139,11 +145,13 @@ test "the mallets land on their own school's beat, and its dancers change arms w
   wait(7500ms)
   expect mallets_of(tab, :parrot) == [:in_the_air]
   expect mallets_of(tab, :pineapple) == [:on_the_drum]
+  expect is_front_mallet_up(tab, :parrot) and not is_front_mallet_up(tab, :pineapple)
   expect are_arms_up(tab, :pineapple, -1) and not are_arms_up(tab, :pineapple, 1)
 
   // Now it's 23 and 34.
   wait(7500ms)
   expect School.all.all(school => mallets_of(tab, school) == [:on_the_drum])
+  expect not is_front_mallet_up(tab, :parrot)
   expect are_arms_up(tab, :parrot, -1) and not are_arms_up(tab, :parrot, 1)
   expect are_arms_up(tab, :pineapple, 1) and not are_arms_up(tab, :pineapple, -1)
 }
@@ -155,5 +163,6 @@ test "in a break the drummers hold their mallets up, and the dancers keep the be
   tab.press("w")
   wait(4s)
   expect School.all.all(school => mallets_of(tab, school) == [:in_the_air])
+  expect School.all.all(school => is_front_mallet_up(tab, school))
   expect are_arms_up(tab, :parrot, -1) and are_arms_up(tab, :pineapple, 1)
 }
