@@ -47,7 +47,6 @@ fn head_circle(pose: Pose) -> Circle {
   claim if pose.is_within_reach() { is_near_feet(result) }
 
   prove if pose.is_within_reach() { is_about_him(pose.head) and is_about_him(pose.chest) }
-  prove if pose.is_within_reach() { (pose.head - pose.chest).is_inside(1000.0) }
   Circle { center: pose.head + (pose.head - pose.chest).with_length(8), radius: head_radius }
 }
 

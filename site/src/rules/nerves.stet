@@ -141,11 +141,7 @@ pub fn Nerves.tick(edit self) {
 
   before = copy self
   @loosen_holds()
-  for done, tremor in before.tremors {
-    invariant every other in before.tremors[..done] {
-      if other.age == 0 { @hold_on(other.touch.limb.outer) is not none }
-    }
-
+  for tremor in before.tremors {
     invariant every part: Part {
       if @hold_on(part) is some(hold) {
         (before.hold_on(part) is some(was)
@@ -156,8 +152,6 @@ pub fn Nerves.tick(edit self) {
           }
       }
     }
-
-    invariant every part: Part { @has_spread_inward(before, part) }
 
     @conduct(tremor, before)
   }

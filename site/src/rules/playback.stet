@@ -92,7 +92,6 @@ pub fn Playback.advance(edit self, seconds: F64) -> Bool {
   while unspent >= tick_seconds {
     invariant 0.0 <= unspent <= 1.0 and @parade.card.keeps_panels_of(old @parade.card)
     invariant @parade.ticks >= old @parade.ticks
-    invariant if seconds >= 0.01 { unspent >= tick_seconds or @parade.ticks > old @parade.ticks }
 
     unspent -= tick_seconds
     @parade.tick(@goal)

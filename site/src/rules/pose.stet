@@ -216,7 +216,5 @@ fn bone_end(from: Point, direction: Point, length: F64) -> Point {
 
   claim if from.is_inside(200.0) { are_close(result, from, length + 0.01) }
 
-  prove (1.000001 - direction.x) * length >= 0.0, (1.000001 + direction.x) * length >= 0.0
-  prove (1.000001 - direction.y) * length >= 0.0, (1.000001 + direction.y) * length >= 0.0
   from + direction * length
 }

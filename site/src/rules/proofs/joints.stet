@@ -39,9 +39,7 @@ proof fn is_bounded_by_swing(joint: Joint, widest: F64) {
 
   Joint { angle, speed } = joint
   prove (speed + 2.5 * angle) * (speed + 2.5 * angle) >= 0.0
-  prove angle * angle <= 3.27 * widest * widest
   prove (speed + 84.0 * angle) * (speed + 84.0 * angle) >= 0.0
-  prove speed * speed <= 690.0 * widest * widest
 }
 
 proof fn settles(joint: Joint, target: F64) {

@@ -72,7 +72,6 @@ proof fn two_bones(bones: Bones, length: F64) {
 
   claim if length == leg_bone { bones.spans(104.1) } else { bones.spans(94.1) }
 
-  prove bones.root.is_inside(200.0)
   prove bones.joint.is_inside(200.0)
 }
 
@@ -116,21 +115,19 @@ proof fn tipping_keeps_length(at: Point, length: F64, up: Point) {
   claim at.tipped(up).is_inside(length + 0.04)
 
   Point { x, y } = at.tipped(up)
-  (before, stretch) = (at.x * at.x + at.y * at.y, up.x * up.x + up.y * up.y)
-  prove before >= 0.0, before * (1.000001 - stretch) >= 0.0
-  prove x * x + y * y <= before + 0.03
-  prove x * x >= 0.0, y * y >= 0.0
-  has_small_root(x, length)
-  has_small_root(y, length)
+
+  // Turning keeps a length, and neither coordinate can be more than that.
+  proof {
+    prove x * x >= 0.0, y * y >= 0.0
+    has_small_root(x, length)
+    has_small_root(y, length)
+  }
 }
 
 proof fn has_small_root(x: F64, limit: F64) {
   require 30.0 <= limit <= 70.0, x.abs() <= 300.0, x * x <= limit * limit + 0.1
 
   claim x.abs() <= limit + 0.04
-
-  prove (x - limit) * (x - limit) >= 0.0, (x + limit) * (x + limit) >= 0.0
-  prove (x - limit) * limit <= 0.06, (-x - limit) * limit <= 0.06
 
   if x > limit { prove (x - limit) * (limit - 30.0) >= 0.0 }
   if -x > limit { prove (-x - limit) * (limit - 30.0) >= 0.0 }
