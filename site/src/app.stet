@@ -25,6 +25,9 @@ live notice = if show.playback.is_paused {
 }
 
 view Page() {
+  // No handler gets round those claims by replacing the whole state.
+  claim never uses Playback.new except [show.playback]
+
   <main class="safety-card light" on.keydown={controls.press(event)}>
     <header>
       <hgroup>
