@@ -1,4 +1,6 @@
 import ./point { point }
+import ./pulse { Touch }
+import ./school { School }
 
 type Action =
   | point_at(x: u8, y: u8)
@@ -59,4 +61,27 @@ test "a frame counts for a quarter of a second at most, and a nonsensical one fo
   var playback = Playback(false)
   for seconds in [-5.0, F64.nan(), 0.001, 600.0] { _ = playback.advance(seconds) }
   expect playback.parade.ticks == 30
+}
+
+// The pulses that got into him, though no frame showed them touching him.
+fn unseen_pulses(goals: [Spot], frames_a_second: Int) -> Set<(School, Int)> {
+  var playback = Playback(false), seen = List<Touch>(), unseen = Set<(School, Int)>()
+  while playback.parade.ticks < goals.size {
+    playback.lead_to(goals[playback.parade.ticks].point())
+    _ = playback.advance(1.0 / F64(frames_a_second))
+    for touch in playback.parade.pulses.filter_map(pulse => pulse.touch) {
+      if not seen.has(touch) { seen.push(touch) }
+    }
+
+    for tremor in playback.parade.warden.nerves.tremors {
+      beat = tremor.touch.beat
+      if not seen.has(tremor.touch) { _ = unseen.add((beat.school, beat.number)) }
+    }
+  }
+
+  unseen
+}
+
+test "in a minute at his post, each pulse that moves him is seen to reach him" {
+  expect unseen_pulses(List.filled(60 * 120, post), 60).is_empty()
 }
