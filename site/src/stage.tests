@@ -166,6 +166,32 @@ test "every ring is seen to the end of its range, and his shoes are where the ri
   expect widest > 505.0
 }
 
+test "a burst marks each place where a pulse has just reached him, however far it has come" {
+  set_time_limit(120s)
+  tab = open_page()
+  tab.resize(1920, 1200)
+  tab.press("p")
+  point_at_street(tab, 660, 450)
+  wait(1s)
+  tab.press("p")
+
+  var parade = Parade(), furthest = 0.0
+  for _ in 0..40 {
+    wait(200ms)
+    for _ in 0..24 { parade.tick(Spot.nearest(point(660, 450))) }
+    for tremor in parade.warden.nerves.tremors.filter(it => it.age <= 16) {
+      // He may be in front of some of its eight spikes.
+      spikes = List.filled_by(8, i => tremor.touch.at + point(0, 20).turned(F64(i) * 45.0))
+      expect spikes.any(
+        at => street_color(tab, at.x, at.y) == sleeve_color(tremor.touch.beat.school)
+      )
+      furthest = max(furthest, tremor.touch.radius)
+    }
+  }
+
+  expect furthest > 505.0
+}
+
 test "random clicks and keys break nothing" {
   set_time_limit(120s)
   open_page().run_random_steps(30)

@@ -137,6 +137,13 @@ pub fn Parade.tick(edit self, goal: Spot) {
     ring.is_fading() or any pulse in @pulses { pulse.beat == ring.beat }
   }
 
+  // One that has touched him stays long enough for a frame to show that, even beyond its range.
+  claim every ring in old @pulses {
+    if ring.is_crossing_him() {
+      any pulse in @pulses { pulse.has_grown_from(ring) }
+    }
+  }
+
   // The tempos drift together through him, and in no other way.
   claim (@rhythm.tempo_gap() < old @rhythm.tempo_gap())
     == ((old self).is_dancing_midway() and old @rhythm.tempo_gap() > 0)
@@ -186,6 +193,12 @@ fn spread(edit pulses: List<Pulse>, tips: Tips) -> List<Touch> {
   claim every touch in result { touch.is_on(tips) and touch.is_from(pulses) }
   claim every ring in old pulses {
     ring.is_fading() or any pulse in pulses { pulse.beat == ring.beat }
+  }
+
+  claim every ring in old pulses {
+    if ring.is_crossing_him() {
+      any pulse in pulses { pulse.has_grown_from(ring) }
+    }
   }
 
   claim every pulse in pulses {

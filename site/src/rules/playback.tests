@@ -1,3 +1,4 @@
+import ./helpers { drawn_walk }
 import ./point { point }
 import ./pulse { Touch }
 import ./school { School }
@@ -84,4 +85,11 @@ fn unseen_pulses(goals: [Spot], frames_a_second: Int) -> Set<(School, Int)> {
 
 test "in a minute at his post, each pulse that moves him is seen to reach him" {
   expect unseen_pulses(List.filled(60 * 120, post), 60).is_empty()
+}
+
+test "however he's led, at any frame rate, each pulse that moves him is seen to reach him" (
+  seed: u16,
+  rate: u8,
+) {
+  expect unseen_pulses(drawn_walk(seed)[..20 * 120], Int(rate) + 1).is_empty()
 }

@@ -28,7 +28,9 @@ pub spec fn Touch.is_on(self, tips: Tips) -> Bool { identical(@at, tips[Int(@lim
 
 // Whether one of these rings has just made it.
 pub spec fn Touch.is_from(self, pulses: [Pulse]) -> Bool {
-  any pulse in pulses { pulse.beat == @beat and identical(pulse.radius, @radius) }
+  any pulse in pulses {
+    pulse.beat == @beat and identical(pulse.radius, @radius) and identical(pulse.touch, some(self))
+  }
 }
 
 pub spec fn Touch.is_among(self, pulses: [Pulse]) -> Bool {
@@ -48,6 +50,16 @@ pub fn Pulse.new(beat: Beat) -> Pulse { Pulse { beat, radius: 0.0, touch: none }
 pub fn Pulse.is_visible(self) -> Bool { @radius < range }
 
 pub spec fn Pulse.is_fading(self) -> Bool { not (@radius + growth_per_tick < range) }
+
+// Whether it has touched him, and will still be within 80 of there after this tick. Going that far
+// takes 32 ticks, which is longer than any frame.
+pub spec fn Pulse.is_crossing_him(self) -> Bool {
+  @touch is some(touch) and @radius + 2.5 < touch.radius + 80.0
+}
+
+pub spec fn Pulse.has_grown_from(self, before: Pulse) -> Bool {
+  identical(self, Pulse { ..before, radius: before.radius + 2.5 })
+}
 
 // Whether it has got as far as a hand or a foot, in sight, and hasn't touched him.
 pub spec fn Pulse.has_missed(self, tips: Tips) -> Bool {
