@@ -1,20 +1,19 @@
 // The pulses: as rings in the street, as a burst where one meets the warden, and as a spark that
 // runs through each part that it takes.
 import ../rules/anatomy { Part }
-import ../rules/pulse { Pulse, band_width, range }
+import ../rules/pulse { Pulse, band_width, follow_through, range }
 import ../rules/street
 import ../rules/warden { Warden }
 import ./colors { livery, white }
 import ./pen { Pen }
 
 const spark_ticks = 20
-const burst_distance = 80.0
 
 // A ring is plain to see for as long as it can touch him, so it never fades right out.
 pub fn draw_ring(pen: Pen, pulse: Pulse) {
   colors = livery(pulse.beat.school)
   drums = street.drums_of(pulse.beat.school)
-  freshness = 1.0 - pulse.radius / range
+  freshness = max(1.0 - pulse.radius / range, 0.0)
   band = min(band_width, pulse.radius)
   pen.faded(
     0.1 + freshness * 0.25,
@@ -28,7 +27,7 @@ pub fn draw_ring(pen: Pen, pulse: Pulse) {
 
 pub fn draw_burst(pen: Pen, pulse: Pulse) {
   touch = pulse.touch else return
-  progress = (pulse.radius - touch.radius) / burst_distance
+  progress = (pulse.radius - touch.radius) / follow_through
   if progress >= 1.0 { return }
   colors = livery(pulse.beat.school)
   pen.faded(2.0 - progress * 2.0, () => {

@@ -4,10 +4,13 @@ import ./point { Point }
 import ./rhythm { Beat }
 import ./street
 
-// A ring is a band this wide, just inside its radius. It's drawn until it has gone its range.
+// A ring is a band this wide, just inside its radius. It can touch him until it has gone its range.
 pub const band_width = 22.0
 pub const range = 520.0
 const growth_per_tick = 2.5
+
+// A ring that has touched him goes on this much further, even beyond its range, so that it's seen.
+pub const follow_through = 80.0
 
 // Where the warden's hands and feet are in the street, in the order of `Limb.all`.
 pub type Tips = [Point; 4]
@@ -47,7 +50,9 @@ fn is_on_ring(distance: F64, radius: F64) -> Bool {
 
 pub fn Pulse.new(beat: Beat) -> Pulse { Pulse { beat, radius: 0.0, touch: none } }
 
-pub fn Pulse.is_visible(self) -> Bool { @radius < range }
+pub fn Pulse.is_visible(self) -> Bool {
+  @radius < range or (@touch is some(touch) and @radius < touch.radius + follow_through)
+}
 
 pub spec fn Pulse.is_fading(self) -> Bool { not (@radius + growth_per_tick < range) }
 
