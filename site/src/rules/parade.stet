@@ -156,7 +156,7 @@ pub fn Parade.tick(edit self, goal: Spot) {
   claim if street.is_midway(old @warden.feet()) { @rhythm.tempo_gap() <= old @rhythm.tempo_gap() }
 
   // Whatever he does, the drummers keep time. Outside a break each beat sends a ring, and no ring
-  // starts in any other way.
+  // starts in any other way, or skips any of the street.
   claim every school: School { @rhythm.has_kept_time(old @rhythm, school) }
   claim every school: School {
     if @rhythm.has_struck(old @rhythm, school) and not @is_on_break() {
@@ -165,8 +165,10 @@ pub fn Parade.tick(edit self, goal: Spot) {
   }
 
   claim every pulse in @pulses {
-    (any ring in old @pulses { ring.beat == pulse.beat })
-      or (@rhythm.has_struck(old @rhythm, pulse.beat.school) and not @is_on_break())
+    (any ring in old @pulses { ring.beat == pulse.beat and not pulse.has_leapt_from(ring) })
+      or (@rhythm.has_struck(old @rhythm, pulse.beat.school)
+        and not @is_on_break()
+        and not (pulse.radius > 2.5))
   }
 
   // The floats obey the pose that's drawn.
@@ -214,7 +216,7 @@ fn spread(edit pulses: List<Pulse>, tips: Tips) -> List<Touch> {
   }
 
   claim every pulse in pulses {
-    any ring in old pulses { ring.beat == pulse.beat }
+    any ring in old pulses { ring.beat == pulse.beat and not pulse.has_leapt_from(ring) }
   }
 
   claim every pulse in pulses { not pulse.has_missed(tips) }

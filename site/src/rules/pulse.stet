@@ -66,6 +66,8 @@ pub spec fn Pulse.has_grown_from(self, before: Pulse) -> Bool {
   identical(self, Pulse { ..before, radius: before.radius + 2.5 })
 }
 
+pub spec fn Pulse.has_leapt_from(self, before: Pulse) -> Bool { @radius > before.radius + 2.5 }
+
 // Whether it has got as far as a hand or a foot, in sight, and hasn't touched him.
 pub spec fn Pulse.has_missed(self, tips: Tips) -> Bool {
   @is_visible()
@@ -88,7 +90,8 @@ pub fn Pulse.spread(edit self, tips: Tips) -> Touch? {
   claim if result is not none { old @touch is none and @touch is not none }
   claim if old @touch is not none { @touch is not none }
 
-  // It can't stall on its way, or slip past him.
+  // It can't stall on its way, leap ahead to reach him, or slip past him.
+  claim not @has_leapt_from(old self)
   claim result is not none or identical(@radius, old @radius + growth_per_tick)
   claim if identical(old @radius, 0.0) { @radius <= 2.5 }
   claim not @has_missed(tips)
