@@ -57,10 +57,12 @@ pub spec fn Joints.have_followed(self, before: Joints, nerves: Nerves, drift: F6
   }
 }
 
-// Each tick takes a tenth of a joint's wobble, and once that's slight, it stops on its target.
+// Each tick takes a tenth of a joint's wobble, and once that's slight, it stops on its target. It
+// never jumps, but turns by no more than its speed and a sixtieth of the way that it has to go.
 spec fn Joint.has_settled(self, before: Joint, target: F64) -> Bool {
   @wobble(target) <= 0.9 * before.wobble(target) + 0.0001
     and (before.wobble(target) >= 0.005 or (@angle == target and @speed == 0.0))
+    and (@angle - before.angle).abs() <= before.speed.abs() / 120.0 + (target - before.angle).abs() / 60.0 + 0.02
 }
 
 // A measure of the spring's energy, which unlike the true energy falls at an even rate.

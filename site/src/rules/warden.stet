@@ -43,17 +43,11 @@ pub fn Warden.run_up(self) -> [Pose; 2] {
 }
 
 // Each joint has swung toward what its hold and his trot ask of it. His pose is that of his joints,
-// tipped by any fall, and with his knees up only if he has just taken a step.
+// tipped by any fall.
 pub spec fn Warden.is_moved_only_by_holds_and_trot(self, before: Warden) -> Bool {
   step = @spot.offset_from(before.spot)
-  angles = if @spot == before.spot {
-    @joints.angles()
-  } else {
-    with_knees_up(@joints.angles(), @distance_trotted, step.length())
-  }
-
   @joints.have_followed(before.joints, @nerves, step.x)
-    and identical(@pose, Pose(angles, topple: @balance.topple() * @fall_direction))
+    and identical(@pose, Pose(@joints.angles(), topple: @balance.topple() * @fall_direction))
 }
 
 pub fn Warden.tick(edit self, goal: Spot, touches: [Touch], do_tempos_clash: Bool) {
