@@ -1,5 +1,6 @@
 // The warden's joints are loose springs. Only a school's hold or his own trotting bends one.
 import ./anatomy { Part, part_count }
+import ./gait { Gait }
 import ./nerves { Nerves }
 import ./pose { Angles }
 import ./steps
@@ -43,17 +44,17 @@ pub fn Joints.angles(self) -> Angles {
 
 pub fn Joints.is_at_rest(self, part: Part) -> Bool { @joints[Int(part)] == Joint {} }
 
-// The angle that's asked of a part: the step of the pulse that holds it, and the lean of his trot.
-spec fn angle_asked(nerves: Nerves, part: Part, drift: F64) -> F64 {
+// The angle that's asked of a part: the step of the pulse that holds it, and the swing of his trot.
+spec fn angle_asked(nerves: Nerves, part: Part, gait: Gait) -> F64 {
   match nerves.hold_on(part) {
-    some(hold) => steps.angle(hold.touch.beat, part) + drift * slipstream(part)
-    none => 0.0 + drift * slipstream(part)
+    some(hold) => steps.angle(hold.touch.beat, part) + gait.angle(part)
+    none => 0.0 + gait.angle(part)
   }
 }
 
-pub spec fn Joints.have_followed(self, before: Joints, nerves: Nerves, drift: F64) -> Bool {
+pub spec fn Joints.have_followed(self, before: Joints, nerves: Nerves, gait: Gait) -> Bool {
   every part: Part {
-    @joints[Int(part)].has_settled(before.joints[Int(part)], angle_asked(nerves, part, drift))
+    @joints[Int(part)].has_settled(before.joints[Int(part)], angle_asked(nerves, part, gait))
   }
 }
 
@@ -62,7 +63,8 @@ pub spec fn Joints.have_followed(self, before: Joints, nerves: Nerves, drift: F6
 spec fn Joint.has_settled(self, before: Joint, target: F64) -> Bool {
   @wobble(target) <= 0.9 * before.wobble(target) + 0.0001
     and (before.wobble(target) >= 0.005 or (@angle == target and @speed == 0.0))
-    and (@angle - before.angle).abs() <= before.speed.abs() / 120.0 + (target - before.angle).abs() / 60.0 + 0.02
+    and (@angle - before.angle).abs()
+      <= before.speed.abs() / 120.0 + (target - before.angle).abs() / 60.0 + 0.02
 }
 
 // A measure of the spring's energy, which unlike the true energy falls at an even rate.
@@ -71,13 +73,12 @@ spec fn Joint.wobble(self, target: F64) -> F64 {
   210.0 * bend * bend + 10.25 * bend * @speed + 0.9 * @speed * @speed
 }
 
-// `drift` is how fast he is moving to the right, in units a tick.
-pub fn Joints.tick(edit self, nerves: Nerves, drift: F64) {
-  proved require drift.abs() <= 2.6
+pub fn Joints.tick(edit self, nerves: Nerves, gait: Gait) {
+  proved require gait.is_a_trot()
 
-  claim @have_followed(old self, nerves, drift)
+  claim @have_followed(old self, nerves, gait)
   claim every part: Part {
-    if (old self).is_at_rest(part) and nerves.hold_on(part) is none and drift == 0.0 {
+    if (old self).is_at_rest(part) and nerves.hold_on(part) is none and gait.is_standing() {
       @is_at_rest(part)
     }
   }
@@ -88,16 +89,22 @@ pub fn Joints.tick(edit self, nerves: Nerves, drift: F64) {
         @joints[Int(other)].is_tame(widest_target(other))
           and @joints[Int(other)].has_settled(
             (old @joints)[Int(other)],
-            angle_asked(nerves, other, drift),
+            angle_asked(nerves, other, gait),
           )
       } else {
         identical(@joints[Int(other)], (old @joints)[Int(other)])
       }
     }
 
+    invariant every other: Part {
+      if (old self).is_at_rest(other) and nerves.hold_on(other) is none and gait.is_standing() {
+        @joints[Int(other)] == Joint {}
+      }
+    }
+
     step = if nerves.hold_on(part) is some(hold) { steps.angle(hold.touch.beat, part) } else { 0.0 }
-    target = step + drift * slipstream(part)
-    prove target.abs() <= widest_target(part) by { cases part }
+    target = step + gait.angle(part)
+    prove target.abs() <= widest_target(part) by { asks_no_more(nerves, part, gait) }
     proof stays_tame(@joints[i], target, widest_target(part))
     proof settles(@joints[i], target)
     @joints[i] = @joints[i].swung_toward(target)
@@ -109,13 +116,4 @@ fn Joint.swung_toward(self, target: F64) -> Joint {
 
   speed = @speed + ((target - @angle) * stiffness - @speed * damping) * tick_seconds
   Joint { angle: @angle + speed * tick_seconds, speed }
-}
-
-// As he trots to the right, he leads with his chest, and his head and arms trail behind.
-table slipstream(part: Part) -> F64 {
-  :shoulders                         => 5.0
-  :head                              => -7.0
-  :left_upper_arm or :left_forearm   => 12.0
-  :right_upper_arm or :right_forearm => -7.0
-  else                               => 0.0
 }

@@ -47,7 +47,11 @@ const shared_routine = Routine {
 }
 
 pub fn angle(beat: Beat, part: Part) -> F64 {
-  claim result.abs() <= if part == :hips { 38.0 } else { 170.0 }
+  claim result.abs() <= match part {
+    :hips => 38.0
+    :left_upper_arm | :right_upper_arm => 170.0
+    else => 105.0
+  }
 
   if beat.shared_number is some(number) { return shared_routine.angle(number, part) }
   match beat.school {

@@ -43,6 +43,7 @@ pub fn Spot.point(self) -> Point {
 
 pub fn Spot.offset_from(self, other: Spot) -> Point {
   claim if (@x - other.x).abs() <= top_pace { result.x.abs() <= 2.6 }
+  claim if (@y - other.y).abs() <= top_pace { result.y.abs() <= 2.6 }
   claim if self == other { result.x == 0.0 and result.length() == 0.0 }
 
   point(F64(@x - other.x), F64(@y - other.y)) / F64(per_unit)

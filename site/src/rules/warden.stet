@@ -1,15 +1,14 @@
 // The whole warden: where he is, who holds what, and the pose that results.
-import math { tau }
 import ./anatomy { Limb, Part }
 import ./balance { Balance, Pull }
+import ./gait { Gait }
 import ./joints { Joints }
 import ./nerves { Nerves }
 import ./point { Point }
-import ./pose { Angles, Pose }
+import ./pose { Pose }
 import ./pulse { Tips, Touch }
 import ./trot { Spot }
 
-const stride_length = 105.0
 const remembered_ticks = 28
 
 pub type Warden {
@@ -46,7 +45,7 @@ pub fn Warden.run_up(self) -> [Pose; 2] {
 // tipped by any fall.
 pub spec fn Warden.is_moved_only_by_holds_and_trot(self, before: Warden) -> Bool {
   step = @spot.offset_from(before.spot)
-  @joints.have_followed(before.joints, @nerves, step.x)
+  @joints.have_followed(before.joints, @nerves, Gait(step, @distance_trotted))
     and identical(@pose, Pose(@joints.angles(), topple: @balance.topple() * @fall_direction))
 }
 
@@ -86,7 +85,7 @@ pub fn Warden.tick(edit self, goal: Spot, touches: [Touch], do_tempos_clash: Boo
 
   @nerves.feel_all(touches)
   @nerves.tick()
-  @joints.tick(@nerves, step.x)
+  @joints.tick(@nerves, Gait(step, @distance_trotted))
 
   if @balance.stance() == :upright {
     @fall_direction = if @pose.head.x < 0.0 { -1.0 } else { 1.0 }
@@ -96,35 +95,10 @@ pub fn Warden.tick(edit self, goal: Spot, touches: [Touch], do_tempos_clash: Boo
 
   if @recent_poses.size == remembered_ticks { _ = @recent_poses.remove(0) }
   @recent_poses.push(@pose)
-  @pose = pose_of(@joints, @balance.topple() * @fall_direction, @distance_trotted, step.length())
-}
-
-fn pose_of(joints: Joints, topple: F64, distance: F64, pace: F64) -> Pose {
-  claim result.is_within_reach()
-  claim if pace == 0.0 { identical(result, Pose(joints.angles(), topple: topple)) }
-
-  Pose(with_knees_up(joints.angles(), distance, pace), topple: topple)
+  @pose = Pose(@joints.angles(), topple: @balance.topple() * @fall_direction)
 }
 
 fn pull_on(nerves: Nerves) -> Pull {
   if nerves.is_split(:left_shin, :right_shin) { return 3 }
   if nerves.is_shared() { 2 } else { 0 }
-}
-
-// Adds a regulation trot to whatever else his legs are doing.
-fn with_knees_up(take angles: Angles, distance: F64, pace: F64) -> Angles {
-  claim every part: Part {
-    part is :left_thigh | :left_shin | :right_thigh | :right_shin
-      or identical(result[Int(part)], (old angles)[Int(part)])
-  }
-
-  if pace == 0.0 { return angles }
-  swing = (distance / stride_length * tau).sin() * min(pace, 1.0)
-  for leg in [Limb.left_leg, Limb.right_leg] {
-    lift = max(swing * leg.outward, 0.0)
-    angles[Int(leg.inner)] += lift * 48.0
-    angles[Int(leg.outer)] -= lift * 92.0
-  }
-
-  angles
 }

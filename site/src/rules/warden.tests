@@ -32,3 +32,15 @@ test "however he's led, flung or felled, every bone gathers and loses speed grad
     }
   }
 }
+
+test "he trots with his knees up, one at a time" {
+  var warden = Warden(Spot.nearest(point(200, 535))), knees = List<Limb>()
+  for _ in 0..120 {
+    warden.tick(Spot.nearest(point(800, 535)), [], true)
+    for leg in [Limb.left_leg, Limb.right_leg] {
+      if warden.joints.angles()[Int(leg.inner)] > 30.0 and knees.last() != leg { knees.push(leg) }
+    }
+  }
+
+  expect knees == [:right_leg, :left_leg, :right_leg, :left_leg, :right_leg]
+}

@@ -3,6 +3,14 @@
 // damping and length of a tick.
 part of joints
 
+proof fn asks_no_more(nerves: Nerves, part: Part, gait: Gait) {
+  require gait.is_a_trot()
+
+  claim angle_asked(nerves, part, gait).abs() <= widest_target(part)
+
+  cases part
+}
+
 proof fn stays_tame(joint: Joint, target: F64, widest: F64) {
   require widest == 38.0 or widest == 202.0
   require joint.is_tame(widest), target.abs() <= widest
