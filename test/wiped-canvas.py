@@ -13,7 +13,7 @@ for (const canvas of document.querySelectorAll("canvas")) {
   canvas.dispatchEvent(new Event("contextrestored"));
 }"""
 
-PICTURES = "[...document.querySelectorAll('.print canvas')].map(canvas => canvas.toDataURL())"
+PICTURES = "[...document.querySelectorAll('canvas')].map(canvas => canvas.toDataURL())"
 
 
 class Tab:
