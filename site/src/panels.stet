@@ -43,7 +43,13 @@ fn print(canvas: HTMLCanvasElement, procedure: Procedure) {
   paint(canvas, procedure, panel.shot, labels_of(panel.revision))
 }
 
+// A browser may wipe a canvas, as when its GPU process restarts, and this then paints it again.
 pub fn paint(canvas: HTMLCanvasElement, procedure: Procedure, shot: Snapshot, labels: Labels) {
+  draw(canvas, procedure, shot, labels)
+  canvas.on_contextrestored(_ => draw(canvas, procedure, shot, labels))
+}
+
+fn draw(canvas: HTMLCanvasElement, procedure: Procedure, shot: Snapshot, labels: Labels) {
   pen = Pen.on(canvas, diagram.width) else return
   diagram.draw(pen, procedure, shot, labels)
 }
