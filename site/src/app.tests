@@ -120,6 +120,21 @@ test "a new card has to be confirmed, and then starts blank" {
   expect filled_panels(tab) == ["1"]
 }
 
+test "the browser asks before a reload throws away any panels, and not for a blank card" {
+  tab = open_page()
+  wait(3s)
+  expect filled_panels(tab) == ["1"]
+  tab.reload()
+  expect tab.browser_messages() == ["Leave site?"]
+
+  tab.reload()
+  wait(3s)
+  tab.click("New card")
+  tab.click("Start over")
+  tab.reload()
+  expect tab.browser_messages().size == 1
+}
+
 test "on a phone the card fits, and a finger leads him even after it's interrupted" {
   tab = open_page()
   tab.resize(360, 740, pixel_ratio: 3.0)
