@@ -1,3 +1,4 @@
+import router
 import widgets/dialog
 import widgets/toasts
 import ./art/poster { small_print }
@@ -22,6 +23,13 @@ live notice = if show.playback.is_paused {
   Notice.paused
 } else {
   Notice.about(show.playback.parade)
+}
+
+// The card isn't stored, so leaving the page throws it away too.
+task guard_card {
+  run while show.playback.parade.card.filled_count() > 0
+
+  await router.ask_before_leaving("Leave? This card's panels will be lost.")
 }
 
 view Page() {
