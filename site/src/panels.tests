@@ -222,3 +222,14 @@ test "each report says what each float was doing" {
 
   expect have_floats_differed
 }
+
+test "a report doesn't say that a float was reversing when it stood at the end of the lane" {
+  tab = open_page()
+  wait(8s)
+  expect expected_shot(:split_arms, 8).traffic.truck(:parrot).progress == 0
+  tab.click(css(".panel:nth-child(5) button"))
+  expect tab.has_text(
+    css(".floats"),
+    "The parrot was trying to reverse. The pineapple was advancing.",
+  )
+}
