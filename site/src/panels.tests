@@ -4,6 +4,7 @@ import ./helpers { filled_panels, green, open_page, orange, point_at_street, red
 import ./rules/anatomy { Limb }
 import ./rules/parade { Parade, post }
 import ./rules/point { Point, point, rising }
+import ./rules/school { School }
 import ./saved_picture { Picture }
 
 with test_tabs
@@ -202,6 +203,24 @@ test "a sign is whole even when his feathers reach it" {
   }
 }
 
+// What a float did in this tick, with the warden left at his post, going by where it was.
+fn movement(school: School, tick: Int) -> Text {
+  var parade = Parade()
+  for _ in 1..tick { parade.tick(post) }
+  before = parade.traffic.position(school)
+  parade.tick(post)
+  step = (parade.traffic.position(school) - before) * school.facing
+  if step != 0.0 {
+    return if step > 0.0 { "advancing" } else { "reversing" }
+  }
+
+  match parade.traffic.truck(school).signal {
+    :advance => "trying to advance"
+    :wait => "waiting"
+    :back_up => "trying to reverse"
+  }
+}
+
 test "each report says what each float was doing" {
   set_time_limit(120s)
   tab = open_page()
@@ -209,14 +228,11 @@ test "each report says what each float was doing" {
   tab.press("p")
   var have_floats_differed = false
   for procedure in Procedure.all.filter(it => filled_panels(tab).has("{it.number()}")) {
-    traffic = expected_shot(procedure, 20).traffic
-    (parrot, pineapple) = (traffic.truck(:parrot).signal, traffic.truck(:pineapple).signal)
+    tick = expected_shot(procedure, 20).tick
+    (parrot, pineapple) = (movement(:parrot, tick), movement(:pineapple, tick))
     if parrot != pineapple { have_floats_differed = true }
     tab.click(css(".panel:nth-child({procedure.number()}) button"))
-    expect tab.has_text(
-      css(".floats"),
-      "parrot was {parrot.doing}. The pineapple was {pineapple.doing}.",
-    )
+    expect tab.has_text(css(".floats"), "parrot was {parrot}. The pineapple was {pineapple}.")
     tab.press("escape")
   }
 
