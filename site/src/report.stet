@@ -35,7 +35,7 @@ pub view Report(procedure: Procedure, shot: Snapshot, on.close) {
       </ul>
       <p class="floats">
         for school in School.all {
-          "The {school.name} was {shot.traffic.truck(school).signal.doing}. "
+          "The {school.name} was {shot.traffic.truck(school).doing()}. "
         }
         "The warden was calm."
       </p>

@@ -3,11 +3,7 @@ import ./anatomy { Limb }
 import ./pose { Pose }
 import ./school { School }
 
-pub table Signal | doing: Str {
-  advance        | "advancing"
-  wait           | "waiting"
-  back_up        | "reversing"
-}
+pub type Signal = advance | wait | back_up
 
 // Each driver watches the arm on their own side of the street.
 pub fn arm_watched_by(school: School) -> Limb {

@@ -22,8 +22,18 @@ pub data Truck {
   progress: Progress = 3_000,
   signal: Signal = :wait,
   speed: Speed = 0,
+  has_moved: Bool = false,
   sway: F64 = 0.0,
   sway_speed: F64 = 0.0,
+}
+
+// What it did in the latest tick, as a report puts it.
+pub fn Truck.doing(self) -> Str {
+  match @signal {
+    :advance => if @has_moved { "advancing" } else { "trying to advance" }
+    :wait => "waiting"
+    :back_up => if @has_moved { "reversing" } else { "trying to reverse" }
+  }
 }
 
 pub type Traffic {
@@ -50,12 +60,14 @@ pub fn Traffic.position(self, school: School) -> F64 {
 }
 
 spec fn obeys(before: Truck, after: Truck, signal: Signal, room: Int) -> Bool {
-  after.signal == signal and match signal {
-    :wait => after.progress == before.progress
-    :back_up => after.progress < before.progress or after.progress == 0
-    :advance => after.progress > before.progress
-      or (after.progress == before.progress and (room == 0 or after.progress == furthest))
-  }
+  after.signal == signal
+    and after.has_moved == (after.progress != before.progress)
+    and match signal {
+      :wait => after.progress == before.progress
+      :back_up => after.progress < before.progress or after.progress == 0
+      :advance => after.progress > before.progress
+        or (after.progress == before.progress and (room == 0 or after.progress == furthest))
+    }
 }
 
 // Each float moves the way that it's signaled, unless the lane ends or the other is in the way.
@@ -117,5 +129,12 @@ fn Truck.driven(self, signal: Signal, room: Int) -> Truck {
   // The figure is top-heavy, and is left behind when the truck moves.
   lean = F64(@progress - progress) * 0.05
   sway_speed = @sway_speed + ((lean - @sway) * 45.0 - @sway_speed * 3.5) * tick_seconds
-  Truck { progress, signal, speed, sway: @sway + sway_speed * tick_seconds, sway_speed }
+  Truck {
+    progress,
+    signal,
+    speed,
+    has_moved: progress != @progress,
+    sway: @sway + sway_speed * tick_seconds,
+    sway_speed,
+  }
 }
