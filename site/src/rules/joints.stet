@@ -96,6 +96,7 @@ pub fn Joints.tick(edit self, nerves: Nerves, gait: Gait) {
       }
     }
 
+    // A joint of which nothing is asked is still at rest, whether or not it has had its turn.
     invariant every other: Part {
       if (old self).is_at_rest(other) and nerves.hold_on(other) is none and gait.is_standing() {
         @joints[Int(other)] == Joint {}

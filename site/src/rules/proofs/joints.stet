@@ -45,6 +45,7 @@ proof fn is_bounded_by_swing(joint: Joint, widest: F64) {
 
   claim joint.is_tame(widest)
 
+  // The first square bounds the angle, and the second the speed.
   Joint { angle, speed } = joint
   prove (speed + 2.5 * angle) * (speed + 2.5 * angle) >= 0.0
   prove (speed + 84.0 * angle) * (speed + 84.0 * angle) >= 0.0

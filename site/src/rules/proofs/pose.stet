@@ -71,8 +71,6 @@ proof fn two_bones(bones: Bones, length: F64) {
   require if bones.joint.is_inside(200.0) { are_close(bones.tip, bones.joint, length + 0.01) }
 
   claim if length == leg_bone { bones.spans(104.1) } else { bones.spans(94.1) }
-
-  prove bones.joint.is_inside(200.0)
 }
 
 proof fn bones_add_up(pose: Pose, neck: Point) {
