@@ -176,6 +176,8 @@ pub fn Parade.tick(edit self, goal: Spot) {
     @traffic.has_obeyed(old @traffic, school, Signal.shown_to(school, @warden.pose))
   }
 
+  claim @traffic.is_nosing_truly(old @traffic)
+
   // A panel can only take the pose that he's in right now.
   claim every procedure: Procedure { @card.is_faithful(old @card, procedure, @snapshot()) }
 

@@ -75,6 +75,15 @@ pub spec fn Traffic.has_obeyed(self, before: Traffic, school: School, signal: Si
   obeys(before.truck(school), @truck(school), signal, @room())
 }
 
+// How far apart the floats are, in hundredths of a unit. Their middles start 550 apart at the ends
+// of the lane, and are 260 apart when they touch.
+pub spec fn Traffic.gap(self) -> Int { 55_000 - @parrot.progress - @pineapple.progress - 26_000 }
+
+// They're nosing from when they touch until they're over 15 apart, and at no other time.
+pub spec fn Traffic.is_nosing_truly(self, before: Traffic) -> Bool {
+  @is_nosing == (@gap() == 0 or (before.is_nosing and @gap() <= 1_500))
+}
+
 // More progress is nearer the other school, and the floats' middles stay at least 259 apart.
 pub proof fn progress_is_forward(before: Traffic, after: Traffic, school: School) {
   claim if after.truck(school).progress > before.truck(school).progress {
@@ -88,9 +97,15 @@ pub proof fn progress_is_forward(before: Traffic, after: Traffic, school: School
   claim after.position(:pineapple) - after.position(:parrot) >= 259.0
 }
 
+pub proof fn gap_is_as_drawn(traffic: Traffic) {
+  spec apart = traffic.position(:pineapple) - traffic.position(:parrot)
+  claim (apart - 260.0 - F64(traffic.gap()) / 100.0).abs() < 0.001
+}
+
 pub fn Traffic.tick(edit self, for_parrot: Signal, for_pineapple: Signal) {
   claim @has_obeyed(old self, :parrot, for_parrot)
   claim @has_obeyed(old self, :pineapple, for_pineapple)
+  claim @is_nosing_truly(old self)
 
   // A float that's backing up goes first, which lets the other follow it.
   if for_parrot == :back_up {
