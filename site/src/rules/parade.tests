@@ -1,4 +1,4 @@
-import ./anatomy { Limb }
+import ./anatomy { Limb, part_count }
 import ./helpers { drawn_walk, lead }
 import ./pose { Pose }
 
@@ -211,4 +211,26 @@ test "a caption about a split is always true of its picture" {
     nerves = parade.card.panel(procedure)?.shot.nerves else panic("the panel is blank")
     expect School.all.all(school => nerves.owner(one) == school or nerves.owner(other) == school)
   }
+}
+
+test "a part that's held by two beats in a row swings between them, apart and in unison" {
+  (place, seconds) = each((point(200, 400), 6), (point(800, 560), 6), (street.middle, 45))
+  var parade = Parade(), landings = Map<(Part, School, Int), F64>(), swung = Set<Part>()
+  lead(edit parade, Spot.nearest(place), seconds)
+  for _ in 0..20 * ticks_per_second {
+    parade.tick(Spot.nearest(place))
+    for i, part in Part.all {
+      hold = parade.warden.nerves.hold_on(part) else continue
+
+      // By then the joint is back from overshooting its step, and the next beat has yet to come.
+      if hold.age != 45 { continue }
+      (beat, angle) = (hold.touch.beat, parade.warden.joints.angles()[i])
+      landings[(part, beat.school, beat.number)] = angle
+      before = landings.get((part, beat.school, beat.number - 1)) else continue
+      expect (angle - before).abs() > 5.0
+      _ = swung.add(part)
+    }
+  }
+
+  expect swung.size == part_count
 }

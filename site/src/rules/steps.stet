@@ -1,6 +1,9 @@
 // Each school's choreography: the angle that a beat asks of a part.
 import ./anatomy { Part }
 import ./rhythm { Beat }
+import ./school { School }
+
+part proofs/steps
 
 // The lists have different lengths, so the parts run out of step and seldom repeat a pose.
 data Routine {
@@ -60,6 +63,30 @@ pub fn angle(beat: Beat, part: Part) -> F64 {
   }
 }
 
+// A part never sticks. Each beat asks it for an angle that's plainly not the one before.
+pub proof fn every_beat_moves(beat: Beat, next: Beat, part: Part) {
+  require follows(next, beat), (next.shared_number else next.number) < Int.max_value()
+
+  claim (angle(next, part) - angle(beat, part)).abs() >= 10.0
+
+  prove shared_routine.is_varied(), parrot_routine.is_varied(), pineapple_routine.is_varied()
+
+  if beat.shared_number is some(number) {
+    routine_moves(shared_routine, number, part)
+  } else {
+    routine_moves(parrot_routine, beat.number, part)
+    routine_moves(pineapple_routine, beat.number, part)
+  }
+}
+
+spec fn follows(next: Beat, beat: Beat) -> Bool {
+  match (beat.shared_number, next.shared_number) {
+    (none, none) => next.school == beat.school and next.number == beat.number + 1
+    (some(earlier), some(later)) => later == earlier + 1
+    else => false
+  }
+}
+
 // His right side is a step ahead of his left.
 fn Routine.angle(self, number: Int, part: Part) -> F64 {
   match part {
@@ -82,4 +109,18 @@ fn step(angles: [F64], number: Int) -> F64 { angles[number.floor_mod(angles.size
 test "in unison, it doesn't matter which school holds a part" (part: Part, number: u16) {
   expect angle(Beat { school: :parrot, number: 3, shared_number: number }, part)
     == angle(Beat { school: :pineapple, number: 8, shared_number: number }, part)
+}
+
+test "each of the first 200 beats asks every part for a new angle, apart or in unison" {
+  school = each(School.parrot, School.pineapple)
+  is_shared = each(false, true)
+  beats = List.filled_by(201, number => {
+    Beat { school, number, shared_number: if is_shared { some(number) } else { none } }
+  })
+
+  for number in 1..=200 {
+    for part in Part.all {
+      expect angle(beats[number], part) != angle(beats[number - 1], part)
+    }
+  }
 }
