@@ -1,5 +1,5 @@
 // What the warden's regulation trot asks of his joints, on top of whatever else they're doing.
-import ./anatomy { Part }
+import ./anatomy { Limb, Part }
 import ./point { Point, hanging }
 
 const stride_length = 105.0
@@ -35,6 +35,30 @@ pub fn Gait.angle(self, part: Part) -> F64 {
 
   lift = max(if part is :left_thigh | :left_shin { -@swing } else { @swing }, 0.0)
   @drift * slipstream(part) + lift * knee_up(part)
+}
+
+// His swing lifts one knee, and that shin tucks back under him. A shin's angle is from its thigh's,
+// so their sum is how far outward it slants.
+pub proof fn shin_tucks_under(gait: Gait, leg: Limb) {
+  require gait.is_a_trot(), leg.root == :hips
+
+  spec lift = if leg == :left_leg { -gait.swing } else { gait.swing }
+  spec thigh = gait.angle(leg.inner)
+  spec shin = gait.angle(leg.outer)
+  claim if lift <= 0.0 { thigh == 0.0 and shin == 0.0 }
+  claim if lift >= 0.01 { 40.0 * lift <= thigh <= 60.0 * lift and -60.0 * lift <= thigh + shin <= -30.0 * lift }
+}
+
+// He leans the way that he's going, and his head and arms lag the other way.
+pub proof fn arms_trail(gait: Gait, arm: Limb) {
+  require gait.is_a_trot(), gait.drift.abs() >= 0.01, arm.root == :shoulders
+
+  spec is_going_right = gait.drift > 0.0
+  claim gait.angle(:shoulders).abs() > 0.01 and (gait.angle(:shoulders) > 0.0) == is_going_right
+  claim gait.angle(:head).abs() > 0.01 and (gait.angle(:head) < 0.0) == is_going_right
+  claim every part in [arm.inner, arm.outer] {
+    gait.angle(part).abs() > 0.01 and (gait.angle(part) * arm.outward < 0.0) == is_going_right
+  }
 }
 
 // As he trots to the right, he leads with his chest, and his head and arms trail behind.

@@ -44,3 +44,39 @@ test "he trots with his knees up, one at a time" {
 
   expect knees == [:right_leg, :left_leg, :right_leg, :left_leg, :right_leg]
 }
+
+// Trots him for two seconds with no pulses, and returns the legs whose thighs rose over 30 degrees.
+fn trot_with_shins_tucked(from: Spot, to: Spot) -> Set<Limb> {
+  var warden = Warden(from), lifted = Set<Limb>()
+  for _ in 0..240 {
+    warden.tick(to, [], true)
+    for leg in [Limb.left_leg, Limb.right_leg] {
+      bones = warden.pose.limb(leg)
+      thigh = bones.joint - bones.root
+      if (thigh.x * leg.outward).atan2(thigh.y).to_degrees() <= 30.0 { continue }
+      _ = lifted.add(leg)
+      expect (bones.tip.x - bones.joint.x) * leg.outward < 0.0 and bones.tip.y > bones.joint.y
+    }
+  }
+
+  lifted
+}
+
+test "as he crosses the street each knee comes up, and its shin slants back toward his middle" {
+  expect trot_with_shins_tucked(Spot.nearest(point(200, 535)), Spot.nearest(point(800, 535))).size
+    == 2
+}
+
+test "wherever he trots, he never kicks outward" (from: Spot, to: Spot) {
+  _ = trot_with_shins_tucked(from, to)
+}
+
+test "as he trots either way, his chest leads and his hands trail" {
+  (from, to, ahead) = each((200.0, 800.0, 1.0), (800.0, 200.0, -1.0))
+  var warden = Warden(Spot.nearest(point(from, 535)))
+  for _ in 0..120 { warden.tick(Spot.nearest(point(to, 535)), [], true) }
+  expect (warden.pose.chest.x - warden.pose.waist.x) * ahead > 5.0
+  for arm in [Limb.left_arm, Limb.right_arm] {
+    expect (warden.pose.limb(arm).tip.x - warden.pose.limb(arm).root.x) * ahead < -5.0
+  }
+}
