@@ -1,23 +1,19 @@
 // The safety card, which keeps the finest tangle that its camera has caught for each procedure.
+import ./camera { Camera, is_clearly_finer }
 import ./procedure { Procedure, procedure_count }
 import ./snapshot { Snapshot }
-import ./ticks { ticks_per_second }
-
-// The camera rests between pictures, so that each one can be enjoyed.
-const rest_ticks = 3 * ticks_per_second
-
-// A tangle has to be this much finer than a panel's to replace it.
-const margin = 8
 
 pub data Panel { shot: Snapshot, revision: Int }
 
 pub type Card {
   panels: [Panel?; procedure_count] = [none; procedure_count],
   pub readonly latest: Procedure? = none,
-  ready_at: Int = 0,
-  last_tangle: Int = 0,
-  is_tangle_rising: Bool = false,
+  camera: Camera = Camera(),
 }
+  // The camera can't see the panels, so a blank one fills as promptly whatever the others hold.
+  claim every procedure: Procedure {
+    if @camera.has_taken(procedure) { @panels[Int(procedure)] is not none }
+  }
 
 pub fn Card.new() -> Card { Card {} }
 
@@ -48,38 +44,30 @@ pub spec fn Card.keeps_panels_of(self, before: Card) -> Bool {
 pub fn Card.watch(edit self, shot: Snapshot) {
   claim every procedure: Procedure { @is_faithful(old self, procedure, shot) }
 
-  // A fleeting moment always fills a blank panel, though another may be ahead of its own.
+  // A fleeting moment always fills a blank panel, though the camera may have another ahead of it.
   claim every fleeting: Procedure {
     if fleeting.is_fleeting()
         and fleeting.is_shown_by(shot)
         and (old self).panel(fleeting) is none {
-      @latest is some(taken) and (old self).panel(taken) is none and @panel(taken) is not none
+      any taken: Procedure {
+        not (old @camera).has_taken(taken)
+          and @camera.has_taken(taken)
+          and ((old self).panel(taken) is not none or @latest == taken)
+      }
     }
   }
 
-  // The moment to catch is the top of a fling, just as he starts to untangle.
-  is_peak = @is_tangle_rising and shot.tangle < @last_tangle
-  if shot.tangle != @last_tangle { @is_tangle_rising = shot.tangle > @last_tangle }
-  @last_tangle = shot.tangle
+  // A panel gives way only to a clearly finer tangle, and its revision counts on.
+  claim every procedure: Procedure {
+    if (old self).panel(procedure) is some(before) and @panel(procedure) is some(after) {
+      identical(after, before)
+        or (after.shot.tangle >= before.shot.tangle + 8 and after.revision == before.revision + 1)
+    }
+  }
 
-  procedure = @choose(shot, is_peak and shot.tick >= @ready_at) else return
-  revision = (@panel(procedure)?.revision else 0) + 1
-  @panels[Int(procedure)] = Panel { shot, revision }
+  procedure = @camera.watch(shot) else return
+  edit slot = @panels[Int(procedure)]
+  if slot is some(panel) and not is_clearly_finer(shot, panel.shot.tangle) { return }
+  slot = Panel { shot, revision: (slot?.revision else 0) + 1 }
   @latest = procedure
-  @ready_at = shot.tick + rest_ticks
-}
-
-// A blank panel comes before a revision.
-fn Card.choose(self, shot: Snapshot, is_good_moment: Bool) -> Procedure? {
-  var to_revise: Procedure? = none
-  for procedure in Procedure.all {
-    if @panel(procedure) is some(panel) {
-      is_finer = shot.tangle >= panel.shot.tangle + margin
-      if is_good_moment and is_finer and procedure.is_shown_by(shot) { to_revise = procedure }
-    } else if (is_good_moment or procedure.is_fleeting()) and procedure.is_shown_by(shot) {
-      return procedure
-    }
-  }
-
-  to_revise
 }

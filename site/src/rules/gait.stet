@@ -46,7 +46,9 @@ pub proof fn shin_tucks_under(gait: Gait, leg: Limb) {
   spec thigh = gait.angle(leg.inner)
   spec shin = gait.angle(leg.outer)
   claim if lift <= 0.0 { thigh == 0.0 and shin == 0.0 }
-  claim if lift >= 0.01 { 40.0 * lift <= thigh <= 60.0 * lift and -60.0 * lift <= thigh + shin <= -30.0 * lift }
+  claim if lift >= 0.01 {
+    40.0 * lift <= thigh <= 60.0 * lift and -60.0 * lift <= thigh + shin <= -30.0 * lift
+  }
 }
 
 // He leans the way that he's going, and his head and arms lag the other way.
