@@ -5,9 +5,17 @@ import ./snapshot { Snapshot }
 
 pub data Panel { shot: Snapshot, revision: Int }
 
+// The card that the browser holds for all of its tabs. Each New card begins a later `edition`,
+// which is how a tab tells a panel that was thrown away from one that has yet to be kept.
+pub data KeptCard { edition: Int = 0, panels: [Panel?; procedure_count] = [none; procedure_count] }
+
+pub fn KeptCard.panel(self, procedure: Procedure) -> read Panel? { @panels[Int(procedure)] }
+
 pub type Card {
+  pub readonly edition: Int = 0,
   panels: [Panel?; procedure_count] = [none; procedure_count],
   pub readonly latest: Procedure? = none,
+  pub readonly pictures_taken: Int = 0,
   camera: Camera = Camera(),
 }
   // The camera can't see the panels, so a blank one fills as promptly whatever the others hold.
@@ -15,7 +23,11 @@ pub type Card {
     if @camera.has_taken(procedure) { @panels[Int(procedure)] is not none }
   }
 
-pub fn Card.new() -> Card { Card {} }
+pub fn Card.new(edition: Int = 0) -> Card {
+  claim result.edition == edition and every procedure: Procedure { result.panel(procedure) is none }
+
+  Card { edition }
+}
 
 pub fn Card.panel(self, procedure: Procedure) -> read Panel? { @panels[Int(procedure)] }
 
@@ -35,14 +47,17 @@ pub spec fn Card.is_faithful(self, before: Card, procedure: Procedure, shot: Sna
       })
 }
 
+// It's the same edition, and no panel has gone blank.
 pub spec fn Card.keeps_panels_of(self, before: Card) -> Bool {
-  every procedure: Procedure {
+  @edition == before.edition and every procedure: Procedure {
     before.panel(procedure) is none or @panel(procedure) is not none
   }
 }
 
 pub fn Card.watch(edit self, shot: Snapshot) {
   claim every procedure: Procedure { @is_faithful(old self, procedure, shot) }
+  claim @edition == old @edition
+  claim if @pictures_taken == old @pictures_taken { identical(@panels, old @panels) }
 
   // A fleeting moment always fills a blank panel, though the camera may have another ahead of it.
   claim every fleeting: Procedure {
@@ -70,4 +85,80 @@ pub fn Card.watch(edit self, shot: Snapshot) {
   if slot is some(panel) and not is_clearly_finer(shot, panel.shot.tangle) { return }
   slot = Panel { shot, revision: (slot?.revision else 0) + 1 }
   @latest = procedure
+  @pictures_taken += 1
+}
+
+// Of two editions, only the later counts. Within one, each panel is the finer of the two.
+pub spec fn Card.is_merger_of(self, own: Card, kept: KeptCard) -> Bool {
+  @edition == max(own.edition, kept.edition) and every procedure: Procedure {
+    if own.edition == kept.edition {
+      is_finer_of(@panel(procedure), own.panel(procedure), kept.panel(procedure))
+    } else if own.edition > kept.edition {
+      identical(@panel(procedure), own.panel(procedure))
+    } else {
+      identical(@panel(procedure), kept.panel(procedure))
+    }
+  }
+}
+
+spec fn is_finer_of(merged: Panel?, own: Panel?, kept: Panel?) -> Bool {
+  mine = own else return identical(merged, kept)
+  theirs = kept else return identical(merged, own)
+  merged is some(panel)
+    and identical(
+      panel.shot,
+      if mine.shot.tangle > theirs.shot.tangle { mine.shot } else { theirs.shot },
+    )
+    and panel.counts_on_from(mine)
+    and panel.counts_on_from(theirs)
+    and panel.revision <= max(mine.revision, theirs.revision) + 1
+}
+
+spec fn Panel.counts_on_from(self, before: Panel) -> Bool {
+  if @shot.tangle == before.shot.tangle {
+    @revision >= before.revision
+  } else {
+    @shot.tangle > before.shot.tangle and @revision > before.revision
+  }
+}
+
+pub fn Card.merge(edit self, kept: KeptCard) {
+  claim @is_merger_of(old self, kept)
+  claim if kept.edition <= old @edition { @keeps_panels_of(old self) }
+
+  // A panel that's already as it was kept stays so, and doesn't gain a revision by being read.
+  claim every procedure: Procedure {
+    if identical((old self).panel(procedure), kept.panel(procedure)) {
+      identical(@panel(procedure), kept.panel(procedure))
+    }
+  }
+
+  // The camera carries on as it was, or starts afresh with a new edition.
+  claim identical(@camera, if @edition == old @edition { old @camera } else { Camera() })
+
+  if kept.edition > @edition {
+    self = Card { edition: kept.edition, panels: kept.panels }
+  } else if kept.edition == @edition {
+    for i, panel in kept.panels {
+      merged = finer(@panels[i], panel)
+      if @latest == Procedure.all[i] and merged != @panels[i] { @latest = none }
+      @panels[i] = merged
+    }
+  }
+}
+
+// In a tie, the one that was kept first stays.
+fn finer(own: Panel?, kept: Panel?) -> Panel? {
+  mine = own else return kept
+  theirs = kept else return own
+  if mine.shot.tangle > theirs.shot.tangle {
+    mine.in_place_of(theirs)
+  } else {
+    theirs.in_place_of(mine)
+  }
+}
+
+fn Panel.in_place_of(self, other: Panel) -> Panel {
+  step = if @shot.tangle > other.shot.tangle { 1 } else { 0 }
+  Panel { ..self, revision: max(@revision, other.revision + step) }
 }

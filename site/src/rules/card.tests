@@ -1,3 +1,4 @@
+import ./helpers { drawn_walk }
 import ./parade { Parade }
 import ./traffic { Traffic }
 
@@ -35,4 +36,88 @@ test "the camera rests between pictures, but never misses his first fall" {
   expect kept(card) == (3, 1)
   card.watch(Snapshot { ..waving(110, 0), stance: :lying })
   expect card.latest == :brace
+}
+
+fn as_kept(card: Card) -> KeptCard { KeptCard { edition: card.edition, panels: card.panels } }
+
+test "a kept panel gives way only to a clearly finer one, and the camera is ready at once" {
+  var earlier = Card(), card = Card()
+  fling(edit earlier, 5000, 30)
+  fling(edit earlier, 6000, 40)
+  card.merge(as_kept(earlier))
+  expect kept(card) == (6003, 2) and card.latest is none
+  (peak, expected) = each((20, (6003, 2)), (47, (6003, 2)), (48, (3, 3)))
+  fling(edit card, 0, peak)
+  expect kept(card) == expected
+}
+
+test "tabs that took a panel unknown to each other settle on the finer, as a later revision" {
+  var one = Card(), other = Card()
+  fling(edit one, 0, 30)
+  fling(edit one, 1000, 40)
+  fling(edit other, 2000, 60)
+  if each(true, false) { one.merge(as_kept(other)) }
+  other.merge(as_kept(one))
+  one.merge(as_kept(other))
+  expect kept(one) == (2003, 3) and kept(other) == (2003, 3)
+
+  // The viewfinder goes by the latest picture's tick, which means nothing if it's another tab's.
+  expect one.latest is none
+}
+
+type Step = fling(tab: Bool, peak: u8) | share(tab: Bool) | new_card(tab: Bool)
+
+// A tab reads the kept card and writes its own back.
+fn share(edit card: Card, edit stored: KeptCard) {
+  card.merge(stored)
+  stored = as_kept(card)
+}
+
+test "however late two tabs share, they end with the finest tangle since the last New card" (
+  steps: List<Step>,
+) {
+  var tabs = [Card(), Card()], stored = KeptCard {}, finest: Int? = none
+  for i, step in steps {
+    match step {
+      :fling(tab, peak) => {
+        edit card = tabs[Int(tab)]
+        fling(edit card, i * 1000, Int(peak) + 6)
+        if card.edition == stored.edition and card.panel(:wave_on) is some(panel) {
+          finest = max(finest else 0, panel.shot.tangle)
+        }
+      }
+      :share(tab) => share(edit tabs[Int(tab)], edit stored)
+      :new_card(tab) => {
+        tabs[Int(tab)] = Card(edition: stored.edition + 1)
+        share(edit tabs[Int(tab)], edit stored)
+        finest = none
+      }
+    }
+  }
+
+  for tab in [0, 1, 0] { share(edit tabs[tab], edit stored) }
+  expect stored.panel(:wave_on)?.shot.tangle == finest
+  expect as_kept(tabs[0]) == stored and as_kept(tabs[1]) == stored
+}
+
+test "whatever was kept, a blank panel fills in the same tick as on a first visit" (
+  seeds: (u16, u16),
+  is_kept: [Bool; procedure_count],
+) {
+  var earlier = Parade(), stored = KeptCard {}
+  for goal in drawn_walk(seeds.0)[..15 * 120] { earlier.tick(goal) }
+  for i, procedure in Procedure.all {
+    if is_kept[i] { stored.panels[i] = earlier.card.panel(procedure) }
+  }
+
+  var parade = Parade(), card = Card()
+  card.merge(stored)
+  for goal in drawn_walk(seeds.1)[..15 * 120] {
+    parade.tick(goal)
+    card.watch(parade.snapshot())
+    for procedure in Procedure.all {
+      expect (card.panel(procedure) is none)
+        == (stored.panel(procedure) is none and parade.card.panel(procedure) is none)
+    }
+  }
 }

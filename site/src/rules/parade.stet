@@ -1,6 +1,6 @@
 // Everything that happens in the street, a tick at a time.
 import ./anatomy { Part }
-import ./card { Card }
+import ./card { Card, KeptCard }
 import ./point { point }
 import ./procedure { Procedure }
 import ./pulse { Pulse, Tips, Touch }
@@ -34,7 +34,18 @@ pub type Parade {
   glory_ticks: Int = 0,
 }
 
-pub fn Parade.new() -> Parade { Parade {} }
+pub fn Parade.new(edition: Int = 0) -> Parade { Parade { card: Card(edition: edition) } }
+
+pub fn Parade.merge_card(edit self, kept: KeptCard) {
+  claim @has_merged(old self, kept)
+
+  @card.merge(kept)
+}
+
+// The card has taken in the kept one, and nothing in the street has changed.
+pub spec fn Parade.has_merged(self, before: Parade, kept: KeptCard) -> Bool {
+  @card.is_merger_of(before.card, kept) and identical(self, Parade { ..before, card: @card })
+}
 
 // How far the celebrations have got, from 0 to 1. They take a second to start, and to stop.
 pub fn Parade.glory(self) -> F64 { F64(@glory_ticks) / F64(ticks_per_second) }
@@ -180,6 +191,7 @@ pub fn Parade.tick(edit self, goal: Spot) {
 
   // A panel can only take the pose that he's in right now.
   claim every procedure: Procedure { @card.is_faithful(old @card, procedure, @snapshot()) }
+  claim @card.edition == old @card.edition
 
   @ticks += 1
   @ticks_since_whistle += 1

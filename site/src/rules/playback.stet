@@ -1,4 +1,5 @@
 // The parade as someone watches it, and all that they can do to it.
+import ./card { KeptCard }
 import ./parade { Parade, post }
 import ./point { Point }
 import ./procedure { Procedure }
@@ -20,10 +21,14 @@ pub type Playback {
   claim 0.0 <= @unspent_seconds < tick_seconds
 
   // Each thing is changed only by the methods that are named for it.
-  claim every method except [advance, blow_whistle, start_over] { identical(@parade, old @parade) }
+  claim every method except [advance, blow_whistle, merge_card, start_over] {
+    identical(@parade, old @parade)
+  }
   claim every method except [lead_to, start_over] { @goal == old @goal }
   claim every method except [toggle_pause] { @is_paused == old @is_paused }
-  claim every method except [read_report, start_over] { @open_report == old @open_report }
+  claim every method except [merge_card, read_report, start_over] {
+    @open_report == old @open_report
+  }
 
 pub fn Playback.new(is_paused: Bool) -> Playback { Playback { is_paused } }
 
@@ -68,11 +73,27 @@ pub fn Playback.blow_whistle(edit self) -> Bool {
 }
 
 pub fn Playback.start_over(edit self) {
-  claim identical(@parade, Parade()) and @goal == post and @open_report is none
+  claim identical(@parade, Parade(edition: old @parade.card.edition + 1))
+  claim @goal == post and @open_report is none
 
   @open_report = none
-  @parade = Parade()
+  @parade = Parade(edition: @parade.card.edition + 1)
   @goal = post
+}
+
+// A report closes if New card, in another tab, has blanked its panel.
+pub fn Playback.merge_card(edit self, kept: KeptCard) {
+  claim @parade.has_merged(old @parade, kept)
+  claim if old @open_report is some(procedure) and @parade.card.panel(procedure) is none {
+    @open_report is none
+  } else {
+    @open_report == old @open_report
+  }
+
+  @parade.merge_card(kept)
+  if @open_report is some(procedure) and @parade.card.panel(procedure) is none {
+    @open_report = none
+  }
 }
 
 // Returns whether the floats have bumped.
