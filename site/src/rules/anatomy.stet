@@ -1,4 +1,5 @@
 // The parts of the warden, and how they're joined. Left and right are as seen on the screen.
+import json { Json }
 
 pub table Part    | title: Str {
   head            | "Head"
@@ -24,6 +25,8 @@ pub table Limb | outer: Part    | inner: Part      | root: Part | outward: F64 |
   left_leg     | :left_shin     | :left_thigh      | :hips      | -1.0         | "left foot"
   right_leg    | :right_shin    | :right_thigh     | :hips      | 1.0          | "right foot"
 }
+
+pub Limb is Json
 
 // How many joints lie between the end of a limb and a part.
 pub fn depth(entry: Limb, part: Part) -> Int {

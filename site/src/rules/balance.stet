@@ -1,4 +1,5 @@
 // The warden falls when two schools have pulled at him for too long, and always gets back up.
+import json { Json }
 import math { pi }
 
 const tipping_ticks = 50
@@ -12,6 +13,7 @@ const breaking_strain = 2400
 pub type Pull = Int where 0 <= it <= 3
 
 pub type Stance = upright | tipping | lying | rising
+pub Stance is Json
 
 type Countdown = Int where 0 <= it <= fall_ticks
 type Strain = Int where 0 <= it < breaking_strain

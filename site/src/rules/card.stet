@@ -1,9 +1,10 @@
 // The safety card, which keeps the finest tangle that its camera has caught for each procedure.
+import json { Json }
 import ./camera { Camera, is_clearly_finer }
 import ./procedure { Procedure, procedure_count }
 import ./snapshot { Snapshot }
 
-pub data Panel { shot: Snapshot, revision: Int }
+pub data Panel is Json { shot: Snapshot, revision: Int }
 
 // The card that the browser holds for all of its tabs. Each New card begins a later `edition`,
 // which is how a tab tells a panel that was thrown away from one that has yet to be kept.

@@ -1,4 +1,5 @@
 // How a pulse that has reached the warden travels inward, and which school gets each part of him.
+import json { Json }
 import ./anatomy { Part, deepest, depth, part_before, part_count }
 import ./pulse { Touch }
 import ./school { School }
@@ -12,10 +13,10 @@ pub const hold_ticks = 130
 const loss_per_joint = 150
 
 // A pulse on its way through his body, which will get `reach` joints deep.
-pub data Tremor { touch: Touch, reach: Int, age: Int = 0 }
+pub data Tremor is Json { touch: Touch, reach: Int, age: Int = 0 }
 
 // A school's hold on one part, and the pulse that it came from.
-pub data Hold { touch: Touch, age: Int = 0 }
+pub data Hold is Json { touch: Touch, age: Int = 0 }
 
 pub type Nerves { pub readonly tremors: List<Tremor>, holds: [Hold?; part_count] }
   claim every tremor in @tremors {
@@ -24,6 +25,8 @@ pub type Nerves { pub readonly tremors: List<Tremor>, holds: [Hold?; part_count]
   claim every slot in @holds {
     if slot is some(hold) { 0 <= hold.age <= hold_ticks }
   }
+
+pub Nerves is Json
 
 pub fn Nerves.new() -> Nerves { Nerves { tremors: [], holds: [none; part_count] } }
 

@@ -1,6 +1,9 @@
+import json { Json }
+
 // A place in the picture, or a step across it, with y pointing down.
 pub data Point { x: F64, y: F64 }
 pub Point is vector
+pub Point is Json
 
 pub data Circle { center: Point, radius: F64 }
 

@@ -1,5 +1,6 @@
 // Turns the angles of the warden's joints into the points that are drawn. Pulses, floats and panels
 // all go by these points, so they answer to what's on the screen.
+import json { Json }
 import ./anatomy { Limb, Part, part_count }
 import ./point { Point, hanging, point, rising }
 
@@ -19,10 +20,10 @@ pub const upward_reach = 330
 // outward, and the others lean to the right.
 pub type Angles = [F64; part_count]
 
-pub data Bones { root: Point, joint: Point, tip: Point }
+pub data Bones is Json { root: Point, joint: Point, tip: Point }
 
 // Each point is measured from the spot of ground beneath him.
-pub data Pose { pelvis: Point, waist: Point, chest: Point, head: Point, limbs: [Bones; 4] }
+pub data Pose is Json { pelvis: Point, waist: Point, chest: Point, head: Point, limbs: [Bones; 4] }
 
 // Whether he is within `side_reach`, `upward_reach` and `downward_reach` of the spot beneath him,
 // with room for his cap, gloves, shoes and clothes.

@@ -1,4 +1,5 @@
 // The rings that spread from the drums, and the moment when one reaches the warden.
+import json { Json }
 import ./anatomy { Limb }
 import ./point { Point }
 import ./rhythm { Beat }
@@ -17,8 +18,8 @@ pub type Tips = [Point; 4]
 
 pub type Pulse { pub readonly beat: Beat, pub readonly radius: F64, pub readonly touch: Touch? }
 
-// Evidence that a ring reached him. Only this module can make one, and no school can move a part of
-// him without one.
+// Evidence that a ring reached him. Only this module can make one, or read one back for a kept panel,
+// and no school can move a part of him without one.
 pub type Touch {
   pub readonly beat: Beat,
   pub readonly limb: Limb,
@@ -26,6 +27,8 @@ pub type Touch {
   pub readonly radius: F64,
 }
   claim is_on_ring(distance_from_drums(@beat, @at), @radius)
+
+pub Touch is Json
 
 pub spec fn Touch.is_on(self, tips: Tips) -> Bool { identical(@at, tips[Int(@limb)]) }
 

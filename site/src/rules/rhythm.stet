@@ -1,4 +1,5 @@
 // The two drum sections' tempos, and how they drift together through the warden.
+import json { Json }
 import ./school { School }
 import ./ticks { ticks_per_second }
 
@@ -22,7 +23,7 @@ type Accord = Int where 0 <= it <= most_accord
 pub type Link = dancing_midway | interrupted | absent
 
 // In unison, the two schools' beats have the same `shared_number`.
-pub data Beat { school: School, number: Int, shared_number: Int? = none }
+pub data Beat is Json { school: School, number: Int, shared_number: Int? = none }
 
 pub type Rhythm { pub readonly accord: Accord, parrot_played: Int, pineapple_played: Int }
   claim @parrot_played >= 0 and @pineapple_played >= 0

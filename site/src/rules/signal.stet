@@ -1,9 +1,11 @@
 // What the warden's arms appear to say. A driver sees only the pose, and not what he meant by it.
+import json { Json }
 import ./anatomy { Limb }
 import ./pose { Pose }
 import ./school { School }
 
 pub type Signal = advance | wait | back_up
+pub Signal is Json
 
 // Each driver watches the arm on their own side of the street.
 pub fn arm_watched_by(school: School) -> Limb {

@@ -1,10 +1,11 @@
+import json { Json }
 import ./balance { Stance }
 import ./nerves { Nerves }
 import ./pose { Pose }
 import ./traffic { Traffic }
 
 // One tick of the parade, with all that a panel shows of it.
-pub data Snapshot {
+pub data Snapshot is Json {
   tick: Int,
   pose: Pose,
   tangle: Int,

@@ -1,4 +1,5 @@
 // The two floats, which share one lane and do as they're signaled.
+import json { Json }
 import ./school { School }
 import ./signal { Signal }
 import ./ticks { tick_seconds }
@@ -18,7 +19,7 @@ type Progress = Int where 0 <= it <= furthest
 type Speed = Int where 0 <= it <= top_speed
 
 // `sway` is how far the figure on top leans forward, in degrees.
-pub data Truck {
+pub data Truck is Json {
   progress: Progress = 3_000,
   signal: Signal = :wait,
   speed: Speed = 0,
@@ -44,6 +45,8 @@ pub type Traffic {
 }
   // The floats can meet, but never pass through each other.
   claim @parrot.progress + @pineapple.progress <= lane_length
+
+pub Traffic is Json
 
 pub fn Traffic.new() -> Traffic { Traffic {} }
 

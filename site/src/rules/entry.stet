@@ -1,0 +1,48 @@
+// A panel as the text that the browser keeps. That text may come back damaged, or from another
+// version of the page, so it counts only if it's a panel that the camera could have taken.
+import json { Json }
+import ./card { Panel }
+import ./pose { Pose, downward_reach, side_reach, upward_reach }
+import ./procedure { Procedure }
+import ./tangle
+
+pub data Entry { edition: Int, panel: Panel }
+pub Entry is Json { is_saved = true }
+
+pub fn Entry.text(self) -> Text { json.encode(self) }
+
+pub fn Entry.read(procedure: Procedure, text: Str) -> Entry? {
+  claim if result is some(entry) {
+    procedure.is_shown_by(entry.panel.shot)
+      and entry.panel.revision >= 1
+      and is_edition(entry.edition)
+  }
+
+  entry = try json.try_decode<Entry>(text)
+  if is_edition(entry.edition) and is_genuine(entry.panel, procedure) { entry } else { none }
+}
+
+pub fn read_edition(text: Str) -> Int? {
+  edition = try text.to_int()
+  if is_edition(edition) { edition } else { none }
+}
+
+// Nobody says yes to New card four billion times, and a larger number might not count on.
+fn is_edition(number: Int) -> Bool { u32.of(number) is not none }
+
+// Each revision is a finer tangle than the last, so there can't have been more than its score
+// allows.
+fn is_genuine(panel: Panel, procedure: Procedure) -> Bool {
+  shot = panel.shot
+  is_in_reach(shot.pose)
+    and shot.run_up.all(is_in_reach)
+    and shot.tick >= 0
+    and shot.tangle == tangle.score(shot.pose)
+    and 1 <= panel.revision <= shot.tangle + 1
+    and procedure.is_shown_by(shot)
+}
+
+fn is_in_reach(pose: Pose) -> Bool {
+  pose.points()
+    .all(at => at.x.abs() <= F64(side_reach) and -F64(upward_reach) <= at.y <= F64(downward_reach))
+}

@@ -1,0 +1,69 @@
+import ./helpers { drawn_walk, lead }
+import ./parade { Parade, post }
+
+test "however he's led, each panel reads back as it was whenever it's filled or revised" (
+  seed: u16,
+  edition: u32,
+) {
+  var parade = Parade()
+  for goal in drawn_walk(seed)[..30 * 120] {
+    pictures = copy parade.card.pictures_taken
+    parade.tick(goal)
+    if parade.card.pictures_taken == pictures { continue }
+    procedure = parade.card.latest else panic("a picture was just taken")
+    entry = Entry { edition, panel: parade.card.panel(procedure) else panic("it was just filled") }
+    expect Entry.read(procedure, entry.text()) == entry
+  }
+}
+
+fn first_entry() -> Entry {
+  var parade = Parade()
+  lead(edit parade, post, 2)
+  Entry { edition: 0, panel: parade.card.panel(:first_contact) else panic("the panel is blank") }
+}
+
+test "nonsense, a text that's cut short and another panel's picture all count as blank" {
+  text = first_entry().text()
+  for nonsense in [
+    "",
+    "nonsense",
+    "null",
+    "[]",
+    "\{}",
+    `{"edition":0,"panel":{}}`,
+    text[..text.size - 1],
+    "[".repeat(100_000),
+  ] {
+    expect Entry.read(:first_contact, nonsense) is none
+  }
+
+  expect Procedure.all.filter(procedure => Entry.read(procedure, text) is not none)
+    == [:first_contact]
+}
+
+test "so does a panel with a number that it could never have had" {
+  var entry = first_entry()
+  number = each(-1, 5000, Int.max_value())
+  match each(0..6) {
+    0 => entry.edition = if number == 5000 { 1 << 32 } else { number }
+    1 => entry.panel.revision = if number == 5000 { 0 } else { number }
+    2 => entry.panel.shot.tangle = number
+    3 => entry.panel.shot.tick = -number.abs()
+    4 => entry.panel.shot.pose.head.x = F64(number) * 1e3
+    else => entry.panel.shot.run_up[0].limbs[3].tip.y = F64(number) * 1e3
+  }
+
+  expect Entry.read(:first_contact, entry.text()) is none
+}
+
+expect read_edition("7") == 7
+expect ["", "seven", "-1", "9223372036854775807"].all(text => read_edition(text) is none)
+
+// Visitors' browsers hold texts like this. A change to the scoring or to what a caption needs could
+// blank their panels, and the check of saved types wouldn't notice.
+const sample: [u8] = embed "entry.sample.json"
+
+test "a panel that was kept by the first version to keep any is still read" {
+  entry = Entry.read(:first_contact, sample.utf8_lossy())
+  expect entry?.panel.shot.tick == 189 and entry?.panel.revision == 1
+}
