@@ -1,9 +1,12 @@
 import router
+import storage
+import tab
 import widgets/dialog
 import widgets/toasts
 import ./art/poster { small_print }
 import ./controls { Controls }
 import ./gauge { Gauge }
+import ./keeping
 import ./panels { Slot }
 import ./report { Report }
 import ./rules/notice { Notice }
@@ -19,15 +22,26 @@ claim before Playback.start_over(_) { dialog.confirm returned true }
 claim never uses Parade.tick except [stage.animate]
 claim never uses Playback.lead_to except [stage.follow, controls.press]
 
+// Nothing is stored except by the function that's proved to lose no panel.
+claim never uses Storage.set except [keeping.write]
+
 live notice = if show.playback.is_paused {
   Notice.paused
 } else {
   Notice.about(show.playback.parade)
 }
 
-// The card isn't stored, so leaving the page throws it away too.
+live other_tabs = storage.watch(keeping.prefix, on.outside_change: show.share_card())
+
+// A tab hears nothing while it's frozen, so it catches up whenever it's shown.
+task catch_up {
+  run while tab.visible
+
+  show.share_card()
+}
+
 task guard_card {
-  run while show.playback.parade.card.filled_count() > 0
+  run while show.is_card_unkept and show.playback.parade.card.filled_count() > 0
 
   await router.ask_before_leaving("Leave? This card's panels will be lost.")
 }

@@ -120,8 +120,9 @@ test "a new card has to be confirmed, and then starts blank" {
   expect filled_panels(tab) == ["1"]
 }
 
-test "the browser asks before a reload throws away any panels, and not for a blank card" {
+test "a browser that won't keep the card asks before a reload, and not for a blank card" {
   tab = open_page()
+  tab.set_storage_full(true)
   wait(3s)
   expect filled_panels(tab) == ["1"]
   tab.reload()

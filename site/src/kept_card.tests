@@ -63,13 +63,11 @@ fn answer_new_card(tab: BrowserTab, answer: Str) {
 
 // Each panel's revision, or 0 if it's blank.
 fn revisions(tab: BrowserTab) -> List<Int> {
-  filled = filled_panels(tab)
-  List.filled_by(12, i => {
-    label = tab.texts(css(".panel:nth-child({i + 1}) .revision")).first()
-    if label is some(text) {
-      text["Rev. ".size..].to_int() else panic("it has no number")
+  tab.texts(css(".panel > :first-child")).map(text => {
+    if text.cut_text("Rev. ").1 is some(number) {
+      number.to_int() else panic("it has no number")
     } else {
-      if filled.has("{i + 1}") { 1 } else { 0 }
+      if text.lower_ascii() == "awaiting incident" { 0 } else { 1 }
     }
   })
 }
@@ -77,7 +75,7 @@ fn revisions(tab: BrowserTab) -> List<Int> {
 type Move = play | reload | reopen | hide | decline | accept
 
 test "whatever is done in two tabs, both show one card, and only a yes to New card loses any of it" {
-  set_time_limit(120s)
+  set_time_limit(240s)
   var draws = random.new(each(u64(1), 2, 3)), moves = Move.all.list() + Move.all
   draws.shuffle(edit moves)
   var tabs = [open_paused(), open_paused()], card = List.filled(12, 0)
@@ -90,7 +88,7 @@ test "whatever is done in two tabs, both show one card, and only a yes to New ca
       card = played
     }
 
-    picture = saved_card(tabs[which])
+    picture = if move is :reload | :reopen { some(saved_card(tabs[which])) } else { none }
     match move {
       :play => {}
       :reload => tabs[which].reload()
@@ -115,6 +113,106 @@ test "whatever is done in two tabs, both show one card, and only a yes to New ca
       expect revisions(tab) == card and tab.browser_messages() == []
     }
 
-    expect move == :accept or saved_card(tabs[1 - which]) == picture
+    expect picture is none or saved_card(tabs[which]) == picture
   }
+}
+
+test "on a later visit blanks fill, revisions count on, and a yes to New card blanks it at once" {
+  set_time_limit(240s)
+  tab = open_paused()
+  play(tab, 500, 505, 45s)
+  before = revisions(tab)
+  expect before[2] == 0
+  tab.reload()
+  play(tab, 760, 480, 30s)
+  expect revisions(tab)[2] == 2
+  tab.reload()
+  play(tab, 800, 400, 30s)
+  after = revisions(tab)
+  expect after[2] == 3 and every i in 0..12 { after[i] >= before[i] }
+
+  answer_new_card(tab, "Cancel")
+  tab.reload()
+  expect revisions(tab) == after
+  answer_new_card(tab, "Start over")
+  tab.reload()
+  expect filled_panels(tab) == [] and tab.browser_messages() == []
+}
+
+test "panels from two tabs are both there once they've been closed" {
+  set_time_limit(120s)
+  tabs = [open_paused(), open_paused()]
+  play(tabs[0], 330, 535, 6s)
+  expect filled_panels(tabs[1]).has("2") and not filled_panels(tabs[1]).has("3")
+  play(tabs[1], 760, 480, 7s)
+  for tab in tabs { tab.close() }
+  filled = filled_panels(open_paused())
+  expect filled.has("2") and filled.has("3")
+}
+
+test "New card in one tab closes the other's report, and no old panel comes back as that plays on" {
+  set_time_limit(120s)
+  (one, other) = (open_paused(), open_paused())
+  play(other, 330, 535, 6s)
+  other.click(css(".panel:nth-child(2) button"))
+  expect other.count(css(".report")) == 1
+  answer_new_card(one, "Start over")
+  expect other.count(css(".report")) == 0 and filled_panels(other) == []
+
+  play(other, 760, 480, 8s)
+  other.reload()
+  for tab in [one, other] { expect filled_panels(tab) == ["3", "5", "9"] }
+}
+
+// A tab that's frozen, or in the back/forward cache, doesn't hear what another one stores.
+test "a tab that missed New card doesn't bring back its old panels" {
+  set_time_limit(120s)
+  tab = open_paused()
+  play(tab, 330, 535, 3s)
+  expect filled_panels(tab) == ["1"]
+  tab.store(:unsent, "samba/panel/1", none, is_heard: false)
+  tab.store(:unsent, "samba/edition", "1", is_heard: false)
+  if each("shown again", "played on") == "shown again" {
+    tab.hide()
+    tab.show()
+  } else {
+    play(tab, 330, 535, 3s)
+  }
+
+  expect not filled_panels(tab).has("1") and tab.stored(:unsent, "samba/panel/1") is none
+}
+
+test "a tab mends a panel that another has stored a poorer or an outdated one over" {
+  set_time_limit(120s)
+  tab = open_paused()
+  play(tab, 330, 535, 3s)
+  outdated = tab.stored(:unsent, "samba/panel/1")
+  answer_new_card(tab, "Start over")
+  play(tab, 330, 535, 3s)
+  poorer = tab.stored(:unsent, "samba/panel/1")
+  tab.reload()
+  play(tab, 760, 480, 3s)
+  expect revisions(tab)[0] == 2
+  finer = tab.stored(:unsent, "samba/panel/1")
+  for text in [poorer, outdated] {
+    tab.store(:unsent, "samba/panel/1", text)
+    expect tab.stored(:unsent, "samba/panel/1") == finer and revisions(tab)[0] == 2
+  }
+}
+
+test "what can't be read is blank, and costs no other panel" {
+  set_time_limit(120s)
+  tab = open_paused()
+  play(tab, 330, 535, 6s)
+  answer_new_card(tab, "Start over")
+  play(tab, 330, 535, 6s)
+  for (key, left) in [("edition", "1 2"), ("panel/2", "1"), ("panel/1", "")] {
+    tab.store(:unsent, "samba/{key}", "nonsense", is_heard: false)
+    tab.reload()
+    expect filled_panels(tab).join(" ") == left
+  }
+
+  play(tab, 330, 535, 2s)
+  tab.reload()
+  expect filled_panels(tab) == ["1"]
 }

@@ -1,6 +1,7 @@
 // The numbered panels round the edge of the card.
 import browser
 import icons { Icon }
+import json
 import ./art/diagram { Labels }
 import ./art/pen { Pen }
 import ./rules/procedure { Procedure }
@@ -9,21 +10,22 @@ import ./show
 
 pub view Slot(procedure: Procedure) {
   // The parade changes on every frame, and this keeps the panel from being redrawn as often.
-  live revision = show.playback.parade.card.panel(procedure)?.revision
+  live panel = show.playback.parade.card.panel(procedure)
 
-  <li class="panel" class.blank={@revision is none}>
-    if @revision is some(revision) {
+  <li class="panel" class.blank={@panel is none}>
+    if @panel is some(panel) {
       <button class="print" aria-haspopup="dialog" on.click={show.read_report(procedure)}>
+        // Another tab can bring a different picture with the same revision.
         <canvas
-          key={revision}
+          key={json.encode(panel)}
           width="480"
           height="360"
           aria-hidden="true"
-          on.mount={print(element, procedure)}
+          on.mount={paint(element, procedure, panel.shot, labels_of(panel.revision))}
         ></canvas>
         <span class="caption">{procedure.caption}</span>
-        if labels_of(revision) == :number_and_revision {
-          <span class="revision">"Rev. {revision}"</span>
+        if labels_of(panel.revision) == :number_and_revision {
+          <span class="revision">"Rev. {panel.revision}"</span>
         }
       </button>
     } else {
@@ -36,11 +38,6 @@ pub view Slot(procedure: Procedure) {
 
 fn labels_of(revision: Int) -> Labels {
   if revision > 1 { :number_and_revision } else { :number }
-}
-
-fn print(canvas: HTMLCanvasElement, procedure: Procedure) {
-  panel = show.playback.parade.card.panel(procedure) else return
-  paint(canvas, procedure, panel.shot, labels_of(panel.revision))
 }
 
 // A browser may wipe a canvas, as when its GPU process restarts, and this then paints it again.

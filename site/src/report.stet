@@ -1,5 +1,6 @@
 // A panel at full size, with the official account of how he came to be like that.
 import browser
+import json
 import widgets/dialog
 import ./panels
 import ./rules/findings
@@ -11,6 +12,7 @@ import ./rules/ticks { tick_seconds }
 pub view Report(procedure: Procedure, shot: Snapshot, on.close) {
   <dialog.Dialog class="report" aria-label="Incident report" on.close={on.close()}>
     <canvas
+      key={json.encode(shot)}
       width="1200"
       height="900"
       role="img"

@@ -1,10 +1,21 @@
 // The page's state, and the sounds that go with each change to it.
+import ./keeping
 import ./rules/playback { Playback }
 import ./rules/point { Point }
 import ./rules/procedure { Procedure }
 import ./sound
 
-pub var playback = Playback(Window.matches_media("(prefers-reduced-motion: reduce)"))
+pub var playback = Playback(Window.matches_media("(prefers-reduced-motion: reduce)"), kept: keeping.read())
+
+// Whether the browser refused some of the card, the last time that it was asked to keep it.
+pub var is_card_unkept = false
+
+// Brings this tab's card and the kept one up to date with each other.
+pub fn share_card() {
+  kept = keeping.read()
+  @playback.merge_card(kept)
+  @is_card_unkept = not keeping.write(@playback.parade.card, kept)
+}
 
 pub fn read_report(procedure: Procedure?) { @playback.read_report(procedure) }
 
@@ -16,11 +27,18 @@ pub fn blow_whistle() {
   if @playback.blow_whistle() { sound.whistle() }
 }
 
-pub fn start_over() { @playback.start_over() }
+pub fn start_over() {
+  // The new edition has to be later than any that this tab has yet to hear of.
+  @playback.merge_card(keeping.read())
+  @playback.start_over()
+  share_card()
+}
 
 pub fn advance(seconds: F64) {
   if not @playback.is_running() { return }
   rhythm_before = copy @playback.parade.rhythm
+  pictures_before = copy @playback.parade.card.pictures_taken
   if @playback.advance(seconds) { sound.squawk() }
+  if @playback.parade.card.pictures_taken != pictures_before { share_card() }
   if not @playback.parade.is_on_break() { sound.drum(rhythm_before, @playback.parade.rhythm) }
 }

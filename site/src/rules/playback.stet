@@ -30,7 +30,13 @@ pub type Playback {
     @open_report == old @open_report
   }
 
-pub fn Playback.new(is_paused: Bool) -> Playback { Playback { is_paused } }
+pub fn Playback.new(is_paused: Bool, kept: KeptCard = KeptCard {}) -> Playback {
+  claim result.parade.has_merged(Parade(), kept) and result.goal == post
+
+  var parade = Parade()
+  parade.merge_card(kept)
+  Playback { parade, is_paused }
+}
 
 // The parade waits while a panel's report is open.
 pub fn Playback.is_running(self) -> Bool { not @is_paused and @open_report is none }
