@@ -63,6 +63,7 @@ body { display: grid; min-height: 100dvh; background: var(--ink) }
 .stage { grid-column: 1 / -1; overflow: hidden; border-radius: .7em; background: var(--ink) }
 #street { display: block; width: min(100%, 150dvh); margin: auto; aspect-ratio: 5 / 3; cursor: crosshair; touch-action: none }
 .notice { display: grid; place-content: center; height: 3.2em; margin: 0; padding: 0 1em; color: white; font-size: 1.15em; font-weight: 700; text-align: center }
+.notice.unkept { background: #ffc933; color: var(--ink) }
 
 /* The labels scale with the panel, so they stay on the patches that diagram.stet keeps clear. */
 .panel { container-type: inline-size; position: relative; display: grid; grid-template-rows: auto 1fr; margin: 0 }

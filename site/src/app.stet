@@ -25,7 +25,9 @@ claim never uses Playback.lead_to except [stage.follow, controls.press]
 // Nothing is stored except by the function that's proved to lose no panel.
 claim never uses Storage.set except [keeping.write]
 
-live notice = if show.playback.is_paused {
+live notice = if show.warning == :showing {
+  Notice.unkept
+} else if show.playback.is_paused {
   Notice.paused
 } else {
   Notice.about(show.playback.parade)
@@ -60,7 +62,7 @@ view Page() {
     </header>
     <div class="spread">
       <div class="stage">
-        <p class="notice" role="status">{@notice.words}</p>
+        <p class="notice" class.unkept={@notice == :unkept} role="status">{@notice.words}</p>
         <Stage/>
       </div>
       <Gauge/>

@@ -1,5 +1,5 @@
 import random
-import test_tabs { BrowserTab, becomes_true, css, open_blank_tab, wait }
+import test_tabs { BrowserTab, TestColor, becomes_true, css, open_blank_tab, wait }
 import ./helpers { filled_panels, open_page, orange, point_at_street, street_color }
 
 with test_tabs
@@ -41,8 +41,8 @@ test "after 45 seconds in the circle, a reload keeps the card and starts the str
 }
 
 // It stays paused unless it's told to play.
-fn open_paused() -> BrowserTab {
-  tab = open_blank_tab()
+fn open_paused(browser: Str = "tab") -> BrowserTab {
+  tab = open_blank_tab(browser: browser)
   tab.set_reduced_motion(true)
   tab.visit("/")
   tab.set_frame_rate(4)
@@ -215,4 +215,78 @@ test "what can't be read is blank, and costs no other panel" {
   play(tab, 330, 535, 2s)
   tab.reload()
   expect filled_panels(tab) == ["1"]
+}
+
+test "if the browser won't keep the card, the page plays on, says so once, and asks on leaving" {
+  set_time_limit(120s)
+  tab = open_page()
+  tab.set_storage_full(true)
+  wait(1s)
+  expect not tab.has_text(css(".notice"), "won't keep")
+  wait(1s)
+  expect filled_panels(tab) == ["1"] and tab.has_text(css(".notice"), "won't keep your card")
+
+  // It waits to be read.
+  tab.hide()
+  wait(1m)
+  tab.show()
+  wait(9s)
+  expect tab.has_text(css(".notice"), "won't keep")
+  wait(2s)
+  filled = filled_panels(tab)
+  always(() => not tab.has_text(css(".notice"), "won't keep"), () => wait(4s))
+  expect filled_panels(tab).size > filled.size
+
+  tab.click("Pause")
+  tab.reload()
+  expect tab.browser_messages() == ["Leave site?"] and filled_panels(tab) == []
+}
+
+test "once the browser has room again it keeps the panels that it refused, and doesn't ask" {
+  set_time_limit(120s)
+  tab = open_paused()
+  tab.set_storage_full(true)
+  play(tab, 330, 535, 3s)
+  tab.set_storage_full(false)
+  play(tab, 330, 535, 3s)
+  tab.reload()
+  expect filled_panels(tab) == ["1", "2"] and tab.browser_messages() == []
+}
+
+test "New card blanks the kept card even if the browser has no room for more" {
+  set_time_limit(120s)
+  tab = open_paused()
+  play(tab, 330, 535, 3s)
+  tab.set_storage_full(true)
+  answer_new_card(tab, "Start over")
+  tab.reload()
+  expect filled_panels(tab) == [] and tab.browser_messages() == []
+}
+
+test "a panel and its open report are painted again when another tab's picture takes its place" {
+  set_time_limit(120s)
+  (tab, elsewhere) = (open_paused(), open_paused(browser: "elsewhere"))
+  play(tab, 330, 535, 3s)
+  play(elsewhere, 760, 480, 3s)
+  for either in [tab, elsewhere] { either.click(css(".panel:nth-child(1) button")) }
+  expect swatches(tab, ".report") != swatches(elsewhere, ".report")
+
+  // It's Rev. 1 of a later edition, as a tab that was frozen would find it.
+  text = elsewhere.stored(:unsent, "samba/panel/1") else panic("it wasn't kept")
+  tab.store(:unsent, "samba/panel/1", text.replace(`"edition":0`, `"edition":1`))
+  expect swatches(tab, ".report") == swatches(elsewhere, ".report")
+  expect tab.texts(css(".account")) == elsewhere.texts(css(".account"))
+  for either in [tab, elsewhere] { either.press("escape") }
+  wait(1s)
+  expect swatches(tab, ".panel") == swatches(elsewhere, ".panel")
+}
+
+// The colors along a line through him.
+fn swatches(tab: BrowserTab, holder: Str) -> List<TestColor> {
+  canvas = css("{holder} canvas")
+  box = tab.bounding_box(canvas)
+  List.filled_by(
+    12,
+    i => tab.color_at(canvas, box.width * (0.35 + F64(i) * 0.025), box.height * 0.4),
+  )
 }

@@ -1,20 +1,34 @@
 // The page's state, and the sounds that go with each change to it.
+import tab
 import ./keeping
 import ./rules/playback { Playback }
 import ./rules/point { Point }
 import ./rules/procedure { Procedure }
 import ./sound
 
-pub var playback = Playback(Window.matches_media("(prefers-reduced-motion: reduce)"), kept: keeping.read())
+pub var playback =
+  Playback(Window.matches_media("(prefers-reduced-motion: reduce)"), kept: keeping.read())
 
 // Whether the browser refused some of the card, the last time that it was asked to keep it.
 pub var is_card_unkept = false
+
+// The page says so the first time, for long enough to be read.
+pub type Warning = unneeded | showing | given
+pub var warning = Warning.unneeded
+
+task end_warning {
+  run while @warning == :showing and tab.visible
+
+  await sleep(10s)
+  @warning = :given
+}
 
 // Brings this tab's card and the kept one up to date with each other.
 pub fn share_card() {
   kept = keeping.read()
   @playback.merge_card(kept)
   @is_card_unkept = not keeping.write(@playback.parade.card, kept)
+  if @is_card_unkept and @warning == :unneeded { @warning = :showing }
 }
 
 pub fn read_report(procedure: Procedure?) { @playback.read_report(procedure) }

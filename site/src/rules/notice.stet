@@ -3,6 +3,7 @@ import ./parade { Parade, post }
 import ./procedure { procedure_count }
 
 pub table Notice | words: Str {
+  unkept         | "This browser won't keep your card. Use Save card before you leave."
   paused         | "The samba is paused. Press Play when it is safe to do so."
   on_break       | "The drummers think that was a cue. Order is restored, briefly."
   fallen         | "The warden is inspecting the road. He will be up shortly."

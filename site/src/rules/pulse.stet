@@ -18,8 +18,8 @@ pub type Tips = [Point; 4]
 
 pub type Pulse { pub readonly beat: Beat, pub readonly radius: F64, pub readonly touch: Touch? }
 
-// Evidence that a ring reached him. Only this module can make one, or read one back for a kept panel,
-// and no school can move a part of him without one.
+// Evidence that a ring reached him. Only this module can make one, or read one back for a kept
+// panel, and no school can move a part of him without one.
 pub type Touch {
   pub readonly beat: Beat,
   pub readonly limb: Limb,
