@@ -1,0 +1,65 @@
+"""Drives the built site in Chromium through its debugging pipe, for what a page test has no step."""
+import contextlib, functools, http.server, json, os, shutil, subprocess, sys, tempfile, threading, time
+
+
+class Tab:
+    def __init__(self, browser):
+        self.browser, self.calls, self.unread, self.session = browser, 0, b"", {}
+        target = self.call("Target.createTarget", url="about:blank")
+        self.session = self.call("Target.attachToTarget", flatten=True, **target)
+
+    def visit(self):
+        self.call("Page.navigate", url=address())
+
+    def call(self, method, **params):
+        self.calls += 1
+        request = {"id": self.calls, "method": method, "params": params, **self.session}
+        self.browser.stdin.write(json.dumps(request).encode() + b"\0")
+        while True:
+            while b"\0" not in self.unread:
+                self.unread += self.browser.stdout.read(1 << 20) or sys.exit("Chromium has gone")
+            message, self.unread = self.unread.split(b"\0", 1)
+            reply = json.loads(message)
+            if reply.get("id") == self.calls:
+                return reply["result"]
+
+    def run(self, script):
+        answer = self.call("Runtime.evaluate", expression=script, returnByValue=True, awaitPromise=True)
+        assert "exceptionDetails" not in answer, answer
+        return answer["result"].get("value")
+
+    def wait_for(self, selector):
+        while not self.run(f"document.querySelector('{selector}') != null"):
+            time.sleep(0.2)
+
+    def wait_for_frames(self):
+        for _ in range(3):
+            self.run("new Promise(requestAnimationFrame)")
+
+    def pictures(self, selector):
+        self.wait_for_frames()
+        return self.run(f"[...document.querySelectorAll('{selector}')].map(canvas => canvas.toDataURL())")
+
+
+@functools.cache
+def address():
+    files = functools.partial(http.server.SimpleHTTPRequestHandler, directory=os.environ["SITE"])
+    server = http.server.ThreadingHTTPServer(("127.0.0.1", 0), files)
+    threading.Thread(target=server.serve_forever, daemon=True).start()
+    return f"http://127.0.0.1:{server.server_port}/"
+
+
+@contextlib.contextmanager
+def blank_tab():
+    chromium = os.environ.get("CHROME_PATH") or shutil.which("chromium") or sys.exit("no Chromium")
+    with tempfile.TemporaryDirectory(ignore_cleanup_errors=True) as profile:
+        browser = subprocess.Popen(
+            ["sh", "-c", 'exec timeout 240 "$@" 3<&0 4>&1 >/dev/null 2>&1', "sh", chromium,
+             "--headless", "--no-sandbox", "--disable-gpu", "--disable-dev-shm-usage",
+             "--disable-background-networking", "--remote-debugging-pipe", f"--user-data-dir={profile}"],
+            stdin=subprocess.PIPE, stdout=subprocess.PIPE, bufsize=0)
+        try:
+            yield Tab(browser)
+        finally:
+            browser.terminate()
+            browser.wait()
