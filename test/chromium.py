@@ -1,5 +1,24 @@
 """Drives the built site in Chromium through its debugging pipe, for what a page test has no step."""
-import contextlib, functools, http.server, json, os, shutil, subprocess, sys, tempfile, threading, time
+import contextlib, functools, http.server, json, os, shutil, signal, subprocess, sys, tempfile, threading, time
+
+# Makes each frame a quarter of a second, and leads him round the hints until the card is full.
+FILL_CARD = """(async () => {
+  const realFrame = requestAnimationFrame.bind(window), street = document.querySelector("#street");
+  let now = performance.now(), last;
+  window.requestAnimationFrame = show => realFrame(time => {
+    if (time != last) [now, last] = [now + 250, time];
+    show(now);
+  });
+  const route = [[330, 535, 8], [760, 480, 10], [500, 590, 15], [500, 335, 15], [500, 480, 50]];
+  while (document.querySelector(".blank")) {
+    for (const [x, y, seconds] of route) {
+      const box = street.getBoundingClientRect(), zoom = box.width / 1000;
+      const at = { clientX: box.x + x * zoom, clientY: box.y + y * zoom, bubbles: true };
+      street.dispatchEvent(new PointerEvent("pointermove", at));
+      for (let frame = 0; frame < seconds * 4; frame++) await new Promise(requestAnimationFrame);
+    }
+  }
+})()"""
 
 
 class Tab:
@@ -8,8 +27,11 @@ class Tab:
         target = self.call("Target.createTarget", url="about:blank")
         self.session = self.call("Target.attachToTarget", flatten=True, **target)
 
-    def visit(self):
+    def visit(self, is_paused=False):
+        motion = {"name": "prefers-reduced-motion", "value": "reduce" if is_paused else ""}
+        self.call("Emulation.setEmulatedMedia", features=[motion])
         self.call("Page.navigate", url=address())
+        self.wait_for(".panel")
 
     def call(self, method, **params):
         self.calls += 1
@@ -32,6 +54,16 @@ class Tab:
         while not self.run(f"document.querySelector('{selector}') != null"):
             time.sleep(0.2)
 
+    def click(self, label):
+        self.run(f"[...document.querySelectorAll('button')].find(it => it.innerText == '{label}').click()")
+
+    def fill_card(self):
+        self.run(FILL_CARD)
+        self.click("Pause")
+
+    def kill_browser(self):
+        os.killpg(self.browser.pid, signal.SIGKILL)
+
     def wait_for_frames(self):
         for _ in range(3):
             self.run("new Promise(requestAnimationFrame)")
@@ -49,17 +81,20 @@ def address():
     return f"http://127.0.0.1:{server.server_port}/"
 
 
+def new_profile():
+    return tempfile.TemporaryDirectory(ignore_cleanup_errors=True)
+
+
 @contextlib.contextmanager
-def blank_tab():
+def blank_tab(profile):
     chromium = os.environ.get("CHROME_PATH") or shutil.which("chromium") or sys.exit("no Chromium")
-    with tempfile.TemporaryDirectory(ignore_cleanup_errors=True) as profile:
-        browser = subprocess.Popen(
-            ["sh", "-c", 'exec timeout 240 "$@" 3<&0 4>&1 >/dev/null 2>&1', "sh", chromium,
-             "--headless", "--no-sandbox", "--disable-gpu", "--disable-dev-shm-usage",
-             "--disable-background-networking", "--remote-debugging-pipe", f"--user-data-dir={profile}"],
-            stdin=subprocess.PIPE, stdout=subprocess.PIPE, bufsize=0)
-        try:
-            yield Tab(browser)
-        finally:
-            browser.terminate()
-            browser.wait()
+    browser = subprocess.Popen(
+        ["sh", "-c", 'exec timeout 240 "$@" 3<&0 4>&1 >/dev/null 2>&1', "sh", chromium,
+         "--headless", "--no-sandbox", "--disable-gpu", "--disable-dev-shm-usage",
+         "--disable-background-networking", "--remote-debugging-pipe", f"--user-data-dir={profile}"],
+        stdin=subprocess.PIPE, stdout=subprocess.PIPE, bufsize=0, start_new_session=True)
+    try:
+        yield Tab(browser)
+    finally:
+        browser.terminate()
+        browser.wait()

@@ -1,6 +1,6 @@
 #!/usr/bin/env python3
 """A browser wipes its canvases when its GPU process restarts, and the page has to repaint them."""
-from chromium import blank_tab
+from chromium import blank_tab, new_profile
 
 # This is what the HTML standard has a browser do when it loses a canvas's pixels.
 WIPE = """
@@ -10,7 +10,7 @@ for (const canvas of document.querySelectorAll("canvas")) {
   canvas.dispatchEvent(new Event("contextrestored"));
 }"""
 
-with blank_tab() as tab:
+with new_profile() as profile, blank_tab(profile) as tab:
     tab.visit()
 
     # The parade stands still while a report is open.
