@@ -54,6 +54,9 @@ class Tab:
         while not self.run(f"document.querySelector('{selector}') != null"):
             time.sleep(0.2)
 
+    def resize(self, width, height):
+        self.call("Emulation.setDeviceMetricsOverride", width=width, height=height, deviceScaleFactor=1, mobile=False)
+
     def click(self, label):
         self.run(f"[...document.querySelectorAll('button')].find(it => it.innerText == '{label}').click()")
 
@@ -86,11 +89,12 @@ def new_profile():
 
 
 @contextlib.contextmanager
-def blank_tab(profile):
+def blank_tab(profile, minimum_font_size=0):
     chromium = os.environ.get("CHROME_PATH") or shutil.which("chromium") or sys.exit("no Chromium")
     browser = subprocess.Popen(
         ["sh", "-c", 'exec timeout 240 "$@" 3<&0 4>&1 >/dev/null 2>&1', "sh", chromium,
          "--headless", "--no-sandbox", "--disable-gpu", "--disable-dev-shm-usage",
+         f"--blink-settings=minimumFontSize={minimum_font_size}",
          "--disable-background-networking", "--remote-debugging-pipe", f"--user-data-dir={profile}"],
         stdin=subprocess.PIPE, stdout=subprocess.PIPE, bufsize=0, start_new_session=True)
     try:
