@@ -52,7 +52,7 @@ class Tab:
 
     def wait_for(self, selector):
         while not self.run(f"document.querySelector('{selector}') != null"):
-            time.sleep(0.2)
+            time.sleep(0.01)
 
     def resize(self, width, height):
         self.call("Emulation.setDeviceMetricsOverride", width=width, height=height, deviceScaleFactor=1, mobile=False)

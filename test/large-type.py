@@ -1,15 +1,76 @@
 #!/usr/bin/env python3
 """With a minimum font size, which a page test can't set, all lettering is whole and off the pictures."""
-import pathlib
+import json, pathlib, re, sys
 from chromium import blank_tab, new_profile
 
 LETTERING = pathlib.Path("test/lettering.js").read_text()
+NOTICES = re.findall(r'\| "(.*)"', pathlib.Path("site/src/rules/notice.stet").read_text())
 
-with new_profile() as profile, blank_tab(profile, 14) as tab:
-    tab.resize(1280, 640)
-    tab.visit()
-    tab.fill_card()
+# Every report is opened in the first four windows.
+MINIMUMS = [0, 12, 14, 20]
+WINDOWS = [(360, 640), (900, 560), (1280, 640), (1440, 900), (700, 360), (1110, 900), (1850, 560), (2560, 1440)]
+if "--everywhere" in sys.argv:
+    MINIMUMS = [0, *range(6, 21)]
+    WINDOWS += [(width, height) for width in range(360, 2000, 23) for height in [360, 560, 900]]
+
+# Tries each notice, with the gauge at its widest. A street that moved would move his goal.
+TRY_NOTICES = """
+function noticeFaults(minimumSize, notices) {
+  const write = (element, words) => document.createTreeWalker(element, NodeFilter.SHOW_TEXT).nextNode().data = words;
+  const faults = [], tops = new Set();
+  for (const tempo of document.querySelectorAll(".tempo b")) write(tempo, "114");
+  write(document.querySelector(".agreed"), "100% in step");
+  faults.push(...letteringFaults(minimumSize));
+  for (const notice of notices) {
+    write(document.querySelector(".notice"), notice);
+    faults.push(...letteringFaults(minimumSize, document.querySelector(".stage")));
+    tops.add(Math.round(document.querySelector("#street").getBoundingClientRect().top + scrollY));
+  }
+
+  return tops.size == 1 ? faults : [...faults, "the street moves when the notice changes"];
+}"""
+
+
+def dialog_faults(tab, minimum, opener):
+    tab.run(f"document.querySelector('{opener}').click()")
+    tab.wait_for("dialog[open]")
+    tab.run("document.getAnimations().forEach(it => it.finish())")
+    faults = tab.run(f"letteringFaults({minimum})")
+    tab.run("document.querySelector('dialog[open]').requestClose()")
+    tab.wait_for("body:not(:has(dialog[open]))")
+    return faults
+
+
+def card_faults(tab, minimum, is_full):
     tab.visit(is_paused=True)
-    tab.run(LETTERING)
-    faults = tab.run("letteringFaults(14)")
-    assert not faults, "\n".join(faults)
+    tab.run(LETTERING + TRY_NOTICES)
+    tab.wait_for(".spread:not(:has(.blank))" if is_full else ".spread:not(:has(.print))")
+    tab.wait_for_frames()
+    tab.run("requestAnimationFrame = () => {}")  # Drawing the street would take most of the time.
+    tab.run("document.getAnimations().forEach(it => it.finish())")
+    for i, window in enumerate(WINDOWS):
+        tab.resize(*window)
+        faults = tab.run(f"noticeFaults({minimum}, {json.dumps(NOTICES)})")
+        if not is_full and i < 4:
+            faults += dialog_faults(tab, minimum, ".controls button:last-child")
+        elif is_full and (i < 4 or window[1] == 360):
+            for number in range(1, 13) if i < 4 else [10]:
+                faults += dialog_faults(tab, minimum, f".panel:nth-child({number}) button")
+        yield from (f"minimum {minimum} in {window}: {fault}" for fault in dict.fromkeys(faults))
+
+
+assert len(NOTICES) >= 10
+faults = []
+with new_profile() as full:
+    with blank_tab(full) as tab:
+        tab.visit()
+        tab.fill_card()
+        tab.wait_for(".revision")
+
+    for minimum in MINIMUMS:
+        with blank_tab(full, minimum) as tab:
+            faults += card_faults(tab, minimum, is_full=True)
+        with new_profile() as blank, blank_tab(blank, minimum) as tab:
+            faults += card_faults(tab, minimum, is_full=False)
+
+assert not faults, f"{len(faults)} faults:\n" + "\n".join(faults)

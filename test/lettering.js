@@ -1,7 +1,7 @@
-// Measures every word on the page, or in its open dialog, and lists what's wrong with any of them.
-function letteringFaults(minimumSize) {
+// Measures every word on the page, in a part of it or in its open dialog, and lists what's wrong with any of them.
+function letteringFaults(minimumSize, part) {
   const root = document.querySelector("dialog[open]") ?? document.body;
-  const page = document.documentElement, faults = new Set(), words = wordsIn(root);
+  const page = document.documentElement, faults = new Set(), words = wordsIn(part ?? root);
   if (words.length == 0) faults.add("there are no words");
   for (const scroller of [page, root]) {
     if (scroller.scrollWidth > scroller.clientWidth) faults.add(`${scroller.localName} scrolls sideways`);
@@ -36,7 +36,7 @@ function wordsIn(root) {
       // A line's box is taller than its letters, which this leaves at nine tenths of their size.
       const { x, y, width, height } = range.getBoundingClientRect();
       const box = new DOMRect(x, y + height / 2 - size * 0.45, width, size * 0.9);
-      words.push({ element, size, box, isBroken: range.getClientRects().length > 1 });
+      words.push({ element, size, box, isBroken: height > size * 1.8 });
     }
   }
 

@@ -1,0 +1,5 @@
+#!/bin/sh
+# Runs test/large-type.py at every minimum font size, in over 200 windows. Start it from the project's top.
+set -e
+stet build
+SITE=site/tmp/site test/large-type.py --everywhere
