@@ -12,7 +12,21 @@
   --font-heading: var(--font-sans);
 }
 
-body { display: grid; min-height: 100dvh; background: var(--ink) }
+/* A browser's minimum font size enlarges the letters but not the em. It does enlarge the line, so a
+   line of the tiniest type measures it, for the boxes that have to grow. */
+@property --least-type { syntax: "<length>"; inherits: true; initial-value: 0px }
+
+body { background: var(--ink) }
+
+.window {
+  --least-type: 1lh;
+  container: window / inline-size;
+  display: grid;
+  min-height: 100dvh;
+  overflow-x: clip; /* A panel overhangs the edge as it's stamped on the card. */
+  font-size: 1px;
+  line-height: 1;
+}
 
 /* On a small screen the card is one column, with the panels under the street. */
 .safety-card { padding: .6em; background: var(--paper); color: var(--ink); font-size: 13px; line-height: 1.15 }
@@ -33,15 +47,15 @@ body { display: grid; min-height: 100dvh; background: var(--ink) }
   p { margin: .1em 0 0; color: inherit; font-size: .95em }
 }
 
-.controls { display: flex; flex: 1 1 33em; gap: .4em }
+.controls { display: flex; flex: 1 1 33em; flex-wrap: wrap; gap: .4em }
 
 .controls button {
   flex: 1;
   flex-direction: column;
   gap: .25em;
-  height: 3.7em;
+  height: max(3.7em, 2.7em + var(--least-type));
   min-height: 0;
-  padding: 0 .2em;
+  padding: 0 max(.2em, var(--least-type) / 3);
   border: 0;
   border-radius: .5em;
   background: #a91613;
@@ -57,12 +71,16 @@ body { display: grid; min-height: 100dvh; background: var(--ink) }
   &[aria-pressed="true"] { background: white; color: var(--red) }
 }
 
-.spread { display: grid; grid-template-columns: repeat(auto-fill, minmax(11em, 1fr)); gap: .6em }
+.spread { display: grid; grid-template-columns: repeat(auto-fill, minmax(max(11em, 11 * var(--least-type)), 1fr)); gap: .6em }
 .spread > ol { display: contents; list-style: none }
 
 .stage { grid-column: 1 / -1; overflow: hidden; border-radius: .7em; background: var(--ink) }
 #street { display: block; width: min(100%, 150dvh); margin: auto; aspect-ratio: 5 / 3; cursor: crosshair; touch-action: none }
-.notice { display: grid; place-content: center; height: 3.2em; margin: 0; padding: 0 1em; color: white; font-size: 1.15em; font-weight: 700; text-align: center }
+.notice { display: grid; place-items: center; min-height: 3.2em; margin: 0; padding: 0 1em; color: white; font-size: 1.15em; font-weight: 700; text-align: center }
+
+/* There's always room for the longest notice, so that the street doesn't move under the pointer. */
+.notice::before { content: attr(data-longest); visibility: hidden; padding: .3em 0 }
+.notice::before, .notice > span { grid-area: 1 / 1 }
 .notice.unkept { background: #ffc933; color: var(--ink) }
 
 /* The labels scale with the panel, so they stay on the patches that diagram.stet keeps clear. */
@@ -96,6 +114,14 @@ body { display: grid; min-height: 100dvh; background: var(--ink) }
 .caption, .hint { display: grid; align-items: center; min-height: 3em; padding: .3em .45em; text-align: center; text-wrap: balance }
 .caption { font-size: .94em; font-weight: 700 }
 .revision { position: absolute; top: .5em; right: .6em; width: 4em; padding: .15em 0; border-radius: 1em; background: white; color: #4c6372; font-size: 5.9cqw; font-weight: 700; text-align: center; white-space: nowrap }
+
+/* A revision label that would outgrow its patch goes under the caption. */
+@property --is-label-large { syntax: "<integer>"; inherits: false; initial-value: 0 }
+.print { --is-label-large: sign(var(--least-type) - 5.9cqw) }
+
+@container style(--is-label-large: 1) {
+  .revision { position: static; width: auto; padding: 0 0 .4em }
+}
 
 .numeral {
   position: absolute;
@@ -162,6 +188,7 @@ dialog.report[open] { display: grid; gap: 1.4rem; align-items: center; width: mi
   b::first-letter { text-transform: uppercase }
   .by-parrot { border-color: var(--parrot) }
   .by-pineapple { border-color: var(--pineapple) }
+  button { height: auto; white-space: normal }
   .reference { color: var(--red); font-size: .8rem; font-weight: 700; letter-spacing: .06em; text-transform: uppercase }
 }
 
@@ -169,27 +196,35 @@ dialog.report[open] { display: grid; gap: 1.4rem; align-items: center; width: mi
   dialog.report[open] { grid-template-columns: 3fr 2fr; row-gap: 0 }
 }
 
-/* With room, the whole card scales to fit the window, and the panels run round the street. */
+/* With room, the whole card scales to fit the window, and the panels run round the street. Large
+   type needs a card that's 88 times as wide as the type, which may then be taller than the window. */
 @media (min-width: 900px) and (min-height: 560px) {
-  .safety-card {
-    --card-width: min(98.5vw, 146dvh);
-    width: var(--card-width);
-    margin: auto;
-    padding: .8em;
-    border-radius: 1.3em;
-    font-size: calc(var(--card-width) / 100);
-  }
+  @container window (min-width: 90lh) {
+    .safety-card {
+      --card-width: max(min(98.5cqw, 146dvh), 88 * var(--least-type));
+      width: var(--card-width);
+      margin: auto;
+      padding: .8em;
+      border-radius: 1.3em;
+      font-size: calc(var(--card-width) / 100);
+    }
 
-  .spread { grid-template: repeat(4, 14.55em) / repeat(7, minmax(0, 1fr)) }
-  .stage { display: grid; grid-area: 1 / 2 / 4 / 7; grid-template: minmax(0, 1fr) auto / 100% }
-  .controls { flex-grow: 0 }
-  .notice { height: auto }
-  .gauge { grid-area: 4 / 4 }
-  .panel:nth-child(2) { grid-area: 2 / 1 }
-  .panel:nth-child(3) { grid-area: 3 / 1 }
-  .panel:nth-child(10) { grid-area: 3 / 7 }
-  .panel:nth-child(11) { grid-area: 2 / 7 }
-  .panel:nth-child(12) { grid-area: 1 / 7 }
+    /* A row has room for a picture and four lines. The street stays at the top of its three. */
+    .spread {
+      --growth: max(0px, 5 * var(--least-type) - 3.55em);
+      grid-template: repeat(4, minmax(calc(14.55em + var(--growth)), auto)) / repeat(7, minmax(0, 1fr));
+    }
+
+    .stage { display: grid; grid-area: 1 / 2 / 4 / 7; grid-template: minmax(0, 1fr) auto / 100%; padding-bottom: calc(3 * var(--growth)) }
+    .controls { flex-grow: 0 }
+    .notice { min-height: 0 }
+    .gauge { grid-area: 4 / 4 }
+    .panel:nth-child(2) { grid-area: 2 / 1 }
+    .panel:nth-child(3) { grid-area: 3 / 1 }
+    .panel:nth-child(10) { grid-area: 3 / 7 }
+    .panel:nth-child(11) { grid-area: 2 / 7 }
+    .panel:nth-child(12) { grid-area: 1 / 7 }
+  }
 }
 
 @media (prefers-reduced-motion: reduce) {

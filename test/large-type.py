@@ -31,6 +31,15 @@ function noticeFaults(minimumSize, notices) {
 }"""
 
 
+# A new panel begins larger than its place, as it's stamped on the card.
+SCROLLS_AS_STAMPED = """{
+  const stamps = [...document.querySelectorAll(".panel")].map(it => it.animate({ scale: [1.35, 1.35] }, 1000));
+  const page = document.documentElement, scrolls = page.scrollWidth > page.clientWidth;
+  stamps.forEach(it => it.cancel());
+  scrolls
+}"""
+
+
 def dialog_faults(tab, minimum, opener):
     tab.run(f"document.querySelector('{opener}').click()")
     tab.wait_for("dialog[open]")
@@ -51,6 +60,8 @@ def card_faults(tab, minimum, is_full):
     for i, window in enumerate(WINDOWS):
         tab.resize(*window)
         faults = tab.run(f"noticeFaults({minimum}, {json.dumps(NOTICES)})")
+        if tab.run(SCROLLS_AS_STAMPED):
+            faults.append("the page scrolls sideways as a panel is stamped")
         if not is_full and i < 4:
             faults += dialog_faults(tab, minimum, ".controls button:last-child")
         elif is_full and (i < 4 or window[1] == 360):

@@ -3,7 +3,7 @@ function letteringFaults(minimumSize, part) {
   const root = document.querySelector("dialog[open]") ?? document.body;
   const page = document.documentElement, faults = new Set(), words = wordsIn(part ?? root);
   if (words.length == 0) faults.add("there are no words");
-  for (const scroller of [page, root]) {
+  for (const scroller of [page, root, document.querySelector(".window")]) {
     if (scroller.scrollWidth > scroller.clientWidth) faults.add(`${scroller.localName} scrolls sideways`);
   }
 

@@ -9,7 +9,7 @@ import ./gauge { Gauge }
 import ./keeping
 import ./panels { Slot }
 import ./report { Report }
-import ./rules/notice { Notice }
+import ./rules/notice { Notice, longest_words }
 import ./rules/parade { Parade }
 import ./rules/playback { Playback }
 import ./rules/procedure { Procedure }
@@ -52,29 +52,38 @@ view Page() {
   // No handler gets round those claims by replacing the whole state.
   claim never uses Playback.new except [show.playback]
 
-  <main class="safety-card light" on.keydown={controls.press(event)}>
-    <header>
-      <hgroup>
-        <h1>"In case of samba"</h1>
-        <p>{small_print}</p>
-      </hgroup>
-      <Controls/>
-    </header>
-    <div class="spread">
-      <div class="stage">
-        <p class="notice" class.unkept={@notice == :unkept} role="status">{@notice.words}</p>
-        <Stage/>
+  <div class="window">
+    <main class="safety-card light" on.keydown={controls.press(event)}>
+      <header>
+        <hgroup>
+          <h1>"In case of samba"</h1>
+          <p>{small_print}</p>
+        </hgroup>
+        <Controls/>
+      </header>
+      <div class="spread">
+        <div class="stage">
+          <p
+            class="notice"
+            class.unkept={@notice == :unkept}
+            role="status"
+            data-longest={longest_words}
+          >
+            <span>{@notice.words}</span>
+          </p>
+          <Stage/>
+        </div>
+        <Gauge/>
+        <ol aria-label="Official procedure">
+          for procedure in Procedure.all { <Slot procedure={procedure}/> }
+        </ol>
       </div>
-      <Gauge/>
-      <ol aria-label="Official procedure">
-        for procedure in Procedure.all { <Slot procedure={procedure}/> }
-      </ol>
-    </div>
-    if show.playback.open_report is some(procedure)
-        and show.playback.parade.card.panel(procedure) is some(panel) {
-      <Report procedure={procedure} shot={panel.shot} on.close={show.read_report(none)}/>
-    }
-    <dialog.ConfirmDialog/>
-    <toasts.ToastList/>
-  </main>
+      if show.playback.open_report is some(procedure)
+          and show.playback.parade.card.panel(procedure) is some(panel) {
+        <Report procedure={procedure} shot={panel.shot} on.close={show.read_report(none)}/>
+      }
+      <dialog.ConfirmDialog/>
+      <toasts.ToastList/>
+    </main>
+  </div>
 }

@@ -140,6 +140,7 @@ test "on a phone the card fits, and a finger leads him even after it's interrupt
   tab = open_page()
   tab.resize(360, 740, pixel_ratio: 3.0)
   expect not tab.overflows_horizontally(css("html"))
+    and not tab.overflows_horizontally(css(".window"))
   tab.tap("Whistle")
   width = tab.bounding_box(css("#street")).width
   tab.finger_down(css("#street"), width * 0.3, width * 0.2)

@@ -15,6 +15,9 @@ pub table Notice | words: Str {
   welcome        | "Lead the warden with your pointer or the arrow keys. Try the circle in the middle."
 }
 
+pub const longest_words: Text =
+  Notice.all.max_by(notice => notice.words.size)?.words else panic("there are notices")
+
 // The instructions stay until he has been led somewhere, and this many panels are filled.
 const panels_to_learn = 4
 
