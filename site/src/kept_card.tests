@@ -150,6 +150,28 @@ test "panels from two tabs are both there once they've been closed" {
   expect filled.has("2") and filled.has("3")
 }
 
+test "two tabs that play at once end with one card, which has what each would have had alone" {
+  set_time_limit(240s)
+  places = [(330.0, 535.0), each((330.0, 535.0), (760.0, 480.0))]
+  tabs = [
+    open_paused(),
+    open_paused(),
+    open_paused(browser: "alone"),
+    open_paused(browser: "apart"),
+  ]
+  for i, tab in tabs {
+    point_at_street(tab, places[i % 2].0, places[i % 2].1)
+    tab.click("Play")
+  }
+
+  wait(8s)
+  for tab in tabs { tab.click("Pause") }
+  cards = tabs.map(revisions)
+  expect cards[0] == cards[1] and cards[2].sum() >= 3
+  expect cards[0].map(it => it > 0) == List.filled_by(12, i => cards[2][i] + cards[3][i] > 0)
+  if places[0] == places[1] { expect cards[0] == cards[2] }
+}
+
 test "New card in one tab closes the other's report, and no old panel comes back as that plays on" {
   set_time_limit(120s)
   (one, other) = (open_paused(), open_paused())
