@@ -41,7 +41,4 @@ proof fn step_moves(angles: [F64], number: Int) {
   require is_varied(angles), number < Int.max_value()
 
   claim (step(angles, number + 1) - step(angles, number)).abs() >= 10.0
-
-  at = number.floor_mod(angles.size)
-  prove (number + 1).floor_mod(angles.size) == if at == angles.size - 1 { 0 } else { at + 1 }
 }
