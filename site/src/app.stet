@@ -52,8 +52,8 @@ view Page() {
   // No handler gets round those claims by replacing the whole state.
   claim never uses Playback.new except [show.playback]
 
-  <div class="window">
-    <main class="safety-card light" on.keydown={controls.press(event)}>
+  <div class="window" on.keydown={controls.press(event)}>
+    <main class="safety-card light">
       <header>
         <hgroup>
           <h1>"In case of samba"</h1>
