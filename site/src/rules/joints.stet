@@ -1,7 +1,9 @@
-// The warden's joints are loose springs. Only a school's hold or his own trotting bends one.
+// The warden's joints are loose springs. Only a school's hold, his own trotting or an official
+// signal bends one.
 import ./anatomy { Part, part_count }
 import ./gait { Gait }
 import ./nerves { Nerves }
+import ./official { Official }
 import ./pose { Angles }
 import ./steps
 import ./ticks { tick_seconds }
@@ -44,17 +46,32 @@ pub fn Joints.angles(self) -> Angles {
 
 pub fn Joints.is_at_rest(self, part: Part) -> Bool { @joints[Int(part)] == Joint {} }
 
-// The angle that's asked of a part: the step of the pulse that holds it, and the swing of his trot.
-spec fn angle_asked(nerves: Nerves, part: Part, gait: Gait) -> F64 {
+// The step of the pulse that holds a part, and the swing of his trot.
+spec fn angle_danced(nerves: Nerves, part: Part, gait: Gait) -> F64 {
   match nerves.hold_on(part) {
     some(hold) => steps.angle(hold.touch.beat, part) + gait.angle(part)
     none => 0.0 + gait.angle(part)
   }
 }
 
-pub spec fn Joints.have_followed(self, before: Joints, nerves: Nerves, gait: Gait) -> Bool {
+// An arm that holds a signal is asked for that, and for no step or swing of its own.
+spec fn angle_asked(nerves: Nerves, part: Part, gait: Gait, official: Official?) -> F64 {
+  signals = official else return angle_danced(nerves, part, gait)
+  signals.angle(part, angle_danced(nerves, :shoulders, gait)) else angle_danced(nerves, part, gait)
+}
+
+pub spec fn Joints.have_followed(
+  self,
+  before: Joints,
+  nerves: Nerves,
+  gait: Gait,
+  official: Official?,
+) -> Bool {
   every part: Part {
-    @joints[Int(part)].has_settled(before.joints[Int(part)], angle_asked(nerves, part, gait))
+    @joints[Int(part)].has_settled(
+      before.joints[Int(part)],
+      angle_asked(nerves, part, gait, official),
+    )
   }
 }
 
@@ -73,12 +90,15 @@ spec fn Joint.wobble(self, target: F64) -> F64 {
   210.0 * bend * bend + 10.25 * bend * @speed + 0.9 * @speed * @speed
 }
 
-pub fn Joints.tick(edit self, nerves: Nerves, gait: Gait) {
+pub fn Joints.tick(edit self, nerves: Nerves, gait: Gait, official: Official?) {
   proved require gait.is_a_trot()
 
-  claim @have_followed(old self, nerves, gait)
+  claim @have_followed(old self, nerves, gait, official)
   claim every part: Part {
-    if (old self).is_at_rest(part) and nerves.hold_on(part) is none and gait.is_standing() {
+    if (old self).is_at_rest(part)
+        and nerves.hold_on(part) is none
+        and gait.is_standing()
+        and official is none {
       @is_at_rest(part)
     }
   }
@@ -89,7 +109,7 @@ pub fn Joints.tick(edit self, nerves: Nerves, gait: Gait) {
         @joints[Int(other)].is_tame(widest_target(other))
           and @joints[Int(other)].has_settled(
             (old @joints)[Int(other)],
-            angle_asked(nerves, other, gait),
+            angle_asked(nerves, other, gait, official),
           )
       } else {
         identical(@joints[Int(other)], (old @joints)[Int(other)])
@@ -98,18 +118,34 @@ pub fn Joints.tick(edit self, nerves: Nerves, gait: Gait) {
 
     // A joint of which nothing is asked is still at rest, whether or not it has had its turn.
     invariant every other: Part {
-      if (old self).is_at_rest(other) and nerves.hold_on(other) is none and gait.is_standing() {
+      if (old self).is_at_rest(other)
+          and nerves.hold_on(other) is none
+          and gait.is_standing()
+          and official is none {
         @joints[Int(other)] == Joint {}
       }
     }
 
-    step = if nerves.hold_on(part) is some(hold) { steps.angle(hold.touch.beat, part) } else { 0.0 }
-    target = step + gait.angle(part)
-    prove target.abs() <= widest_target(part) by { asks_no_more(nerves, part, gait) }
+    target = target_of(part, nerves, gait, official)
+    prove target.abs() <= widest_target(part) by { asks_no_more(nerves, part, gait, official) }
     proof stays_tame(@joints[i], target, widest_target(part))
     proof settles(@joints[i], target)
     @joints[i] = @joints[i].swung_toward(target)
   }
+}
+
+fn target_of(part: Part, nerves: Nerves, gait: Gait, official: Official?) -> F64 {
+  if official is some(signals)
+      and signals.angle(part, dance_of(:shoulders, nerves, gait)) is some(angle) {
+    return angle
+  }
+
+  dance_of(part, nerves, gait)
+}
+
+fn dance_of(part: Part, nerves: Nerves, gait: Gait) -> F64 {
+  step = if nerves.hold_on(part) is some(hold) { steps.angle(hold.touch.beat, part) } else { 0.0 }
+  step + gait.angle(part)
 }
 
 fn Joint.swung_toward(self, target: F64) -> Joint {

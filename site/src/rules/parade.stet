@@ -50,19 +50,21 @@ pub spec fn Parade.has_merged(self, before: Parade, kept: KeptCard) -> Bool {
 // How far the celebrations have got, from 0 to 1. They take a second to start, and to stop.
 pub fn Parade.glory(self) -> F64 { F64(@glory_ticks) / F64(ticks_per_second) }
 
-// The drummers take his whistle as the cue for a break, and keep count through it.
+// The whistle makes his signals official. The drummers take it as the cue for a break, and keep
+// count through it.
 pub fn Parade.blow_whistle(edit self) {
-  claim @has_taken_a_break(old self)
+  claim @has_heard_whistle(old self)
 
-  if not @is_on_break() { @ticks_since_whistle = 0 }
+  if @is_on_break() { return }
+  @ticks_since_whistle = 0
+  @warden.hold_signals()
 }
 
-// A break has begun, or one that was under way is no longer for it, and nothing else has changed.
-pub spec fn Parade.has_taken_a_break(self, before: Parade) -> Bool {
-  identical(
-    self,
-    if before.is_on_break() { before } else { Parade { ..before, ticks_since_whistle: 0 } },
-  )
+// During a break it does nothing. Otherwise a break and his hold have begun, and nothing else.
+pub spec fn Parade.has_heard_whistle(self, before: Parade) -> Bool {
+  if before.is_on_break() { return identical(self, before) }
+  @warden.has_heard_whistle(before.warden)
+    and identical(self, Parade { ..before, ticks_since_whistle: 0, warden: @warden })
 }
 
 pub fn Parade.is_on_break(self) -> Bool { @ticks_since_whistle < break_ticks }
@@ -91,7 +93,7 @@ pub fn Parade.snapshot(self) -> Snapshot {
   claim identical(result.pose, @warden.pose) and identical(result.nerves, @warden.nerves)
   claim result.tick == @ticks and result.stance == @warden.balance.stance()
   claim identical(result.traffic, @traffic) and result.is_in_unison == @rhythm.is_in_unison()
-  claim result.pose.is_within_reach()
+  claim result.pose.is_within_reach() and result.official == @warden.official
 
   Snapshot {
     tick: @ticks,
@@ -103,6 +105,7 @@ pub fn Parade.snapshot(self) -> Snapshot {
     topple: @warden.balance.topple(),
     traffic: @traffic,
     is_in_unison: @rhythm.is_in_unison(),
+    official: @warden.official,
   }
 }
 
@@ -138,7 +141,8 @@ pub fn Parade.tick(edit self, goal: Spot) {
     }
   }
 
-  claim @warden.is_moved_only_by_holds_and_trot(old @warden)
+  claim @warden.is_moved_only_by_holds_trot_and_signal(old @warden)
+  claim @warden.has_kept_holding(old @warden)
 
   // No ring passes him untouched.
   claim every pulse in @pulses { not pulse.has_missed(old @warden.tips()) }

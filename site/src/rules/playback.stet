@@ -68,7 +68,7 @@ pub fn Playback.toggle_pause(edit self) {
 pub fn Playback.blow_whistle(edit self) -> Bool {
   claim result == (not @is_paused and @open_report is none and not old @parade.is_on_break())
   claim if result {
-    @parade.has_taken_a_break(old @parade)
+    @parade.has_heard_whistle(old @parade)
   } else {
     identical(@parade, old @parade)
   }

@@ -1,6 +1,7 @@
 import json { Json }
 import ./balance { Stance }
 import ./nerves { Nerves }
+import ./official { Official }
 import ./pose { Pose }
 import ./traffic { Traffic }
 
@@ -17,4 +18,5 @@ pub data Snapshot is Json {
   topple: F64,
   traffic: Traffic,
   is_in_unison: Bool,
+  official: Official? = none,
 }

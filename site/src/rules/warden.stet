@@ -4,9 +4,11 @@ import ./balance { Balance, Pull }
 import ./gait { Gait }
 import ./joints { Joints }
 import ./nerves { Nerves }
+import ./official { Official }
 import ./point { Point }
 import ./pose { Pose }
 import ./pulse { Tips, Touch }
+import ./signal { Signal }
 import ./trot { Spot }
 
 const remembered_ticks = 28
@@ -17,12 +19,16 @@ pub type Warden {
   pub readonly balance: Balance = Balance(),
   pub readonly joints: Joints = Joints(),
   pub readonly pose: Pose = Pose.at_attention(),
+  pub readonly official: Official? = none,
   recent_poses: List<Pose> = [Pose.at_attention()],
   distance_trotted: F64 = 0.0,
   fall_direction: F64 = 1.0,
 }
   // A Spot leaves this much room round him, so he stays in the picture.
   claim @pose.is_within_reach()
+
+  // He holds no signal while he's down.
+  claim @official is none or @balance.ticks_until_up == 0
 
 pub fn Warden.new(spot: Spot) -> Warden { Warden { spot } }
 
@@ -41,11 +47,40 @@ pub fn Warden.run_up(self) -> [Pose; 2] {
   [@recent_poses[0], @recent_poses[@recent_poses.size / 2]]
 }
 
-// Each joint has swung toward what its hold and his trot ask of it. His pose is that of his joints,
-// tipped by any fall.
-pub spec fn Warden.is_moved_only_by_holds_and_trot(self, before: Warden) -> Bool {
+pub fn Warden.hold_signals(edit self) {
+  claim @has_heard_whistle(old self)
+
+  if @balance.stance() != :upright { return }
+  @official = Official {
+    parrot: Signal.seen(@pose, :parrot),
+    pineapple: Signal.seen(@pose, :pineapple),
+  }
+}
+
+// If he's on his feet, he has begun to hold just what his gloves say. Nothing else has changed.
+pub spec fn Warden.has_heard_whistle(self, before: Warden) -> Bool {
+  identical(self, Warden { ..before, official: @official }) and match @official {
+    none => before.balance.ticks_until_up > 0
+    some(official) => official.age == 0
+      and official.parrot == Signal.shown_to(:parrot, before.pose)
+      and official.pineapple == Signal.shown_to(:pineapple, before.pose)
+  }
+}
+
+// No hold starts by itself. One lasts, with the same signals, for 360 ticks or until he falls.
+pub spec fn Warden.has_kept_holding(self, before: Warden) -> Bool {
+  was = before.official else return @official is none
+  official = @official else return was.age == 360 or @balance.ticks_until_up > 0
+  official.parrot == was.parrot
+    and official.pineapple == was.pineapple
+    and official.age == was.age + 1
+}
+
+// Each joint has swung toward what its hold and his trot, or else an official signal, ask of it.
+// His pose is that of his joints, tipped by any fall.
+pub spec fn Warden.is_moved_only_by_holds_trot_and_signal(self, before: Warden) -> Bool {
   step = @spot.offset_from(before.spot)
-  @joints.have_followed(before.joints, @nerves, Gait(step, @distance_trotted))
+  @joints.have_followed(before.joints, @nerves, Gait(step, @distance_trotted), @official)
     and identical(@pose, Pose(@joints.angles(), topple: @balance.topple() * @fall_direction))
 }
 
@@ -69,14 +104,18 @@ pub fn Warden.tick(edit self, goal: Spot, touches: [Touch], do_tempos_clash: Boo
     @nerves.has_counted_down(old @nerves, touch) or any given in touches { identical(given, touch) }
   }
 
-  // While he stands still, a joint that no school holds doesn't start to move.
+  // While he stands still and holds no signal, a joint that no school holds doesn't start to move.
   claim every part: Part {
-    if old @spot == goal and (old @joints).is_at_rest(part) and @nerves.hold_on(part) is none {
+    if old @spot == goal
+        and old @official is none
+        and (old @joints).is_at_rest(part)
+        and @nerves.hold_on(part) is none {
       @joints.is_at_rest(part)
     }
   }
 
-  claim @is_moved_only_by_holds_and_trot(old self)
+  claim @is_moved_only_by_holds_trot_and_signal(old self)
+  claim @has_kept_holding(old self)
 
   before = @spot
   @spot = @spot.step_toward(goal)
@@ -85,13 +124,17 @@ pub fn Warden.tick(edit self, goal: Spot, touches: [Touch], do_tempos_clash: Boo
 
   @nerves.feel_all(touches)
   @nerves.tick()
-  @joints.tick(@nerves, Gait(step, @distance_trotted))
 
   if @balance.stance() == :upright {
     @fall_direction = if @pose.head.x < 0.0 { -1.0 } else { 1.0 }
   }
 
   @balance.tick(if do_tempos_clash { pull_on(@nerves) } else { 0 })
+  if @official is some(official) {
+    @official = if @balance.stance() == :upright { official.a_tick_later() } else { none }
+  }
+
+  @joints.tick(@nerves, Gait(step, @distance_trotted), @official)
 
   if @recent_poses.size == remembered_ticks { _ = @recent_poses.remove(0) }
   @recent_poses.push(@pose)

@@ -20,9 +20,13 @@ fn headings(pose: Pose) -> List<F64> {
   (trunk + limbs).map(bone => bone.x.atan2(bone.y).to_degrees())
 }
 
-test "however he's led, flung or felled, every bone gathers and loses speed gradually" (seed: u16) {
+test "however he's led, flung, whistled or felled, every bone gathers and loses speed gradually" (
+  seed: u16,
+  is_whistled: Bool,
+) {
   var parade = Parade(), before = headings(Pose.at_attention()), turns = before.map(_ => 0.0)
   for goal in drawn_walk(seed) {
+    if is_whistled and parade.ticks % 1100 == 1099 { parade.blow_whistle() }
     parade.tick(goal)
     for i, heading in headings(parade.warden.pose) {
       turn = (heading - before[i] + 180.0).floor_mod(360.0) - 180.0

@@ -3,10 +3,10 @@
 // damping and length of a tick.
 part of joints
 
-proof fn asks_no_more(nerves: Nerves, part: Part, gait: Gait) {
+proof fn asks_no_more(nerves: Nerves, part: Part, gait: Gait, official: Official?) {
   require gait.is_a_trot()
 
-  claim angle_asked(nerves, part, gait).abs() <= widest_target(part)
+  claim angle_asked(nerves, part, gait, official).abs() <= widest_target(part)
 
   cases part
 }
