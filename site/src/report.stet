@@ -27,8 +27,8 @@ pub view Report(procedure: Procedure, shot: Snapshot, on.close) {
       </p>
       <h2>{procedure.caption}</h2>
       <ul>
-        for i, finding in findings.of(shot.nerves) key i {
-          school = finding.cause?.beat.school
+        for i, finding in findings.of(shot.nerves, official: shot.official) key i {
+          school = finding.school()
           <li class.by-parrot={school == :parrot} class.by-pineapple={school == :pineapple}>
             <b>{finding.subject()}</b>
             <span>{finding.explanation()}</span>

@@ -1,6 +1,7 @@
 import ./helpers { drawn_walk, lead }
-import ./parade { Parade }
+import ./parade { Parade, post }
 import ./point { Point, point }
+import ./procedure { Procedure }
 import ./street
 import ./trot { Spot }
 
@@ -132,4 +133,26 @@ test "a fall ends the hold for good" {
     parade.tick(middle)
     expect (parade.warden.official is not none) == (tick < 30)
   }
+}
+
+test "following the hint for panel 7, 8 or 9 fills it before the whistle's break is over" {
+  (procedure, signal) = each(
+    (Procedure.wave_on, Signal.advance),
+    (Procedure.send_back, Signal.back_up),
+    (Procedure.nosing, Signal.advance),
+  )
+  goal = each(middle, post, Spot.nearest(point(760, 480)))
+  var parade = Parade(), tries = 0
+  while parade.card.panel(procedure) is none and parade.ticks < 30 * 120 {
+    parade.tick(goal)
+    if signs(parade) != [signal, signal] or not is_upright(parade) { continue }
+    var whistled = copy parade
+    whistled.blow_whistle()
+    lead(edit whistled, goal, 3)
+    if whistled.warden.official is none { continue }
+    tries += 1
+    expect whistled.card.panel(procedure) is not none
+  }
+
+  expect tries > 0
 }

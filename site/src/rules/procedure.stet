@@ -12,15 +12,16 @@ pub table Procedure | caption: Str                                       | hint:
   split_waist       | "Hips and shoulders may use separate exits."       | "Stand him between the schools."
   split_arms        | "Fit one samba to each arm before helping others." | "Between the schools, at the very front."
   split_legs        | "Legs may have shifted during the parade."         | "Between the schools, up by the floats."
-  wave_on           | "Wave both floats on. There is plenty of room."    | "Get both of his hands up."
-  send_back         | "Send both floats back, as you always intended."   | "Get both of his arms out."
-  nosing            | "Insert parrot into pineapple until it clicks."    | "Keep both floats coming."
+  wave_on           | "Wave both floats on. There is plenty of room."    | "Whistle when both hands are up."
+  send_back         | "Send both floats back, as you always intended."   | "Whistle when both arms are out."
+  nosing            | "Insert parrot into pineapple until it clicks."    | "Whistle both floats on, in one lane."
   brace             | "Adopt the brace position. Continue to direct traffic." | "Let both schools pull until he gives."
   recover           | "Return warden to the upright position."           | "What goes down must get up."
   unison            | "You are now the samba. No further action is needed." | "Keep him dancing in the circle."
 }
 
 const fling_ticks = 24
+const settling_ticks = 60
 
 pub const procedure_count = 12
 expect Procedure.all.size == procedure_count
@@ -29,6 +30,11 @@ pub fn Procedure.number(self) -> Int { Int(self) + 1 }
 
 // These may be over before the camera is ready, so their first picture doesn't wait for it.
 pub fn Procedure.is_fleeting(self) -> Bool { self is :first_contact | :nosing | :brace | :recover }
+
+// A held signal is too steady to have a peak, so its first picture doesn't wait for one.
+pub fn Procedure.is_posed_for(self, shot: Snapshot) -> Bool {
+  self is :wave_on | :send_back and shot.official is some(official) and official.age >= settling_ticks
+}
 
 spec fn Procedure.is_caption_true_of(self, shot: Snapshot) -> Bool {
   signals = (shot.traffic.truck(:parrot).signal, shot.traffic.truck(:pineapple).signal)
