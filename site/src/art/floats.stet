@@ -1,6 +1,6 @@
 // The floats. Each is drawn facing right, with the ground beneath its middle at the origin.
 import math { pi }
-import ../rules/point { point, rising }
+import ../rules/point { Point, point, rising }
 import ../rules/school { School }
 import ../rules/signal { Signal }
 import ../rules/traffic { Traffic, Truck }
@@ -12,11 +12,30 @@ pub const sign_radius = 20.0
 const splash_ticks = 110
 const leaf_greens: List<Text> = ["#1f9d55", "#55cf5f"]
 
-// Draws both floats at their places along y = 0. `count` is in beats, and moves wings and leaves.
+// How far a float's own lane is in front of the shared one, and how large it looks there. The lanes
+// are far enough apart for one sign to pass over the other.
+table own_lane(school: School) -> (F64, F64) {
+  :parrot    => (-32.0, 0.86)
+  :pineapple => (20.0, 1.0)
+}
+
+// The ground beneath a float's middle, measured from the shared lane, and how large it's drawn.
+pub fn placing(traffic: Traffic, school: School) -> (Point, F64) {
+  (depth, scale) = own_lane(school)
+  ground = point(traffic.position(school), depth * traffic.separation())
+  (ground, 1.0 + (scale - 1.0) * traffic.separation())
+}
+
+// Draws both floats about the lane y = 0. `count` is in beats, and moves wings and leaves.
 pub fn draw(pen: Pen, traffic: Traffic, count: fn(School) -> F64) {
   for school in School.all {
-    place = point(traffic.position(school), 0)
-    pen.placed(place, () => draw_one(pen, traffic, school, count(school)), facing: school.facing)
+    (ground, scale) = placing(traffic, school)
+    pen.placed(
+      ground,
+      () => draw_one(pen, traffic, school, count(school)),
+      scale: scale,
+      facing: school.facing,
+    )
   }
 
   draw_splash(pen, traffic)

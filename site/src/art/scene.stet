@@ -5,6 +5,7 @@ import ../rules/school { School }
 import ../rules/signal { arm_watched_by }
 import ../rules/street
 import ../rules/ticks { tick_seconds }
+import ../rules/traffic { Traffic }
 import ../rules/troupe
 import ../rules/warden { Warden }
 import ./backdrop
@@ -68,13 +69,16 @@ fn draw_warden(pen: Pen, warden: Warden) {
   rings.draw_sparks(pen, warden)
 }
 
+pub fn sign_place(traffic: Traffic, school: School) -> Point {
+  (ground, scale) = floats.placing(traffic, school)
+  point(0, lane_y) + ground + point(floats.sign_at.x * school.facing, floats.sign_at.y) * scale
+}
+
 // A dotted line joins each driver's sign to the glove that it answers to.
 fn draw_sight_line(pen: Pen, parade: Parade, school: School) {
-  if parade.traffic.truck(school).signal == :wait { return }
-  sign = point(
-    parade.traffic.position(school) + floats.sign_at.x * school.facing,
-    lane_y + floats.sign_at.y,
-  )
+  truck = parade.traffic.truck(school)
+  if truck.signal == :wait or truck.is_through() { return }
+  sign = sign_place(parade.traffic, school)
   glove = parade.warden.tips()[Int(arm_watched_by(school))]
   dots = (sign.distance_to(glove) / 12.0).to_int_clamped(0, 100)
   for i in 2..max(dots, 2) {

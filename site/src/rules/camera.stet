@@ -58,7 +58,8 @@ fn Camera.choose(self, shot: Snapshot, is_good_moment: Bool) -> Procedure? {
     if @finest[Int(procedure)] is some(tangle) {
       is_finer = is_clearly_finer(shot, tangle)
       if is_good_moment and is_finer and procedure.is_shown_by(shot) { to_revise = procedure }
-    } else if (is_good_moment or procedure.is_fleeting() or procedure.is_posed_for(shot)) and procedure.is_shown_by(shot) {
+    } else if (is_good_moment or procedure.is_fleeting() or procedure.is_posed_for(shot))
+        and procedure.is_shown_by(shot) {
       return procedure
     }
   }

@@ -191,6 +191,7 @@ pub fn Parade.tick(edit self, goal: Spot) {
     @traffic.has_obeyed(old @traffic, school, Signal.shown_to(school, @warden.pose))
   }
 
+  claim @traffic.has_changed_lanes_truly(old @traffic, @rhythm.is_in_unison())
   claim @traffic.is_nosing_truly(old @traffic)
 
   // A panel can only take the pose that he's in right now.
@@ -205,7 +206,11 @@ pub fn Parade.tick(edit self, goal: Spot) {
     (@glory_ticks + if @rhythm.is_in_unison() { 1 } else { -1 }).clamp(0, ticks_per_second)
   touches = spread(edit @pulses, @warden.tips())
   @warden.tick(goal, touches, @rhythm.percent_agreed() < safe_percent_agreed)
-  @traffic.tick(Signal.seen(@warden.pose, :parrot), Signal.seen(@warden.pose, :pineapple))
+  @traffic.tick(
+    Signal.seen(@warden.pose, :parrot),
+    Signal.seen(@warden.pose, :pineapple),
+    is_in_unison: @rhythm.is_in_unison(),
+  )
   @card.watch(@snapshot())
 }
 

@@ -33,7 +33,9 @@ pub fn Procedure.is_fleeting(self) -> Bool { self is :first_contact | :nosing | 
 
 // A held signal is too steady to have a peak, so its first picture doesn't wait for one.
 pub fn Procedure.is_posed_for(self, shot: Snapshot) -> Bool {
-  self is :wave_on | :send_back and shot.official is some(official) and official.age >= settling_ticks
+  self is :wave_on | :send_back
+    and shot.official is some(official)
+    and official.age >= settling_ticks
 }
 
 spec fn Procedure.is_caption_true_of(self, shot: Snapshot) -> Bool {

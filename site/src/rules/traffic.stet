@@ -1,13 +1,20 @@
-// The two floats, which share one lane and do as they're signaled.
+// The two floats, which do as they're signaled, and share one lane until unison opens another.
 import json { Json }
 import ./school { School }
 import ./signal { Signal }
 import ./ticks { tick_seconds }
 
-// A float's progress from its own end of the street is in hundredths of a unit.
-const furthest = 21_000
+// A float's progress from its own end of the street is in hundredths of a unit. Without a second
+// lane it stops at the line. At the far edge it's through, and drives on until it's out of sight.
+const stop_line = 21_000
+const far_edge = 77_500
+const out_of_sight = far_edge + 25_000
+
 const top_speed = 72
 const acceleration = 3
+const leaving_speed = 200
+
+const lane_change_ticks = 180
 
 // The parrot's beak is in the pineapple when their progress adds up to this.
 const lane_length = 29_000
@@ -15,8 +22,11 @@ const lane_length = 29_000
 // They have to come this far apart before they can bump again.
 const clearance = 1_500
 
-type Progress = Int where 0 <= it <= furthest
+type Progress = Int where 0 <= it <= out_of_sight
 type Speed = Int where 0 <= it <= top_speed
+
+// This is 0 in one lane, and at its most in two.
+type Parting = Int where 0 <= it <= lane_change_ticks
 
 // `sway` is how far the figure on top leans forward, in degrees.
 pub data Truck is Json {
@@ -28,23 +38,17 @@ pub data Truck is Json {
   sway_speed: F64 = 0.0,
 }
 
-// What it did in the latest tick, as a report puts it.
-pub fn Truck.doing(self) -> Str {
-  match @signal {
-    :advance => if @has_moved { "advancing" } else { "trying to advance" }
-    :wait => "waiting"
-    :back_up => if @has_moved { "reversing" } else { "trying to reverse" }
-  }
-}
+pub fn Truck.is_through(self) -> Bool { @progress >= far_edge }
 
 pub type Traffic {
   parrot: Truck = Truck {},
   pineapple: Truck = Truck {},
   pub readonly is_nosing: Bool = false,
   pub readonly ticks_since_bump: Int? = none,
+  pub readonly parting: Parting = 0,
 }
-  // The floats can meet, but never pass through each other.
-  claim @parrot.progress + @pineapple.progress <= lane_length
+  // The floats can meet, but get by each other only in separate lanes.
+  claim @parting == lane_change_ticks or @parrot.progress + @pineapple.progress <= lane_length
 
 pub Traffic is Json
 
@@ -52,6 +56,25 @@ pub fn Traffic.new() -> Traffic { Traffic {} }
 
 pub fn Traffic.truck(self, school: School) -> Truck {
   if school == :parrot { @parrot } else { @pineapple }
+}
+
+// What a float did in the latest tick, as a report puts it.
+pub fn Traffic.doing(self, school: School) -> Str {
+  truck = @truck(school)
+  if truck.is_through() { return "through the intersection" }
+  match truck.signal {
+    :advance => if truck.has_moved { "advancing" } else { "trying to advance" }
+    :wait => "waiting"
+    :back_up => if truck.has_moved { "reversing" } else { "trying to reverse" }
+  }
+}
+
+pub fn Traffic.has_two_lanes(self) -> Bool { @parting == lane_change_ticks }
+
+// How far the floats have eased apart, from 0 in one lane to 1 in two.
+pub fn Traffic.separation(self) -> F64 {
+  done = F64(@parting) / F64(lane_change_ticks)
+  done * done * (3.0 - 2.0 * done)
 }
 
 fn Traffic.room(self) -> Int { lane_length - @parrot.progress - @pineapple.progress }
@@ -62,32 +85,51 @@ pub fn Traffic.position(self, school: School) -> F64 {
   if school == :parrot { 225.0 + progress } else { 775.0 - progress }
 }
 
-spec fn obeys(before: Truck, after: Truck, signal: Signal, room: Int) -> Bool {
-  after.signal == signal
-    and after.has_moved == (after.progress != before.progress)
-    and match signal {
-      :wait => after.progress == before.progress
-      :back_up => after.progress < before.progress or after.progress == 0
-      :advance => after.progress > before.progress
-        or (after.progress == before.progress and (room == 0 or after.progress == furthest))
+// Each float moves the way that it's signaled, and no faster than 0.72 a tick, or twice that in
+// reverse. Only without a second lane can the line or the other float stop it. Once it's through,
+// it drives off whatever it's told.
+pub spec fn Traffic.has_obeyed(self, before: Traffic, school: School, signal: Signal) -> Bool {
+  (was, truck) = (before.truck(school), @truck(school))
+  step = truck.progress - was.progress
+  is_stopped = not @has_two_lanes() and (@gap() == 0 or was.progress >= stop_line)
+  truck.signal == signal
+    and truck.has_moved == (step != 0)
+    and if was.is_through() {
+      0 < step <= 200 or (step == 0 and truck.progress == out_of_sight)
+    } else {
+      match signal {
+        :wait => step == 0
+        :back_up => -144 <= step < 0 or (step == 0 and truck.progress == 0)
+        :advance => 0 < step <= 72 or (step == 0 and is_stopped)
+      }
     }
 }
 
-// Each float moves the way that it's signaled, unless the lane ends or the other is in the way.
-pub spec fn Traffic.has_obeyed(self, before: Traffic, school: School, signal: Signal) -> Bool {
-  obeys(before.truck(school), @truck(school), signal, @room())
+// Unison parts the lanes, in 180 ticks. Otherwise they close if the floats face each other with
+// their middles at least 260 apart, and stay as they are if not.
+pub spec fn Traffic.has_changed_lanes_truly(self, before: Traffic, is_in_unison: Bool) -> Bool {
+  @parting
+    == if is_in_unison {
+      min(before.parting + 1, 180)
+    } else if before.gap() >= 0 {
+      max(before.parting - 1, 0)
+    } else {
+      before.parting
+    }
 }
 
 // How far apart the floats are, in hundredths of a unit. Their middles start 550 apart at the ends
 // of the lane, and are 260 apart when they touch.
 pub spec fn Traffic.gap(self) -> Int { 55_000 - @parrot.progress - @pineapple.progress - 26_000 }
 
-// They're nosing from when they touch until they're over 15 apart, and at no other time.
+// They're nosing from when they touch in one lane, until they're over 15 apart or begin to leave
+// that lane, and at no other time.
 pub spec fn Traffic.is_nosing_truly(self, before: Traffic) -> Bool {
-  @is_nosing == (@gap() == 0 or (before.is_nosing and @gap() <= 1_500))
+  @is_nosing == (@parting == 0 and (@gap() == 0 or (before.is_nosing and @gap() <= 1_500)))
 }
 
-// More progress is nearer the other school, and the floats' middles stay at least 259 apart.
+// More progress is nearer the other school. Without a second lane, the floats' middles stay at
+// least 259 apart.
 pub proof fn progress_is_forward(before: Traffic, after: Traffic, school: School) {
   claim if after.truck(school).progress > before.truck(school).progress {
     if school == :parrot {
@@ -97,7 +139,7 @@ pub proof fn progress_is_forward(before: Traffic, after: Traffic, school: School
     }
   }
 
-  claim after.position(:pineapple) - after.position(:parrot) >= 259.0
+  claim after.has_two_lanes() or after.position(:pineapple) - after.position(:parrot) >= 259.0
 }
 
 pub proof fn gap_is_as_drawn(traffic: Traffic) {
@@ -105,23 +147,54 @@ pub proof fn gap_is_as_drawn(traffic: Traffic) {
   claim (apart - 260.0 - F64(traffic.gap()) / 100.0).abs() < 0.001
 }
 
-pub fn Traffic.tick(edit self, for_parrot: Signal, for_pineapple: Signal) {
+pub proof fn through_is_the_far_edge(traffic: Traffic) {
+  claim if traffic.truck(:parrot).is_through() {
+    traffic.position(:parrot) > 999.995
+  } else {
+    traffic.position(:parrot) < 999.995
+  }
+
+  claim if traffic.truck(:pineapple).is_through() {
+    traffic.position(:pineapple) < 0.005
+  } else {
+    traffic.position(:pineapple) > 0.005
+  }
+}
+
+pub fn Traffic.tick(
+  edit self,
+  for_parrot: Signal,
+  for_pineapple: Signal,
+  is_in_unison: Bool = false,
+) {
   claim @has_obeyed(old self, :parrot, for_parrot)
   claim @has_obeyed(old self, :pineapple, for_pineapple)
+  claim @has_changed_lanes_truly(old self, is_in_unison)
   claim @is_nosing_truly(old self)
+
+  if is_in_unison {
+    @parting = min(@parting + 1, lane_change_ticks)
+  } else if @room() >= 0 {
+    @parting = max(@parting - 1, 0)
+  }
 
   // A float that's backing up goes first, which lets the other follow it.
   if for_parrot == :back_up {
-    @parrot = @parrot.driven(for_parrot, @room())
-    @pineapple = @pineapple.driven(for_pineapple, @room())
+    @parrot = @parrot.driven(for_parrot, @room_for(@parrot))
+    @pineapple = @pineapple.driven(for_pineapple, @room_for(@pineapple))
   } else {
-    @pineapple = @pineapple.driven(for_pineapple, @room())
-    @parrot = @parrot.driven(for_parrot, @room())
+    @pineapple = @pineapple.driven(for_pineapple, @room_for(@pineapple))
+    @parrot = @parrot.driven(for_parrot, @room_for(@parrot))
   }
 
   @ticks_since_bump = @ticks_since_bump.map(ticks => ticks + 1)
-  if @room() > clearance { @is_nosing = false }
-  if @room() == 0 and not @is_nosing { @bump() }
+  if @parting > 0 or @room() > clearance { @is_nosing = false }
+  if @parting == 0 and @room() == 0 and not @is_nosing { @bump() }
+}
+
+// How far a float may advance. One that's beyond the line when its lane closes stays where it is.
+fn Traffic.room_for(self, truck: Truck) -> Int {
+  if @has_two_lanes() { top_speed } else { min(@room(), max(stop_line - truck.progress, 0)) }
 }
 
 fn Traffic.bump(edit self) {
@@ -134,23 +207,31 @@ fn Traffic.bump(edit self) {
 fn Truck.driven(self, signal: Signal, room: Int) -> Truck {
   require room >= 0
 
+  if @is_through() {
+    return @moved_to(min(@progress + leaving_speed, out_of_sight), signal)
+  }
+
   run_up = if signal == @signal { @speed } else { 0 }
   speed = if signal == :wait { 0 } else { min(run_up + acceleration, top_speed) }
   progress = match signal {
-    :advance => min(@progress + min(speed, room), furthest)
+    :advance => @progress + min(speed, room)
     :wait => @progress
 
     // They reverse in a fluster, which leaves room for a good run at the next bump.
     :back_up => max(@progress - speed * 2, 0)
   }
 
+  Truck { ..@moved_to(progress, signal), speed }
+}
+
+fn Truck.moved_to(self, progress: Progress, signal: Signal) -> Truck {
   // The figure is top-heavy, and is left behind when the truck moves.
   lean = F64(@progress - progress) * 0.05
   sway_speed = @sway_speed + ((lean - @sway) * 45.0 - @sway_speed * 3.5) * tick_seconds
   Truck {
     progress,
     signal,
-    speed,
+    speed: 0,
     has_moved: progress != @progress,
     sway: @sway + sway_speed * tick_seconds,
     sway_speed,
