@@ -29,7 +29,7 @@ pub table watcher_of(part: Part) -> School? {
 // The angles of the upper arm and the forearm. Each puts the glove far from any other signal.
 table regulation_arm(signal: Signal) -> (F64, F64) {
   :advance => (132.0, 36.0)
-  :wait    => (0.0, 0.0)
+  :wait    => (-4.0, 0.0)
   :back_up => (78.0, 0.0)
 }
 

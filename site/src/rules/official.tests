@@ -1,4 +1,4 @@
-import ./helpers { drawn_walk, lead }
+import ./helpers { drawn_walk, lead, signs }
 import ./parade { Parade, post }
 import ./point { Point, point }
 import ./procedure { Procedure }
@@ -6,10 +6,6 @@ import ./street
 import ./trot { Spot }
 
 const middle = Spot.nearest(street.middle)
-
-fn signs(parade: Parade) -> List<Signal> {
-  School.all.map(school => parade.traffic.truck(school).signal)
-}
 
 fn is_upright(parade: Parade) -> Bool { parade.warden.balance.stance() == :upright }
 
@@ -88,7 +84,14 @@ test "whenever he's whistled, and however he's led, neither a ring nor his trot 
   }
 }
 
-test "the same goes for any moment of a minute in the circle, apart or in unison" {
+test "a wait that's whistled in the middle of a wild swing is plain in half a second" {
+  var parade = Parade()
+  goals = drawn_walk(38408)
+  for goal in goals[..1730] { parade.tick(goal) }
+  expect_steady_hold(parade, goals[1729..])
+}
+
+test "a hold is steady from any moment of a minute in the circle, apart or in unison" {
   set_time_limit(120s)
   var parade = Parade(), held = Set<List<Signal>>()
   for tick in 0..60 * 120 {
