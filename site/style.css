@@ -173,6 +173,8 @@ body { background: var(--ink) }
 .accord-parrot { background: var(--parrot) }
 .accord-pineapple { background: var(--pineapple) }
 .agreed { grid-column: 1 / -1; font-weight: 700 }
+.clock { display: flex; grid-column: 1 / -1; gap: .25em; align-items: center; justify-content: center; color: #ffc933; font-size: 1.7em; font-weight: 700; font-variant-numeric: tabular-nums; line-height: 1; white-space: nowrap }
+.clock svg { flex: none; width: .9em; height: .9em }
 
 dialog.report[open] { display: grid; gap: 1.4rem; align-items: center; width: min(62rem, 94vw); max-width: none; padding: 1.2rem; background: var(--paper); color: var(--ink); font-size: 15px; line-height: 1.3 }
 .report canvas { width: 100%; border-radius: .6rem; outline: 2px solid var(--ink) }
@@ -218,7 +220,7 @@ dialog.report[open] { display: grid; gap: 1.4rem; align-items: center; width: mi
     .stage { display: grid; grid-area: 1 / 2 / 4 / 7; grid-template: minmax(0, 1fr) auto / 100%; padding-bottom: calc(3 * var(--growth)) }
     .controls { flex-grow: 0 }
     .notice { min-height: 0 }
-    .gauge { grid-area: 4 / 4 }
+    .gauge { grid-area: 4 / 4; row-gap: .45em }
     .panel:nth-child(2) { grid-area: 2 / 1 }
     .panel:nth-child(3) { grid-area: 3 / 1 }
     .panel:nth-child(10) { grid-area: 3 / 7 }

@@ -1,9 +1,12 @@
-// The two tempos, and how near they have come.
+// The two tempos, how near they have come, and the round's clock.
+import icons { Icon }
 import ./rules/school { School }
+import ./rules/ticks { in_seconds }
 import ./show
 
 pub view Gauge() {
   live percent = show.playback.parade.rhythm.percent_agreed()
+  live clock = show.playback.parade.clock()
 
   <section class="gauge" aria-label="Tempos">
     for school in School.all {
@@ -19,5 +22,8 @@ pub view Gauge() {
       }
     </div>
     <p class="agreed">"{@percent}% in step"</p>
+    <p class="clock" role="timer" aria-label="This round's time">
+      <Icon name={icons.timer}/>{in_seconds(@clock)}
+    </p>
   </section>
 }

@@ -76,8 +76,7 @@ pub fn sign_place(traffic: Traffic, school: School) -> Point {
 
 // A dotted line joins each driver's sign to the glove that it answers to.
 fn draw_sight_line(pen: Pen, parade: Parade, school: School) {
-  truck = parade.traffic.truck(school)
-  if truck.signal == :wait or truck.is_through() { return }
+  if parade.traffic.truck(school).signal == :wait or not parade.traffic.heeds_him(school) { return }
   sign = sign_place(parade.traffic, school)
   glove = parade.warden.tips()[Int(arm_watched_by(school))]
   dots = (sign.distance_to(glove) / 12.0).to_int_clamped(0, 100)

@@ -6,6 +6,7 @@ import ./pose { Pose }
 import ./pulse { Pulse, Touch }
 import ./rhythm { Beat }
 import ./school { School }
+import ./signal { Signal }
 import ./street
 import ./ticks { ticks_per_second }
 import ./trot { Spot }
@@ -45,4 +46,33 @@ pub fn drawn_walk(seed: Int) -> List<Spot> {
   }
 
   goals
+}
+
+pub fn signs(parade: Parade) -> List<Signal> {
+  School.all.map(school => parade.traffic.truck(school).signal)
+}
+
+// From two seconds after unison, this player whistles whenever there's no break and both signs have
+// said advance for a second.
+pub type Player { unison_ticks: Int = 0, green_ticks: Int = 0 }
+
+pub fn Player.new() -> Player { Player {} }
+
+// It has to be asked after every tick.
+pub fn Player.whistles(edit self, parade: Parade) -> Bool {
+  @unison_ticks = if parade.rhythm.is_in_unison() { @unison_ticks + 1 } else { 0 }
+  @green_ticks = if signs(parade) == [:advance, :advance] { @green_ticks + 1 } else { 0 }
+  @unison_ticks >= 240 and @green_ticks >= 120 and not parade.is_on_break()
+}
+
+// Plays in the circle until `is_done`, which has to be within three minutes.
+pub fn play_until(edit parade: Parade, is_done: fn(Parade) -> Bool) {
+  var player = Player()
+  for _ in 0..180 * ticks_per_second {
+    if is_done(parade) { return }
+    parade.tick(Spot.nearest(street.middle))
+    if player.whistles(parade) { parade.blow_whistle() }
+  }
+
+  panic("it took over three minutes")
 }

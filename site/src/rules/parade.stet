@@ -10,7 +10,7 @@ import ./signal { Signal }
 import ./snapshot { Snapshot }
 import ./street
 import ./tangle
-import ./ticks { ticks_per_second }
+import ./ticks { ticks_per_second, ticks_per_tenth }
 import ./traffic { Traffic }
 import ./trot { Spot }
 import ./warden { Warden }
@@ -31,8 +31,11 @@ pub type Parade {
   pub readonly traffic: Traffic = Traffic(),
   pub readonly card: Card = Card(),
   pub readonly ticks_since_whistle: Int = break_ticks,
+  round_ticks: Int = 0,
   glory_ticks: Int = 0,
 }
+  // The tempos are back at 92 and 136 by the time that the next round starts.
+  claim if @traffic.is_cleared() { @rhythm.accord <= 20 * @traffic.ticks_until_round }
 
 pub fn Parade.new(edition: Int = 0) -> Parade { Parade { card: Card(edition: edition) } }
 
@@ -46,6 +49,9 @@ pub fn Parade.merge_card(edit self, kept: KeptCard) {
 pub spec fn Parade.has_merged(self, before: Parade, kept: KeptCard) -> Bool {
   @card.is_merger_of(before.card, kept) and identical(self, Parade { ..before, card: @card })
 }
+
+// The round's time in tenths of a second, rounded down.
+pub fn Parade.clock(self) -> Int { @round_ticks / ticks_per_tenth }
 
 // How far the celebrations have got, from 0 to 1. They take a second to start, and to stop.
 pub fn Parade.glory(self) -> F64 { F64(@glory_ticks) / F64(ticks_per_second) }
@@ -69,9 +75,10 @@ pub spec fn Parade.has_heard_whistle(self, before: Parade) -> Bool {
 
 pub fn Parade.is_on_break(self) -> Bool { @ticks_since_whistle < break_ticks }
 
-// He is on his feet in the circle, and each school holds a part of him.
+// In a round, he is on his feet in the circle, and each school holds a part of him.
 spec fn Parade.is_dancing_midway(self) -> Bool {
-  street.is_midway(@warden.feet())
+  not @traffic.is_cleared()
+    and street.is_midway(@warden.feet())
     and @warden.balance.ticks_until_up == 0
     and every school: School {
       any part: Part {
@@ -82,8 +89,10 @@ spec fn Parade.is_dancing_midway(self) -> Bool {
 
 pub fn Parade.link(self) -> Link {
   claim (result == :dancing_midway) == @is_dancing_midway()
-  claim (result == :absent) == not street.is_midway(@warden.feet())
+  claim (result == :absent) == (not @traffic.is_cleared() and not street.is_midway(@warden.feet()))
+  claim (result == :between_rounds) == @traffic.is_cleared()
 
+  if @traffic.is_cleared() { return :between_rounds }
   if not street.is_midway(@warden.feet()) { return :absent }
   is_dancing = @warden.balance.stance() == :upright and @warden.nerves.is_shared()
   if is_dancing { :dancing_midway } else { :interrupted }
@@ -163,12 +172,15 @@ pub fn Parade.tick(edit self, goal: Spot) {
   claim (@rhythm.tempo_gap() < old @rhythm.tempo_gap())
     == ((old self).is_dancing_midway() and old @rhythm.tempo_gap() > 0)
 
-  // At this rate they meet in 31 seconds, and they can part only once he has left the circle.
+  // At this rate they meet in 31 seconds, and in a round they can part only once he has left the
+  // circle.
   claim if (old self).is_dancing_midway() {
     @rhythm.tempo_gap() <= max(old @rhythm.tempo_gap() - 12, 0)
   }
 
-  claim if street.is_midway(old @warden.feet()) { @rhythm.tempo_gap() <= old @rhythm.tempo_gap() }
+  claim if street.is_midway(old @warden.feet()) and not old @traffic.is_cleared() {
+    @rhythm.tempo_gap() <= old @rhythm.tempo_gap()
+  }
 
   // Whatever he does, the drummers keep time. Outside a break each beat sends a ring, and no ring
   // starts in any other way, or skips any of the street.
@@ -192,7 +204,17 @@ pub fn Parade.tick(edit self, goal: Spot) {
   }
 
   claim @traffic.has_changed_lanes_truly(old @traffic, @rhythm.is_in_unison())
-  claim @traffic.is_nosing_truly(old @traffic)
+  claim @traffic.is_nosing_truly(old @traffic) and @traffic.has_kept_to_rounds(old @traffic)
+  claim every school: School { @traffic.has_not_jumped(old @traffic, school) }
+
+  // The clock counts every tick of a round, and then stands until the next starts from nothing.
+  claim if not old @traffic.is_cleared() {
+    @round_ticks == old @round_ticks + 1
+  } else if @traffic.is_cleared() {
+    @round_ticks == old @round_ticks
+  } else {
+    @round_ticks == 0 and @rhythm.tempo_gap() == 44_000 and @rhythm.percent_agreed() == 0
+  }
 
   // A panel can only take the pose that he's in right now.
   claim every procedure: Procedure { @card.is_faithful(old @card, procedure, @snapshot()) }
@@ -202,15 +224,17 @@ pub fn Parade.tick(edit self, goal: Spot) {
   @ticks_since_whistle += 1
   beats = @rhythm.tick(@link())
   if not @is_on_break() { @pulses.append(beats.map(beat => Pulse(beat))) }
-  @glory_ticks =
-    (@glory_ticks + if @rhythm.is_in_unison() { 1 } else { -1 }).clamp(0, ticks_per_second)
+  is_glorious = @rhythm.is_in_unison() or @traffic.is_cleared()
+  @glory_ticks = (@glory_ticks + if is_glorious { 1 } else { -1 }).clamp(0, ticks_per_second)
   touches = spread(edit @pulses, @warden.tips())
   @warden.tick(goal, touches, @rhythm.percent_agreed() < safe_percent_agreed)
+  is_in_round = not @traffic.is_cleared()
   @traffic.tick(
     Signal.seen(@warden.pose, :parrot),
     Signal.seen(@warden.pose, :pineapple),
     is_in_unison: @rhythm.is_in_unison(),
   )
+  if is_in_round { @round_ticks += 1 } else if not @traffic.is_cleared() { @round_ticks = 0 }
   @card.watch(@snapshot())
 }
 

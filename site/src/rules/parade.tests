@@ -1,5 +1,5 @@
 import ./anatomy { Limb, part_count }
-import ./helpers { drawn_walk, lead }
+import ./helpers { drawn_walk, lead, play_until, signs }
 import ./pose { Pose }
 
 const middle = Spot.nearest(street.middle)
@@ -233,4 +233,72 @@ test "a part that's held by two beats in a row swings between them, apart and in
   }
 
   expect swung.size == part_count
+}
+
+fn positions(parade: Parade) -> List<F64> {
+  School.all.map(school => parade.traffic.position(school))
+}
+
+test "three minutes in the circle without the whistle get no float through" {
+  var parade = Parade()
+  for _ in 0..180 * ticks_per_second {
+    parade.tick(middle)
+    expect School.all.all(school => parade.traffic.heeds_him(school))
+  }
+
+  expect parade.traffic.has_two_lanes() and parade.clock() == 1800
+}
+
+test "whistling on green clears it, and five seconds later the next round starts afresh" {
+  var parade = Parade()
+  play_until(edit parade, it => it.traffic.is_cleared())
+  expect positions(parade)[0] >= 1000.0 and positions(parade)[1] <= 0.0
+  (time, card) = (parade.clock(), copy parade.card)
+  expect time == parade.ticks / 12 and time < 900
+
+  goal = each(middle, post)
+  for _ in 0..600 {
+    expect parade.traffic.is_cleared() and parade.clock() == time and parade.glory() == 1.0
+    (places, tempo) = (positions(parade), parade.rhythm.tempo(:parrot))
+    parade.tick(goal)
+    expect 0 <= tempo - parade.rhythm.tempo(:parrot) < 50
+    for i, place in positions(parade) {
+      expect (place - places[i]).abs() < 4.0
+        or [place, places[i]].sorted_by(x => x > 0.0) == [-250.0, 1250.0]
+    }
+
+    // They're back in one lane before any of either is in the picture.
+    expect not -230.0 < positions(parade)[0] < 1000.0 or parade.traffic.separation() == 0.0
+  }
+
+  expect positions(parade) == [255.0, 745.0] and parade.warden.spot == goal
+  expect School.all.map(school => parade.rhythm.beats_a_minute(school)) == [92, 136]
+  expect parade.rhythm.percent_agreed() == 0 and parade.clock() == 0
+  expect Procedure.all.all(it => card.panel(it) is none or parade.card.panel(it) is not none)
+
+  started_at = copy parade.ticks
+  play_until(edit parade, it => it.traffic.is_cleared())
+  expect parade.clock() == (parade.ticks - started_at) / 12
+}
+
+test "the clock is rounded down to a tenth" {
+  var parade = Parade()
+  for _ in 0..23 { parade.tick(post) }
+  expect parade.clock() == 1
+  parade.tick(post)
+  expect parade.clock() == 2
+}
+
+test "with one float through, the clock runs on, and its glove doesn't bring it back" {
+  var parade = Parade()
+  while not parade.traffic.truck(:parrot).is_through() {
+    parade.traffic.tick(:advance, :wait, is_in_unison: true)
+  }
+
+  while signs(parade)[0] != :back_up { parade.tick(post) }
+  (time, place) = (parade.clock(), parade.traffic.position(:parrot))
+  parade.blow_whistle()
+  lead(edit parade, post, 3)
+  expect signs(parade)[0] == :back_up and parade.traffic.position(:parrot) >= place >= 1000.0
+  expect parade.clock() == time + 30 and not parade.traffic.is_cleared()
 }

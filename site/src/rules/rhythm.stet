@@ -14,13 +14,17 @@ const accord_gain = 3
 const full_accord = 30 * ticks_per_second * accord_gain
 const most_accord = full_accord + 10 * ticks_per_second
 
+// Between rounds it all drains away, within five seconds.
+const accord_dispersed = most_accord / (5 * ticks_per_second)
+
 // Once the tempos match, the drum that's behind hurries by this much until the beats match too.
 const hurry = 15_000
 
 type Accord = Int where 0 <= it <= most_accord
 
-// What the warden is doing to bring the schools together.
-pub type Link = dancing_midway | interrupted | absent
+// What the warden is doing to bring the schools together. Between rounds, nothing that he does
+// counts.
+pub type Link = dancing_midway | interrupted | absent | between_rounds
 
 // In unison, the two schools' beats have the same `shared_number`.
 pub data Beat is Json { school: School, number: Int, shared_number: Int? = none }
@@ -75,9 +79,10 @@ pub fn Rhythm.tick(edit self, link: Link) -> List<Beat> {
   claim match link {
     :dancing_midway => @tempo_gap() <= max(old @tempo_gap() - 12, 0)
     :interrupted => @tempo_gap() == old @tempo_gap()
-    :absent => @tempo_gap() >= old @tempo_gap()
+    :absent | :between_rounds => @tempo_gap() >= old @tempo_gap()
   }
 
+  claim if link == :between_rounds { @accord == max(old @accord - 20, 0) }
   claim every school: School { @has_kept_time(old self, school) }
   claim every school: School {
     result.count(beat => beat.school == school) == if @has_struck(old self, school) { 1 } else { 0 }
@@ -95,6 +100,7 @@ pub fn Rhythm.tick(edit self, link: Link) -> List<Beat> {
     :dancing_midway => @accord = min(@accord + accord_gain, most_accord)
     :interrupted => {}
     :absent => @accord = max(@accord - 1, 0)
+    :between_rounds => @accord = max(@accord - accord_dispersed, 0)
   }
 
   @parrot_played += @tempo(:parrot)

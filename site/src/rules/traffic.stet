@@ -2,13 +2,15 @@
 import json { Json }
 import ./school { School }
 import ./signal { Signal }
-import ./ticks { tick_seconds }
+import ./ticks { tick_seconds, ticks_per_second }
 
 // A float's progress from its own end of the street is in hundredths of a unit. Without a second
 // lane it stops at the line. At the far edge it's through, and drives on until it's out of sight.
+const starting_place = 3_000
 const stop_line = 21_000
 const far_edge = 77_500
 const out_of_sight = far_edge + 25_000
+const round_the_corner = -47_500
 
 const top_speed = 72
 const acceleration = 3
@@ -16,21 +18,27 @@ const leaving_speed = 200
 
 const lane_change_ticks = 180
 
+// Once both are through, they have this long to go round the block. They're out of sight when they
+// change ends, which is with `turning_point` ticks left.
+const celebration_ticks = 5 * ticks_per_second
+const turning_point = 470
+
 // The parrot's beak is in the pineapple when their progress adds up to this.
 const lane_length = 29_000
 
 // They have to come this far apart before they can bump again.
 const clearance = 1_500
 
-type Progress = Int where 0 <= it <= out_of_sight
+type Progress = Int where round_the_corner <= it <= out_of_sight
 type Speed = Int where 0 <= it <= top_speed
 
 // This is 0 in one lane, and at its most in two.
 type Parting = Int where 0 <= it <= lane_change_ticks
+type Countdown = Int where 0 <= it <= celebration_ticks
 
 // `sway` is how far the figure on top leans forward, in degrees.
 pub data Truck is Json {
-  progress: Progress = 3_000,
+  progress: Progress = starting_place,
   signal: Signal = :wait,
   speed: Speed = 0,
   has_moved: Bool = false,
@@ -46,9 +54,21 @@ pub type Traffic {
   pub readonly is_nosing: Bool = false,
   pub readonly ticks_since_bump: Int? = none,
   pub readonly parting: Parting = 0,
+  pub readonly ticks_until_round: Countdown = 0,
 }
   // The floats can meet, but get by each other only in separate lanes.
   claim @parting == lane_change_ticks or @parrot.progress + @pineapple.progress <= lane_length
+
+  // A round lasts until both are through, and then each keeps to its timetable.
+  claim @ticks_until_round > 0 or not (@parrot.is_through() and @pineapple.is_through())
+  claim @parrot.is_on_time(@ticks_until_round) and @pineapple.is_on_time(@ticks_until_round)
+  claim if 0 < @ticks_until_round <= turning_point { @parting <= max(@ticks_until_round - 290, 0) }
+
+spec fn Truck.is_on_time(self, ticks_left: Countdown) -> Bool {
+  if ticks_left == 0 { return @progress >= 0 }
+  if ticks_left <= turning_point { return @progress == homeward(ticks_left) }
+  @progress >= min(far_edge + leaving_speed * (celebration_ticks - ticks_left), out_of_sight)
+}
 
 pub Traffic is Json
 
@@ -61,12 +81,20 @@ pub fn Traffic.truck(self, school: School) -> Truck {
 // What a float did in the latest tick, as a report puts it.
 pub fn Traffic.doing(self, school: School) -> Str {
   truck = @truck(school)
+  if @is_cleared() { return "going round the block" }
   if truck.is_through() { return "through the intersection" }
   match truck.signal {
     :advance => if truck.has_moved { "advancing" } else { "trying to advance" }
     :wait => "waiting"
     :back_up => if truck.has_moved { "reversing" } else { "trying to reverse" }
   }
+}
+
+// Whether both floats are through, and the next round has yet to start.
+pub fn Traffic.is_cleared(self) -> Bool { @ticks_until_round > 0 }
+
+pub fn Traffic.heeds_him(self, school: School) -> Bool {
+  not @is_cleared() and not @truck(school).is_through()
 }
 
 pub fn Traffic.has_two_lanes(self) -> Bool { @parting == lane_change_ticks }
@@ -85,16 +113,18 @@ pub fn Traffic.position(self, school: School) -> F64 {
   if school == :parrot { 225.0 + progress } else { 775.0 - progress }
 }
 
-// Each float moves the way that it's signaled, and no faster than 0.72 a tick, or twice that in
-// reverse. Only without a second lane can the line or the other float stop it. Once it's through,
-// it drives off whatever it's told.
+// In a round, each float moves the way that it's signaled, and no faster than 0.72 a tick, or twice
+// that in reverse. Only without a second lane can the line or the other float stop it. Once it's
+// through, it drives off whatever it's told.
 pub spec fn Traffic.has_obeyed(self, before: Traffic, school: School, signal: Signal) -> Bool {
   (was, truck) = (before.truck(school), @truck(school))
   step = truck.progress - was.progress
   is_stopped = not @has_two_lanes() and (@gap() == 0 or was.progress >= stop_line)
   truck.signal == signal
     and truck.has_moved == (step != 0)
-    and if was.is_through() {
+    and if before.is_cleared() {
+      @has_not_jumped(before, school)
+    } else if was.is_through() {
       0 < step <= 200 or (step == 0 and truck.progress == out_of_sight)
     } else {
       match signal {
@@ -105,11 +135,31 @@ pub spec fn Traffic.has_obeyed(self, before: Traffic, school: School, signal: Si
     }
 }
 
-// Unison parts the lanes, in 180 ticks. Otherwise they close if the floats face each other with
-// their middles at least 260 apart, and stay as they are if not.
+// A float moves by 3.6 a tick at most, except to change ends, when its middle is 250 beyond one
+// edge of the picture and then 250 beyond the other.
+pub spec fn Traffic.has_not_jumped(self, before: Traffic, school: School) -> Bool {
+  (was, now) = (before.truck(school).progress, @truck(school).progress)
+  (now - was).abs() <= 360 or (22_500 + was == 125_000 and 22_500 + now == -25_000)
+}
+
+// A round ends just when both floats are through. The next starts 600 ticks later, in one lane,
+// with their middles at 255 and 745.
+pub spec fn Traffic.has_kept_to_rounds(self, before: Traffic) -> Bool {
+  if not before.is_cleared() {
+    return @ticks_until_round
+      == if @parrot.is_through() and @pineapple.is_through() { 600 } else { 0 }
+  }
+
+  @ticks_until_round == before.ticks_until_round - 1
+    and (@is_cleared()
+      or (@parting == 0 and @parrot.progress == 3_000 and @pineapple.progress == 3_000))
+}
+
+// In a round, unison parts the lanes, in 180 ticks. Otherwise they close if the floats face each
+// other with their middles at least 260 apart, and stay as they are if not.
 pub spec fn Traffic.has_changed_lanes_truly(self, before: Traffic, is_in_unison: Bool) -> Bool {
   @parting
-    == if is_in_unison {
+    == if is_in_unison and not before.is_cleared() {
       min(before.parting + 1, 180)
     } else if before.gap() >= 0 {
       max(before.parting - 1, 0)
@@ -170,21 +220,30 @@ pub fn Traffic.tick(
   claim @has_obeyed(old self, :parrot, for_parrot)
   claim @has_obeyed(old self, :pineapple, for_pineapple)
   claim @has_changed_lanes_truly(old self, is_in_unison)
-  claim @is_nosing_truly(old self)
+  claim @is_nosing_truly(old self) and @has_kept_to_rounds(old self)
+  claim @has_not_jumped(old self, :parrot) and @has_not_jumped(old self, :pineapple)
 
-  if is_in_unison {
+  if is_in_unison and not @is_cleared() {
     @parting = min(@parting + 1, lane_change_ticks)
   } else if @room() >= 0 {
     @parting = max(@parting - 1, 0)
   }
 
-  // A float that's backing up goes first, which lets the other follow it.
-  if for_parrot == :back_up {
+  if @is_cleared() {
+    @ticks_until_round -= 1
+    @parrot = @parrot.round_the_block(for_parrot, @ticks_until_round)
+    @pineapple = @pineapple.round_the_block(for_pineapple, @ticks_until_round)
+  } else if for_parrot == :back_up {
+    // A float that's backing up goes first, which lets the other follow it.
     @parrot = @parrot.driven(for_parrot, @room_for(@parrot))
     @pineapple = @pineapple.driven(for_pineapple, @room_for(@pineapple))
   } else {
     @pineapple = @pineapple.driven(for_pineapple, @room_for(@pineapple))
     @parrot = @parrot.driven(for_parrot, @room_for(@parrot))
+  }
+
+  if not @is_cleared() and @parrot.is_through() and @pineapple.is_through() {
+    @ticks_until_round = celebration_ticks
   }
 
   @ticks_since_bump = @ticks_since_bump.map(ticks => ticks + 1)
@@ -207,10 +266,7 @@ fn Traffic.bump(edit self) {
 fn Truck.driven(self, signal: Signal, room: Int) -> Truck {
   require room >= 0
 
-  if @is_through() {
-    return @moved_to(min(@progress + leaving_speed, out_of_sight), signal)
-  }
-
+  if @is_through() { return @driven_off(signal) }
   run_up = if signal == @signal { @speed } else { 0 }
   speed = if signal == :wait { 0 } else { min(run_up + acceleration, top_speed) }
   progress = match signal {
@@ -222,6 +278,26 @@ fn Truck.driven(self, signal: Signal, room: Int) -> Truck {
   }
 
   Truck { ..@moved_to(progress, signal), speed }
+}
+
+fn Truck.driven_off(self, signal: Signal) -> Truck {
+  @moved_to(min(@progress + leaving_speed, out_of_sight), signal)
+}
+
+fn Truck.round_the_block(self, signal: Signal, ticks_left: Countdown) -> Truck {
+  if ticks_left > turning_point { return @driven_off(signal) }
+
+  // Changing ends mustn't set the figure swaying.
+  if ticks_left == turning_point {
+    return Truck { progress: round_the_corner, signal, has_moved: true }
+  }
+
+  @moved_to(homeward(ticks_left), signal)
+}
+
+// Where a float is on its way back in. It waits round the corner, and then brakes all the way.
+fn homeward(ticks_left: Countdown) -> Progress {
+  max(starting_place - ticks_left * ticks_left * 5 / 8, round_the_corner)
 }
 
 fn Truck.moved_to(self, progress: Progress, signal: Signal) -> Truck {
