@@ -1,4 +1,5 @@
-// The safety card, which keeps the finest tangle that its camera has caught for each procedure.
+// The safety card, which keeps the finest tangle that its camera has caught for each procedure,
+// and is stamped with his shortest round.
 import json { Json }
 import ./camera { Camera, is_clearly_finer }
 import ./procedure { Procedure, procedure_count }
@@ -6,15 +7,23 @@ import ./snapshot { Snapshot }
 
 pub data Panel is Json { shot: Snapshot, revision: Int }
 
+// In tenths of a second. Unison alone takes 30 seconds, so no round is shorter.
+pub type RoundTime = Int where it >= 300
+
 // The card that the browser holds for all of its tabs. Each New card begins a later `edition`,
 // which is how a tab tells a panel that was thrown away from one that has yet to be kept.
-pub data KeptCard { edition: Int = 0, panels: [Panel?; procedure_count] = [none; procedure_count] }
+pub data KeptCard {
+  edition: Int = 0,
+  panels: [Panel?; procedure_count] = [none; procedure_count],
+  stamp: RoundTime? = none,
+}
 
 pub fn KeptCard.panel(self, procedure: Procedure) -> read Panel? { @panels[Int(procedure)] }
 
 pub type Card {
   pub readonly edition: Int = 0,
   panels: [Panel?; procedure_count] = [none; procedure_count],
+  pub readonly stamp: RoundTime? = none,
   pub readonly latest: Procedure? = none,
   pub readonly pictures_taken: Int = 0,
   camera: Camera = Camera(),
@@ -26,6 +35,7 @@ pub type Card {
 
 pub fn Card.new(edition: Int = 0) -> Card {
   claim result.edition == edition and every procedure: Procedure { result.panel(procedure) is none }
+  claim result.stamp is none
 
   Card { edition }
 }
@@ -33,6 +43,31 @@ pub fn Card.new(edition: Int = 0) -> Card {
 pub fn Card.panel(self, procedure: Procedure) -> read Panel? { @panels[Int(procedure)] }
 
 pub fn Card.filled_count(self) -> Int { @panels.count(panel => panel is not none) }
+
+pub fn Card.is_blank(self) -> Bool { @filled_count() == 0 and @stamp is none }
+
+pub fn Card.record(edit self, time: RoundTime) {
+  claim is_shorter_of(@stamp, old @stamp, time)
+  claim identical(self, Card { ..old self, stamp: @stamp })
+
+  @stamp = shorter(@stamp, time)
+}
+
+// It's one of the two, and is blank or longer than neither.
+pub spec fn is_shorter_of(stamp: RoundTime?, one: RoundTime?, other: RoundTime?) -> Bool {
+  (stamp == one or stamp == other) and is_as_short(stamp, one) and is_as_short(stamp, other)
+}
+
+spec fn is_as_short(stamp: RoundTime?, other: RoundTime?) -> Bool {
+  to_beat = other else return true
+  stamp is some(time) and time <= to_beat
+}
+
+fn shorter(one: RoundTime?, other: RoundTime?) -> RoundTime? {
+  first = one else return other
+  second = other else return one
+  if first <= second { one } else { other }
+}
 
 // A panel stays as it was, or else shows exactly `shot`, which fits its caption and is a finer
 // tangle than the one that it replaces.
@@ -48,16 +83,16 @@ pub spec fn Card.is_faithful(self, before: Card, procedure: Procedure, shot: Sna
       })
 }
 
-// It's the same edition, and no panel has gone blank.
+// It's the same edition, no panel has gone blank, and the stamp is at least as short.
 pub spec fn Card.keeps_panels_of(self, before: Card) -> Bool {
-  @edition == before.edition and every procedure: Procedure {
+  @edition == before.edition and is_as_short(@stamp, before.stamp) and every procedure: Procedure {
     before.panel(procedure) is none or @panel(procedure) is not none
   }
 }
 
 pub fn Card.watch(edit self, shot: Snapshot) {
   claim every procedure: Procedure { @is_faithful(old self, procedure, shot) }
-  claim @edition == old @edition
+  claim @edition == old @edition and @stamp == old @stamp
   claim if @pictures_taken == old @pictures_taken { identical(@panels, old @panels) }
 
   // A fleeting moment always fills a blank panel, though the camera may have another ahead of it.
@@ -89,9 +124,16 @@ pub fn Card.watch(edit self, shot: Snapshot) {
   @pictures_taken += 1
 }
 
-// Of two editions, only the later counts. Within one, each panel is the finer of the two.
+// Of two editions, only the later counts. Within one, each panel is the finer of the two, and the
+// stamp is the shorter.
 pub spec fn Card.is_merger_of(self, own: Card, kept: KeptCard) -> Bool {
-  @edition == max(own.edition, kept.edition) and every procedure: Procedure {
+  is_stamp_merged = if own.edition == kept.edition {
+    is_shorter_of(@stamp, own.stamp, kept.stamp)
+  } else {
+    @stamp == if own.edition > kept.edition { own.stamp } else { kept.stamp }
+  }
+
+  @edition == max(own.edition, kept.edition) and is_stamp_merged and every procedure: Procedure {
     if own.edition == kept.edition {
       is_finer_of(@panel(procedure), own.panel(procedure), kept.panel(procedure))
     } else if own.edition > kept.edition {
@@ -123,15 +165,18 @@ spec fn Panel.counts_on_from(self, before: Panel) -> Bool {
   }
 }
 
-// Storing this card over the kept one would lose no panel, except to a finer tangle or a new card.
+// Storing this card over the kept one would lose no panel or stamp, except to a finer tangle, a
+// shorter time or a new card.
 pub spec fn Card.has_all_of(self, kept: KeptCard) -> Bool {
   @edition > kept.edition
-    or (@edition == kept.edition and every procedure: Procedure {
-      if kept.panel(procedure) is some(before) {
-        @panel(procedure) is some(panel)
-          and (identical(panel.shot, before.shot) or panel.shot.tangle > before.shot.tangle)
-      }
-    })
+    or (@edition == kept.edition
+      and is_as_short(@stamp, kept.stamp)
+      and every procedure: Procedure {
+        if kept.panel(procedure) is some(before) {
+          @panel(procedure) is some(panel)
+            and (identical(panel.shot, before.shot) or panel.shot.tangle > before.shot.tangle)
+        }
+      })
 }
 
 pub fn Card.merge(edit self, kept: KeptCard) {
@@ -149,8 +194,9 @@ pub fn Card.merge(edit self, kept: KeptCard) {
   claim identical(@camera, if @edition == old @edition { old @camera } else { Camera() })
 
   if kept.edition > @edition {
-    self = Card { edition: kept.edition, panels: kept.panels }
+    self = Card { edition: kept.edition, panels: kept.panels, stamp: kept.stamp }
   } else if kept.edition == @edition {
+    @stamp = shorter(@stamp, kept.stamp)
     for i, panel in kept.panels {
       merged = finer(@panels[i], panel)
       if @latest == Procedure.all[i] and merged != @panels[i] { @latest = none }

@@ -1,5 +1,5 @@
-import ./helpers { drawn_walk }
-import ./parade { Parade }
+import ./helpers { drawn_walk, lead, play_until }
+import ./parade { Parade, post }
 import ./traffic { Traffic }
 
 // A moment in which he waves both floats on.
@@ -38,7 +38,9 @@ test "the camera rests between pictures, but never misses his first fall" {
   expect card.latest == :brace
 }
 
-fn as_kept(card: Card) -> KeptCard { KeptCard { edition: card.edition, panels: card.panels } }
+fn as_kept(card: Card) -> KeptCard {
+  KeptCard { edition: card.edition, panels: card.panels, stamp: card.stamp }
+}
 
 test "a kept panel gives way only to a clearly finer one, and the camera is ready at once" {
   var earlier = Card(), card = Card()
@@ -65,7 +67,11 @@ test "tabs that took a panel unknown to each other settle on the finer, as a lat
   expect one.latest is none
 }
 
-type Step = fling(tab: Bool, peak: u8) | share(tab: Bool) | new_card(tab: Bool)
+type Step =
+  | fling(tab: Bool, peak: u8)
+  | share(tab: Bool)
+  | new_card(tab: Bool)
+  | clear(tab: Bool, spare: u8)
 
 // A tab reads the kept card and writes its own back.
 fn share(edit card: Card, edit stored: KeptCard) {
@@ -73,10 +79,10 @@ fn share(edit card: Card, edit stored: KeptCard) {
   stored = as_kept(card)
 }
 
-test "however late two tabs share, they end with the finest tangle since the last New card" (
+test "however late two tabs share, they end with the finest tangle and shortest time since the last New card" (
   steps: List<Step>,
 ) {
-  var tabs = [Card(), Card()], stored = KeptCard {}, finest: Int? = none
+  var tabs = [Card(), Card()], stored = KeptCard {}, finest: Int? = none, times = List<Int>()
   for i, step in steps {
     match step {
       :fling(tab, peak) => {
@@ -86,17 +92,23 @@ test "however late two tabs share, they end with the finest tangle since the las
           finest = max(finest else 0, panel.shot.tangle)
         }
       }
+      :clear(tab, spare) => {
+        edit card = tabs[Int(tab)]
+        card.record(500 + Int(spare))
+        if card.edition == stored.edition { times.push(500 + Int(spare)) }
+      }
       :share(tab) => share(edit tabs[Int(tab)], edit stored)
       :new_card(tab) => {
         tabs[Int(tab)] = Card(edition: stored.edition + 1)
         share(edit tabs[Int(tab)], edit stored)
         finest = none
+        times.clear()
       }
     }
   }
 
   for tab in [0, 1, 0] { share(edit tabs[tab], edit stored) }
-  expect stored.panel(:wave_on)?.shot.tangle == finest
+  expect stored.panel(:wave_on)?.shot.tangle == finest and stored.stamp == times.min()
   expect as_kept(tabs[0]) == stored and as_kept(tabs[1]) == stored
 }
 
@@ -120,4 +132,27 @@ test "whatever was kept, a blank panel fills in the same tick as on a first visi
         == (stored.panel(procedure) is none and parade.card.panel(procedure) is none)
     }
   }
+}
+
+test "only a shorter time replaces the stamp, from this tab or another" {
+  var card = Card(), other = Card(), stored = KeptCard {}
+  for (time, stamp) in [(610, 610), (702, 610), (545, 545)] {
+    card.record(time)
+    expect card.stamp == stamp
+  }
+
+  share(edit card, edit stored)
+  other.record(580)
+  share(edit other, edit stored)
+  share(edit card, edit stored)
+  expect card.stamp == 545 and other.stamp == 545
+}
+
+test "the stamp is the clock's time, and New card in another tab ends it even as they celebrate" {
+  var parade = Parade()
+  play_until(edit parade, it => it.card.stamp is not none)
+  expect parade.traffic.is_cleared() and parade.card.stamp == parade.clock()
+  parade.merge_card(KeptCard { edition: 1 })
+  lead(edit parade, post, 6)
+  expect parade.card.stamp is none
 }

@@ -1,6 +1,6 @@
 // Everything that happens in the street, a tick at a time.
 import ./anatomy { Part }
-import ./card { Card, KeptCard }
+import ./card { Card, KeptCard, is_shorter_of }
 import ./point { point }
 import ./procedure { Procedure }
 import ./pulse { Pulse, Tips, Touch }
@@ -36,6 +36,10 @@ pub type Parade {
 }
   // The tempos are back at 92 and 136 by the time that the next round starts.
   claim if @traffic.is_cleared() { @rhythm.accord <= 20 * @traffic.ticks_until_round }
+
+  // Each round has to earn its own unison, and takes 30 seconds to open its second lane.
+  claim @traffic.is_cleared() or @rhythm.accord <= 3 * @round_ticks
+  claim if @traffic.is_cleared() or @traffic.parting > 0 { @round_ticks >= 3600 }
 
 pub fn Parade.new(edition: Int = 0) -> Parade { Parade { card: Card(edition: edition) } }
 
@@ -220,6 +224,13 @@ pub fn Parade.tick(edit self, goal: Spot) {
   claim every procedure: Procedure { @card.is_faithful(old @card, procedure, @snapshot()) }
   claim @card.edition == old @card.edition
 
+  // The stamp changes only as the second float gets through, and then to the clock's time.
+  claim if @traffic.is_cleared() and not old @traffic.is_cleared() {
+    is_shorter_of(@card.stamp, old @card.stamp, @round_ticks / 12)
+  } else {
+    @card.stamp == old @card.stamp
+  }
+
   @ticks += 1
   @ticks_since_whistle += 1
   beats = @rhythm.tick(@link())
@@ -235,6 +246,7 @@ pub fn Parade.tick(edit self, goal: Spot) {
     is_in_unison: @rhythm.is_in_unison(),
   )
   if is_in_round { @round_ticks += 1 } else if not @traffic.is_cleared() { @round_ticks = 0 }
+  if is_in_round and @traffic.is_cleared() { @card.record(@clock()) }
   @card.watch(@snapshot())
 }
 
