@@ -47,6 +47,12 @@ body { background: var(--ink) }
   p { margin: .1em 0 0; color: inherit; font-size: .95em }
 }
 
+/* Its place keeps the size of the hint, so that the street doesn't move when it's stamped. */
+.stamp { display: grid; flex: 1 1 0; min-width: max(13em, 11 * var(--least-type)); font-size: 1.1em; font-weight: 700; text-align: center; text-wrap: balance }
+.stamp::before { content: attr(data-longest); visibility: hidden }
+.stamp::before, .stamp > span { display: grid; grid-area: 1 / 1; align-items: center; min-height: 3.3em; padding: .3em .6em; border: .15em dashed; border-radius: .5em }
+.stamped > span { padding: 0 .3em; border: .4em double; background: var(--paper); box-shadow: 0 0 0 .2em var(--paper); color: #22338f; font-weight: 800; rotate: -2deg; animation: stamp .55s cubic-bezier(.2, 1.3, .4, 1) }
+
 .controls { display: flex; flex: 1 1 33em; flex-wrap: wrap; gap: .4em }
 
 .controls button {
@@ -230,5 +236,5 @@ dialog.report[open] { display: grid; gap: 1.4rem; align-items: center; width: mi
 }
 
 @media (prefers-reduced-motion: reduce) {
-  .panel:not(.blank), .print canvas { animation: none }
+  .panel:not(.blank), .print canvas, .stamped > span { animation: none }
 }

@@ -15,6 +15,7 @@ import ./rules/playback { Playback }
 import ./rules/procedure { Procedure }
 import ./show
 import ./stage { Stage }
+import ./stamp { RubberStamp }
 
 // These cover every handler, including any that's added later. A card is thrown away only after a
 // yes, the parade moves only with the frames, and only the pointer and the keys lead him.
@@ -43,9 +44,9 @@ task catch_up {
 }
 
 task guard_card {
-  run while show.is_card_unkept and show.playback.parade.card.filled_count() > 0
+  run while show.is_card_unkept and not show.playback.parade.card.is_blank()
 
-  await router.ask_before_leaving("Leave? This card's panels will be lost.")
+  await router.ask_before_leaving("Leave? This card's panels and stamp will be lost.")
 }
 
 view Page() {
@@ -59,6 +60,7 @@ view Page() {
           <h1>"In case of samba"</h1>
           <p>{small_print}</p>
         </hgroup>
+        <RubberStamp/>
         <Controls/>
       </header>
       <div class="spread">

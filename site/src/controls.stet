@@ -44,7 +44,7 @@ fn nudge(x: F64, y: F64) {
 action ask_to_start_over() {
   skip if running
 
-  detail = "This card's panels will be lost."
+  detail = "This card's panels and stamp will be lost."
   if await dialog.confirm(
     "Start a new card?",
     detail: detail,

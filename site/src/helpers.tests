@@ -1,4 +1,4 @@
-import test_tabs { BrowserTab, TestColor, css, open_tab }
+import test_tabs { BrowserTab, TestColor, becomes_true, css, open_blank_tab, open_tab, wait }
 
 // His vest shows this color 165 above his feet, when he stands to attention.
 pub const orange = TestColor { r: 255, g: 122, b: 31, a: 255 }
@@ -25,4 +25,32 @@ pub fn street_color(tab: BrowserTab, x: F64, y: F64) -> TestColor {
 
 pub fn filled_panels(tab: BrowserTab) -> List<Text> {
   tab.texts(css(".panel:not(.blank) .numeral"))
+}
+
+// It stays paused unless it's told to play.
+pub fn open_paused(browser: Str = "tab") -> BrowserTab {
+  tab = open_blank_tab(browser: browser)
+  tab.set_reduced_motion(true)
+  tab.visit("/")
+  tab.set_frame_rate(4)
+  tab
+}
+
+pub fn play(tab: BrowserTab, x: F64, y: F64, time: Duration) {
+  point_at_street(tab, x, y)
+  tab.click("Play")
+  wait(time)
+  tab.click("Pause")
+}
+
+pub fn answer_new_card(tab: BrowserTab, answer: Str) {
+  tab.click("New card")
+  tab.click(answer)
+}
+
+pub fn saved_card(tab: BrowserTab) -> List<u8> {
+  earlier = tab.downloads().size
+  tab.click("Save card")
+  expect becomes_true(10s, () => tab.downloads().size > earlier)
+  tab.downloads()[earlier].body
 }

@@ -1,6 +1,9 @@
 import random
-import test_tabs { BrowserTab, TestColor, becomes_true, css, open_blank_tab, wait }
-import ./helpers { filled_panels, open_page, orange, point_at_street, street_color }
+import test_tabs { BrowserTab, TestColor, css, wait }
+import ./helpers {
+  answer_new_card, filled_panels, open_page, open_paused, orange, play, point_at_street, saved_card,
+  street_color,
+}
 
 with test_tabs
 
@@ -13,13 +16,6 @@ fn reports(tab: BrowserTab) -> List<Text> {
     tab.press("escape")
     (tab.texts(print) + report).join(" ")
   })
-}
-
-fn saved_card(tab: BrowserTab) -> List<u8> {
-  earlier = tab.downloads().size
-  tab.click("Save card")
-  expect becomes_true(10s, () => tab.downloads().size > earlier)
-  tab.downloads()[earlier].body
 }
 
 test "after 45 seconds in the circle, a reload keeps the card and starts the street afresh" {
@@ -38,27 +34,6 @@ test "after 45 seconds in the circle, a reload keeps the card and starts the str
   expect tab.browser_messages() == []
   expect street_color(tab, 330, 370) == orange
   expect tab.texts(css(".tempo b")) == ["92", "136"] and tab.is_visible("0% in step")
-}
-
-// It stays paused unless it's told to play.
-fn open_paused(browser: Str = "tab") -> BrowserTab {
-  tab = open_blank_tab(browser: browser)
-  tab.set_reduced_motion(true)
-  tab.visit("/")
-  tab.set_frame_rate(4)
-  tab
-}
-
-fn play(tab: BrowserTab, x: F64, y: F64, time: Duration) {
-  point_at_street(tab, x, y)
-  tab.click("Play")
-  wait(time)
-  tab.click("Pause")
-}
-
-fn answer_new_card(tab: BrowserTab, answer: Str) {
-  tab.click("New card")
-  tab.click(answer)
 }
 
 // Each panel's revision, or 0 if it's blank.

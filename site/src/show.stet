@@ -52,7 +52,12 @@ pub fn advance(seconds: F64) {
   if not @playback.is_running() { return }
   rhythm_before = copy @playback.parade.rhythm
   pictures_before = copy @playback.parade.card.pictures_taken
+  stamp_before = copy @playback.parade.card.stamp
   if @playback.advance(seconds) { sound.squawk() }
-  if @playback.parade.card.pictures_taken != pictures_before { share_card() }
+  if @playback.parade.card.pictures_taken != pictures_before
+      or @playback.parade.card.stamp != stamp_before {
+    share_card()
+  }
+
   if not @playback.parade.is_on_break() { sound.drum(rhythm_before, @playback.parade.rhythm) }
 }

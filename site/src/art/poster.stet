@@ -1,7 +1,8 @@
 // The whole card as one picture, to take home.
-import ../rules/card { Card }
+import ../rules/card { Card, RoundTime }
 import ../rules/point { point }
 import ../rules/procedure { Procedure, procedure_count }
+import ../rules/ticks { in_seconds }
 import ./colors { ink, paper, red, white }
 import ./diagram
 import ./pen { Pen }
@@ -11,12 +12,21 @@ const gap = 12.0
 const header_height = 84.0
 const panel_height = diagram.height + 42.0
 const panels_top = header_height + gap * 2.0
+const footer_top = panels_top + F64(procedure_count / columns) * (panel_height + gap)
+const footer_height = 64.0
+const stamp_ink = "#22338f"
+const faint = "#75736a"
 
 pub const width = F64(columns) * (diagram.width + gap) + gap
-pub const height = panels_top + F64(procedure_count / columns) * (panel_height + gap)
+pub const height = footer_top + footer_height + gap
 
 pub const small_print =
   "Department of Traffic · Safety instructions · Do not remove from intersection"
+
+pub fn stamp_words(stamp: RoundTime?) -> Text {
+  time = stamp else return "Whistle both floats through to earn a stamp."
+  "Intersection cleared in {in_seconds(time)}"
+}
 
 pub fn draw(pen: Pen, card: Card) {
   pen.box(point(0, 0), width, height, paper)
@@ -28,6 +38,34 @@ pub fn draw(pen: Pen, card: Card) {
     top = panels_top + F64(i / columns) * (panel_height + gap)
     pen.placed(point(left, top), () => draw_panel(pen, card, procedure))
   }
+
+  middle = point(width / 2.0, footer_top + footer_height / 2.0)
+  if card.stamp is none {
+    pen.placed(middle, () => draw_stamp(pen, stamp_words(none), 16, faint, [(0.0, 1.0)]))
+  } else {
+    pen.placed(
+      middle,
+      () => draw_stamp(pen, stamp_words(card.stamp), 24, stamp_ink, [(0.0, 3.0), (5.0, 1.2)]),
+      turn: -2,
+    )
+  }
+}
+
+// Each border is an inset and a thickness.
+fn draw_stamp(pen: Pen, words: Str, size: F64, color: Str, borders: [(F64, F64)]) {
+  for (inset, thickness) in borders {
+    for (edge, paint) in [(inset, color), (inset + thickness, paper)] {
+      pen.box(
+        point(edge - 220.0, edge - 25.0),
+        440.0 - edge * 2.0,
+        50.0 - edge * 2.0,
+        paint,
+        rounding: 9.0 - edge,
+      )
+    }
+  }
+
+  pen.label(words, point(0, 1), size, color)
 }
 
 fn draw_panel(pen: Pen, card: Card, procedure: Procedure) {
@@ -44,7 +82,7 @@ fn draw_panel(pen: Pen, card: Card, procedure: Procedure) {
     pen.label(first, point(center, diagram.height + 14.0), 13, ink)
     pen.label(second, point(center, diagram.height + 29.0), 13, ink)
   } else {
-    pen.label("No incident reported.", point(center, panel_height / 2.0), 13, "#75736a")
+    pen.label("No incident reported.", point(center, panel_height / 2.0), 13, faint)
   }
 
   pen.disc(point(19, 19), 13, ink)

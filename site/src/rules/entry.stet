@@ -1,7 +1,7 @@
-// A panel as the text that the browser keeps. That text may come back damaged, or from another
-// version of the page, so it counts only if it's a panel that the camera could have taken.
+// A panel or a stamp as the text that the browser keeps. That text may come back damaged, or from
+// another version of the page, so it counts only if he could have earned it.
 import json { Json }
-import ./card { Panel }
+import ./card { Panel, RoundTime }
 import ./pose { Pose, downward_reach, side_reach, upward_reach }
 import ./procedure { Procedure }
 import ./tangle
@@ -20,6 +20,17 @@ pub fn Entry.read(procedure: Procedure, text: Str) -> Entry? {
 
   entry = try json.try_decode<Entry>(text)
   if is_edition(entry.edition) and is_genuine(entry.panel, procedure) { entry } else { none }
+}
+
+pub data Stamp { edition: Int, time: RoundTime }
+pub Stamp is Json { is_saved = true }
+
+pub fn Stamp.text(self) -> Text { json.encode(self) }
+
+// No round goes on for four billion tenths of a second, which is 13 years.
+pub fn Stamp.read(text: Str) -> Stamp? {
+  stamp = try json.try_decode<Stamp>(text)
+  if is_edition(stamp.edition) and u32.of(stamp.time) is not none { stamp } else { none }
 }
 
 pub fn read_edition(text: Str) -> Int? {

@@ -59,6 +59,20 @@ test "so does a panel with a number that it could never have had" {
 expect read_edition("7") == 7
 expect ["", "seven", "-1", "9223372036854775807"].all(text => read_edition(text) is none)
 
+test "a stamp reads back as it was" (edition: u32, spare: u16) {
+  stamp = Stamp { edition, time: 300 + Int(spare) }
+  expect Stamp.read(stamp.text()) == stamp
+}
+
+test "a stamp that's nonsense, or has a time that no round could take, is blank" {
+  for time in ["299", "0", "-545", "545.5", `"545"`, "null", "9223372036854775807"] {
+    expect Stamp.read(`{"edition":0,"time":` + time + "}") is none
+  }
+
+  expect ["", "545", "\{}", `{"edition":-1,"time":545}`].all(text => Stamp.read(text) is none)
+  expect Stamp.read(`{"edition":0,"time":545}`) == Stamp { edition: 0, time: 545 }
+}
+
 // Visitors' browsers hold texts like this. A change to the scoring or to what a caption needs could
 // blank their panels, and the check of saved types wouldn't notice.
 const sample: [u8] = embed "entry.sample.json"
