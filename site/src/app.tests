@@ -21,12 +21,17 @@ test "on the roundel he falls, gets up and unites the schools, which part when h
   expect tab.has_text(css(".notice"), "drifting together")
   expect ["4", "10", "11"].all(number => filled_panels(tab).has(number))
 
+  point_at_street(tab, 250, 480)
+  expect becomes_true(2s, () => tab.has_text(css(".notice"), "drifting apart"))
+  point_at_street(tab, 500, 505)
   expect becomes_true(45s, () => tab.has_text(css(".notice"), "one samba"))
   expect tab.texts(css(".tempo b")) == ["114", "114"] and tab.is_visible("100% in step")
   expect becomes_true(10s, () => filled_panels(tab).has("12"))
 
   point_at_street(tab, 250, 480)
-  expect becomes_true(15s, () => tab.has_text(css(".notice"), "drifting apart"))
+  expect becomes_true(15s, () => not tab.has_text(css(".notice"), "one samba"))
+  wait(4s)
+  expect tab.texts(css(".tempo b")) == ["113", "115"]
 }
 
 test "he trots to the pointer, where the whistle gets him his own vest back for a while" {
@@ -158,6 +163,8 @@ test "sound is off until it's asked for, and the parade carries on with it" {
   expect tab.attribute("Sound", "aria-pressed") == "true"
   expect becomes_true(30s, () => filled_panels(tab).has("9"))
   tab.click("Whistle")
+  expect tab.has_text(css(".notice"), "makes it official")
+  wait(3200ms)
   expect tab.has_text(css(".notice"), "Order is restored")
   tab.click("Sound")
   expect tab.attribute("Sound", "aria-pressed") == "false"

@@ -1,4 +1,4 @@
-import ./helpers { lead }
+import ./helpers { lead, play_until }
 import ./street
 import ./trot { Spot }
 
@@ -10,6 +10,19 @@ test "the instructions stay up until he's led somewhere, and the last word is to
   expect Notice.about(parade) == :under_way
   lead(edit parade, Spot.nearest(street.middle), 60)
   expect Notice.about(parade) == :unison
-  lead(edit parade, post, 15)
+  lead(edit parade, post, 25)
+  expect Notice.about(parade) == :unstamped
+  play_until(edit parade, it => it.traffic.is_cleared())
+  lead(edit parade, post, 5)
   expect Notice.about(parade) == :complete
+}
+
+test "each step of a round is taught as it comes" {
+  var parade = Parade(), taught = List<Notice>()
+  play_until(edit parade, it => {
+    if not taught.has(Notice.about(it)) { taught.push(Notice.about(it)) }
+    it.traffic.is_cleared()
+  })
+
+  expect taught == [:welcome, :uniting, :fallen, :opening, :unison, :holding, :on_break, :cleared]
 }

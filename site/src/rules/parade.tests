@@ -1,5 +1,6 @@
 import ./anatomy { Limb, part_count }
 import ./helpers { drawn_walk, lead, play_until, signs }
+import ./notice { Notice }
 import ./pose { Pose }
 
 const middle = Spot.nearest(street.middle)
@@ -301,4 +302,15 @@ test "with one float through, the clock runs on, and its glove doesn't bring it 
   lead(edit parade, post, 3)
   expect signs(parade)[0] == :back_up and parade.traffic.position(:parrot) >= place >= 1000.0
   expect parade.clock() == time + 30 and not parade.traffic.is_cleared()
+}
+
+test "out of unison, the notice says so if the floats can still pass, or one has" {
+  var parade = Parade()
+  while parade.traffic.position(:parrot) < 900.0 {
+    parade.traffic.tick(:advance, :wait, is_in_unison: true)
+  }
+
+  expect Notice.about(parade) == :passing
+  for _ in 0..150 { parade.traffic.tick(:advance, :wait) }
+  expect Notice.about(parade) == :one_through
 }
