@@ -1,7 +1,10 @@
 import test_tabs { BrowserTab, TestColor, css, wait }
+import ./art/helpers as dabs { flesh, placed }
+import ./rules/helpers as players { Player }
 import ./helpers { green, open_page, point_at_street, street_color, white }
 import ./rules/anatomy { Limb }
 import ./rules/parade { Parade }
+import ./rules/point { Point }
 import ./rules/pulse { Pulse }
 import ./rules/school { School }
 import ./rules/signal { Signal }
@@ -64,17 +67,17 @@ fn is_hand_seen(tab: BrowserTab, warden: Warden, arm: Limb) -> Bool {
 test "the whistle's bubble doesn't hide the hand that Parrot pulse no. 8 has just reached" {
   tab = open_page()
   tab.press("p")
-  point_at_street(tab, 500, 535)
+  point_at_street(tab, 620, 400)
   wait(1s)
   tab.press("p")
-  wait(6s)
+  wait(5s)
   tab.press("w")
-  wait(400ms)
+  wait(200ms)
 
   var parade = Parade()
-  for tick in 0..768 {
-    if tick == 720 { parade.blow_whistle() }
-    parade.tick(Spot.nearest(point(500, 535)))
+  for tick in 0..624 {
+    if tick == 600 { parade.blow_whistle() }
+    parade.tick(Spot.nearest(point(620, 400)))
   }
 
   expect parade.warden.nerves.hold_on(:left_forearm)?.touch.beat.number == 8
@@ -190,6 +193,58 @@ test "a burst marks each place where a pulse has just reached him, however far i
   }
 
   expect furthest > 505.0
+}
+
+// The points of a sign's white ring that neither his body, a spark nor a burst may be on.
+fn open_parts_of_sign(parade: Parade, school: School) -> List<Point> {
+  body = placed(flesh(parade.warden.pose), parade.warden.feet())
+  bursts = parade.pulses.filter_map(pulse => pulse.touch?.at)
+  center = scene.sign_place(parade.traffic, school)
+  List.filled_by(4, i => center + point(0, 18.5).turned(F64(i) * 90.0)).filter(at => {
+    0.0 < at.x < 1000.0
+      and body.all(dab => dab.at.distance_to(at) > dab.radius + 12.0)
+      and bursts.all(burst => burst.distance_to(at) > 40.0)
+  })
+}
+
+test "no feather, performer or float hides a sign, all the way through and round the block" {
+  set_time_limit(240s)
+  tab = open_page()
+  tab.resize(1920, 1200)
+  tab.set_frame_rate(4)
+  tab.press("p")
+  point_at_street(tab, 500, 505)
+  wait(1s)
+  tab.press("p")
+
+  var parade = Parade(), player = Player(), looks = 0, have_passed = false
+  for frame in 1..=240 {
+    var whistles = false
+    for _ in 0..30 {
+      parade.tick(Spot.nearest(street.middle))
+      whistles = player.whistles(parade)
+    }
+
+    if frame < 160 { continue }
+    wait(if frame == 160 { 40s } else { 250ms })
+    places = School.all.map(school => scene.sign_place(parade.traffic, school))
+    expect places[0].distance_to(places[1]) > 46.0
+    if (places[0].x - places[1].x).abs() < 30.0 { have_passed = true }
+    for i, school in School.all {
+      expect not parade.traffic.heeds_him(school) or 23.0 <= places[i].x <= 977.0
+      for at in open_parts_of_sign(parade, school) {
+        expect street_color(tab, at.x, at.y) == white
+        looks += 1
+      }
+    }
+
+    if whistles {
+      tab.press("w")
+      parade.blow_whistle()
+    }
+  }
+
+  expect looks > 300 and have_passed and parade.card.stamp is not none
 }
 
 test "random clicks and keys break nothing" {

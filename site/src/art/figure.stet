@@ -17,15 +17,21 @@ const outline = 2.5
 const head_radius = 31.0
 const flesh_radius = 23.0
 
-// Draws him standing on the origin.
-pub fn draw(pen: Pen, pose: Pose, nerves: Nerves) {
-  draw_collar(pen, pose, nerves)
+// No plume gets this far from his waist.
+const plume_reach = 150.0
+
+// Draws him standing on the origin, with his feathers behind any `signs` that are already there.
+pub fn draw(pen: Pen, pose: Pose, nerves: Nerves, signs: [Circle] = []) {
+  near = signs.filter(sign => sign.center.distance_to(pose.waist) < sign.radius + plume_reach)
+  pen.around(near, () => draw_collar(pen, pose, nerves))
   for leg in [Limb.left_leg, Limb.right_leg] { draw_leg(pen, pose, nerves, leg) }
+  pen.around(near, () => draw_skirt(pen, pose, nerves))
   draw_hips(pen, pose, nerves)
   pen.line([pose.chest, pose.head], 11.0 + outline * 2.0, ink)
   pen.line([pose.chest, pose.head], 11, skin)
   draw_vest(pen, pose, nerves)
-  pen.placed(pose.head, () => draw_head(pen, nerves), turn: lean(pose.chest, pose.head))
+  pen.around(near, () => draw_crest(pen, pose, nerves))
+  pen.placed(pose.head, () => draw_head(pen), turn: lean(pose.chest, pose.head))
   for arm in [Limb.left_arm, Limb.right_arm] { draw_arm(pen, pose, nerves, arm) }
 }
 
@@ -119,15 +125,18 @@ fn draw_ruffle(pen: Pen, width: F64, trim: Str) {
   for i in -1..=1 { pen.disc(point(F64(i) * width * 0.52, 0), 4.8, trim) }
 }
 
+fn draw_skirt(pen: Pen, pose: Pose, nerves: Nerves) {
+  school = nerves.owner(:hips) else return
+  pen.placed(pose.pelvis, () => {
+    for i in -4..=4 {
+      root = point(F64(i) * 3.5, -8)
+      draw_plume(pen, root, root - rising(F64(i) * -14.0) * 44.0, livery(school).trim)
+    }
+  }, turn: lean(pose.pelvis, pose.waist))
+}
+
 fn draw_hips(pen: Pen, pose: Pose, nerves: Nerves) {
   pen.placed(pose.pelvis, () => {
-    if nerves.owner(:hips) is some(school) {
-      for i in -4..=4 {
-        root = point(F64(i) * 3.5, -8)
-        draw_plume(pen, root, root - rising(F64(i) * -14.0) * 44.0, livery(school).trim)
-      }
-    }
-
     seat = [point(-9, -30), point(9, -30), point(14, 2), point(-14, 2)]
     draw_outlined(pen, seat, 7, cloth(nerves, :hips, trousers))
   }, turn: lean(pose.pelvis, pose.waist))
@@ -167,14 +176,17 @@ fn draw_plume(pen: Pen, root: Point, tip: Point, color: Str) {
   pen.feather(root, tip, 11, color)
 }
 
-fn draw_head(pen: Pen, nerves: Nerves) {
-  if nerves.owner(:head) is some(school) {
+fn draw_crest(pen: Pen, pose: Pose, nerves: Nerves) {
+  school = nerves.owner(:head) else return
+  pen.placed(pose.head, () => {
     root = point(0, -20)
     for angle in [-26.0, 26.0, 0.0] {
       draw_plume(pen, root, root + rising(angle) * 38.0, livery(school).main)
     }
-  }
+  }, turn: lean(pose.chest, pose.head))
+}
 
+fn draw_head(pen: Pen) {
   pen.oval(point(0, 1), 16.0 + outline, 19.0 + outline, ink)
   pen.oval(point(0, 1), 16, 19, skin)
   for side in [-1.0, 1.0] {

@@ -26,13 +26,14 @@ pub fn placing(traffic: Traffic, school: School) -> (Point, F64) {
   (ground, 1.0 + (scale - 1.0) * traffic.separation())
 }
 
-// Draws both floats about the lane y = 0. `count` is in beats, and moves wings and leaves.
-pub fn draw(pen: Pen, traffic: Traffic, count: fn(School) -> F64) {
+// Draws both floats about the lane y = 0. `count` is in beats, and moves wings and leaves. The
+// street draws their signs itself, in front of all that could hide them.
+pub fn draw(pen: Pen, traffic: Traffic, count: fn(School) -> F64, has_signs: Bool = true) {
   for school in School.all {
     (ground, scale) = placing(traffic, school)
     pen.placed(
       ground,
-      () => draw_one(pen, traffic, school, count(school)),
+      () => draw_one(pen, traffic, school, count(school), has_sign: has_signs),
       scale: scale,
       facing: school.facing,
     )
@@ -41,7 +42,7 @@ pub fn draw(pen: Pen, traffic: Traffic, count: fn(School) -> F64) {
   draw_splash(pen, traffic)
 }
 
-pub fn draw_one(pen: Pen, traffic: Traffic, school: School, count: F64) {
+pub fn draw_one(pen: Pen, traffic: Traffic, school: School, count: F64, has_sign: Bool = true) {
   truck = traffic.truck(school)
   swing = (count * pi).cos()
   pen.placed(
@@ -50,6 +51,7 @@ pub fn draw_one(pen: Pen, traffic: Traffic, school: School, count: F64) {
     turn: truck.sway,
   )
   draw_truck(pen, truck, livery(school))
+  if has_sign { pen.placed(sign_at, () => draw_sign(pen, truck.signal)) }
 }
 
 // The sign on which a driver shows what the warden seems to have said.
@@ -92,7 +94,6 @@ fn draw_truck(pen: Pen, truck: Truck, colors: Livery) {
   }
 
   pen.line([point(-120, -62), point(120, -62)], 10, colors.trim)
-  pen.placed(sign_at, () => draw_sign(pen, truck.signal))
 }
 
 fn draw_driver(pen: Pen, colors: Livery) {

@@ -10,6 +10,7 @@ import ./pen { Pen }
 
 const viewfinder_ticks = 90
 const whistle_ticks = 110
+const above_signs = 184.0
 
 const party_colors: List<Text> = [
   livery(:parrot).main,
@@ -41,7 +42,10 @@ pub fn draw_whistle(pen: Pen, parade: Parade) {
   if parade.ticks_since_whistle >= whistle_ticks { return }
   head = parade.warden.feet() + parade.warden.pose.head
   side = if head.x < street.middle.x { 1.0 } else { -1.0 }
-  bubble = head + point(side * 104.0, -34)
+
+  // While he's on his feet the signs matter, so the bubble stays above them.
+  lowest = if parade.warden.balance.stance() == :upright { above_signs } else { street.height }
+  bubble = point(head.x + side * 124.0, min(head.y - 34.0, lowest))
   pen.polygon([head + point(side * 16.0, 12), bubble - point(0, 14), bubble + point(0, 20)], white)
   pen.oval(bubble, 66, 27, white)
   pen.label("PRRRT!", bubble, 25, ink)

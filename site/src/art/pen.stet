@@ -1,7 +1,7 @@
 // Flat shapes on a canvas, one call each.
 import browser
 import math { tau }
-import ../rules/point { Point, point, rising }
+import ../rules/point { Circle, Point, point, rising }
 
 pub type Pen { context: CanvasRenderingContext2D }
 
@@ -44,6 +44,22 @@ pub fn Pen.clipped(self, width: F64, height: F64, draw: fn()) {
   @context.begin_path()
   @context.rect(0, 0, width, height)
   @context.clip()
+  draw()
+  @context.restore()
+}
+
+// Draws everywhere but on these circles, which mustn't overlap.
+pub fn Pen.around(self, holes: [Circle], draw: fn()) {
+  if holes.is_empty() { return draw() }
+  @context.save()
+  @context.begin_path()
+  @context.rect(-1000, -1000, 2000, 2000)
+  for Circle { center, radius } in holes {
+    @context.move_to(center.x + radius, center.y)
+    @context.arc(center.x, center.y, radius, 0, tau)
+  }
+
+  @context.clip(:evenodd)
   draw()
   @context.restore()
 }

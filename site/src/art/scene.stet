@@ -1,8 +1,8 @@
 // The whole street, from the back to the front.
 import ../rules/parade { Parade }
-import ../rules/point { Point, point }
+import ../rules/point { Circle, Point, point }
 import ../rules/school { School }
-import ../rules/signal { arm_watched_by }
+import ../rules/signal { Signal, arm_watched_by }
 import ../rules/street
 import ../rules/ticks { tick_seconds }
 import ../rules/traffic { Traffic }
@@ -19,6 +19,9 @@ import ./rings
 
 const lane_y = 300.0
 
+// A rim in its school's color says whose a sign is, even in front of the other float.
+const rim_radius = floats.sign_radius + 3.0
+
 pub fn draw(pen: Pen, parade: Parade, goal: Point) {
   glory = parade.glory()
   backdrop.draw(pen)
@@ -29,7 +32,7 @@ pub fn draw(pen: Pen, parade: Parade, goal: Point) {
   backdrop.draw_roundel(pen, parade.rhythm, street.is_midway(parade.warden.feet()))
   pen.placed(
     point(0, lane_y),
-    () => floats.draw(pen, parade.traffic, school => parade.rhythm.count(school)),
+    () => floats.draw(pen, parade.traffic, school => parade.rhythm.count(school), has_signs: false),
   )
   for school in School.all { draw_sight_line(pen, parade, school) }
   draw_schools(pen, parade)
@@ -42,10 +45,11 @@ pub fn draw(pen: Pen, parade: Parade, goal: Point) {
   draw_shadow_and_regalia(pen, parade.warden, glory)
   flourishes.draw_whistle(pen, parade)
   flourishes.draw_viewfinder(pen, parade)
+  for school in School.all { draw_sign(pen, parade.traffic, school) }
 
   // He is drawn over everything, so that no pulse reaches him out of sight.
   for pulse in parade.pulses { rings.draw_burst(pen, pulse) }
-  draw_warden(pen, parade.warden)
+  draw_warden(pen, parade.warden, parade.traffic)
 }
 
 fn draw_schools(pen: Pen, parade: Parade) {
@@ -64,14 +68,30 @@ fn draw_shadow_and_regalia(pen: Pen, warden: Warden, glory: F64) {
   }
 }
 
-fn draw_warden(pen: Pen, warden: Warden) {
-  pen.placed(warden.feet(), () => figure.draw(pen, warden.pose, warden.nerves))
+fn draw_warden(pen: Pen, warden: Warden, traffic: Traffic) {
+  signs = School.all.map(school => Circle {
+    center: sign_place(traffic, school) - warden.feet(),
+    radius: rim_radius,
+  })
+
+  pen.placed(warden.feet(), () => figure.draw(pen, warden.pose, warden.nerves, signs: signs))
   rings.draw_sparks(pen, warden)
 }
 
+// A sign slides along its truck to stay in the picture, until the float is through.
 pub fn sign_place(traffic: Traffic, school: School) -> Point {
   (ground, scale) = floats.placing(traffic, school)
-  point(0, lane_y) + ground + point(floats.sign_at.x * school.facing, floats.sign_at.y) * scale
+  to_far_edge = street.middle.x - (ground.x - street.middle.x) * school.facing
+  ahead = (to_far_edge - rim_radius).clamp(-rim_radius, floats.sign_at.x * scale)
+  ground + point(ahead * school.facing, lane_y + floats.sign_at.y * scale)
+}
+
+// A float that's driving by itself shows that it's advancing.
+fn draw_sign(pen: Pen, traffic: Traffic, school: School) {
+  center = sign_place(traffic, school)
+  signal = if traffic.heeds_him(school) { traffic.truck(school).signal } else { Signal.advance }
+  pen.disc(center, rim_radius, colors.livery(school).main)
+  pen.placed(center, () => floats.draw_sign(pen, signal), facing: school.facing)
 }
 
 // A dotted line joins each driver's sign to the glove that it answers to.
