@@ -54,7 +54,7 @@ pub fn draw(pen: Pen, parade: Parade, goal: Point) {
 
 fn draw_schools(pen: Pen, parade: Parade) {
   for school in School.all {
-    members = troupe.members(school, F64(parade.ticks) * tick_seconds, parade.warden.feet())
+    members = troupe.members(school, F64(parade.ticks) * tick_seconds, parade.sidesteps)
     for performer in members.sorted_by(member => member.feet.y.to_int_clamped()) {
       performers.draw(pen, performer, parade.rhythm.count(school), parade.is_on_break())
     }

@@ -102,3 +102,28 @@ test "he stays in sight however he's led" (pointers: [(u8, u8); 4]) {
     lead_in_sight(edit parade, point(F64(x) * 4.0, F64(y) * 2.4), 2 * ticks_per_second)
   }
 }
+
+// Expects no part of him on a dancer's face while he's on his feet, once they've had time to move.
+fn expect_faces_clear(goal: Spot, seconds: Int) {
+  var parade = Parade()
+  for tick in 0..seconds * ticks_per_second {
+    parade.tick(goal)
+    if tick < 480 or tick % 5 != 0 or parade.warden.balance.stance() != :upright { continue }
+    body = placed(flesh(parade.warden.pose), parade.warden.feet())
+    for dancer in School.all.flat_map(school => troupe.members(school, 4, parade.sidesteps)[7..]) {
+      face = dancer.feet - point(0, if dancer.role == :passista { 101.0 } else { 97.0 })
+      expect body.all(dab => dab.at.distance_to(face) > dab.radius + 9.0)
+    }
+  }
+}
+
+test "in a minute among the dancers, he never covers or kicks a face" {
+  expect_faces_clear(
+    Spot.nearest(
+      each(point(808, 335), point(192, 583), point(808, 431), point(330, 535), point(808, 583))
+    ),
+    60,
+  )
+}
+
+test "nor does he wherever else he stands" (goal: Spot) { expect_faces_clear(goal, 8) }

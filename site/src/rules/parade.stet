@@ -13,6 +13,7 @@ import ./tangle
 import ./ticks { ticks_per_second, ticks_per_tenth }
 import ./traffic { Traffic }
 import ./trot { Spot }
+import ./troupe { Sidesteps }
 import ./warden { Warden }
 
 // Only one school can reach him as he stands here, so the first thing to happen is easy to follow.
@@ -29,6 +30,7 @@ pub type Parade {
   pub readonly pulses: List<Pulse> = [],
   pub readonly warden: Warden = Warden(post),
   pub readonly traffic: Traffic = Traffic(),
+  pub readonly sidesteps: Sidesteps = Sidesteps(),
   pub readonly card: Card = Card(),
   pub readonly ticks_since_whistle: Int = break_ticks,
   round_ticks: Int = 0,
@@ -239,6 +241,7 @@ pub fn Parade.tick(edit self, goal: Spot) {
   @glory_ticks = (@glory_ticks + if is_glorious { 1 } else { -1 }).clamp(0, ticks_per_second)
   touches = spread(edit @pulses, @warden.tips())
   @warden.tick(goal, touches, @rhythm.percent_agreed() < safe_percent_agreed)
+  @sidesteps.tick(@warden.feet())
   is_in_round = not @traffic.is_cleared()
   @traffic.tick(
     Signal.seen(@warden.pose, :parrot),
