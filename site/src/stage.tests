@@ -9,6 +9,7 @@ import ./rules/pulse { Pulse }
 import ./rules/school { School }
 import ./rules/signal { Signal }
 import ./rules/trot { Spot }
+import ./rules/troupe
 import ./rules/warden { Warden }
 
 with test_tabs
@@ -245,6 +246,42 @@ test "no feather, performer or float hides a sign, all the way through and round
   }
 
   expect looks > 300 and have_passed and parade.card.stamp is not none
+}
+
+test "among the dancers he has a pale edge, and each of their faces can be seen" {
+  set_time_limit(120s)
+  (school, place) = each((School.parrot, point(192, 583)), (School.pineapple, point(808, 335)))
+  tab = open_page()
+  tab.resize(1920, 1200)
+  tab.press("p")
+  point_at_street(tab, place.x, place.y)
+  wait(1s)
+  tab.press("p")
+  wait(1s)
+  tab.press("w")
+  wait(4800ms)
+
+  var parade = Parade()
+  for tick in 0..696 {
+    if tick == 120 { parade.blow_whistle() }
+    parade.tick(Spot.nearest(place))
+  }
+
+  for side in [-1.0, 1.0] {
+    expect street_color(tab, place.x + side * 27.5, place.y - 40.0)
+      == TestColor { r: 251, g: 248, b: 239, a: 255 }
+  }
+
+  skins = [
+    TestColor { r: 169, g: 105, b: 63, a: 255 },
+    TestColor { r: 226, g: 173, b: 128, a: 255 },
+    TestColor { r: 116, g: 67, b: 43, a: 255 },
+  ]
+
+  for i, dancer in troupe.members(school, 5.8, parade.sidesteps)[7..] {
+    expect street_color(tab, dancer.feet.x, dancer.feet.y - if i == 2 { 105.0 } else { 101.0 })
+      == skins[i]
+  }
 }
 
 test "random clicks and keys break nothing" {

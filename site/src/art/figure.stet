@@ -3,8 +3,8 @@
 import ../rules/anatomy { Limb, Part }
 import ../rules/nerves { Nerves }
 import ../rules/point { Circle, Point, point, rising }
-import ../rules/pose { Pose, is_about_him }
-import ./colors { gold, ink, livery, white }
+import ../rules/pose { Bones, Pose, is_about_him }
+import ./colors { gold, ink, livery, paper, white }
 import ./pen { Pen }
 
 const shirt = "#cfdcee"
@@ -12,6 +12,11 @@ const trousers = "#8494b8"
 const vest = "#ff7a1f"
 const skin = "#d39a6c"
 const outline = 2.5
+const halo = outline + 5.0
+
+const seat = [point(-9, -30), point(9, -30), point(14, 2), point(-14, 2)]
+const torso = [point(-18, -1), point(18, -1), point(11, 38), point(-11, 38)]
+const crown = [point(-14, -14), point(-21, -24), point(0, -29), point(21, -24), point(14, -14)]
 
 // These allow for his cap, and for the toe of a shoe.
 const head_radius = 31.0
@@ -33,6 +38,41 @@ pub fn draw(pen: Pen, pose: Pose, nerves: Nerves, signs: [Circle] = []) {
   pen.around(near, () => draw_crest(pen, pose, nerves))
   pen.placed(pose.head, () => draw_head(pen), turn: lean(pose.chest, pose.head))
   for arm in [Limb.left_arm, Limb.right_arm] { draw_arm(pen, pose, nerves, arm) }
+}
+
+// A pale edge to draw behind him, since he wears the same colors as whoever he stands among.
+pub fn draw_halo(pen: Pen, pose: Pose) {
+  for limb in Limb.all {
+    bones = pose.limb(limb)
+    for (_, end, control) in halves_of(limb, bones) {
+      pen.curve(end, control, bones.joint, 17.0 + halo * 2.0, paper)
+    }
+
+    if limb.root == :hips {
+      pen.placed(
+        bones.tip,
+        () => pen.padded(shoe_of(limb), 5.0 + halo, paper),
+        turn: lean(bones.tip, bones.joint),
+      )
+    } else {
+      pen.disc(bones.tip + (bones.tip - bones.joint).with_length(3), 12.0 + halo, paper)
+    }
+  }
+
+  pen.placed(
+    pose.pelvis,
+    () => pen.padded(seat, 7.0 + halo, paper),
+    turn: lean(pose.pelvis, pose.waist),
+  )
+  pen.placed(
+    pose.chest,
+    () => pen.padded(torso, 7.0 + halo, paper),
+    turn: lean(pose.waist, pose.chest),
+  )
+  pen.placed(pose.head, () => {
+    pen.oval(point(0, 1), 16.0 + halo, 19.0 + halo, paper)
+    pen.padded(crown, 2.0 + halo, paper)
+  }, turn: lean(pose.chest, pose.head))
 }
 
 // Circles that cover all of him but his feathers.
@@ -74,13 +114,16 @@ fn draw_outlined(pen: Pen, corners: [Point], padding: F64, color: Str) {
   pen.padded(corners, padding, color)
 }
 
+fn shoe_of(leg: Limb) -> [Point; 3] {
+  [point(0, -2), point(15.0 * leg.outward, 3), point(-2.0 * leg.outward, 3)]
+}
+
 fn draw_leg(pen: Pen, pose: Pose, nerves: Nerves, leg: Limb) {
   bones = pose.limb(leg)
   draw_limb(pen, pose, nerves, leg, 17, trousers)
-  shoe = [point(0, -2), point(15.0 * leg.outward, 3), point(-2.0 * leg.outward, 3)]
   pen.placed(
     bones.tip,
-    () => draw_outlined(pen, shoe, 5, white),
+    () => draw_outlined(pen, shoe_of(leg), 5, white),
     turn: lean(bones.tip, bones.joint),
   )
 }
@@ -98,11 +141,16 @@ fn draw_glove(pen: Pen, outward: F64) {
   }
 }
 
-// The bones bow a little, so that the limb looks rubbery and still passes through its joint.
+// Each half's part, its end and the control point of its curve. The bones bow a little, so that the
+// limb looks rubbery and still passes through its joint.
+fn halves_of(limb: Limb, bones: Bones) -> [(Part, Point, Point); 2] {
+  bow = (bones.tip - bones.root) * 0.16
+  [(limb.inner, bones.root, bones.joint - bow), (limb.outer, bones.tip, bones.joint + bow)]
+}
+
 fn draw_limb(pen: Pen, pose: Pose, nerves: Nerves, limb: Limb, width: F64, uniform: Str) {
   bones = pose.limb(limb)
-  bow = (bones.tip - bones.root) * 0.16
-  halves = [(limb.inner, bones.root, bones.joint - bow), (limb.outer, bones.tip, bones.joint + bow)]
+  halves = halves_of(limb, bones)
   for (_, end, control) in halves {
     pen.curve(end, control, bones.joint, width + outline * 2.0, ink)
   }
@@ -137,15 +185,13 @@ fn draw_skirt(pen: Pen, pose: Pose, nerves: Nerves) {
 
 fn draw_hips(pen: Pen, pose: Pose, nerves: Nerves) {
   pen.placed(pose.pelvis, () => {
-    seat = [point(-9, -30), point(9, -30), point(14, 2), point(-14, 2)]
     draw_outlined(pen, seat, 7, cloth(nerves, :hips, trousers))
   }, turn: lean(pose.pelvis, pose.waist))
 }
 
 fn draw_vest(pen: Pen, pose: Pose, nerves: Nerves) {
   pen.placed(pose.chest, () => {
-    body = [point(-18, -1), point(18, -1), point(11, 38), point(-11, 38)]
-    draw_outlined(pen, body, 7, cloth(nerves, :shoulders, vest))
+    draw_outlined(pen, torso, 7, cloth(nerves, :shoulders, vest))
     for side in [-1.0, 1.0] {
       pen.line([point(side * 12.0, -5), point(side * 9.0, 27)], 5, white)
     }
@@ -200,7 +246,6 @@ fn draw_head(pen: Pen) {
 }
 
 fn draw_cap(pen: Pen) {
-  crown = [point(-14, -14), point(-21, -24), point(0, -29), point(21, -24), point(14, -14)]
   draw_outlined(pen, crown, 2, white)
   pen.shape("M-18 -15H18L20 -8Q0 -1 -20 -8Z", ink)
   pen.disc(point(0, -19), 4, gold)

@@ -43,6 +43,7 @@ pub fn draw(pen: Pen, parade: Parade, goal: Point) {
   for pulse in parade.pulses { rings.draw_ring(pen, pulse) }
   pen.hoop(goal, point(17, 7), 2.5, colors.white)
   draw_shadow_and_regalia(pen, parade.warden, glory)
+  pen.placed(parade.warden.feet(), () => figure.draw_halo(pen, parade.warden.pose))
   flourishes.draw_whistle(pen, parade)
   flourishes.draw_viewfinder(pen, parade)
   for school in School.all { draw_sign(pen, parade.traffic, school) }
