@@ -134,7 +134,7 @@ fn Patch.distance_to(self, at: Point) -> F64 {
 
 // Fits the whole pose and its arrows into the picture, or into the inset of a collision.
 fn full_framing(procedure: Procedure, shot: Snapshot) -> Framing {
-  room = if procedure == :nosing { point(68, 56) } else { point(width, ground) }
+  room = if procedure == :nosing { point(108, 92) } else { point(width, ground) }
   pose = shot.pose
   arrows = arrow_art.laid_out(shot)
   plume = pose.chest.toward(pose.head, if procedure == :unison { 2.6 } else { 2.0 })
@@ -154,15 +154,15 @@ fn full_framing(procedure: Procedure, shot: Snapshot) -> Framing {
 // The floats fill the picture, and he appears in an inset.
 fn draw_collision(pen: Pen, shot: Snapshot) {
   scale = 0.42
-  left = 160.0 - shot.traffic.position(:pineapple) * scale
+  left = 167.0 - shot.traffic.position(:pineapple) * scale
   pen.placed(
     point(left, ground - 4.0),
     () => floats.draw(pen, shot.traffic, _ => 0.5),
     scale: scale,
   )
 
-  pen.disc(point(34, 113), 36, white)
-  pen.ring(point(34, 113), 36, 1.5, ink)
+  pen.disc(point(52, 101), 55, white)
+  pen.ring(point(52, 101), 55, 1.5, ink)
 }
 
 fn edge_of(school: School) -> F64 { width / 2.0 - school.facing * width / 2.0 }

@@ -83,3 +83,30 @@ test "a pose too large to fit at any size is still given a framing" {
   expect framing(:wave_on, giant, :number)
     == Framing { feet: point(100, 138), scale: 0.1, arrows: [] }
 }
+
+// This is how large he was drawn in panel 9 before the owner asked for more.
+fn former_inset_scale(shot: Snapshot) -> F64 {
+  points = [point(0, 0)]
+    + (
+      shot.pose.points()
+        + [shot.pose.chest.toward(shot.pose.head, 2.0)]
+        + arrow_art.laid_out(shot).flat_map(arrow => [arrow.from, arrow.through, arrow.to])
+    ).flat_map(at => [at - 28.0, at + point(28, 0)])
+  var left = 0.0, right = 0.0, top = 0.0
+  for at in points {
+    (left, right, top) = (min(left, at.x), max(right, at.x), min(top, at.y))
+  }
+
+  min(0.6, min(68.0 / (right - left), 56.0 / -top))
+}
+
+test "in panel 9 he is at least half as large again as he was" (
+  goal: Spot,
+  wait: u8,
+  labels: Labels,
+) {
+  var parade = Parade()
+  for _ in 0..Int(wait) * 4 { parade.tick(goal) }
+  shot = parade.snapshot()
+  expect framing(:nosing, shot, labels).scale >= 1.5 * former_inset_scale(shot)
+}
