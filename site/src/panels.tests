@@ -1,5 +1,5 @@
 import test_tabs { BrowserTab, TestColor, becomes_true, css, wait }
-import ./art/helpers as dabs { number_area, painted, revision_area }
+import ./art/helpers as dabs { Dab, number_area, painted, revision_area }
 import ./helpers { filled_panels, green, open_page, orange, point_at_street, red, white }
 import ./rules/anatomy { Limb }
 import ./rules/parade { Parade, post }
@@ -161,6 +161,8 @@ test "on the saved card too, he and his arrows are clear of the numbers and the 
   expect becomes_true(10s, () => tab.downloads().size == 1)
   card = Picture(tab.downloads()[0].body)
   ink = TestColor { r: 25, g: 26, b: 56, a: 255 }
+  wall = TestColor { r: 220, g: 235, b: 242, a: 255 }
+  ground = TestColor { r: 183, g: 207, b: 220, a: 255 }
   skin = TestColor { r: 211, g: 154, b: 108, a: 255 }
 
   var parade = Parade()
@@ -174,6 +176,14 @@ test "on the saved card too, he and his arrows are clear of the numbers and the 
       expect not paint.any(dab => dab.touches_a_sign())
       for sign in [point(24, 67), point(176, 67)] {
         expect circle(sign, 14).all(at => saved_color(card, procedure, at) == white)
+      }
+
+      // Low in each corner, all that isn't his is the wall, the ground or a float in its own place.
+      for i in 0..2 * 50 * 64 {
+        at = point(F64(i % 50 + i / 50 % 2 * 148 + 1), F64(i / 100 + 85))
+        if [wall, ground].has(saved_color(card, procedure, at)) or at.y == 132.0 { continue }
+        expect Dab { at, radius: 1.5 }.touches_a_small_float()
+          or paint.any(dab => dab.at.distance_to(at) < dab.radius + 18.0)
       }
     } else if procedure != :nosing {
       // His face, gloves, shoes, cap and arrows are nowhere but where the model has them.

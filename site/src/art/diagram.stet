@@ -30,6 +30,13 @@ data Patch { center: Point, radius: F64, stretch: F64 = 0.0 }
 const number_patch = Patch { center: point(19.5, 19.5), radius: 20 }
 const revision_patch = Patch { center: point(168.5, 15), radius: 10, stretch: 15 }
 
+// These cover the little floats in panels 7 and 8, however they sway. He may be in front of one,
+// but no arrow may.
+const small_float_patches = [
+  Patch { center: point(17, 135), radius: 16, stretch: 7 },
+  Patch { center: point(186, 135), radius: 18 },
+]
+
 // The steps to either side by which he may make room, shortest first.
 const sidesteps = List.filled_by(41, i => i * 2 - 40).sorted_by(step => step.abs())
 
@@ -56,13 +63,15 @@ pub fn draw(pen: Pen, procedure: Procedure, shot: Snapshot, labels: Labels) {
   if has_signs(procedure) { draw_signs(pen, shot) }
 }
 
-// Keeps him and his arrows clear of the labels and the signs. The arrows give way first, then he
-// steps aside, and he shrinks only if neither makes room.
+// Keeps him and his arrows clear of the labels and the signs, and the arrows off the little floats.
+// The arrows give way first, then he steps aside, and he shrinks only if neither makes room.
 pub fn framing(procedure: Procedure, shot: Snapshot, labels: Labels) -> Framing {
   claim never panics
   claim if shot.pose.is_within_reach() { result.is_clear(shot.pose, patches_in(procedure, labels)) }
+  claim if procedure is :wave_on | :send_back { result.has_arrows_off(small_float_patches) }
 
   patches = patches_in(procedure, labels)
+  floats_in_view: [Patch] = if has_signs(procedure) { small_float_patches } else { [] }
   full = full_framing(procedure, shot)
   cover = figure.cover(shot.pose)
   for percent in reverse 1..=100 {
@@ -70,8 +79,12 @@ pub fn framing(procedure: Procedure, shot: Snapshot, labels: Labels) -> Framing 
     for sidestep in sidesteps {
       room = Room { feet: full.feet + point(F64(sidestep), 0), scale, patches }
       if not room.holds_all(cover) { continue }
-      fitted =
-        arrow_art.fitted(full.arrows, shot.pose, arrow => room.holds_all(arrow_art.cover(arrow)))
+      road = Room { ..room, patches: floats_in_view }
+      fitted = arrow_art.fitted(full.arrows, shot.pose, arrow => {
+        circles = arrow_art.cover(arrow)
+        room.holds_all(circles) and road.holds_all(circles)
+      })
+
       if fitted is some(arrows) { return Framing { feet: room.feet, scale, arrows } }
     }
   }
@@ -87,7 +100,13 @@ spec fn Framing.is_clear(self, pose: Pose, patches: [Patch]) -> Bool {
     and every arrow in @arrows { room.holds_all(arrow_art.cover(arrow)) }
 }
 
+spec fn Framing.has_arrows_off(self, patches: [Patch]) -> Bool {
+  room = Room { feet: @feet, scale: @scale, patches }
+  every arrow in @arrows { room.holds_all(arrow_art.cover(arrow)) }
+}
+
 fn last_resort(pose: Pose, patches: [Patch]) -> Framing {
+  claim result.arrows.is_empty()
   claim if pose.is_within_reach() and (every patch in patches { patch.is_high() }) {
     result.is_clear(pose, patches)
   }
@@ -134,7 +153,7 @@ fn Patch.distance_to(self, at: Point) -> F64 {
 
 // Fits the whole pose and its arrows into the picture, or into the inset of a collision.
 fn full_framing(procedure: Procedure, shot: Snapshot) -> Framing {
-  room = if procedure == :nosing { point(108, 92) } else { point(width, ground) }
+  room = if procedure == :nosing { point(104, 92) } else { point(width, ground) }
   pose = shot.pose
   arrows = arrow_art.laid_out(shot)
   plume = pose.chest.toward(pose.head, if procedure == :unison { 2.6 } else { 2.0 })
@@ -151,18 +170,18 @@ fn full_framing(procedure: Procedure, shot: Snapshot) -> Framing {
   Framing { feet: point(room.x / 2.0 - (left + right) / 2.0 * scale, ground), scale, arrows }
 }
 
-// The floats fill the picture, and he appears in an inset.
+// The floats meet on the right, and he appears in an inset on the left.
 fn draw_collision(pen: Pen, shot: Snapshot) {
-  scale = 0.42
-  left = 167.0 - shot.traffic.position(:pineapple) * scale
+  scale = 0.31
+  left = 175.0 - shot.traffic.position(:pineapple) * scale
   pen.placed(
     point(left, ground - 4.0),
     () => floats.draw(pen, shot.traffic, _ => 0.5),
     scale: scale,
   )
 
-  pen.disc(point(52, 101), 55, white)
-  pen.ring(point(52, 101), 55, 1.5, ink)
+  pen.box(point(-20, 41.5), 125.5, 130, ink, rounding: 15.5)
+  pen.box(point(-20, 43), 124, 130, white, rounding: 14)
 }
 
 fn edge_of(school: School) -> F64 { width / 2.0 - school.facing * width / 2.0 }
@@ -175,8 +194,8 @@ fn sign_patch(school: School) -> Patch {
 
 fn draw_small_floats(pen: Pen, shot: Snapshot) {
   for school in School.all {
-    pen.placed(point(edge_of(school), ground - 3.0), () => {
-      pen.placed(point(22, 0), () => floats.draw_one(pen, shot.traffic, school, 0.5), scale: 0.17)
+    pen.placed(point(edge_of(school), ground + 11.0), () => {
+      pen.placed(point(14, 0), () => floats.draw_one(pen, shot.traffic, school, 0.5), scale: 0.11)
     }, facing: school.facing)
   }
 }

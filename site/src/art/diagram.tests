@@ -3,7 +3,7 @@ import ../rules/helpers as poses { posed }
 import ../rules/parade { Parade }
 import ../rules/pose { Pose }
 import ../rules/trot { Spot }
-import ./helpers { number_area, painted, revision_area }
+import ./helpers { number_area, painted, painted_arrows, revision_area }
 
 // He has to stay this far from the number, for it not to seem to sit on him.
 const gap = 4.0
@@ -23,6 +23,10 @@ fn expect_readable(procedure: Procedure, shot: Snapshot, labels: Labels) {
 
     if labels == :number_and_revision { expect not dab.touches(revision_area.0, revision_area.1) }
     if procedure is :wave_on | :send_back { expect not dab.touches_a_sign() }
+  }
+
+  if procedure is :wave_on | :send_back {
+    expect not painted_arrows(procedure, shot, labels).any(dab => dab.touches_a_small_float())
   }
 
   // No arrow is dropped, turned or bent to make room, or taken far from its part of him.

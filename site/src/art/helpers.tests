@@ -48,6 +48,11 @@ pub fn painted(procedure: Procedure, shot: Snapshot, labels: Labels) -> List<Dab
   placed(dabs, framing.feet, scale: framing.scale)
 }
 
+pub fn painted_arrows(procedure: Procedure, shot: Snapshot, labels: Labels) -> List<Dab> {
+  framing = diagram.framing(procedure, shot, labels)
+  placed(framing.arrows.flat_map(arrow_dabs), framing.feet, scale: framing.scale)
+}
+
 fn arrow_dabs(arrow: Arrow) -> List<Dab> {
   control = arrow.through * 2.0 - (arrow.from + arrow.to) / 2.0
   head = filled([point(0, 0), point(13.64, 22), point(-13.64, 22), point(0, 15)], 3.5)
@@ -97,4 +102,8 @@ pub fn Dab.touches(self, corner: Point, size: Point) -> Bool {
 
 pub fn Dab.touches_a_sign(self) -> Bool {
   [9.0, 161.0].any(left => @touches(point(left, 52), point(30, 30)))
+}
+
+pub fn Dab.touches_a_small_float(self) -> Bool {
+  @touches(point(-6, 119), point(46, 32)) or @touches(point(168, 117), point(36, 36))
 }
