@@ -48,10 +48,10 @@ body { background: var(--ink) }
 }
 
 /* Its place keeps the size of the hint, so that the street doesn't move when it's stamped. */
-.stamp { display: grid; flex: 1 1 0; min-width: max(13em, 11 * var(--least-type)); font-size: 1.1em; font-weight: 700; text-align: center; text-wrap: balance }
-.stamp::before { content: attr(data-longest); visibility: hidden }
-.stamp::before, .stamp > span { display: grid; grid-area: 1 / 1; align-items: center; min-height: 3.3em; padding: .3em .6em; border: .15em dashed; border-radius: .5em }
-.stamped > span { padding: 0 .3em; border: .4em double; background: var(--paper); box-shadow: 0 0 0 .2em var(--paper); color: #22338f; font-weight: 800; rotate: -2deg; animation: stamp .55s cubic-bezier(.2, 1.3, .4, 1) }
+.stamp { display: grid; flex: 1 1 0; min-width: max(15em, 11 * var(--least-type)); max-width: max(23em, 19 * var(--least-type)); margin-inline: auto; font-size: 1.1em; font-weight: 700; text-align: center; text-wrap: balance }
+.stamp::before { content: attr(data-longest); visibility: hidden; min-height: 3.4em }
+.stamp::before, .stamp > span { display: grid; grid-area: 1 / 1; align-items: center; padding: .3em .6em; border: .15em dashed; border-radius: .5em }
+.stamped > span { padding: 0 .3em; border: .33em double; background: var(--paper); box-shadow: 0 0 0 .17em var(--paper); color: #22338f; font-size: 1.2em; font-weight: 800; line-height: 1.05; rotate: -2deg; animation: stamp .55s cubic-bezier(.2, 1.3, .4, 1) }
 
 .controls { display: flex; flex: 1 1 33em; flex-wrap: wrap; gap: .4em }
 

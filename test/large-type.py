@@ -13,27 +13,39 @@ if "--everywhere" in sys.argv:
     MINIMUMS = [0, *range(6, 21)]
     WINDOWS += [(width, height) for width in range(360, 2000, 23) for height in [360, 560, 900]]
 
-# Tries each notice, with the gauge at its widest. A street that moved would move his goal.
+# Tries each notice and the stamp, with the gauge at its widest and the clock past a day. A street that
+# moved would move his goal.
 TRY_NOTICES = """
 function noticeFaults(minimumSize, notices) {
   const write = (element, words) => document.createTreeWalker(element, NodeFilter.SHOW_TEXT).nextNode().data = words;
   const faults = [], tops = new Set();
+  const noteTop = () => tops.add(Math.round(document.querySelector("#street").getBoundingClientRect().top + scrollY));
   for (const tempo of document.querySelectorAll(".tempo b")) write(tempo, "114");
   write(document.querySelector(".agreed"), "100% in step");
+  write(document.querySelector(".clock"), "99999.9 s");
   faults.push(...letteringFaults(minimumSize));
+  const stamp = document.querySelector(".stamp"), wasStamped = stamp.matches(".stamped"), was = stamp.textContent;
+  for (const [isStamped, words] of [[false, stamp.dataset.longest], [true, "Intersection cleared in 99999.9 s"], [wasStamped, was]]) {
+    stamp.classList.toggle("stamped", isStamped);
+    write(stamp, words);
+    stamp.getAnimations({ subtree: true }).forEach(it => it.finish());
+    faults.push(...letteringFaults(minimumSize, document.querySelector("header")));
+    noteTop();
+  }
+
   for (const notice of notices) {
     write(document.querySelector(".notice"), notice);
     faults.push(...letteringFaults(minimumSize, document.querySelector(".stage")));
-    tops.add(Math.round(document.querySelector("#street").getBoundingClientRect().top + scrollY));
+    noteTop();
   }
 
-  return tops.size == 1 ? faults : [...faults, "the street moves when the notice changes"];
+  return tops.size == 1 ? faults : [...faults, "the street moves when the notice or the stamp changes"];
 }"""
 
 
 # A new panel begins larger than its place, as it's stamped on the card.
 SCROLLS_AS_STAMPED = """{
-  const stamps = [...document.querySelectorAll(".panel")].map(it => it.animate({ scale: [1.35, 1.35] }, 1000));
+  const stamps = [...document.querySelectorAll(".panel, .stamp > span")].map(it => it.animate({ scale: [1.35, 1.35] }, 1000));
   const page = document.documentElement, scrolls = page.scrollWidth > page.clientWidth;
   stamps.forEach(it => it.cancel());
   scrolls
@@ -70,7 +82,7 @@ def card_faults(tab, minimum, is_full):
         yield from (f"minimum {minimum} in {window}: {fault}" for fault in dict.fromkeys(faults))
 
 
-assert len(NOTICES) >= 10
+assert len(NOTICES) >= 16
 faults = []
 with new_profile() as full:
     with blank_tab(full) as tab:
