@@ -9,6 +9,9 @@ pub view Gauge() {
   live clock = show.playback.parade.clock()
 
   <section class="gauge" aria-label="Tempos">
+    <p class="clock" role="timer" aria-label="This round's time">
+      <Icon name={icons.timer}/>{in_seconds(@clock)}
+    </p>
     for school in School.all {
       <p class="tempo tempo-{school.name}">
         <b>"{show.playback.parade.rhythm.beats_a_minute(school)}"</b>
@@ -22,8 +25,5 @@ pub view Gauge() {
       }
     </div>
     <p class="agreed">"{@percent}% in step"</p>
-    <p class="clock" role="timer" aria-label="This round's time">
-      <Icon name={icons.timer}/>{in_seconds(@clock)}
-    </p>
   </section>
 }
