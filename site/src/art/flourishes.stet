@@ -1,10 +1,11 @@
 // What's drawn over the street for an occasion: a viewfinder when a panel is taken, his whistle,
-// and a party when the schools are in unison.
+// and a party when the schools are in unison or the intersection is clear.
 import math { pi }
 import ../rules/parade { Parade }
 import ../rules/point { Point, point, rising }
 import ../rules/pose { Pose }
 import ../rules/street
+import ../rules/traffic { Traffic, celebration_ticks }
 import ./colors { ink, livery, white }
 import ./pen { Pen }
 
@@ -82,6 +83,21 @@ pub fn draw_regalia(pen: Pen, pose: Pose, glory: F64) {
     pen.feather(pose.chest, pose.chest + reach * 1.03, 25, ink)
     pen.feather(pose.chest, pose.chest + reach, 21, party_colors[i.abs() % 4])
     pen.disc(pose.chest + reach * 0.76, 5, white)
+  }
+}
+
+// They're let go below the picture as the second float gets through, and have all left the top of
+// it by the next round.
+pub fn draw_balloons(pen: Pen, traffic: Traffic) {
+  if not traffic.is_cleared() { return }
+  progress = 1.0 - F64(traffic.ticks_until_round) / F64(celebration_ticks)
+  for i in 0..36 {
+    depth = F64(i * i * 37 % 420)
+    sway = (progress * 14.0 + F64(i)).sin() * 10.0
+    at = point(F64(30 + i * 263 % 940) + sway, street.height + 30.0 + depth - progress * 1130.0)
+    pen.curve(at, at + point(sway, 40), at + point(-sway * 0.5, 66), 1.5, white)
+    pen.oval(at, 19, 23, party_colors[i % 4])
+    pen.oval(at - point(7, 9), 3.5, 6, white, turn: 30)
   }
 }
 

@@ -25,12 +25,12 @@ pub fn draw_ring(pen: Pen, pulse: Pulse) {
   )
 }
 
-pub fn draw_burst(pen: Pen, pulse: Pulse) {
+pub fn draw_burst(pen: Pen, pulse: Pulse, opacity: F64 = 1.0) {
   touch = pulse.touch else return
   progress = (pulse.radius - touch.radius) / follow_through
   if progress >= 1.0 { return }
   colors = livery(pulse.beat.school)
-  pen.faded(2.0 - progress * 2.0, () => {
+  pen.faded(min(2.0 - progress * 2.0, 1.0) * opacity, () => {
     pen.star(touch.at, 24.0 + progress * 14.0, 8, colors.main)
     pen.star(touch.at, 16.0 + progress * 6.0, 8, colors.pale)
   })

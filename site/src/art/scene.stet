@@ -35,6 +35,7 @@ pub fn draw(pen: Pen, parade: Parade, goal: Point) {
     () => floats.draw(pen, parade.traffic, school => parade.rhythm.count(school), has_signs: false),
   )
   for school in School.all { draw_sight_line(pen, parade, school) }
+  flourishes.draw_balloons(pen, parade.traffic)
   draw_schools(pen, parade)
   if glory > 0.0 {
     flourishes.draw_confetti(pen, F64(parade.ticks) * tick_seconds, glory)
@@ -48,9 +49,17 @@ pub fn draw(pen: Pen, parade: Parade, goal: Point) {
   flourishes.draw_viewfinder(pen, parade)
   for school in School.all { draw_sign(pen, parade.traffic, school) }
 
+  // A burst is larger than a sign, so it only tints one that it's on.
+  signs = School.all.map(school => Circle {
+    center: sign_place(parade.traffic, school),
+    radius: rim_radius,
+  })
+
+  for pulse in parade.pulses { rings.draw_burst(pen, pulse, opacity: 0.25) }
+  pen.around(signs, () => for pulse in parade.pulses { rings.draw_burst(pen, pulse) })
+
   // He is drawn over everything, so that no pulse reaches him out of sight.
-  for pulse in parade.pulses { rings.draw_burst(pen, pulse) }
-  draw_warden(pen, parade.warden, parade.traffic)
+  draw_warden(pen, parade.warden, signs)
 }
 
 fn draw_schools(pen: Pen, parade: Parade) {
@@ -69,13 +78,9 @@ fn draw_shadow_and_regalia(pen: Pen, warden: Warden, glory: F64) {
   }
 }
 
-fn draw_warden(pen: Pen, warden: Warden, traffic: Traffic) {
-  signs = School.all.map(school => Circle {
-    center: sign_place(traffic, school) - warden.feet(),
-    radius: rim_radius,
-  })
-
-  pen.placed(warden.feet(), () => figure.draw(pen, warden.pose, warden.nerves, signs: signs))
+fn draw_warden(pen: Pen, warden: Warden, signs: [Circle]) {
+  from_feet = signs.map(sign => Circle { ..sign, center: sign.center - warden.feet() })
+  pen.placed(warden.feet(), () => figure.draw(pen, warden.pose, warden.nerves, signs: from_feet))
   rings.draw_sparks(pen, warden)
 }
 

@@ -20,7 +20,7 @@ const lane_change_ticks = 180
 
 // Once both are through, they have this long to go round the block. They're out of sight when they
 // change ends, which is with `turning_point` ticks left.
-const celebration_ticks = 5 * ticks_per_second
+pub const celebration_ticks = 5 * ticks_per_second
 const turning_point = 470
 
 // The parrot's beak is in the pineapple when their progress adds up to this.
