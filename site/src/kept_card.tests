@@ -1,9 +1,12 @@
+import json { Json }
 import random
 import test_tabs { BrowserTab, TestColor, css, wait }
 import ./helpers {
   answer_new_card, filled_panels, open_page, open_paused, orange, play, point_at_street, saved_card,
   street_color,
 }
+import ./rules/entry { Entry }
+import ./rules/procedure { Procedure }
 
 with test_tabs
 
@@ -286,4 +289,29 @@ fn swatches(tab: BrowserTab, holder: Str) -> List<TestColor> {
     12,
     i => tab.color_at(canvas, box.width * (0.35 + F64(i) * 0.025), box.height * 0.4),
   )
+}
+
+// The page stored these twelve panels, and showed these words for them, before it had a stamp.
+const full_card: [u8] = embed "full_card.sample.jsonl"
+
+data Sample is Json { words: Text, entry: json.RawJson }
+
+fn squeezed(text: Str) -> Text { text.lower_ascii().words().list().join("") }
+
+test "a full card from before the stamp opens with every pose, revision and report as it was" {
+  set_time_limit(120s)
+  samples = full_card.utf8_lossy().lines().map(line => json.decode<Sample>(line))
+  tab = open_paused()
+  for i, sample in samples {
+    tab.store(:unsent, "samba/panel/{i + 1}", sample.entry.text(), is_heard: false)
+  }
+
+  tab.reload()
+  expect samples.size == 12 and reports(tab).map(squeezed) == samples.map(it => squeezed(it.words))
+  expect tab.has_text(css(".stamp"), "to earn a stamp")
+  for i, sample in samples {
+    expect tab.stored(:unsent, "samba/panel/{i + 1}") == sample.entry.text()
+    entry = Entry.read(Procedure.all[i], sample.entry.text()) else panic("it can't be read")
+    expect sample.entry.text().contains(json.encode(entry.panel.shot.pose))
+  }
 }

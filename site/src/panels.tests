@@ -128,6 +128,24 @@ test "a report traces the first twitch to the first pulse, and the parade waits 
   expect filled_panels(tab).has("2")
 }
 
+test "a report says when he was holding a signal" {
+  set_time_limit(120s)
+  tab = open_page()
+  var parade = Parade()
+  while School.all.any(school => parade.traffic.truck(school).signal != :back_up) {
+    for _ in 0..24 { parade.tick(post) }
+    wait(200ms)
+  }
+
+  expect not filled_panels(tab).has("8")
+  tab.press("w")
+  wait(1s)
+  tab.click(css(".panel:nth-child(8) button"))
+  expect tab.texts(css(".report li b", showing: "arm"))
+    == ["Left upper arm, left forearm, right upper arm, right forearm"]
+  expect tab.has_text(css(".account"), "Holding the signal to reverse")
+}
+
 test "the card is saved as a picture, with whatever panels it has so far" {
   tab = open_page()
   tab.click("Pause")
