@@ -9,7 +9,13 @@ import ./tangle
 pub data Entry { edition: Int, panel: Panel }
 pub Entry is Json { is_saved = true }
 
-pub fn Entry.text(self) -> Text { json.encode(self) }
+// The page from before the second lane refuses a float that's beyond the first, and a tab of it
+// that's still open would store its own panel over this one again and again. It skips a field that
+// it doesn't know, so such a float's progress is stored under another name.
+pub fn Entry.text(self) -> Text {
+  text = json.encode(self)
+  if @panel.shot.traffic.fits_first_lane() { text } else { text.replace(`"progress"`, `"travel"`) }
+}
 
 pub fn Entry.read(procedure: Procedure, text: Str) -> Entry? {
   claim if result is some(entry) {
@@ -18,7 +24,7 @@ pub fn Entry.read(procedure: Procedure, text: Str) -> Entry? {
       and is_edition(entry.edition)
   }
 
-  entry = try json.try_decode<Entry>(text)
+  entry = try json.try_decode<Entry>(text.replace(`"travel"`, `"progress"`))
   if is_edition(entry.edition) and is_genuine(entry.panel, procedure) { entry } else { none }
 }
 

@@ -1,4 +1,4 @@
-import ./helpers { drawn_walk, lead }
+import ./helpers { drawn_walk, lead, play_until }
 import ./parade { Parade, post }
 
 test "however he's led, each panel reads back as it was whenever it's filled or revised" (
@@ -14,6 +14,27 @@ test "however he's led, each panel reads back as it was whenever it's filled or 
     entry = Entry { edition, panel: parade.card.panel(procedure) else panic("it was just filled") }
     expect Entry.read(procedure, entry.text()) == entry
   }
+}
+
+// This is all that the page from before the second lane asks of the floats.
+data FormerTruck is Json { progress: Int = 3000 }
+data FormerTraffic is Json { parrot: FormerTruck, pineapple: FormerTruck }
+
+test "a panel from any moment of a round reads back, and the former page can read it too" {
+  var parade = Parade()
+  play_until(edit parade, it => {
+    shot = it.snapshot()
+    procedure = Procedure.all.first_where(procedure => procedure.is_shown_by(shot))
+    if it.ticks % 20 == 0 and procedure is some(shown) {
+      entry = Entry { edition: 0, panel: Panel { shot, revision: 1 } }
+      expect Entry.read(shown, entry.text()) == entry
+      former = json.parse(entry.text()).at("panel").at("shot").at("traffic").decode<FormerTraffic>()
+      places = [former.parrot.progress, former.pineapple.progress]
+      expect places.all(place => 0 <= place <= 21_000) and places.sum() <= 29_000
+    }
+
+    it.card.stamp is not none and not it.traffic.is_cleared()
+  })
 }
 
 fn first_entry() -> Entry {

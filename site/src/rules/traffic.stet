@@ -99,6 +99,10 @@ pub fn Traffic.heeds_him(self, school: School) -> Bool {
 
 pub fn Traffic.has_two_lanes(self) -> Bool { @parting == lane_change_ticks }
 
+pub fn Traffic.fits_first_lane(self) -> Bool {
+  @room() >= 0 and 0 <= @parrot.progress <= stop_line and 0 <= @pineapple.progress <= stop_line
+}
+
 // How far the floats have eased apart, from 0 in one lane to 1 in two.
 pub fn Traffic.separation(self) -> F64 {
   done = F64(@parting) / F64(lane_change_ticks)
