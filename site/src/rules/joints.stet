@@ -135,6 +135,11 @@ pub fn Joints.tick(edit self, nerves: Nerves, gait: Gait, official: Official?) {
 }
 
 fn target_of(part: Part, nerves: Nerves, gait: Gait, official: Official?) -> F64 {
+  claim identical(result, angle_asked(nerves, part, gait, official))
+  claim if nerves.hold_on(part) is none and gait.is_standing() and official is none {
+    result == 0.0
+  }
+
   if official is some(signals)
       and signals.angle(part, dance_of(:shoulders, nerves, gait)) is some(angle) {
     return angle

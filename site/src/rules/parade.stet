@@ -235,6 +235,8 @@ pub fn Parade.tick(edit self, goal: Spot) {
 
   @ticks += 1
   @ticks_since_whistle += 1
+  is_in_round = not @traffic.is_cleared()
+  if is_in_round { @round_ticks += 1 }
   beats = @rhythm.tick(@link())
   if not @is_on_break() { @pulses.append(beats.map(beat => Pulse(beat))) }
   is_glorious = @rhythm.is_in_unison() or @traffic.is_cleared()
@@ -242,13 +244,12 @@ pub fn Parade.tick(edit self, goal: Spot) {
   touches = spread(edit @pulses, @warden.tips())
   @warden.tick(goal, touches, @rhythm.percent_agreed() < safe_percent_agreed)
   @sidesteps.tick(@warden.feet())
-  is_in_round = not @traffic.is_cleared()
   @traffic.tick(
     Signal.seen(@warden.pose, :parrot),
     Signal.seen(@warden.pose, :pineapple),
     is_in_unison: @rhythm.is_in_unison(),
   )
-  if is_in_round { @round_ticks += 1 } else if not @traffic.is_cleared() { @round_ticks = 0 }
+  if not is_in_round and not @traffic.is_cleared() { @round_ticks = 0 }
   if is_in_round and @traffic.is_cleared() { @card.record(@clock()) }
   @card.watch(@snapshot())
 }

@@ -82,6 +82,7 @@ pub fn Rhythm.tick(edit self, link: Link) -> List<Beat> {
     :absent | :between_rounds => @tempo_gap() >= old @tempo_gap()
   }
 
+  claim @accord <= old @accord + 3
   claim if link == :between_rounds { @accord == max(old @accord - 20, 0) }
   claim every school: School { @has_kept_time(old self, school) }
   claim every school: School {

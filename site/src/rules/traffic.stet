@@ -233,21 +233,22 @@ pub fn Traffic.tick(
     @parting = max(@parting - 1, 0)
   }
 
+  has_two_lanes = @has_two_lanes()
   if @is_cleared() {
     @ticks_until_round -= 1
     @parrot = @parrot.round_the_block(for_parrot, @ticks_until_round)
     @pineapple = @pineapple.round_the_block(for_pineapple, @ticks_until_round)
-  } else if for_parrot == :back_up {
-    // A float that's backing up goes first, which lets the other follow it.
-    @parrot = @parrot.driven(for_parrot, @room_for(@parrot))
-    @pineapple = @pineapple.driven(for_pineapple, @room_for(@pineapple))
   } else {
-    @pineapple = @pineapple.driven(for_pineapple, @room_for(@pineapple))
-    @parrot = @parrot.driven(for_parrot, @room_for(@parrot))
-  }
+    // A float that's backing up goes first, which lets the other follow it.
+    if for_parrot == :back_up {
+      @parrot = @parrot.driven(for_parrot, @parrot.room_before(@pineapple, has_two_lanes))
+      @pineapple = @pineapple.driven(for_pineapple, @pineapple.room_before(@parrot, has_two_lanes))
+    } else {
+      @pineapple = @pineapple.driven(for_pineapple, @pineapple.room_before(@parrot, has_two_lanes))
+      @parrot = @parrot.driven(for_parrot, @parrot.room_before(@pineapple, has_two_lanes))
+    }
 
-  if not @is_cleared() and @parrot.is_through() and @pineapple.is_through() {
-    @ticks_until_round = celebration_ticks
+    if @parrot.is_through() and @pineapple.is_through() { @ticks_until_round = celebration_ticks }
   }
 
   @ticks_since_bump = @ticks_since_bump.map(ticks => ticks + 1)
@@ -256,8 +257,9 @@ pub fn Traffic.tick(
 }
 
 // How far a float may advance. One that's beyond the line when its lane closes stays where it is.
-fn Traffic.room_for(self, truck: Truck) -> Int {
-  if @has_two_lanes() { top_speed } else { min(@room(), max(stop_line - truck.progress, 0)) }
+fn Truck.room_before(self, other: Truck, has_two_lanes: Bool) -> Int {
+  if has_two_lanes { return top_speed }
+  min(lane_length - @progress - other.progress, max(stop_line - @progress, 0))
 }
 
 fn Traffic.bump(edit self) {

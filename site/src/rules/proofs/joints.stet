@@ -8,6 +8,16 @@ proof fn asks_no_more(nerves: Nerves, part: Part, gait: Gait, official: Official
 
   claim angle_asked(nerves, part, gait, official).abs() <= widest_target(part)
 
+  dances_no_wider(nerves, part, gait)
+  dances_no_wider(nerves, :shoulders, gait)
+}
+
+proof fn dances_no_wider(nerves: Nerves, part: Part, gait: Gait) {
+  require gait.is_a_trot()
+
+  claim angle_danced(nerves, part, gait).abs() <= widest_target(part)
+  claim if part == :shoulders { angle_danced(nerves, part, gait).abs() <= 137.0 }
+
   cases part
 }
 
