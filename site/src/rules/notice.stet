@@ -11,7 +11,7 @@ pub table Notice | words: Str {
   on_break       | "The drummers think that was a cue. Order is restored, briefly."
   fallen         | "The warden is inspecting the road. He will be up shortly."
   one_through    | "One float is through. Whistle when the other one's sign is green."
-  unison         | "The schools are one samba, in two lanes. Whistle when both signs are green."
+  unison         | "Now one samba has two lanes. Whistle when both signs are green."
   opening        | "Both schools are now one samba. A second lane is opening."
   passing        | "The floats still have two lanes. Whistle when both signs are green."
   uniting        | "Hold him there. The tempos are drifting together, which opens a second lane."
