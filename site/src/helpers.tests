@@ -1,10 +1,14 @@
 import test_tabs { BrowserTab, TestColor, becomes_true, css, open_blank_tab, open_tab, wait }
+import ./rules/point { Point, point }
+import ./rules/school { School }
+import ./rules/signal { Signal }
 
 // His vest shows this color 165 above his feet, when he stands to attention.
 pub const orange = TestColor { r: 255, g: 122, b: 31, a: 255 }
 pub const white = TestColor { r: 255, g: 255, b: 255, a: 255 }
 pub const red = TestColor { r: 221, g: 42, b: 38, a: 255 }
 pub const green = TestColor { r: 18, g: 201, b: 160, a: 255 }
+pub const pink = TestColor { r: 255, g: 77, b: 154, a: 255 }
 
 // The parade is the same at any frame rate, and a low one is quicker to test.
 pub fn open_page() -> BrowserTab {
@@ -21,6 +25,31 @@ pub fn point_at_street(tab: BrowserTab, x: F64, y: F64) {
 
 pub fn street_color(tab: BrowserTab, x: F64, y: F64) -> TestColor {
   tab.color_at(css("#street"), x * street_scale(tab), y * street_scale(tab))
+}
+
+pub fn difference(one: TestColor, other: TestColor) -> Int {
+  (one.r - other.r).abs() + (one.g - other.g).abs() + (one.b - other.b).abs()
+}
+
+table sign_color(signal: Signal) -> TestColor {
+  :advance => TestColor { r: 17, g: 138, b: 67, a: 255 }
+  :wait    => TestColor { r: 25, g: 26, b: 56, a: 255 }
+  :back_up => red
+}
+
+// What the sign with this middle says, by its color above the symbol.
+pub fn read_sign(tab: BrowserTab, sign: Point) -> Signal? {
+  seen = street_color(tab, sign.x, sign.y - 17.0)
+  Signal.all.first_where(signal => difference(sign_color(signal), seen) < 60)
+}
+
+// Whether its white ring and its school's rim are there on every side.
+pub fn is_sign_whole(tab: BrowserTab, sign: Point, school: School) -> Bool {
+  [0.0, 90.0, 180.0, 270.0].all(turn => {
+    (ring, rim) = (sign + point(0, 23).turned(turn), sign + point(0, 27.5).turned(turn))
+    street_color(tab, ring.x, ring.y) == white
+      and street_color(tab, rim.x, rim.y) == if school == :parrot { green } else { pink }
+  })
 }
 
 pub fn filled_panels(tab: BrowserTab) -> List<Text> {

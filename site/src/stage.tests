@@ -1,10 +1,12 @@
 import test_tabs { BrowserTab, TestColor, css, wait }
-import ./art/helpers as dabs { flesh, placed }
+import ./art/signs
 import ./rules/helpers as players { Player }
-import ./helpers { green, open_page, point_at_street, street_color, white }
+import ./helpers {
+  difference, green, is_sign_whole, open_page, pink, point_at_street, read_sign, street_color,
+  white,
+}
 import ./rules/anatomy { Limb }
 import ./rules/parade { Parade }
-import ./rules/point { Point }
 import ./rules/pulse { Pulse }
 import ./rules/school { School }
 import ./rules/signal { Signal }
@@ -13,17 +15,6 @@ import ./rules/troupe
 import ./rules/warden { Warden }
 
 with test_tabs
-
-table sign_color(signal: Signal) -> TestColor {
-  :advance => TestColor { r: 17, g: 138, b: 67, a: 255 }
-  :wait    => TestColor { r: 25, g: 26, b: 56, a: 255 }
-  :back_up => TestColor { r: 221, g: 42, b: 38, a: 255 }
-}
-
-// A passing ring tints a sign, so this finds the one that it's most like.
-fn read_sign(seen: TestColor) -> Signal? {
-  Signal.all.min_by(signal => difference(sign_color(signal), seen))
-}
 
 test "the gloves, floats, signs and tempos on the screen are those that the rules give" {
   tab = open_page()
@@ -37,8 +28,8 @@ test "the gloves, floats, signs and tempos on the screen are those that the rule
     wait(1s)
     for _ in 0..120 { parade.tick(Spot.nearest(point(500, 570))) }
     for school in School.all {
-      sign = street_color(tab, parade.traffic.position(school) + 15.0 * school.facing, 280)
-      expect read_sign(sign) == parade.traffic.truck(school).signal
+      sign = point(parade.traffic.position(school), 32)
+      expect read_sign(tab, sign) == parade.traffic.truck(school).signal
       glove = parade.warden.tips()[Int(signal.arm_watched_by(school))]
       expect street_color(tab, glove.x, glove.y) == white
     }
@@ -51,7 +42,7 @@ test "the gloves, floats, signs and tempos on the screen are those that the rule
 table sleeve_color(owner: School?) -> TestColor {
   none             => TestColor { r: 207, g: 220, b: 238, a: 255 }
   some(:parrot)    => green
-  some(:pineapple) => TestColor { r: 255, g: 77, b: 154, a: 255 }
+  some(:pineapple) => pink
 }
 
 // Much else is as white as a glove, so this looks for the cuff beside it too, on either side of
@@ -124,10 +115,6 @@ test "the first ring can be seen on its way to him" {
   expect street_color(tab, 210, 335) == green
 }
 
-fn difference(one: TestColor, other: TestColor) -> Int {
-  (one.r - other.r).abs() + (one.g - other.g).abs() + (one.b - other.b).abs()
-}
-
 // Its edge has to be much more like its school's color than the road just ahead of it is. Another
 // ring or a dancer may be in the way, so this looks in three directions.
 fn is_ring_seen(tab: BrowserTab, pulse: Pulse) -> Bool {
@@ -196,19 +183,7 @@ test "a burst marks each place where a pulse has just reached him, however far i
   expect furthest > 505.0
 }
 
-// The points of a sign's white ring that neither his body, a spark nor a burst may be on.
-fn open_parts_of_sign(parade: Parade, school: School) -> List<Point> {
-  body = placed(flesh(parade.warden.pose), parade.warden.feet())
-  bursts = parade.pulses.filter_map(pulse => pulse.touch?.at)
-  center = scene.sign_place(parade.traffic, school)
-  List.filled_by(4, i => center + point(0, 18.5).turned(F64(i) * 90.0)).filter(at => {
-    0.0 < at.x < 1000.0
-      and body.all(dab => dab.at.distance_to(at) > dab.radius + 12.0)
-      and bursts.all(burst => burst.distance_to(at) > 40.0)
-  })
-}
-
-test "no feather, performer or float hides a sign, all the way through and round the block" {
+test "from the circle, nothing hides a sign, all the way through and round the block" {
   set_time_limit(240s)
   tab = open_page()
   tab.resize(1920, 1200)
@@ -228,15 +203,17 @@ test "no feather, performer or float hides a sign, all the way through and round
 
     if frame < 160 { continue }
     wait(if frame == 160 { 40s } else { 250ms })
-    places = School.all.map(school => scene.sign_place(parade.traffic, school))
-    expect places[0].distance_to(places[1]) > 46.0
+    places = signs.places(parade.traffic, parade.warden.feet()).map(sign => sign.center)
+    expect places[0].distance_to(places[1]) > 60.0
     if (places[0].x - places[1].x).abs() < 30.0 { have_passed = true }
     for i, school in School.all {
-      expect not parade.traffic.heeds_him(school) or 23.0 <= places[i].x <= 977.0
-      for at in open_parts_of_sign(parade, school) {
-        expect street_color(tab, at.x, at.y) == white
-        looks += 1
-      }
+      expect not parade.traffic.heeds_him(school) or 30.0 <= places[i].x <= 970.0
+      if not 30.0 <= places[i].x <= 970.0 { continue }
+      glove = Signal.seen(parade.warden.pose, school)
+      expect read_sign(tab, places[i])
+        == if parade.traffic.heeds_him(school) { glove } else { Signal.advance }
+      expect is_sign_whole(tab, places[i], school)
+      looks += 1
     }
 
     if whistles {
@@ -245,7 +222,7 @@ test "no feather, performer or float hides a sign, all the way through and round
     }
   }
 
-  expect looks > 300 and have_passed and parade.card.stamp is not none
+  expect looks > 100 and have_passed and parade.card.stamp is not none
 }
 
 test "among the dancers he has a pale edge, and each of their faces can be seen" {

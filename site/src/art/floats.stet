@@ -7,13 +7,13 @@ import ../rules/traffic { Traffic, Truck }
 import ./colors { Livery, gold, ink, livery, red, shadow, white }
 import ./pen { Pen }
 
-pub const sign_at = point(20, -34)
+pub const deck_y = -58.0
+const sign_at = point(20, -34)
 pub const sign_radius = 20.0
 const splash_ticks = 110
 const leaf_greens: List<Text> = ["#1f9d55", "#55cf5f"]
 
-// How far a float's own lane is in front of the shared one, and how large it looks there. The lanes
-// are far enough apart for one sign to pass over the other.
+// How far a float's own lane is in front of the shared one, and how large it looks there.
 table own_lane(school: School) -> (F64, F64) {
   :parrot    => (-32.0, 0.86)
   :pineapple => (20.0, 1.0)
@@ -27,7 +27,7 @@ pub fn placing(traffic: Traffic, school: School) -> (Point, F64) {
 }
 
 // Draws both floats about the lane y = 0. `count` is in beats, and moves wings and leaves. The
-// street draws their signs itself, in front of all that could hide them.
+// street draws their signs itself, up on poles.
 pub fn draw(pen: Pen, traffic: Traffic, count: fn(School) -> F64, has_signs: Bool = true) {
   for school in School.all {
     (ground, scale) = placing(traffic, school)
@@ -46,7 +46,7 @@ pub fn draw_one(pen: Pen, traffic: Traffic, school: School, count: F64, has_sign
   truck = traffic.truck(school)
   swing = (count * pi).cos()
   pen.placed(
-    point(0, -58),
+    point(0, deck_y),
     () => draw_figure(pen, school, swing, traffic.is_nosing),
     turn: truck.sway,
   )

@@ -11,7 +11,8 @@ import ./pen { Pen }
 
 const viewfinder_ticks = 90
 const whistle_ticks = 110
-const above_signs = 184.0
+const below_signs = 152.0
+const above_dancers = 184.0
 
 const party_colors: List<Text> = [
   livery(:parrot).main,
@@ -44,9 +45,9 @@ pub fn draw_whistle(pen: Pen, parade: Parade) {
   head = parade.warden.feet() + parade.warden.pose.head
   side = if head.x < street.middle.x { 1.0 } else { -1.0 }
 
-  // While he's on his feet the signs matter, so the bubble stays above them.
-  lowest = if parade.warden.balance.stance() == :upright { above_signs } else { street.height }
-  bubble = point(head.x + side * 124.0, min(head.y - 34.0, lowest))
+  // No sign is in front of the bubble, which goes down among the dancers only when he does.
+  lowest = if parade.warden.balance.stance() == :upright { above_dancers } else { street.height }
+  bubble = point(head.x + side * 124.0, (head.y - 34.0).clamp(below_signs, lowest))
   pen.polygon([head + point(side * 16.0, 12), bubble - point(0, 14), bubble + point(0, 20)], white)
   pen.oval(bubble, 66, 27, white)
   pen.label("PRRRT!", bubble, 25, ink)
