@@ -72,6 +72,8 @@ def card_faults(tab, minimum, is_full):
     for i, window in enumerate(WINDOWS):
         tab.resize(*window)
         faults = tab.run(f"noticeFaults({minimum}, {json.dumps(NOTICES)})")
+        if tab.run("document.querySelector('.keyed').innerText") != ("W" if window[0] >= 900 else ""):
+            faults.append("the W isn't shown just in windows from 900 wide")
         if tab.run(SCROLLS_AS_STAMPED):
             faults.append("the page scrolls sideways as a panel is stamped")
         if not is_full and i < 4:

@@ -86,6 +86,17 @@ test "pausing stops the parade, and playing carries on from there" {
   expect filled_panels(tab) == ["1"] and tab.is_visible("Pause")
 }
 
+test "in windows from 900 wide the Whistle button shows its key, and either one whistles" {
+  (width, height) = each((1440, 900), (900, 400), (899, 900))
+  tab = open_page()
+  tab.resize(width, height)
+  expect tab.texts(css("[aria-keyshortcuts=w] kbd kbd")) == if width >= 900 { ["W"] } else { [] }
+  expect tab.name_of(css("[aria-keyshortcuts=w]")) == "Whistle"
+  expect not tab.has_text(css(".notice"), "makes it official")
+  if each("button", "key") == "button" { tab.click("Whistle") } else { tab.press("w") }
+  expect tab.has_text(css(".notice"), "makes it official")
+}
+
 test "holding P pauses once" {
   tab = open_page()
   tab.key_down("p")

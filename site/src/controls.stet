@@ -74,7 +74,10 @@ pub view Controls() {
       <Icon name={if sound.is_on { icons.volume_2 } else { icons.volume_x }}/>"Sound"
     </button>
     <button aria-keyshortcuts="w" on.click={show.blow_whistle()}>
-      <Icon name={icons.megaphone}/>"Whistle"
+      <span class="keyed" aria-hidden="true">
+        <Icon name={icons.megaphone}/><shortcuts.KeyCaps keys="w"/>
+      </span>
+      "Whistle"
     </button>
     <button aria-keyshortcuts="p" on.click={show.toggle_pause()}>
       if show.playback.is_paused {
