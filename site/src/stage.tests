@@ -203,7 +203,7 @@ test "from the circle, nothing hides a sign, all the way through and round the b
 
     if frame < 160 { continue }
     wait(if frame == 160 { 40s } else { 250ms })
-    places = signs.places(parade.traffic, parade.warden.feet()).map(sign => sign.center)
+    places = signs.places(parade.traffic, parade.warden.spot).map(sign => sign.center)
     expect places[0].distance_to(places[1]) > 60.0
     if (places[0].x - places[1].x).abs() < 30.0 { have_passed = true }
     for i, school in School.all {

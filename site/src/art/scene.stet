@@ -27,7 +27,7 @@ pub fn draw(pen: Pen, parade: Parade, goal: Point) {
   }
 
   backdrop.draw_roundel(pen, parade.rhythm, street.is_midway(parade.warden.feet()))
-  places = signs.places(parade.traffic, parade.warden.feet())
+  places = signs.places(parade.traffic, parade.warden.spot)
   draw_floats(pen, parade, places)
   for school in School.all {
     draw_sight_line(pen, parade, school, places[Int(school)].center)

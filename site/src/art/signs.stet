@@ -1,13 +1,17 @@
 // The floats' signs in the street. He's drawn over everything, so they're on poles that keep them
 // above him.
+import ../rules/parade { Parade }
 import ../rules/point { Circle, Point, point }
 import ../rules/school { School }
 import ../rules/signal { Signal }
 import ../rules/street
 import ../rules/traffic { Traffic }
+import ../rules/trot { Spot }
 import ./colors { ink, livery }
 import ./floats
 import ./pen { Pen }
+
+part proofs/signs
 
 const radius = 30.0
 const face_radius = 25.0
@@ -21,34 +25,117 @@ const spacing = radius * 2.0 + 1.0
 const headroom = 300.0
 const elbow_room = 130.0
 
-// Where each school's sign is, while he stands at `feet`.
-pub fn places(traffic: Traffic, feet: Point) -> [Circle; 2] {
+// Where each school's sign is, while he stands at `spot`.
+pub fn places(traffic: Traffic, spot: Spot) -> [Circle; 2] {
+  claim every school: School {
+    is_over(result[Int(school)], traffic.position(school))
+      and is_above(result[Int(school)], spot.point())
+  }
+
+  claim every school: School {
+    if traffic.heeds_him(school) { is_in_picture(result[Int(school)]) }
+  }
+
+  claim are_apart(result[0], result[1])
+
   (parrot, pineapple) = (across(traffic, :parrot), across(traffic, :pineapple))
+  drop = drop_at(pineapple, traffic.separation(), spot.point())
+  (parrot_x, pineapple_x) = leaned_apart(parrot, pineapple, least_gap(drop))
+  upper = Circle { center: point(parrot_x, top), radius }
+  lower = Circle { center: point(pineapple_x, top + drop), radius }
+  proof stays_over(upper, parrot, 0.0, traffic.position(:parrot))
+  proof stays_over(lower, pineapple, drop, traffic.position(:pineapple))
+  proof stays_above(upper, parrot, 0.0, spot.point())
+  proof stays_above(lower, pineapple, drop, spot.point())
+  proof stays_in_picture(upper, parrot, 0.0, pineapple)
+  proof stays_in_picture(lower, pineapple, drop, parrot)
+  proof clear_each_other(upper, lower, drop, least_gap(drop))
+  [upper, lower]
+}
 
-  // In two lanes the Pineapple's is lowered for the Parrot's to pass over, as far as he allows.
-  lowest = feet.y - headroom + max((pineapple - feet.x).abs() - elbow_room, 0.0)
-  drop = min(spacing * traffic.separation(), lowest - top)
+// A float's deck is 240 long, and its top is at 210 or lower.
+spec fn is_over(sign: Circle, middle_of_float: F64) -> Bool {
+  sign.radius == 30.0 and (sign.center.x - middle_of_float).abs() <= 61.0 and sign.center.y <= 94.0
+}
 
-  // If that isn't far enough, they lean apart.
-  overlap = (spacing * spacing - drop * drop).sqrt() - (pineapple - parrot).abs()
-  lean = max(overlap, 0.0) * if parrot <= pineapple { 0.5 } else { -0.5 }
-  [
-    Circle { center: point(parrot - lean, top), radius },
-    Circle { center: point(pineapple + lean, top + drop), radius },
-  ]
+// Its middle is at least 299 above his feet, less however far it's beyond 99 to his side.
+spec fn is_above(sign: Circle, feet: Point) -> Bool {
+  feet.y - sign.center.y + max((sign.center.x - feet.x).abs() - 99.0, 0.0) >= 299.0
+}
+
+spec fn is_in_picture(sign: Circle) -> Bool {
+  sign.radius - 0.01 <= sign.center.x <= 1000.01 - sign.radius and sign.radius <= sign.center.y
+}
+
+spec fn are_apart(one: Circle, other: Circle) -> Bool {
+  (right, down) = (other.center.x - one.center.x, other.center.y - one.center.y)
+  right * right + down * down >= (one.radius + other.radius) * (one.radius + other.radius)
 }
 
 // A sign is over the middle of its float, but hangs back to stay in the picture until that's
 // through.
 fn across(traffic: Traffic, school: School) -> F64 {
+  claim (result - traffic.position(school)).abs() <= 30.001 and result.abs() <= 1300.0
+  claim if school == :parrot { result >= 224.0 } else { result <= 776.0 } or traffic.is_cleared()
+  claim if traffic.heeds_him(school) { 29.999 <= result <= 970.001 }
+
   middle = traffic.position(school)
   to_far_edge = street.middle.x - (middle - street.middle.x) * school.facing
   middle + (to_far_edge - radius).clamp(-radius, 0.0) * school.facing
 }
 
+// In two lanes the Pineapple's sign is lowered for the Parrot's to pass over, as far as he allows.
+fn drop_at(x: F64, separation: F64, feet: Point) -> F64 {
+  proved require x.abs() <= 1300.0, 0.0 <= separation <= 1.001
+  proved require 0.0 <= feet.x <= 1000.0, 334.0 <= feet.y <= 600.0
+
+  claim 0.0 <= result <= spacing + 0.1
+  claim top + result <= feet.y - headroom + max((x - feet.x).abs() - elbow_room, 0.0) + 0.001
+
+  lowest = feet.y - headroom + max((x - feet.x).abs() - elbow_room, 0.0)
+  min(spacing * separation, lowest - top)
+}
+
+// How far apart two signs have to be across the street, when one is this much lower.
+fn least_gap(drop: F64) -> F64 {
+  proved require 0.0 <= drop <= 62.0
+
+  claim 0.0 <= result <= spacing + 0.001
+  claim result * result + drop * drop >= spacing * spacing - 0.1
+
+  max(spacing * spacing - drop * drop, 0.0).sqrt()
+}
+
+// Two signs that would be nearer than `gap` each give way by half.
+fn leaned_apart(one: F64, other: F64, gap: F64) -> (F64, F64) {
+  proved require one.abs() <= 1300.0, other.abs() <= 1300.0, 0.0 <= gap <= 61.01
+
+  claim (result.1 - result.0).abs() >= gap - 0.001
+  claim (result.0 - one).abs() <= 30.6 and (result.1 - other).abs() <= 30.6
+  claim result.0 == one or (other - one).abs() <= 62.0
+  claim result.1 == other or (one - other).abs() <= 62.0
+
+  overlap = gap - (other - one).abs()
+  if overlap <= 0.0 { return (one, other) }
+  lean = overlap / 2.0
+  if one <= other { (one - lean, other + lean) } else { (one + lean, other - lean) }
+}
+
 // A float that's driving by itself shows that it's advancing.
 fn shown(traffic: Traffic, school: School) -> Signal {
   if traffic.heeds_him(school) { traffic.truck(school).signal } else { :advance }
+}
+
+pub proof fn says_what_the_glove_says(before: Parade, goal: Spot, school: School) {
+  claim if after_tick(before, goal) is some(parade) and parade.traffic.heeds_him(school) {
+    shown(parade.traffic, school) == Signal.shown_to(school, parade.warden.pose)
+  }
+}
+
+fn after_tick(before: Parade, goal: Spot) -> Parade? {
+  var parade = before
+  parade.tick(goal)
+  parade
 }
 
 pub fn draw_pole(pen: Pen, school: School, foot: Point, sign: Circle) {

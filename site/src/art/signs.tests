@@ -39,7 +39,9 @@ fn most_hidden(pose: Pose, feet: Point) -> Int {
   dabs = body(pose, feet).filter(dab => dab.at.y - dab.radius < 125.0)
   var most = 0
   for tick in 150..650 by 8 {
-    for sign in places(passing[tick], feet) { most = max(most, percent_hidden(sign, dabs)) }
+    for sign in places(passing[tick], Spot.nearest(feet)) {
+      most = max(most, percent_hidden(sign, dabs))
+    }
   }
 
   most
@@ -77,7 +79,7 @@ test "nor as he's led along the back of the street, with two lanes open" (seed: 
     parade.tick(Spot.nearest(point(goal.point().x, 335)))
     if parade.ticks % 3 != 0 { continue }
     dabs = body(parade.warden.pose, parade.warden.feet())
-    for sign in places(parade.traffic, parade.warden.feet()) {
+    for sign in places(parade.traffic, parade.warden.spot) {
       expect percent_hidden(sign, dabs) < 50
     }
   }
@@ -87,7 +89,8 @@ test "the signs glide, but for one step if he's at the back as they pass over hi
   (feet, steps) = each((point(500, 505), 0), (point(808, 335), 0), (point(500, 335), 1))
   var jumps = 0
   for tick in 1..passing.size {
-    (was, now) = (places(passing[tick - 1], feet), places(passing[tick], feet))
+    (was, now) =
+      (places(passing[tick - 1], Spot.nearest(feet)), places(passing[tick], Spot.nearest(feet)))
     if [0, 1].any(i => was[i].center.distance_to(now[i].center) > 8.0) { jumps += 1 }
   }
 
