@@ -225,6 +225,37 @@ test "from the circle, nothing hides a sign, all the way through and round the b
   expect looks > 100 and have_passed and parade.card.stamp is not none
 }
 
+test "at the very back, as the floats pass, both signs and both raised gloves are seen" {
+  set_time_limit(240s)
+  tab = open_page()
+  tab.resize(1920, 1200)
+  tab.set_frame_rate(4)
+  tab.press("p")
+  point_at_street(tab, 500, 505)
+  wait(1s)
+  tab.press("p")
+  wait(42750ms)
+  tab.press("w")
+  point_at_street(tab, 520, 335)
+
+  var parade = Parade(), have_been_abreast = false
+  for _ in 0..5130 { parade.tick(Spot.nearest(street.middle)) }
+  parade.blow_whistle()
+  for _ in 0..10 {
+    wait(250ms)
+    for _ in 0..30 { parade.tick(Spot.nearest(point(520, 335))) }
+    places = signs.places(parade.traffic, parade.warden.spot).map(sign => sign.center)
+    if (places[0].x - places[1].x).abs() < 61.0 and places[1].y < 40.0 { have_been_abreast = true }
+    for i, school in School.all {
+      expect read_sign(tab, places[i]) == Signal.advance
+      glove = parade.warden.tips()[Int(signal.arm_watched_by(school))]
+      expect street_color(tab, glove.x, glove.y) == white
+    }
+  }
+
+  expect have_been_abreast
+}
+
 test "among the dancers he has a pale edge, and each of their faces can be seen" {
   set_time_limit(120s)
   (school, place) = each((School.parrot, point(192, 583)), (School.pineapple, point(808, 335)))
