@@ -79,11 +79,10 @@ body { background: var(--ink) }
 
 /* The key is beside the icon, where there's room for it even in large type. */
 .keyed { display: flex; gap: .4em; align-items: center; height: 1.4em }
-.keyed kbd { min-width: 0; margin: 0; padding: 0; border: 0; background: none; box-shadow: none; color: var(--ink); font: inherit }
-.keyed > kbd { padding: .15em .25em; border-radius: .25em; background: white }
+.keyed kbd { min-width: 0; padding: .15em .25em; border: 0; border-radius: .25em; background: white; box-shadow: none; color: var(--ink); font: inherit }
 
 @media (width < 900px) {
-  .keyed > kbd { display: none }
+  .keyed kbd { display: none }
 }
 
 .spread { display: grid; grid-template-columns: repeat(auto-fill, minmax(max(11em, 11 * var(--least-type)), 1fr)); gap: .6em }

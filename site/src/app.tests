@@ -90,7 +90,7 @@ test "in windows from 900 wide the Whistle button shows its key, and either one 
   (width, height) = each((1440, 900), (900, 400), (899, 900))
   tab = open_page()
   tab.resize(width, height)
-  expect tab.texts(css("[aria-keyshortcuts=w] kbd kbd")) == if width >= 900 { ["W"] } else { [] }
+  expect tab.texts(css("[aria-keyshortcuts=w] kbd")) == if width >= 900 { ["W"] } else { [] }
   expect tab.name_of(css("[aria-keyshortcuts=w]")) == "Whistle"
   expect not tab.has_text(css(".notice"), "makes it official")
   if each("button", "key") == "button" { tab.click("Whistle") } else { tab.press("w") }

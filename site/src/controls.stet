@@ -74,9 +74,7 @@ pub view Controls() {
       <Icon name={if sound.is_on { icons.volume_2 } else { icons.volume_x }}/>"Sound"
     </button>
     <button aria-keyshortcuts="w" on.click={show.blow_whistle()}>
-      <span class="keyed" aria-hidden="true">
-        <Icon name={icons.megaphone}/><shortcuts.KeyCaps keys="w"/>
-      </span>
+      <span class="keyed" aria-hidden="true"><Icon name={icons.megaphone}/><kbd>"W"</kbd></span>
       "Whistle"
     </button>
     <button aria-keyshortcuts="p" on.click={show.toggle_pause()}>
