@@ -41,3 +41,39 @@ I drove the built page in headless Chromium, and the rules through tests that ar
 - New card with two tabs open, five times over. No old panel came back.
 - Killing the browser after a stamp. The panels always came back, and the stamp did if it was 0.3 seconds old.
 - Save card twice at once, Sound on (unheard), dark mode, and scrolling a report by the arrow keys in large type.
+
+## 2027-01-08, of 77430d9
+
+This looks where the review above didn't: at the layout as it changes, the keyboard, the sound, later rounds, and storage that's full. The code is the same, so that review's two bugs still stand. I drove the built page in headless Chromium, with touch emulated. There are two more bugs, both small, and neither loses anything.
+
+### Bugs
+
+**1. The whole card jerks sideways whenever a panel in the bottom row fills.** It takes a browser whose scrollbars take up room, as is usual on Windows, and no other setting.
+
+- *Input:* open a blank card in a window of 1440 by 900, point at (500, 505), and watch for 30 seconds.
+- *Right:* only the new panel moves. The card fits the window, and the street has to keep still under the pointer, as it does when the notice or the stamp changes.
+- *Seen:* a scrollbar appears for about a tenth of a second, and the card and the street jump 7.5 pixels left and back. That happened six times, at about 4.7, 8.0, 16.3, 19.6, 22.7 and 25.9 seconds, once for each of panels 4 to 9. They jump at 900 by 560, 1280 by 640, 1366 by 650 and 1920 by 950 too, but not at 1110 by 900.
+
+**2. On a phone in large type, Pause puts Save card under your finger.**
+
+- *Input:* at a minimum font size of 16, on a touch screen of 412 by 800, tap the middle of Pause. Two seconds later, tap the same place.
+- *Right:* the parade plays on. Pause and Play are one button, and README.md honors that size in that window.
+- *Seen:* the first tap rearranges the buttons, so that Play is 66 pixels to the left, and the street jumps up by 56. The second downloads in-case-of-samba.png, and the parade stays paused. It also does at size 20 and 390 wide, though the street stays put. Save card takes Pause's place as well at size 14 and 375 wide, at 16 and 414, at 18 and 360, and at 20 and 393 or 402. With no minimum size, it did so at none of twenty widths.
+
+### For the owner to decide
+
+- **Two slow taps on New card can erase the card.** At a minimum font size of 20 and 360 by 560, Start over appears over two fifths of New card. Two taps at (264, 328) that were 0.4 seconds apart blanked the card. At a quarter of a second, the second tap is ignored. The buttons overlap in a few other short windows, such as 568 by 320.
+- **Zooming in doesn't enlarge the lettering at first.** In a window of 1920 by 950, a caption is 13 pixels of the screen at 100%, 110%, 125% and 150%. It's 21 at 175%. README.md promises only the minimum font size, but many who need large type use zoom.
+- **Panel 1 can stay blank while he does what its hint says.** Let him dance in the circle for 20 seconds, say yes to New card in a second tab, and close that at once. After two more minutes of pulses, panel 1 still says "Let a pulse reach him." A whistle then fills it, once the break is over.
+- **The first ring after a break can leave without its drum.** That was one ring of 154, in a minute with four whistles.
+
+### Tried, and found sound
+
+- The ticket's cases 3 and 4, at 1440 by 900 and 390 by 800.
+- An hour's play of 18 rounds, with the card blanked every few seconds. All 1,353 stored panels were read back, including those taken while changing lanes or celebrating. Nothing panicked, and the heap grew by under 1 MB.
+- Through a test that isn't committed, a player who whistles 0.2 to 0.6 seconds after both signs turn green. Every round took 51 to 88 seconds. Without the whistle, ten minutes at each of seven places in the circle cleared none.
+- Storage that fills up in play, and then has room again. The page warned, and then kept everything.
+- Killing the browser 0.3 seconds after New card, and again after more play. The old panels showed for a moment and went, and the new ones stayed.
+- Sound, rendered and measured, though still unheard. It never clips, and every other ring had its drum within 0.03 seconds. With it on, the clock kept real time for two minutes.
+- The keys before, in and after both dialogs, Enter held on New card, Back, and addresses with a query or a fragment.
+- All lettering on a full card and in its dialogs, in up to 14 windows, on a touch screen and with a default font size of 20 or 24. The saved picture, by eye.
