@@ -21,9 +21,38 @@ FILL_CARD = """(async () => {
 })()"""
 
 
+# From here on the page's frames take no time, except in playFor.
+HOLD_TIME = """{
+  const realFrame = requestAnimationFrame.bind(window);
+  let now = performance.now(), until = now, last;
+  window.requestAnimationFrame = show => realFrame(time => {
+    if (time != last) [now, last] = [Math.min(now + 250, until), time];
+    show(now);
+  });
+  window.playFor = async ms => {
+    for (until += ms; now < until;) await new Promise(requestAnimationFrame);
+  };
+}"""
+
+
+class Browser(subprocess.Popen):
+    calls, unread = 0, b""
+
+    def call(self, request):
+        self.calls += 1
+        self.stdin.write(json.dumps({"id": self.calls, **request}).encode() + b"\0")
+        while True:
+            while b"\0" not in self.unread:
+                self.unread += self.stdout.read(1 << 20) or sys.exit("Chromium has gone")
+            message, self.unread = self.unread.split(b"\0", 1)
+            reply = json.loads(message)
+            if reply.get("id") == self.calls:
+                return reply["result"]
+
+
 class Tab:
     def __init__(self, browser):
-        self.browser, self.calls, self.unread, self.session = browser, 0, b"", {}
+        self.browser, self.session = browser, {}
         target = self.call("Target.createTarget", url="about:blank")
         self.session = self.call("Target.attachToTarget", flatten=True, **target)
 
@@ -34,16 +63,7 @@ class Tab:
         self.wait_for(".panel")
 
     def call(self, method, **params):
-        self.calls += 1
-        request = {"id": self.calls, "method": method, "params": params, **self.session}
-        self.browser.stdin.write(json.dumps(request).encode() + b"\0")
-        while True:
-            while b"\0" not in self.unread:
-                self.unread += self.browser.stdout.read(1 << 20) or sys.exit("Chromium has gone")
-            message, self.unread = self.unread.split(b"\0", 1)
-            reply = json.loads(message)
-            if reply.get("id") == self.calls:
-                return reply["result"]
+        return self.browser.call({"method": method, "params": params, **self.session})
 
     def run(self, script):
         answer = self.call("Runtime.evaluate", expression=script, returnByValue=True, awaitPromise=True)
@@ -59,6 +79,22 @@ class Tab:
 
     def click(self, label):
         self.run(f"[...document.querySelectorAll('button')].find(it => it.innerText == '{label}').click()")
+
+    def box(self, selector):
+        return self.run(f"document.querySelector('{selector}').getBoundingClientRect().toJSON()")
+
+    def point_at_street(self, x, y):
+        box = self.box("#street")
+        zoom = box["width"] / 1000
+        self.call("Input.dispatchMouseEvent", type="mouseMoved", x=box["x"] + x * zoom, y=box["y"] + y * zoom)
+
+    def hold_time(self):
+        self.run(HOLD_TIME)
+        self.wait_for_frames()
+
+    def play_for(self, seconds):
+        self.run(f"playFor({seconds * 1000})")
+        self.wait_for_frames()
 
     def fill_card(self):
         self.run(FILL_CARD)
@@ -91,7 +127,7 @@ def new_profile():
 @contextlib.contextmanager
 def blank_tab(profile, minimum_font_size=0):
     chromium = os.environ.get("CHROME_PATH") or shutil.which("chromium") or sys.exit("no Chromium")
-    browser = subprocess.Popen(
+    browser = Browser(
         ["sh", "-c", 'exec timeout 240 "$@" 3<&0 4>&1 >/dev/null 2>&1', "sh", chromium,
          "--headless", "--no-sandbox", "--disable-gpu", "--disable-dev-shm-usage",
          f"--blink-settings=minimumFontSize={minimum_font_size}",

@@ -182,6 +182,18 @@ test "a tab that missed New card doesn't bring back its old panels" {
   expect not filled_panels(tab).has("1") and tab.stored(:unsent, "samba/panel/1") is none
 }
 
+test "a tab that missed New card keeps the first panel that it earns afterward" {
+  set_time_limit(120s)
+  tab = open_paused()
+  play(tab, 330, 535, 3s)
+  tab.store(:unsent, "samba/panel/1", none, is_heard: false)
+  tab.store(:unsent, "samba/edition", "1", is_heard: false)
+  play(tab, 330, 535, 2s)
+  expect filled_panels(tab) == ["2"]
+  tab.reload()
+  expect filled_panels(tab) == ["2"]
+}
+
 test "a tab mends a panel that another has stored a poorer or an outdated one over" {
   set_time_limit(120s)
   tab = open_paused()
