@@ -165,22 +165,22 @@ spec fn Panel.counts_on_from(self, before: Panel) -> Bool {
   }
 }
 
-// Storing this card over the kept one would lose no panel or stamp, except to a finer tangle, a
-// shorter time or a new card.
+// Storing this card over the kept one would lose no panel or stamp, except to a finer tangle or a
+// shorter time.
 pub spec fn Card.has_all_of(self, kept: KeptCard) -> Bool {
-  @edition > kept.edition
-    or (@edition == kept.edition
-      and is_as_short(@stamp, kept.stamp)
-      and every procedure: Procedure {
-        if kept.panel(procedure) is some(before) {
-          @panel(procedure) is some(panel)
-            and (identical(panel.shot, before.shot) or panel.shot.tangle > before.shot.tangle)
-        }
-      })
+  @edition == kept.edition and is_as_short(@stamp, kept.stamp) and every procedure: Procedure {
+    if kept.panel(procedure) is some(before) {
+      @panel(procedure) is some(panel)
+        and (identical(panel.shot, before.shot) or panel.shot.tangle > before.shot.tangle)
+    }
+  }
 }
 
 pub fn Card.merge(edit self, kept: KeptCard) {
-  claim @is_merger_of(old self, kept) and @has_all_of(kept)
+  claim @is_merger_of(old self, kept)
+
+  // Whatever this tab remembers, nothing that's kept is lost to it.
+  claim @has_all_of(kept)
   claim if kept.edition <= old @edition { @keeps_panels_of(old self) }
 
   // A panel that's already as it was kept stays so, and doesn't gain a revision by being read.

@@ -112,6 +112,47 @@ test "however late two tabs share, they end with the finest tangle and shortest 
   expect as_kept(tabs[0]) == stored and as_kept(tabs[1]) == stored
 }
 
+type Sleeper = first | second | third
+
+// A tab sleeps through every event that isn't its own.
+type Event = wake(Sleeper) | earn(Sleeper, peak: u8, spare: u8) | say_yes(Sleeper) | clear_site_data
+
+test "however tabs sleep and the site's data is cleared, all that was earned since the last yes stays" (
+  events: List<Event>,
+) {
+  var tabs = [Card(), Card(), Card()], stored = KeptCard {}
+  var tangles = List<Int>(), times = List<Int>()
+  for i, event in events {
+    match event {
+      :wake(tab) => share(edit tabs[Int(tab)], edit stored)
+      :earn(tab, peak, spare) => {
+        edit card = tabs[Int(tab)]
+        share(edit card, edit stored)
+        pictures_before = copy card.pictures_taken
+        fling(edit card, i * 1000, Int(peak) + 6)
+        if card.pictures_taken > pictures_before { tangles.push(Int(peak) + 5) }
+        card.record(500 + Int(spare))
+        times.push(500 + Int(spare))
+        share(edit card, edit stored)
+      }
+      :say_yes(tab) => {
+        tabs[Int(tab)] = Card(edition: max(tabs[Int(tab)].edition, stored.edition) + 1)
+        share(edit tabs[Int(tab)], edit stored)
+        tangles.clear()
+        times.clear()
+      }
+      :clear_site_data => stored = KeptCard {}
+    }
+  }
+
+  for tab in [0, 1, 2, 0, 1] { share(edit tabs[tab], edit stored) }
+  expect tabs.all(card => as_kept(card) == stored)
+  expect tangles.all(
+    tangle => stored.panel(:wave_on) is some(panel) and panel.shot.tangle >= tangle
+  )
+  expect times.all(time => stored.stamp is some(stamp) and stamp <= time)
+}
+
 test "whatever was kept, a blank panel fills in the same tick as on a first visit" (
   seeds: (u16, u16),
   is_kept: [Bool; procedure_count],
