@@ -20,11 +20,12 @@ import ./stamp { RubberStamp }
 // These cover every handler, including any that's added later. A card is thrown away only after a
 // yes, the parade moves only with the frames, and only the pointer and the keys lead him.
 claim before Playback.start_over(_) { dialog.confirm returned true }
+claim before keeping.erase() { dialog.confirm returned true }
 claim never uses Parade.tick except [stage.animate]
 claim never uses Playback.lead_to except [stage.follow, controls.press]
 
-// Nothing is stored except by the function that's proved to lose no panel.
-claim never uses Storage.set except [keeping.write]
+// Apart from that yes, nothing is stored except by the function that's proved to lose no panel.
+claim never uses Storage.set except [keeping.write, keeping.erase]
 
 live notice = if show.warning == :showing {
   Notice.unkept

@@ -3,7 +3,7 @@
 // with it.
 import page
 import ./rules/card { Card, KeptCard }
-import ./rules/entry { Entry, Stamp, read_edition }
+import ./rules/entry { Entry, Stamp, next_edition, read_edition }
 import ./rules/procedure { Procedure }
 
 // Unlike `:local`, this area outlasts a browser that's killed.
@@ -15,9 +15,11 @@ const stamp_key = "{prefix}stamp"
 
 fn key_of(procedure: Procedure) -> Text { "{prefix}panel/{procedure.number()}" }
 
+pub fn edition() -> Int { read_edition(Storage.get(area, edition_key) else "") else 0 }
+
 // Whatever can't be read is blank, and so is anything that's left over from an earlier edition.
 pub fn read() -> KeptCard {
-  var kept = KeptCard { edition: read_edition(Storage.get(area, edition_key) else "") else 0 }
+  var kept = KeptCard { edition: edition() }
   for procedure in Procedure.all {
     text = Storage.get(area, key_of(procedure)) else continue
     entry = Entry.read(procedure, text) else continue
@@ -35,23 +37,32 @@ pub fn read() -> KeptCard {
 pub fn write(card: Card, kept: KeptCard) -> Bool {
   proved require card.has_all_of(kept)
 
-  // A panel or a stamp is erased only to make way for a later edition.
-  claim before Storage.set(_, _, text) { text is not none or card.edition > kept.edition }
+  // It erases nothing, and can't pass for a yes to New card.
+  claim before Storage.set(_, key, text) { text is not none and key != edition_key }
 
-  is_new_card = card.edition != kept.edition
   var is_stored = true
   for procedure in Procedure.all {
-    if not is_new_card and card.panel(procedure) == kept.panel(procedure) { continue }
-    text = card.panel(procedure).map(panel => Entry { edition: card.edition, panel }.text())
-    if not Storage.set(area, key_of(procedure), text) { is_stored = false }
+    if card.panel(procedure) is some(panel) and kept.panel(procedure) != panel {
+      text = Entry { edition: card.edition, panel }.text()
+      if not Storage.set(area, key_of(procedure), text) { is_stored = false }
+    }
   }
 
-  if is_new_card or card.stamp != kept.stamp {
-    text = card.stamp.map(time => Stamp { edition: card.edition, time }.text())
+  if card.stamp is some(time) and kept.stamp != time {
+    text = Stamp { edition: card.edition, time }.text()
     if not Storage.set(area, stamp_key, text) { is_stored = false }
   }
 
-  // This goes last, since erasing the panels makes room for it.
-  if is_new_card and not Storage.set(area, edition_key, "{card.edition}") { is_stored = false }
   is_stored
+}
+
+// Blanks the kept card, and returns whether the browser took the new edition. That's never tried
+// again, since another tab may have earned something by then.
+pub fn erase() -> Bool {
+  new_edition = next_edition(read().edition, Clock.now())
+  for procedure in Procedure.all { _ = Storage.set(area, key_of(procedure), none) }
+  _ = Storage.set(area, stamp_key, none)
+
+  // This goes last, since erasing the panels makes room for it.
+  Storage.set(area, edition_key, "{new_edition}")
 }

@@ -175,23 +175,28 @@ test "a tab that missed New card doesn't bring back its old panels" {
   if each("shown again", "played on") == "shown again" {
     tab.hide()
     tab.show()
+    expect filled_panels(tab) == [] and tab.stored(:unsent, "samba/panel/1") is none
   } else {
+    // A school still holds him, so panel 1 is taken afresh.
     play(tab, 330, 535, 3s)
+    entry = Entry.read(:first_contact, tab.stored(:unsent, "samba/panel/1") else "")
+    expect entry is some(taken) and taken.panel.shot.tick > 3 * 120 and revisions(tab)[0] == 1
   }
-
-  expect not filled_panels(tab).has("1") and tab.stored(:unsent, "samba/panel/1") is none
 }
 
-test "a tab that missed New card keeps the first panel that it earns afterward" {
+test "a tab that missed New card keeps all that it earns afterward, like one that heard" {
   set_time_limit(120s)
-  tab = open_paused()
-  play(tab, 330, 535, 3s)
-  tab.store(:unsent, "samba/panel/1", none, is_heard: false)
-  tab.store(:unsent, "samba/edition", "1", is_heard: false)
-  play(tab, 330, 535, 2s)
-  expect filled_panels(tab) == ["2"]
-  tab.reload()
-  expect filled_panels(tab) == ["2"]
+  cards = [true, false].map(is_heard => {
+    tab = open_paused(browser: "{is_heard}")
+    play(tab, 330, 535, 3s)
+    tab.store(:unsent, "samba/edition", "1", is_heard: is_heard)
+    tab.store(:unsent, "samba/panel/1", none, is_heard: is_heard)
+    play(tab, 330, 535, 5s)
+    tab.reload()
+    reports(tab)
+  })
+
+  expect cards[0].size >= 2 and cards[1] == cards[0]
 }
 
 test "a tab mends a panel that another has stored a poorer or an outdated one over" {

@@ -28,7 +28,11 @@ pub fn share_card() {
   kept = keeping.read()
   @playback.merge_card(kept)
   @is_card_unkept = not keeping.write(@playback.parade.card, kept)
-  if @is_card_unkept and @warning == :unneeded { @warning = :showing }
+  if @is_card_unkept { warn() }
+}
+
+fn warn() {
+  if @warning == :unneeded { @warning = :showing }
 }
 
 pub fn read_report(procedure: Procedure?) { @playback.read_report(procedure) }
@@ -42,14 +46,16 @@ pub fn blow_whistle() {
 }
 
 pub fn start_over() {
-  // The new edition has to be later than any that this tab has yet to hear of.
-  @playback.merge_card(keeping.read())
+  if not keeping.erase() { warn() }
   @playback.start_over()
   share_card()
 }
 
 pub fn advance(seconds: F64) {
   if not @playback.is_running() { return }
+
+  // What's earned from here on mustn't go with the old card, if this tab has yet to hear of a yes.
+  if @playback.parade.card.has_missed_yes(keeping.edition()) { share_card() }
   rhythm_before = copy @playback.parade.rhythm
   pictures_before = copy @playback.parade.card.pictures_taken
   stamp_before = copy @playback.parade.card.stamp

@@ -97,7 +97,8 @@ test "tabs share the shortest time, until New card in either blanks it for good"
     expect stamp(tab) == hint
   }
 
-  store_stamp(tabs[0], 702, edition: 1)
+  edition = tabs[0].stored(:unsent, "samba/edition")?.to_int() else panic("the yes wasn't kept")
+  store_stamp(tabs[0], 702, edition: edition)
   expect stamp(tabs[0]) == "Intersection cleared in 70.2 s"
 }
 

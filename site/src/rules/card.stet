@@ -10,8 +10,9 @@ pub data Panel is Json { shot: Snapshot, revision: Int }
 // In tenths of a second. Unison alone takes 30 seconds, so no round is shorter.
 pub type RoundTime = Int where it >= 300
 
-// The card that the browser holds for all of its tabs. Each New card begins a later `edition`,
-// which is how a tab tells a panel that was thrown away from one that has yet to be kept.
+// The card that the browser holds for all of its tabs. Each yes to New card gives it a new
+// `edition`, which is how a tab tells a panel that was thrown away from one that has yet to be
+// kept. Before any yes, and once the site's data has been cleared, that's 0.
 pub data KeptCard {
   edition: Int = 0,
   panels: [Panel?; procedure_count] = [none; procedure_count],
@@ -21,6 +22,7 @@ pub data KeptCard {
 pub fn KeptCard.panel(self, procedure: Procedure) -> read Panel? { @panels[Int(procedure)] }
 
 pub type Card {
+  // The kept card's, when this tab last read it.
   pub readonly edition: Int = 0,
   panels: [Panel?; procedure_count] = [none; procedure_count],
   pub readonly stamp: RoundTime? = none,
@@ -33,11 +35,11 @@ pub type Card {
     if @camera.has_taken(procedure) { @panels[Int(procedure)] is not none }
   }
 
-pub fn Card.new(edition: Int = 0) -> Card {
-  claim result.edition == edition and every procedure: Procedure { result.panel(procedure) is none }
+pub fn Card.new() -> Card {
+  claim result.edition == 0 and every procedure: Procedure { result.panel(procedure) is none }
   claim result.stamp is none
 
-  Card { edition }
+  Card {}
 }
 
 pub fn Card.panel(self, procedure: Procedure) -> read Panel? { @panels[Int(procedure)] }
@@ -83,9 +85,9 @@ pub spec fn Card.is_faithful(self, before: Card, procedure: Procedure, shot: Sna
       })
 }
 
-// It's the same edition, no panel has gone blank, and the stamp is at least as short.
+// No panel has gone blank, and the stamp is at least as short.
 pub spec fn Card.keeps_panels_of(self, before: Card) -> Bool {
-  @edition == before.edition and is_as_short(@stamp, before.stamp) and every procedure: Procedure {
+  is_as_short(@stamp, before.stamp) and every procedure: Procedure {
     before.panel(procedure) is none or @panel(procedure) is not none
   }
 }
@@ -124,24 +126,24 @@ pub fn Card.watch(edit self, shot: Snapshot) {
   @pictures_taken += 1
 }
 
-// Of two editions, only the later counts. Within one, each panel is the finer of the two, and the
-// stamp is the shorter.
-pub spec fn Card.is_merger_of(self, own: Card, kept: KeptCard) -> Bool {
-  is_stamp_merged = if own.edition == kept.edition {
-    is_shorter_of(@stamp, own.stamp, kept.stamp)
-  } else {
-    @stamp == if own.edition > kept.edition { own.stamp } else { kept.stamp }
-  }
+// Only a yes stores an edition, and no tab puts one back that has been cleared. So one that's new
+// to this card is from a yes that came after it last read the kept one, whatever the numbers are.
+pub fn Card.has_missed_yes(self, kept_edition: Int) -> Bool {
+  kept_edition != 0 and kept_edition != @edition
+}
 
-  @edition == max(own.edition, kept.edition) and is_stamp_merged and every procedure: Procedure {
-    if own.edition == kept.edition {
-      is_finer_of(@panel(procedure), own.panel(procedure), kept.panel(procedure))
-    } else if own.edition > kept.edition {
-      identical(@panel(procedure), own.panel(procedure))
+// After a yes that this tab missed, it's the kept card. Otherwise each panel is the finer of the
+// two, and the stamp is the shorter.
+pub spec fn Card.is_merger_of(self, own: Card, kept: KeptCard) -> Bool {
+  @edition == kept.edition
+    and if own.has_missed_yes(kept.edition) {
+      @stamp == kept.stamp
+        and every procedure: Procedure { identical(@panel(procedure), kept.panel(procedure)) }
     } else {
-      identical(@panel(procedure), kept.panel(procedure))
+      is_shorter_of(@stamp, own.stamp, kept.stamp) and every procedure: Procedure {
+        is_finer_of(@panel(procedure), own.panel(procedure), kept.panel(procedure))
+      }
     }
-  }
 }
 
 spec fn is_finer_of(merged: Panel?, own: Panel?, kept: Panel?) -> Bool {
@@ -181,7 +183,9 @@ pub fn Card.merge(edit self, kept: KeptCard) {
 
   // Whatever this tab remembers, nothing that's kept is lost to it.
   claim @has_all_of(kept)
-  claim if kept.edition <= old @edition { @keeps_panels_of(old self) }
+
+  // Nor is anything of its own lost while the edition stands, or once the site's data is cleared.
+  claim if kept.edition == old @edition or kept.edition == 0 { @keeps_panels_of(old self) }
 
   // A panel that's already as it was kept stays so, and doesn't gain a revision by being read.
   claim every procedure: Procedure {
@@ -190,18 +194,23 @@ pub fn Card.merge(edit self, kept: KeptCard) {
     }
   }
 
-  // The camera carries on as it was, or starts afresh with a new edition.
-  claim identical(@camera, if @edition == old @edition { old @camera } else { Camera() })
+  // The camera carries on as it was, or starts afresh with a new card.
+  claim identical(
+    @camera,
+    if (old self).has_missed_yes(kept.edition) { Camera() } else { old @camera },
+  )
 
-  if kept.edition > @edition {
+  if @has_missed_yes(kept.edition) {
     self = Card { edition: kept.edition, panels: kept.panels, stamp: kept.stamp }
-  } else if kept.edition == @edition {
-    @stamp = shorter(@stamp, kept.stamp)
-    for i, panel in kept.panels {
-      merged = finer(@panels[i], panel)
-      if @latest == Procedure.all[i] and merged != @panels[i] { @latest = none }
-      @panels[i] = merged
-    }
+    return
+  }
+
+  @edition = kept.edition
+  @stamp = shorter(@stamp, kept.stamp)
+  for i, panel in kept.panels {
+    merged = finer(@panels[i], panel)
+    if @latest == Procedure.all[i] and merged != @panels[i] { @latest = none }
+    @panels[i] = merged
   }
 }
 

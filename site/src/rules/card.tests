@@ -1,3 +1,4 @@
+import ./entry { next_edition }
 import ./helpers { drawn_walk, lead, play_until }
 import ./parade { Parade, post }
 import ./traffic { Traffic }
@@ -79,6 +80,11 @@ fn share(edit card: Card, edit stored: KeptCard) {
   stored = as_kept(card)
 }
 
+fn say_yes(edit card: Card, edit stored: KeptCard, edition: Int) {
+  (card, stored) = (Card(), KeptCard { edition })
+  share(edit card, edit stored)
+}
+
 test "however late two tabs share, they end with the finest tangle and shortest time since the last New card" (
   steps: List<Step>,
 ) {
@@ -99,8 +105,7 @@ test "however late two tabs share, they end with the finest tangle and shortest 
       }
       :share(tab) => share(edit tabs[Int(tab)], edit stored)
       :new_card(tab) => {
-        tabs[Int(tab)] = Card(edition: stored.edition + 1)
-        share(edit tabs[Int(tab)], edit stored)
+        say_yes(edit tabs[Int(tab)], edit stored, stored.edition + 1)
         finest = none
         times.clear()
       }
@@ -115,7 +120,11 @@ test "however late two tabs share, they end with the finest tangle and shortest 
 type Sleeper = first | second | third
 
 // A tab sleeps through every event that isn't its own.
-type Event = wake(Sleeper) | earn(Sleeper, peak: u8, spare: u8) | say_yes(Sleeper) | clear_site_data
+type Event =
+  | wake(Sleeper)
+  | earn(Sleeper, peak: u8, spare: u8)
+  | say_yes(Sleeper, clock: Moment)
+  | clear_site_data
 
 test "however tabs sleep and the site's data is cleared, all that was earned since the last yes stays" (
   events: List<Event>,
@@ -135,9 +144,8 @@ test "however tabs sleep and the site's data is cleared, all that was earned sin
         times.push(500 + Int(spare))
         share(edit card, edit stored)
       }
-      :say_yes(tab) => {
-        tabs[Int(tab)] = Card(edition: max(tabs[Int(tab)].edition, stored.edition) + 1)
-        share(edit tabs[Int(tab)], edit stored)
+      :say_yes(tab, clock) => {
+        say_yes(edit tabs[Int(tab)], edit stored, next_edition(stored.edition, clock))
         tangles.clear()
         times.clear()
       }
@@ -151,6 +159,19 @@ test "however tabs sleep and the site's data is cleared, all that was earned sin
     tangle => stored.panel(:wave_on) is some(panel) and panel.shot.tangle >= tangle
   )
   expect times.all(time => stored.stamp is some(stamp) and stamp <= time)
+}
+
+test "a yes after the site's data was cleared blanks a tab that slept through both" {
+  var sleeper = Card(), other = Card(), stored = KeptCard {}
+  now = Moment.from_seconds(1_800_000_000)
+  say_yes(edit sleeper, edit stored, next_edition(0, now))
+  fling(edit sleeper, 0, 30)
+  share(edit sleeper, edit stored)
+
+  // The clock may have been put back meanwhile.
+  say_yes(edit other, edit stored, next_edition(0, now + each(5s, -24h)))
+  share(edit sleeper, edit stored)
+  expect sleeper.is_blank() and stored.panel(:wave_on) is none
 }
 
 test "whatever was kept, a blank panel fills in the same tick as on a first visit" (

@@ -44,7 +44,15 @@ pub fn read_edition(text: Str) -> Int? {
   if is_edition(edition) { edition } else { none }
 }
 
-// Nobody says yes to New card four billion times, and a larger number might not count on.
+// It's the second of the yes where it can be, so that no edition from before the site's data was
+// cleared is used again. If the clock is wrong, the worst is that a sleeping tab misses the yes.
+pub fn next_edition(last: Int, now: Moment) -> Int {
+  claim result > last
+
+  if is_edition(now.seconds()) { max(last + 1, now.seconds()) } else { last + 1 }
+}
+
+// Four billion seconds last until 2106, and a larger number might not count on.
 fn is_edition(number: Int) -> Bool { u32.of(number) is not none }
 
 // Each revision is a finer tangle than the last, so there can't have been more than its score

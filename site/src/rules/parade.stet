@@ -43,7 +43,7 @@ pub type Parade {
   claim @traffic.is_cleared() or @rhythm.accord <= 3 * @round_ticks
   claim if @traffic.is_cleared() or @traffic.parting > 0 { @round_ticks >= 3600 }
 
-pub fn Parade.new(edition: Int = 0) -> Parade { Parade { card: Card(edition: edition) } }
+pub fn Parade.new() -> Parade { Parade {} }
 
 pub fn Parade.merge_card(edit self, kept: KeptCard) {
   claim @has_merged(old self, kept)

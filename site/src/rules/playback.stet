@@ -79,11 +79,11 @@ pub fn Playback.blow_whistle(edit self) -> Bool {
 }
 
 pub fn Playback.start_over(edit self) {
-  claim identical(@parade, Parade(edition: old @parade.card.edition + 1))
+  claim identical(@parade, Parade())
   claim @goal == post and @open_report is none
 
   @open_report = none
-  @parade = Parade(edition: @parade.card.edition + 1)
+  @parade = Parade()
   @goal = post
 }
 
@@ -112,6 +112,7 @@ pub fn Playback.advance(edit self, seconds: F64) -> Bool {
 
   claim before Parade.tick(_, toward) { toward == old @goal }
   claim @parade.card.keeps_panels_of(old @parade.card)
+  claim @parade.card.edition == old @parade.card.edition
 
   if not @is_running() { return false }
   var unspent = @unspent_seconds, have_floats_bumped = false
@@ -119,6 +120,7 @@ pub fn Playback.advance(edit self, seconds: F64) -> Bool {
   while unspent >= tick_seconds {
     invariant 0.0 <= unspent <= 1.0 and @parade.card.keeps_panels_of(old @parade.card)
     invariant @parade.ticks >= old @parade.ticks
+      and @parade.card.edition == old @parade.card.edition
 
     unspent -= tick_seconds
     @parade.tick(@goal)

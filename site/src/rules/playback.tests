@@ -38,7 +38,7 @@ test "any run of actions agrees with a plain model of the controls" (actions: Ac
       }
       :start_over => {
         playback.start_over()
-        (parade, goal, is_reading) = (Parade(edition: parade.card.edition + 1), post, false)
+        (parade, goal, is_reading) = (Parade(), post, false)
       }
       :watch(frames) => for _ in 0..frames {
         // This is no whole number of ticks, so what's left over has to be carried.
