@@ -74,8 +74,25 @@ class Tab:
         while not self.run(f"document.querySelector('{selector}') != null"):
             time.sleep(0.01)
 
-    def resize(self, width, height):
-        self.call("Emulation.setDeviceMetricsOverride", width=width, height=height, deviceScaleFactor=1, mobile=False)
+    def resize(self, width, height, is_phone=False):
+        self.call("Emulation.setDeviceMetricsOverride", width=width, height=height, deviceScaleFactor=1, mobile=is_phone)
+        self.call("Emulation.setTouchEmulationEnabled", enabled=is_phone, maxTouchPoints=5)
+
+    # A tap or a click that's dated `at`, however slow the machine is. Returns when it ended.
+    def tap(self, x, y, at=None, held=0.05, is_mouse=False):
+        at = at or time.time()
+        for when, touch, mouse in [(at, "touchStart", "mousePressed"), (at + held, "touchEnd", "mouseReleased")]:
+            time.sleep(max(0, when - time.time()))
+            if is_mouse:
+                self.call("Input.dispatchMouseEvent", type=mouse, x=x, y=y, button="left", clickCount=1, timestamp=when)
+            else:
+                self.call("Input.dispatchTouchEvent", type=touch, touchPoints=[{"x": x, "y": y}], timestamp=when)
+        self.wait_for_frames()
+        return at + held
+
+    def middle(self, selector):
+        box = self.box(selector)
+        return box["x"] + box["width"] / 2, box["y"] + box["height"] / 2
 
     def click(self, label):
         self.run(f"[...document.querySelectorAll('button')].find(it => it.innerText == '{label}').click()")
