@@ -1,6 +1,6 @@
 #!/usr/bin/env python3
 """Start over may open under New card, and a second tap there mustn't be a yes."""
-import time
+import random
 from chromium import blank_tab, new_profile
 
 NEW_CARD, START_OVER = ".controls button:last-child", "dialog .danger"
@@ -24,6 +24,20 @@ def close_question(tab):
     tab.wait_for("body:not(:has(dialog[open]))")
 
 
+# Where the two buttons overlap, with the page scrolled to bring them together if it can be.
+def overlap(tab):
+    tab.click("New card")
+    tab.wait_for("dialog[open]")
+    tab.run("document.getAnimations().forEach(it => it.finish())")
+    yes = tab.box(START_OVER)
+    close_question(tab)
+    tab.run(f"scrollBy(0, {tab.box(NEW_CARD)['top'] - yes['top']})")
+    tab.wait_for_frames()
+    new = tab.box(NEW_CARD)
+    spans = [(max(yes[low], new[low]) + 4, min(yes[high], new[high]) - 4) for low, high in [("left", "right"), ("top", "bottom")]]
+    return spans if all(low < high for low, high in spans) else None
+
+
 for minimum, window, place in [(20, (360, 560), (264, 328)), (0, (568, 320), (460, 176))]:
     with new_profile() as profile, blank_tab(profile, minimum) as tab:
         tab.resize(*window, is_phone=True)
@@ -39,3 +53,23 @@ for minimum, window, place in [(20, (360, 560), (264, 328)), (0, (568, 320), (46
         tab.wait_for("dialog[open]")
         tab.tap(*place, at=ended + 2)
         assert not has_panel(tab), f"Start over did nothing in {window}"
+
+# Any run of taps or clicks in one place, with up to a second between them, however long each is held.
+draws = random.Random(1)
+for minimum in [0, 16, 20]:
+    with new_profile() as profile, blank_tab(profile, minimum) as tab:
+        fill_panel(tab)
+        for is_mouse, gaps, held in [(False, [1], 0.3), (True, [1], 1.2), (False, [0.6] * 3, 0.05), (True, [0.1, 0.5, 0.8], 0.05)]:
+            spans = None
+            while not spans:
+                window = draws.randrange(360, 800), draws.randrange(240, 560)
+                tab.resize(*window, is_phone=not is_mouse)
+                spans = overlap(tab)
+
+            ended = tab.tap(*(place := [draws.uniform(*span) for span in spans]), is_mouse=is_mouse)
+            tab.wait_for("dialog[open]")
+            for gap in gaps:
+                wobbled = [at + draws.uniform(-3, 3) for at in place]
+                ended = tab.tap(*wobbled, at=ended + gap, held=held, is_mouse=is_mouse)
+                assert has_panel(tab), f"at size {minimum} in {window}, presses at {place} after {gaps} seconds erased the card"
+            close_question(tab)
