@@ -1,6 +1,6 @@
 #!/usr/bin/env python3
 """Start over may open under New card, and a second tap there mustn't be a yes."""
-import random
+import random, time
 from chromium import blank_tab, new_profile
 
 NEW_CARD, START_OVER = ".controls button:last-child", "dialog .danger"
@@ -17,6 +17,13 @@ def fill_panel(tab):
 
 def has_panel(tab):
     return tab.run("document.querySelector('.print') != null")
+
+
+# It waits first, so that the browser doesn't take this for the second half of a double tap.
+def ask(tab, place, is_mouse=False):
+    ended = tab.tap(*place, at=time.time() + 0.6, is_mouse=is_mouse)
+    tab.wait_for("dialog[open]")
+    return ended
 
 
 def close_question(tab):
@@ -43,14 +50,12 @@ for minimum, window, place in [(20, (360, 560), (264, 328)), (0, (568, 320), (46
         tab.resize(*window, is_phone=True)
         fill_panel(tab)
         for gap in [0.4, 0.9]:
-            ended = tab.tap(*place)
-            tab.wait_for("dialog[open]")
+            ended = ask(tab, place)
             tab.tap(*place, at=ended + gap)
             assert has_panel(tab), f"two taps {gap} seconds apart erased the card in {window}"
             close_question(tab)
 
-        ended = tab.tap(*place)
-        tab.wait_for("dialog[open]")
+        ended = ask(tab, place)
         tab.tap(*place, at=ended + 2)
         assert not has_panel(tab), f"Start over did nothing in {window}"
 
@@ -59,15 +64,15 @@ draws = random.Random(1)
 for minimum in [0, 16, 20]:
     with new_profile() as profile, blank_tab(profile, minimum) as tab:
         fill_panel(tab)
-        for is_mouse, gaps, held in [(False, [1], 0.3), (True, [1], 1.2), (False, [0.6] * 3, 0.05), (True, [0.1, 0.5, 0.8], 0.05)]:
+        for is_mouse, gaps, held in [(False, [1], 0.3), (True, [1], 1.2), (False, [0.3, 1, 0.6], 0.05), (True, [0.1, 0.5, 0.8], 0.05)]:
             spans = None
             while not spans:
                 window = draws.randrange(360, 800), draws.randrange(240, 560)
                 tab.resize(*window, is_phone=not is_mouse)
                 spans = overlap(tab)
 
-            ended = tab.tap(*(place := [draws.uniform(*span) for span in spans]), is_mouse=is_mouse)
-            tab.wait_for("dialog[open]")
+            place = [draws.uniform(*span) for span in spans]
+            ended = ask(tab, place, is_mouse)
             for gap in gaps:
                 wobbled = [at + draws.uniform(-3, 3) for at in place]
                 ended = tab.tap(*wobbled, at=ended + gap, held=held, is_mouse=is_mouse)

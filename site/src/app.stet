@@ -7,6 +7,7 @@ import ./art/poster { small_print }
 import ./controls { Controls }
 import ./gauge { Gauge }
 import ./keeping
+import ./new_card
 import ./panels { Slot }
 import ./report { Report }
 import ./rules/notice { Notice, longest_words }
@@ -85,7 +86,7 @@ view Page() {
           and show.playback.parade.card.panel(procedure) is some(panel) {
         <Report procedure={procedure} shot={panel.shot} on.close={show.read_report(none)}/>
       }
-      <dialog.ConfirmDialog/>
+      <new_card.Question/>
       <toasts.ToastList/>
     </main>
   </div>

@@ -136,6 +136,22 @@ test "a new card has to be confirmed, and then starts blank" {
   expect filled_panels(tab) == ["1"]
 }
 
+test "the keys can say yes to New card at once, but Enter twice doesn't" {
+  tab = open_page()
+  wait(3s)
+  tab.press_in("New card", "enter")
+  tab.press("enter")
+  expect filled_panels(tab) == ["1"] and tab.count(css("dialog[open]")) == 0
+  if each("key", "pointer") == "key" {
+    tab.press_in("New card", "enter")
+  } else {
+    tab.click("New card")
+  }
+
+  tab.press_in("Start over", each("enter", "space"))
+  expect filled_panels(tab) == []
+}
+
 test "a browser that won't keep the card asks before a reload, and not for a blank card" {
   tab = open_page()
   tab.set_storage_full(true)

@@ -1,11 +1,11 @@
 // The buttons in the card's header, and the keys.
 import browser
 import icons { Icon }
-import widgets/dialog
 import widgets/shortcuts { Command }
 import widgets/toasts
 import ./art/pen { Pen }
 import ./art/poster
+import ./new_card
 import ./rules/point { point }
 import ./show
 import ./sound
@@ -41,20 +41,6 @@ fn nudge(x: F64, y: F64) {
   show.lead_to(show.playback.goal.point() + point(x, y) * key_step)
 }
 
-action ask_to_start_over() {
-  skip if running
-
-  detail = "This card's panels and stamp will be lost."
-  if await dialog.confirm(
-    "Start a new card?",
-    detail: detail,
-    accept: "Start over",
-    is_destructive: true,
-  ) {
-    show.start_over()
-  }
-}
-
 action save_card() {
   skip if running
 
@@ -85,6 +71,6 @@ pub view Controls() {
       }
     </button>
     <button on.click={save_card()}><Icon name={icons.download}/>"Save card"</button>
-    <button on.click={ask_to_start_over()}><Icon name={icons.rotate_ccw}/>"New card"</button>
+    <button on.click={new_card.ask(event)}><Icon name={icons.rotate_ccw}/>"New card"</button>
   </div>
 }
