@@ -1,0 +1,69 @@
+// The buttons, while a finger is leading him.
+import test_tabs { BrowserTab, css, open_blank_tab, wait }
+import ./helpers { orange, street_color }
+
+with test_tabs
+
+fn open_phone() -> BrowserTab {
+  tab = open_blank_tab()
+  tab.add_touch_screen()
+  tab.resize(390, 800, pixel_ratio: 3.0)
+  tab.visit("/")
+  tab.set_frame_rate(5)
+  tab
+}
+
+fn slide_to(tab: BrowserTab, x: F64, y: F64) {
+  scale = tab.bounding_box(css("#street")).width / 1000.0
+  tab.finger_move(css("#street"), x * scale, y * scale)
+}
+
+fn start_leading(tab: BrowserTab) {
+  tab.finger_down(css("#street"), 100, 100)
+  slide_to(tab, 500, 505)
+}
+
+fn tap_with_second(tab: BrowserTab, button: Str) {
+  tab.finger_down(button, 30, 20, finger: 2)
+  tab.finger_up(finger: 2)
+}
+
+test "Whistle answers a second finger, and the first goes on leading him" {
+  set_time_limit(120s)
+  tab = open_phone()
+  start_leading(tab)
+  wait(2s)
+  tap_with_second(tab, "Whistle")
+  expect tab.has_text(css(".notice"), "makes it official")
+  wait(4800ms)
+  expect tab.has_text(css(".notice"), "Order is restored") and street_color(tab, 500, 340) == orange
+
+  slide_to(tab, 700, 505)
+  wait(200ms)
+  tap_with_second(tab, "Whistle")
+  wait(4800ms)
+  expect street_color(tab, 700, 340) == orange
+}
+
+test "Pause answers each tap once, with another finger down or without" {
+  tab = open_phone()
+  start_leading(tab)
+  for is_alone in [false, true] {
+    if is_alone { tab.finger_up() }
+    for (before, after) in [("Pause", "Play"), ("Play", "Pause")] {
+      if is_alone { tab.tap(before) } else { tap_with_second(tab, before) }
+      wait(1s)
+      expect tab.is_visible(after)
+    }
+  }
+}
+
+test "a swipe that starts on a button scrolls the page, and presses nothing" {
+  tab = open_phone()
+  top = tab.bounding_box(css("#street")).y
+  tab.finger_down(each("Whistle", "Pause"), 30, 20)
+  tab.finger_move(css("h1"), 150, 5)
+  tab.finger_up()
+  expect tab.bounding_box(css("#street")).y < top
+  expect tab.is_visible("Pause") and tab.has_text(css(".notice"), "Lead the warden")
+}
