@@ -1,5 +1,5 @@
 // The buttons, while a finger is leading him.
-import test_tabs { BrowserTab, css, open_blank_tab, wait }
+import test_tabs { BrowserTab, becomes_true, css, open_blank_tab, wait }
 import ./helpers { orange, street_color }
 
 with test_tabs
@@ -66,4 +66,49 @@ test "a swipe that starts on a button scrolls the page, and presses nothing" {
   tab.finger_up()
   expect tab.bounding_box(css("#street")).y < top
   expect tab.is_visible("Pause") and tab.has_text(css(".notice"), "Lead the warden")
+}
+
+// What each button has done, from left to right.
+fn effects(tab: BrowserTab) -> List<Bool> {
+  [
+    tab.attribute(css("[aria-pressed]"), "aria-pressed") == "true",
+    tab.has_text(css(".notice"), "makes it official"),
+    tab.has_text(css(".notice"), "paused"),
+    tab.downloads().size == 1,
+    tab.count(css("dialog[open]")) == 1,
+  ]
+}
+
+type Leader = stays | lands | lifts
+
+test "every button does its own job for a tap, whenever another finger lands or lifts" {
+  set_time_limit(120s)
+  (which, leader) = (each(0..5), each(Leader.stays, Leader.lands, Leader.lifts))
+  tab = open_phone()
+  expect tab.count(css(".controls button")) == effects(tab).size
+  if leader != :lands { start_leading(tab) }
+  tab.finger_down(css(".controls button:nth-child({which + 1})"), 30, 20, finger: 2)
+  if leader == :lands { start_leading(tab) }
+  if leader == :lifts { tab.finger_up() }
+  expect not effects(tab).has(true)
+  tab.finger_up(finger: 2)
+  expect becomes_true(2s, () => effects(tab)[which])
+  wait(600ms)
+  expect effects(tab) == List.filled_by(5, i => i == which)
+}
+
+test "a second finger that slides off a button, or is interrupted, presses nothing" {
+  set_time_limit(120s)
+  tab = open_phone()
+  start_leading(tab)
+  for number in 1..=5 {
+    tab.finger_down(css(".controls button:nth-child({number})"), 30, 20, finger: 2)
+    tab.finger_move(css(".controls button:nth-child({number % 5 + 1})"), 30, 20, finger: 2)
+    tab.finger_up(finger: 2)
+  }
+
+  tab.finger_down("Pause", 30, 20, finger: 2)
+  tab.cancel_touch()
+  wait(600ms)
+  expect not effects(tab).has(true)
 }
