@@ -1,6 +1,6 @@
 #!/usr/bin/env python3
 """Start over may open under New card, and a second tap there mustn't be a yes."""
-import random, time
+import concurrent.futures, random, time
 from chromium import blank_tab, new_profile
 
 NEW_CARD, START_OVER = ".controls button:last-child", "dialog .danger"
@@ -45,7 +45,7 @@ def overlap(tab):
     return spans if all(low < high for low, high in spans) else None
 
 
-for minimum, window, place in [(20, (360, 560), (264, 328)), (0, (568, 320), (460, 176))]:
+def try_place(minimum, window, place):
     with new_profile() as profile, blank_tab(profile, minimum) as tab:
         tab.resize(*window, is_phone=True)
         fill_panel(tab)
@@ -55,13 +55,24 @@ for minimum, window, place in [(20, (360, 560), (264, 328)), (0, (568, 320), (46
             assert has_panel(tab), f"two taps {gap} seconds apart erased the card in {window}"
             close_question(tab)
 
+        # The first tap is a second finger's, for which the browser sends no click.
+        resting, tapping = {"id": 1, "x": 50, "y": 30}, {"id": 2, "x": place[0], "y": place[1]}
+        at = time.time()
+        for kind, points in [("Start", [resting]), ("Start", [resting, tapping]), ("End", [tapping]), ("End", [])]:
+            tab.call("Input.dispatchTouchEvent", type=f"touch{kind}", touchPoints=points, timestamp=at)
+        tab.wait_for("dialog[open]")
+        tab.tap(*place, at=at + 0.7)
+        assert has_panel(tab), f"a tap that repeated a second finger's erased the card in {window}"
+        close_question(tab)
+
         ended = ask(tab, place)
         tab.tap(*place, at=ended + 2)
         assert not has_panel(tab), f"Start over did nothing in {window}"
 
+
 # Any run of taps or clicks in one place, with up to a second between them, however long each is held.
-draws = random.Random(1)
-for minimum in [0, 16, 20]:
+def try_drawn_places(minimum):
+    draws = random.Random(minimum)
     with new_profile() as profile, blank_tab(profile, minimum) as tab:
         fill_panel(tab)
         for is_mouse, gaps, held in [(False, [1], 0.3), (True, [1], 1.2), (False, [0.3, 1, 0.6], 0.05), (True, [0.1, 0.5, 0.8], 0.05)]:
@@ -78,3 +89,11 @@ for minimum in [0, 16, 20]:
                 ended = tab.tap(*wobbled, at=ended + gap, held=held, is_mouse=is_mouse)
                 assert has_panel(tab), f"at size {minimum} in {window}, presses at {place} after {gaps} seconds erased the card"
             close_question(tab)
+
+
+# They mostly wait, so they run side by side.
+with concurrent.futures.ThreadPoolExecutor(3) as pool:
+    trials = [pool.submit(try_drawn_places, minimum) for minimum in [0, 16, 20]]
+    trials += [pool.submit(try_place, 20, (360, 560), (264, 328)), pool.submit(try_place, 0, (568, 320), (460, 176))]
+    for trial in trials:
+        trial.result()

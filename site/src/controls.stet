@@ -5,6 +5,7 @@ import widgets/shortcuts { Command }
 import widgets/toasts
 import ./art/pen { Pen }
 import ./art/poster
+import ./control { Control }
 import ./new_card
 import ./rules/point { point }
 import ./show
@@ -56,21 +57,21 @@ action save_card() {
 
 pub view Controls() {
   <div class="controls">
-    <button aria-pressed={sound.is_on} on.click={sound.toggle()}>
+    <Control aria-pressed={sound.is_on} on.press={sound.toggle()}>
       <Icon name={if sound.is_on { icons.volume_2 } else { icons.volume_x }}/>"Sound"
-    </button>
-    <button aria-keyshortcuts="w" on.click={show.blow_whistle()}>
+    </Control>
+    <Control aria-keyshortcuts="w" on.press={show.blow_whistle()}>
       <span class="keyed" aria-hidden="true"><Icon name={icons.megaphone}/><kbd>"W"</kbd></span>
       "Whistle"
-    </button>
-    <button aria-keyshortcuts="p" on.click={show.toggle_pause()}>
+    </Control>
+    <Control aria-keyshortcuts="p" on.press={show.toggle_pause()}>
       if show.playback.is_paused {
         <Icon name={icons.play}/>"Play"
       } else {
         <Icon name={icons.pause}/>"Pause"
       }
-    </button>
-    <button on.click={save_card()}><Icon name={icons.download}/>"Save card"</button>
-    <button on.click={new_card.ask(event)}><Icon name={icons.rotate_ccw}/>"New card"</button>
+    </Control>
+    <Control on.press={save_card()}><Icon name={icons.download}/>"Save card"</Control>
+    <Control on.press={new_card.ask(value)}><Icon name={icons.rotate_ccw}/>"New card"</Control>
   </div>
 }
