@@ -113,6 +113,16 @@ class Tab:
         self.run(f"playFor({seconds * 1000})")
         self.wait_for_frames()
 
+    # It has to be paused at the start of a round, with its time held.
+    def clear_intersection(self):
+        self.point_at_street(500, 505)
+        self.click("Play")
+        for seconds in [42.785, 9.45]:
+            self.play_for(seconds)
+            self.run("document.querySelector('[aria-keyshortcuts=w]').click()")
+        self.play_for(2.5)
+        self.click("Pause")
+
     def fill_card(self):
         self.run(FILL_CARD)
         self.click("Pause")

@@ -24,13 +24,7 @@ def say_yes(tab):
 
 
 def earn_stamp(tab):
-    tab.point_at_street(500, 505)
-    tab.click("Play")
-    for seconds in [42.785, 9.45]:
-        tab.play_for(seconds)
-        tab.run("document.querySelector('[aria-keyshortcuts=w]').click()")
-    tab.play_for(2.5)
-    tab.click("Pause")
+    tab.clear_intersection()
     panels, stamp = card(tab)
     assert len(panels) == 10 and stamp == "Intersection cleared in 54.5 s", (panels, stamp)
     return panels, stamp
