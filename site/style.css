@@ -23,7 +23,7 @@ body { background: var(--ink) }
   container: window / inline-size;
   display: grid;
   min-height: 100dvh;
-  overflow-x: clip; /* A panel overhangs the edge as it's stamped on the card. */
+  overflow: clip; /* A panel overhangs the edge as it's stamped on the card, and mustn't bring a scrollbar. */
   font-size: 1px;
   line-height: 1;
 }
@@ -98,14 +98,23 @@ body { background: var(--ink) }
 .notice.unkept { background: #ffc933; color: var(--ink) }
 
 /* The labels scale with the panel, so they stay on the patches that diagram.stet keeps clear. */
-.panel { container-type: inline-size; position: relative; display: grid; grid-template-rows: auto 1fr; margin: 0 }
+.panel { container-type: inline-size; position: relative; display: grid; margin: 0 }
 .panel:not(.blank) { border-radius: .7em; animation: stamp .55s cubic-bezier(.2, 1.3, .4, 1) }
-.panel.blank { border: .15em dashed #b9b6a8; border-radius: .7em; color: #5d5c66 }
+
+/* A panel always has room for its hint, its caption and its revision, so that nothing moves as it's filled. */
+.room { display: grid; grid-area: 1 / 1; grid-template: auto 1fr / 100%; border: .15em dashed #b9b6a8; border-radius: .7em; color: #5d5c66 }
+.room::before, .room::after { grid-area: 1 / 1 / -1; margin-top: 75% }
+.room::before { content: attr(data-hint) }
+.room::after { content: attr(data-caption) }
+.room::before, .room::after, .print + .room { visibility: hidden }
+.placeholder { grid-area: 1 / 1 }
+.hint { grid-area: 2 / 1 }
 
 .print {
   position: relative;
   display: grid;
-  grid-row: 1 / -1;
+  grid-area: 1 / 1;
+  contain: size;
   grid-template: auto 1fr / 100%;
   gap: 0;
   height: auto;
@@ -125,16 +134,17 @@ body { background: var(--ink) }
 .print canvas, .placeholder { width: 100%; aspect-ratio: 4 / 3 }
 .placeholder { display: grid; place-content: center; justify-items: center; gap: .6em; color: #75736a; font-size: .8em; letter-spacing: .08em; text-transform: uppercase }
 .placeholder svg { width: 3.4em; height: 3.4em; margin-top: 2em; color: #cfccbd }
-.caption, .hint { display: grid; align-items: center; min-height: 3em; padding: .3em .45em; text-align: center; text-wrap: balance }
-.caption { font-size: .94em; font-weight: 700 }
+.caption, .hint, .room::before, .room::after { display: grid; align-items: center; min-height: 3em; padding: .3em .45em; text-align: center; text-wrap: balance }
+.caption, .room::after { font-size: .94em; font-weight: 700 }
 .revision { position: absolute; top: .5em; right: .6em; width: 4em; padding: .15em 0; border-radius: 1em; background: white; color: #4c6372; font-size: 5.9cqw; font-weight: 700; text-align: center; white-space: nowrap }
 
 /* A revision label that would outgrow its patch goes under the caption. */
 @property --is-label-large { syntax: "<integer>"; inherits: false; initial-value: 0 }
-.print { --is-label-large: sign(var(--least-type) - 5.9cqw) }
+.print, .room { --is-label-large: sign(var(--least-type) - 5.9cqw) }
 
 @container style(--is-label-large: 1) {
   .revision { position: static; width: auto; padding: 0 0 .4em }
+  .room::after { margin-bottom: calc(1lh + .4 * 5.9cqw) }
 }
 
 .numeral {

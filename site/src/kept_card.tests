@@ -41,7 +41,7 @@ test "after 45 seconds in the circle, a reload keeps the card and starts the str
 
 // Each panel's revision, or 0 if it's blank.
 fn revisions(tab: BrowserTab) -> List<Int> {
-  tab.texts(css(".panel > :first-child")).map(text => {
+  tab.texts(css(".print, .placeholder")).map(text => {
     if text.cut_text("Rev. ").1 is some(number) {
       number.to_int() else panic("it has no number")
     } else {

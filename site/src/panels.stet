@@ -28,10 +28,13 @@ pub view Slot(procedure: Procedure) {
           <span class="revision">"Rev. {panel.revision}"</span>
         }
       </button>
-    } else {
-      <div class="placeholder"><Icon name={icons.camera}/>"Awaiting incident"</div>
-      <span class="hint">{procedure.hint}</span>
     }
+    <div class="room" data-hint={procedure.hint} data-caption={procedure.caption}>
+      if @panel is none {
+        <div class="placeholder"><Icon name={icons.camera}/>"Awaiting incident"</div>
+        <span class="hint">{procedure.hint}</span>
+      }
+    </div>
     <b class="numeral" aria-hidden="true">"{procedure.number()}"</b>
   </li>
 }
