@@ -1,5 +1,5 @@
 #!/usr/bin/env python3
-"""In any window and size of type, the street, the buttons and the panels have one place each, whatever the card holds."""
+"""In any window and size of type, the street, the buttons and the panels have one place each, whatever the card holds or a button says."""
 import concurrent.futures, json, random, sys
 from chromium import blank_tab, new_profile
 
@@ -11,9 +11,12 @@ else:
     MINIMUMS, draws = [0, 14, 16, 18, 20], random.Random(1)
     WINDOWS += [(draws.randrange(360, most), draws.randrange(320, 1200)) for most in [500, 900, 2000] * 3]
 
-# Keeps the card's markup each time that a panel or the stamp changes.
+# The buttons wrap differently every few pixels, so the first two cards, paused and playing, are tried at many more widths.
+PHONES = [(width, 801) for width in range(360, 560, 1 if "--everywhere" in sys.argv else 7)]
+
+# Keeps the card's markup each time that a panel, the stamp or a button changes.
 RECORD = """{
-  const text = () => [...document.querySelectorAll("ol, .stamp")].map(it => it.textContent).join();
+  const text = () => [...document.querySelectorAll("ol, header")].map(it => it.innerHTML).join();
   const keep = () => cards.has(text()) || cards.set(text(), document.querySelector("main").innerHTML);
   window.cards = new Map();
   keep();
@@ -32,7 +35,7 @@ MOVED = """{
     note(`${selector} ${i + 1}`, x, y, width, height);
   });
 
-  for (const card of cards) {
+  for (const card of shown) {
     document.querySelector("main").innerHTML = card;
     const flourishes = document.getAnimations();
     for (const ms of [0, 1000]) {
@@ -53,9 +56,7 @@ def recorded_cards():
         tab.resize(900, 560)
         tab.visit(is_paused=True)
         tab.hold_time()
-        tab.click("Play")
         tab.run(RECORD)
-        tab.click("Pause")
         tab.clear_intersection()
         cards = tab.run("[...cards.values()]")
         tab.visit()
@@ -71,15 +72,16 @@ def faults_at(minimum):
         tab.visit()
         tab.run(f"requestAnimationFrame = () => {{}}; cards = {json.dumps(CARDS)}")
         faults = []
-        for window in WINDOWS:
+        for window in WINDOWS + PHONES:
             tab.resize(*window)
-            if moved := tab.run(MOVED):
+            if moved := tab.run(f"{{ const shown = cards.slice(0, {len(CARDS) if window in WINDOWS else 2}); {MOVED} }}"):
                 faults.append(f"minimum {minimum} in {window}: {', '.join(moved)}")
         return faults
 
 
 CARDS = recorded_cards()
-assert "print" not in CARDS[0] and all(words in CARDS[-1] for words in ["Rev. 2", "54.5 s"]) and "Awaiting" not in CARDS[-1]
+assert "Play<" in CARDS[0] and "Pause<" in CARDS[1] and "Awaiting" in CARDS[1]
+assert all(words in CARDS[-1] for words in ["Rev. 2", "54.5 s"]) and "Awaiting" not in CARDS[-1]
 with concurrent.futures.ThreadPoolExecutor(2) as pool:
     faults = sum(pool.map(faults_at, MINIMUMS), [])
-assert not faults, f"things move in {len(faults)} of {len(MINIMUMS) * len(WINDOWS)} layouts:\n" + "\n".join(faults)
+assert not faults, f"things move in {len(faults)} layouts:\n" + "\n".join(faults)
