@@ -73,9 +73,13 @@ body { background: var(--ink) }
 
   svg { width: 1.4em; height: 1.4em }
   &:hover { background: var(--ink) }
+  &:active { scale: none } /* The look would shrink it under the finger. */
   &:focus-visible { outline: .2em solid white }
   &[aria-pressed="true"] { background: white; color: var(--red) }
 }
+
+/* A label keeps the width of its longest word, so that the buttons don't wrap anew as it changes. */
+.changing::before { content: attr(data-longest); display: block; visibility: hidden; height: 0 }
 
 /* The key is beside the icon, where there's room for it even in large type. */
 .keyed { display: flex; gap: .4em; align-items: center; height: 1.4em }

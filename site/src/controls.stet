@@ -65,11 +65,10 @@ pub view Controls() {
       "Whistle"
     </Control>
     <Control aria-keyshortcuts="p" on.press={show.toggle_pause()}>
-      if show.playback.is_paused {
-        <Icon name={icons.play}/>"Play"
-      } else {
-        <Icon name={icons.pause}/>"Pause"
-      }
+      <Icon name={if show.playback.is_paused { icons.play } else { icons.pause }}/>
+      <span class="changing" data-longest="Pause">
+        if show.playback.is_paused { "Play" } else { "Pause" }
+      </span>
     </Control>
     <Control on.press={save_card()}><Icon name={icons.download}/>"Save card"</Control>
     <Control on.press={new_card.ask(value)}><Icon name={icons.rotate_ccw}/>"New card"</Control>
