@@ -12,6 +12,11 @@ pub view Control(on.press: PointerEvent, children: view(), ...button) {
   // Whether another finger has landed, anywhere, since the first of those that are down.
   var are_fingers_several = false
 
+  fn land(pointer: PointerEvent) {
+    @is_answered = false
+    if pointer.touch { @landings[pointer.id] = place_of(pointer) }
+  }
+
   // A swipe that scrolls the page is canceled, and never lifted.
   fn lift(finger: PointerEvent) {
     landing = @landings.swap_remove(finger.id) else return
@@ -23,7 +28,7 @@ pub view Control(on.press: PointerEvent, children: view(), ...button) {
     ...
     on.mount={document.on_pointerdown(press => @are_fingers_several = not press.is_primary)}
     on.click={on.press(event)}
-    on.pointerdown={if event.touch { @landings[event.id] = place_of(event) }}
+    on.pointerdown={land(event)}
     on.pointercancel={_ = @landings.swap_remove(event.id)}
     on.pointerup={lift(event)}
     // This stops the click, in any browser that would send one after all.

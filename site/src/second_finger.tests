@@ -112,3 +112,14 @@ test "a second finger that slides off a button, or is interrupted, presses nothi
   wait(600ms)
   expect not effects(tab).has(true)
 }
+
+test "after a second finger's tap, a lone finger and the mouse still press that button once" {
+  tab = open_phone()
+  start_leading(tab)
+  tap_with_second(tab, "Pause")
+  tab.finger_up()
+  wait(1s)
+  if each("finger", "mouse") == "finger" { tab.tap("Play") } else { tab.click("Play") }
+  wait(1s)
+  expect tab.is_visible("Pause")
+}
