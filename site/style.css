@@ -103,6 +103,7 @@ body { background: var(--ink) }
 
 /* The labels scale with the panel, so they stay on the patches that diagram.stet keeps clear. */
 .panel { container-type: inline-size; position: relative; display: grid; margin: 0 }
+.panel { overflow-anchor: none } /* The browser would scroll to follow one as it lands. */
 .panel:not(.blank) { border-radius: .7em; animation: stamp .55s cubic-bezier(.2, 1.3, .4, 1) }
 
 /* A panel always has room for its hint, its caption and its revision, so that nothing moves as it's filled. */
