@@ -38,9 +38,12 @@ HOLD_TIME = """{
 class Browser(subprocess.Popen):
     calls, unread = 0, b""
 
-    def call(self, request):
+    def send(self, request):
         self.calls += 1
         self.stdin.write(json.dumps({"id": self.calls, **request}).encode() + b"\0")
+
+    def call(self, request):
+        self.send(request)
         while True:
             while b"\0" not in self.unread:
                 self.unread += self.stdout.read(1 << 20) or sys.exit("Chromium has gone")
@@ -78,15 +81,18 @@ class Tab:
         self.call("Emulation.setDeviceMetricsOverride", width=width, height=height, deviceScaleFactor=1, mobile=is_phone)
         self.call("Emulation.setTouchEmulationEnabled", enabled=is_phone, maxTouchPoints=5)
 
-    # A tap or a click that's dated `at`, however slow the machine is. Returns when it ended.
+    # A tap or a click that's dated `at`. It doesn't wait for the page to hear the press, which on a slow
+    # machine would make it a long one. Returns when it ended.
     def tap(self, x, y, at=None, held=0.05, is_mouse=False):
         at = at or time.time()
-        for when, touch, mouse in [(at, "touchStart", "mousePressed"), (at + held, "touchEnd", "mouseReleased")]:
+        for when, touch, mouse, send in [(at, "touchStart", "mousePressed", self.browser.send),
+                                         (at + held, "touchEnd", "mouseReleased", self.browser.call)]:
             time.sleep(max(0, when - time.time()))
             if is_mouse:
-                self.call("Input.dispatchMouseEvent", type=mouse, x=x, y=y, button="left", clickCount=1, timestamp=when)
+                method, params = "Input.dispatchMouseEvent", dict(type=mouse, x=x, y=y, button="left", clickCount=1)
             else:
-                self.call("Input.dispatchTouchEvent", type=touch, touchPoints=[{"x": x, "y": y}], timestamp=when)
+                method, params = "Input.dispatchTouchEvent", dict(type=touch, touchPoints=[{"x": x, "y": y}])
+            send({"method": method, "params": {**params, "timestamp": when}, **self.session})
         self.wait_for_frames()
         return at + held
 
