@@ -1,5 +1,5 @@
 import test_tabs { becomes_true, css, open_blank_tab, wait }
-import ./helpers { filled_panels, open_page, orange, point_at_street, street_color }
+import ./helpers { filled_panels, open_page, open_paused, orange, point_at_street, street_color }
 
 with test_tabs
 
@@ -86,6 +86,19 @@ test "pausing stops the parade, and playing carries on from there" {
   expect filled_panels(tab) == ["1"] and tab.is_visible("Pause")
 }
 
+test "a place that's pointed at during a pause is still his goal once the pointer has left" {
+  tab = open_paused()
+  tab.resize(1440, 900)
+  point_at_street(tab, 700, 505)
+  wait(2s)
+  expect street_color(tab, 330, 370) == orange
+  tab.hover(css("h1"))
+  tab.press("p")
+  tab.press("w")
+  wait(4s)
+  expect street_color(tab, 700, 340) == orange and street_color(tab, 330, 370) != orange
+}
+
 test "in windows from 900 wide the Whistle button shows its key, and either one whistles" {
   (width, height) = each((1440, 900), (900, 400), (899, 900))
   tab = open_page()
@@ -95,6 +108,17 @@ test "in windows from 900 wide the Whistle button shows its key, and either one 
   expect not tab.has_text(css(".notice"), "makes it official")
   if each("button", "key") == "button" { tab.click("Whistle") } else { tab.press("w") }
   expect tab.has_text(css(".notice"), "makes it official")
+}
+
+test "W whistles, but not with Shift" {
+  tab = open_paused()
+  tab.resize(1440, 900)
+  tab.click("Play")
+  tab.press("shift+w")
+  wait(500ms)
+  expect tab.texts(css(".notice"))[0].starts_with("Lead the warden")
+  tab.press("w")
+  expect tab.texts(css(".notice"))[0].starts_with("The whistle makes it official.")
 }
 
 test "holding P pauses once" {

@@ -52,6 +52,8 @@ pub fn is_sign_whole(tab: BrowserTab, sign: Point, school: School) -> Bool {
   })
 }
 
+pub fn clock(tab: BrowserTab) -> Text { tab.texts(css(".clock")).join("") }
+
 pub fn filled_panels(tab: BrowserTab) -> List<Text> {
   tab.texts(css(".panel:not(.blank) .numeral"))
 }

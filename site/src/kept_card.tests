@@ -2,8 +2,8 @@ import json { Json }
 import random
 import test_tabs { BrowserTab, TestColor, css, wait }
 import ./helpers {
-  answer_new_card, filled_panels, open_page, open_paused, orange, play, point_at_street, saved_card,
-  street_color,
+  answer_new_card, clock, filled_panels, open_page, open_paused, orange, play, point_at_street,
+  saved_card, street_color,
 }
 import ./rules/entry { Entry }
 import ./rules/procedure { Procedure }
@@ -162,6 +162,24 @@ test "New card in one tab closes the other's report, and no old panel comes back
   play(other, 760, 480, 8s)
   other.reload()
   for tab in [one, other] { expect filled_panels(tab) == ["3", "5", "9"] }
+}
+
+test "after a yes in another tab, a parade fills the blank card, and panel 1 waits for a whistle" {
+  set_time_limit(240s)
+  (tab, other) = (open_paused(), open_paused())
+  for either in [tab, other] { either.resize(1440, 900) }
+  point_at_street(tab, 500, 505)
+  wait(1s)
+  tab.click("Play")
+  wait(20s)
+  expect clock(tab) == "20.0 s"
+  answer_new_card(other, "Start over")
+  other.close()
+  wait(10s)
+  expect clock(tab) == "30.0 s" and filled_panels(tab) == ["4", "5", "10", "11"]
+  tab.press("w")
+  wait(10s)
+  expect clock(tab) == "40.0 s" and filled_panels(tab) == ["1", "4", "5", "7", "9", "10", "11"]
 }
 
 // A tab that's frozen, or in the back/forward cache, doesn't hear what another one stores.

@@ -1,6 +1,9 @@
 import test_tabs { BrowserTab, TestColor, becomes_true, css, wait }
 import ./art/helpers as dabs { Dab, number_area, painted, revision_area }
-import ./helpers { filled_panels, green, open_page, orange, point_at_street, red, white }
+import ./helpers {
+  clock, filled_panels, green, open_page, open_paused, orange, point_at_street, red, saved_card,
+  white,
+}
 import ./rules/anatomy { Limb }
 import ./rules/parade { Parade, post }
 import ./rules/point { Point, point, rising }
@@ -160,6 +163,13 @@ test "the card is saved as a picture, with whatever panels it has so far" {
   expect files[1].body.size > files[0].body.size
 }
 
+test "the saved picture is 1944 by 3000 pixels" {
+  tab = open_paused()
+  tab.resize(1440, 900)
+  card = Picture(saved_card(tab))
+  expect (card.width, card.height()) == (1944, 3000)
+}
+
 fn saved_color(card: Picture, procedure: Procedure, at: Point) -> TestColor {
   corner = point(F64(12 + Int(procedure) % 3 * 212), F64(108 + Int(procedure) / 3 * 204))
   pixel = (corner + at) * 3.0
@@ -275,5 +285,27 @@ test "a report doesn't say that a float was reversing when it stood at the end o
   expect tab.has_text(
     css(".floats"),
     "The parrot was trying to reverse. The pineapple was advancing.",
+  )
+}
+
+test "panel 8 goes by his gloves even if a float has left, and its report says that it had" {
+  set_time_limit(240s)
+  tab = open_paused()
+  tab.resize(1440, 900)
+  point_at_street(tab, 500, 505)
+  wait(1s)
+  tab.press("p")
+  wait(42750ms)
+  tab.press("w")
+  wait(7250ms)
+  point_at_street(tab, 700, 505)
+  wait(13s)
+  tab.press("p")
+  expect clock(tab) == "63.0 s" and tab.texts(css(".panel:nth-child(8) .revision")) == ["Rev. 2"]
+  tab.click(css(".panel:nth-child(8) button"))
+  expect tab.texts(css(".reference"))[0].lower_ascii() == "figure 8 · observed at 61.5 seconds"
+  expect tab.has_text(
+    css(".floats"),
+    "The parrot was through the intersection. The pineapple was reversing.",
   )
 }

@@ -18,6 +18,8 @@ pub fn Picture.new(png: [u8]) -> Picture {
   Picture { width, rows: unfiltered(inflated(packed[2..]), width * 4 + 1) }
 }
 
+pub fn Picture.height(self) -> Int { @rows.size / (@width * 4 + 1) }
+
 pub fn Picture.color_at(self, x: Int, y: Int) -> TestColor {
   at = y * (@width * 4 + 1) + 1 + x * 4
   TestColor { r: @rows[at], g: @rows[at + 1], b: @rows[at + 2], a: @rows[at + 3] }

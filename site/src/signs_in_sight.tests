@@ -1,15 +1,13 @@
 // The moments at which he used to hide a sign, read back from the canvas.
 import test_tabs { BrowserTab, css, wait }
 import ./helpers {
-  is_sign_whole, open_paused, orange, point_at_street, read_sign, street_color, white,
+  clock, is_sign_whole, open_paused, orange, point_at_street, read_sign, street_color, white,
 }
 import ./rules/point { Point, point }
 import ./rules/school { School }
 import ./rules/signal { Signal }
 
 with test_tabs
-
-fn clock(tab: BrowserTab) -> Text { tab.texts(css(".clock")).join("") }
 
 // Whistles before the first beat, so that he's standing to attention at `place` after four seconds.
 fn stand_at(place: Point, width: Int, height: Int) -> BrowserTab {

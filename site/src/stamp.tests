@@ -1,5 +1,7 @@
 import test_tabs { BrowserTab, TestColor, css, wait }
-import ./helpers { answer_new_card, filled_panels, open_paused, play, point_at_street, saved_card }
+import ./helpers {
+  answer_new_card, clock, filled_panels, open_paused, play, point_at_street, saved_card,
+}
 import ./rules/helpers as players { Player }
 import ./rules/parade { Parade }
 import ./rules/street
@@ -12,8 +14,6 @@ const hint = "Whistle both floats through to earn a stamp."
 const blue = TestColor { r: 34, g: 51, b: 143, a: 255 }
 
 fn stamp(tab: BrowserTab) -> Text { tab.texts(css(".stamp")).join("") }
-
-fn clock(tab: BrowserTab) -> Text { tab.texts(css(".clock")).join("") }
 
 fn store_stamp(tab: BrowserTab, time: Int, edition: Int = 0, is_heard: Bool = true) {
   tab.store(:unsent, "samba/stamp", "\{\"edition\":{edition},\"time\":{time}}", is_heard: is_heard)
