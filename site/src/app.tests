@@ -1,5 +1,7 @@
 import test_tabs { becomes_true, css, open_blank_tab, wait }
-import ./helpers { filled_panels, open_page, open_paused, orange, point_at_street, street_color }
+import ./helpers {
+  answer_new_card, filled_panels, open_page, open_paused, orange, point_at_street, street_color,
+}
 
 with test_tabs
 
@@ -150,11 +152,9 @@ test "time in another tab isn't made up afterward" {
 test "a new card has to be confirmed, and then starts blank" {
   tab = open_page()
   wait(3s)
-  tab.click("New card")
-  tab.click("Cancel")
+  answer_new_card(tab, "Cancel")
   expect filled_panels(tab) == ["1"]
-  tab.click("New card")
-  tab.click("Start over")
+  answer_new_card(tab, "Start over")
   expect filled_panels(tab) == []
   wait(3s)
   expect filled_panels(tab) == ["1"]
@@ -186,8 +186,7 @@ test "a browser that won't keep the card asks before a reload, and not for a bla
 
   tab.reload()
   wait(3s)
-  tab.click("New card")
-  tab.click("Start over")
+  answer_new_card(tab, "Start over")
   tab.reload()
   expect tab.browser_messages().size == 1
 }

@@ -1,7 +1,11 @@
 import test_tabs { BrowserTab, TestColor, becomes_true, css, open_blank_tab, open_tab, wait }
+import ./rules/helpers as players { Player }
+import ./rules/parade { Parade }
 import ./rules/point { Point, point }
 import ./rules/school { School }
 import ./rules/signal { Signal }
+import ./rules/street
+import ./rules/trot { Spot }
 
 // His vest shows this color 165 above his feet, when he stands to attention.
 pub const orange = TestColor { r: 255, g: 122, b: 31, a: 255 }
@@ -17,7 +21,32 @@ pub fn open_page() -> BrowserTab {
   tab
 }
 
-fn street_scale(tab: BrowserTab) -> F64 { tab.bounding_box(css("#street")).width / 1000.0 }
+// It stays paused unless it's told to play.
+pub fn open_paused(browser: Str = "tab", frame_rate: Int = 4) -> BrowserTab {
+  tab = open_blank_tab(browser: browser)
+  tab.set_reduced_motion(true)
+  tab.visit("/")
+  tab.set_frame_rate(frame_rate)
+  tab
+}
+
+// Starts a paused page with the pointer already at `place`, so that a test knows every tick. The
+// wait lets its frames settle at their rate.
+pub fn start_toward(tab: BrowserTab, place: Point) {
+  point_at_street(tab, place.x, place.y)
+  wait(1s)
+  tab.press("p")
+}
+
+pub fn play(tab: BrowserTab, x: F64, y: F64, time: Duration) {
+  point_at_street(tab, x, y)
+  tab.click("Play")
+  wait(time)
+  tab.click("Pause")
+}
+
+// How many pixels one of the street's units takes.
+pub fn street_scale(tab: BrowserTab) -> F64 { tab.bounding_box(css("#street")).width / 1000.0 }
 
 pub fn point_at_street(tab: BrowserTab, x: F64, y: F64) {
   tab.point_at(css("#street"), x * street_scale(tab), y * street_scale(tab))
@@ -58,22 +87,6 @@ pub fn filled_panels(tab: BrowserTab) -> List<Text> {
   tab.texts(css(".panel:not(.blank) .numeral"))
 }
 
-// It stays paused unless it's told to play.
-pub fn open_paused(browser: Str = "tab") -> BrowserTab {
-  tab = open_blank_tab(browser: browser)
-  tab.set_reduced_motion(true)
-  tab.visit("/")
-  tab.set_frame_rate(4)
-  tab
-}
-
-pub fn play(tab: BrowserTab, x: F64, y: F64, time: Duration) {
-  point_at_street(tab, x, y)
-  tab.click("Play")
-  wait(time)
-  tab.click("Pause")
-}
-
 pub fn answer_new_card(tab: BrowserTab, answer: Str) {
   tab.click("New card")
   tab.click(answer)
@@ -85,3 +98,33 @@ pub fn saved_card(tab: BrowserTab) -> List<u8> {
   expect becomes_true(10s, () => tab.downloads().size > earlier)
   tab.downloads()[earlier].body
 }
+
+// A parade in the circle that's run beside a page at four frames a second, so that a `Player` who
+// watches it can whistle in both. The page lags until it's needed, since one long wait is quicker.
+pub type Twin {
+  pub readonly parade: Parade = Parade(),
+  player: Player = Player(),
+  lag: Duration = 0s,
+}
+
+// Starts the paused page too.
+pub fn Twin.new(tab: BrowserTab) -> Twin {
+  start_toward(tab, street.middle)
+  Twin {}
+}
+
+pub fn Twin.play_frame(edit self, tab: BrowserTab) {
+  var whistles = false
+  for _ in 0..30 {
+    @parade.tick(Spot.nearest(street.middle))
+    whistles = @player.whistles(@parade)
+  }
+
+  @lag += 250ms
+  if not whistles { return }
+  @wait_for_page()
+  tab.press("w")
+  @parade.blow_whistle()
+}
+
+pub fn Twin.wait_for_page(edit self) { wait(replace(edit @lag, 0s)) }

@@ -3,9 +3,10 @@ import random
 import test_tabs { BrowserTab, TestColor, css, wait }
 import ./helpers {
   answer_new_card, clock, filled_panels, open_page, open_paused, orange, play, point_at_street,
-  saved_card, street_color,
+  saved_card, start_toward, street_color,
 }
 import ./rules/entry { Entry }
+import ./rules/point { point }
 import ./rules/procedure { Procedure }
 
 with test_tabs
@@ -168,9 +169,7 @@ test "after a yes in another tab, a parade fills the blank card, and panel 1 wai
   set_time_limit(240s)
   (tab, other) = (open_paused(), open_paused())
   for either in [tab, other] { either.resize(1440, 900) }
-  point_at_street(tab, 500, 505)
-  wait(1s)
-  tab.click("Play")
+  start_toward(tab, point(500, 505))
   wait(20s)
   expect clock(tab) == "20.0 s"
   answer_new_card(other, "Start over")

@@ -2,7 +2,7 @@ import test_tabs { BrowserTab, TestColor, becomes_true, css, wait }
 import ./art/helpers as dabs { Dab, number_area, painted, revision_area }
 import ./helpers {
   clock, filled_panels, green, open_page, open_paused, orange, point_at_street, red, saved_card,
-  white,
+  start_toward, white,
 }
 import ./rules/anatomy { Limb }
 import ./rules/parade { Parade, post }
@@ -185,9 +185,7 @@ test "on the saved card too, he and his arrows are clear of the numbers and the 
   tab = open_page()
   wait(40s)
   tab.press("p")
-  tab.click("Save card")
-  expect becomes_true(10s, () => tab.downloads().size == 1)
-  card = Picture(tab.downloads()[0].body)
+  card = Picture(saved_card(tab))
   ink = TestColor { r: 25, g: 26, b: 56, a: 255 }
   wall = TestColor { r: 220, g: 235, b: 242, a: 255 }
   ground = TestColor { r: 183, g: 207, b: 220, a: 255 }
@@ -228,11 +226,8 @@ test "on the saved card too, he and his arrows are clear of the numbers and the 
 
 test "a sign is whole even when his feathers reach it" {
   set_time_limit(120s)
-  tab = open_page()
-  tab.press("p")
-  point_at_street(tab, 440, 420)
-  wait(1s)
-  tab.press("p")
+  tab = open_paused(frame_rate: 5)
+  start_toward(tab, point(440, 420))
   wait(19s)
   canvas = css(".panel:nth-child(7) canvas")
   zoom = tab.bounding_box(canvas).width / diagram.width
@@ -292,9 +287,7 @@ test "panel 8 goes by his gloves even if a float has left, and its report says t
   set_time_limit(240s)
   tab = open_paused()
   tab.resize(1440, 900)
-  point_at_street(tab, 500, 505)
-  wait(1s)
-  tab.press("p")
+  start_toward(tab, point(500, 505))
   wait(42750ms)
   tab.press("w")
   wait(7250ms)

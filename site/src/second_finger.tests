@@ -1,6 +1,6 @@
 // The buttons, while a finger is leading him.
 import test_tabs { BrowserTab, becomes_true, css, open_blank_tab, wait }
-import ./helpers { orange, street_color }
+import ./helpers { orange, street_color, street_scale }
 
 with test_tabs
 
@@ -14,8 +14,7 @@ fn open_phone() -> BrowserTab {
 }
 
 fn slide_to(tab: BrowserTab, x: F64, y: F64) {
-  scale = tab.bounding_box(css("#street")).width / 1000.0
-  tab.finger_move(css("#street"), x * scale, y * scale)
+  tab.finger_move(css("#street"), x * street_scale(tab), y * street_scale(tab))
 }
 
 fn start_leading(tab: BrowserTab) {

@@ -1,7 +1,7 @@
 // The moments at which he used to hide a sign, read back from the canvas.
 import test_tabs { BrowserTab, css, wait }
 import ./helpers {
-  clock, is_sign_whole, open_paused, orange, point_at_street, read_sign, street_color, white,
+  clock, is_sign_whole, open_paused, orange, read_sign, start_toward, street_color, white,
 }
 import ./rules/point { Point, point }
 import ./rules/school { School }
@@ -13,9 +13,7 @@ with test_tabs
 fn stand_at(place: Point, width: Int, height: Int) -> BrowserTab {
   tab = open_paused()
   tab.resize(width, height, pixel_ratio: if width < 900 { 3.0 } else { 1.0 })
-  point_at_street(tab, place.x, place.y)
-  wait(1s)
-  tab.press("p")
+  start_toward(tab, place)
   tab.press("w")
   wait(4s)
   expect clock(tab) == "4.0 s" and street_color(tab, place.x, place.y - 165.0) == orange
@@ -55,9 +53,7 @@ test "the Pineapple's sign says advance as it passes behind him, and the round s
   set_time_limit(240s)
   tab = open_paused()
   tab.resize(1440, 900)
-  point_at_street(tab, 500, 505)
-  wait(1s)
-  tab.press("p")
+  start_toward(tab, point(500, 505))
 
   // The rules' `Player` whistles after ticks 5134 and 6268.
   run(tab, 0, 42_785)

@@ -1,9 +1,8 @@
 import test_tabs { BrowserTab, TestColor, css, wait }
 import ./art/signs
-import ./rules/helpers as players { Player }
 import ./helpers {
-  difference, green, is_sign_whole, open_page, pink, point_at_street, read_sign, street_color,
-  white,
+  Twin, difference, green, is_sign_whole, open_page, open_paused, pink, point_at_street, read_sign,
+  start_toward, street_color, white,
 }
 import ./rules/anatomy { Limb }
 import ./rules/parade { Parade }
@@ -17,11 +16,8 @@ import ./rules/warden { Warden }
 with test_tabs
 
 test "the gloves, floats, signs and tempos on the screen are those that the rules give" {
-  tab = open_page()
-  tab.press("p")
-  point_at_street(tab, 500, 570)
-  wait(1s)
-  tab.press("p")
+  tab = open_paused(frame_rate: 5)
+  start_toward(tab, point(500, 570))
 
   var parade = Parade()
   for _ in 0..8 {
@@ -57,11 +53,8 @@ fn is_hand_seen(tab: BrowserTab, warden: Warden, arm: Limb) -> Bool {
 }
 
 test "the whistle's bubble doesn't hide the hand that Parrot pulse no. 8 has just reached" {
-  tab = open_page()
-  tab.press("p")
-  point_at_street(tab, 620, 400)
-  wait(1s)
-  tab.press("p")
+  tab = open_paused(frame_rate: 5)
+  start_toward(tab, point(620, 400))
   wait(5s)
   tab.press("w")
   wait(200ms)
@@ -79,11 +72,8 @@ test "the whistle's bubble doesn't hide the hand that Parrot pulse no. 8 has jus
 test "both hands are seen in every frame, through a whistle and the camera's viewfinder" {
   set_time_limit(5m)
   pointer = each(point(560, 400), point(650, 535), point(999, 335))
-  tab = open_page()
-  tab.press("p")
-  point_at_street(tab, pointer.x, pointer.y)
-  wait(1s)
-  tab.press("p")
+  tab = open_paused(frame_rate: 5)
+  start_toward(tab, pointer)
 
   var parade = Parade()
   for frame in 0..60 {
@@ -104,8 +94,7 @@ test "both hands are seen in every frame, through a whistle and the camera's vie
 }
 
 test "the first ring can be seen on its way to him" {
-  tab = open_page()
-  tab.press("p")
+  tab = open_paused(frame_rate: 5)
   wait(1s)
   expect street_color(tab, 210, 335) != green
   tab.press("p")
@@ -132,12 +121,9 @@ fn is_ring_seen(tab: BrowserTab, pulse: Pulse) -> Bool {
 
 test "every ring is seen to the end of its range, and his shoes are where the rings find them" {
   set_time_limit(120s)
-  tab = open_page()
+  tab = open_paused(frame_rate: 5)
   tab.resize(1920, 1200)
-  tab.press("p")
-  point_at_street(tab, 500, 400)
-  wait(1s)
-  tab.press("p")
+  start_toward(tab, point(500, 400))
 
   var parade = Parade(), widest = 0.0
   for _ in 0..16 {
@@ -159,12 +145,9 @@ test "every ring is seen to the end of its range, and his shoes are where the ri
 
 test "a burst marks each place where a pulse has just reached him, however far it has come" {
   set_time_limit(120s)
-  tab = open_page()
+  tab = open_paused(frame_rate: 5)
   tab.resize(1920, 1200)
-  tab.press("p")
-  point_at_street(tab, 660, 450)
-  wait(1s)
-  tab.press("p")
+  start_toward(tab, point(660, 450))
 
   var parade = Parade(), furthest = 0.0
   for _ in 0..40 {
@@ -185,24 +168,14 @@ test "a burst marks each place where a pulse has just reached him, however far i
 
 test "from the circle, nothing hides a sign, all the way through and round the block" {
   set_time_limit(240s)
-  tab = open_page()
+  tab = open_paused()
   tab.resize(1920, 1200)
-  tab.set_frame_rate(4)
-  tab.press("p")
-  point_at_street(tab, 500, 505)
-  wait(1s)
-  tab.press("p")
-
-  var parade = Parade(), player = Player(), looks = 0, have_passed = false
+  var twin = Twin(tab), looks = 0, have_passed = false
   for frame in 1..=240 {
-    var whistles = false
-    for _ in 0..30 {
-      parade.tick(Spot.nearest(street.middle))
-      whistles = player.whistles(parade)
-    }
-
+    twin.play_frame(tab)
     if frame < 160 { continue }
-    wait(if frame == 160 { 40s } else { 250ms })
+    twin.wait_for_page()
+    parade = twin.parade
     places = signs.places(parade.traffic, parade.warden.spot).map(sign => sign.center)
     expect places[0].distance_to(places[1]) > 60.0
     if (places[0].x - places[1].x).abs() < 30.0 { have_passed = true }
@@ -215,25 +188,16 @@ test "from the circle, nothing hides a sign, all the way through and round the b
       expect is_sign_whole(tab, places[i], school)
       looks += 1
     }
-
-    if whistles {
-      tab.press("w")
-      parade.blow_whistle()
-    }
   }
 
-  expect looks > 100 and have_passed and parade.card.stamp is not none
+  expect looks > 100 and have_passed and twin.parade.card.stamp is not none
 }
 
 test "at the very back, as the floats pass, both signs and both raised gloves are seen" {
   set_time_limit(240s)
-  tab = open_page()
+  tab = open_paused()
   tab.resize(1920, 1200)
-  tab.set_frame_rate(4)
-  tab.press("p")
-  point_at_street(tab, 500, 505)
-  wait(1s)
-  tab.press("p")
+  start_toward(tab, point(500, 505))
   wait(42750ms)
   tab.press("w")
   point_at_street(tab, 520, 335)
@@ -259,12 +223,9 @@ test "at the very back, as the floats pass, both signs and both raised gloves ar
 test "among the dancers he has a pale edge, and each of their faces can be seen" {
   set_time_limit(120s)
   (school, place) = each((School.parrot, point(192, 583)), (School.pineapple, point(808, 335)))
-  tab = open_page()
+  tab = open_paused(frame_rate: 5)
   tab.resize(1920, 1200)
-  tab.press("p")
-  point_at_street(tab, place.x, place.y)
-  wait(1s)
-  tab.press("p")
+  start_toward(tab, place)
   wait(1s)
   tab.press("w")
   wait(4800ms)

@@ -1,11 +1,5 @@
 import test_tabs { BrowserTab, TestColor, css, wait }
-import ./helpers {
-  answer_new_card, clock, filled_panels, open_paused, play, point_at_street, saved_card,
-}
-import ./rules/helpers as players { Player }
-import ./rules/parade { Parade }
-import ./rules/street
-import ./rules/trot { Spot }
+import ./helpers { Twin, answer_new_card, clock, filled_panels, open_paused, play, saved_card }
 import ./saved_picture { Picture }
 
 with test_tabs
@@ -19,29 +13,12 @@ fn store_stamp(tab: BrowserTab, time: Int, edition: Int = 0, is_heard: Bool = tr
   tab.store(:unsent, "samba/stamp", "\{\"edition\":{edition},\"time\":{time}}", is_heard: is_heard)
 }
 
-// Plays a first round in the circle, whistling when a parade that's run beside it says to.
-// Returns the tenths of a second that passed there before the second float was through.
+// Plays a first round in the circle, and returns the tenths of a second that the rules give for it.
 fn clear_intersection(tab: BrowserTab) -> Int {
-  point_at_street(tab, 500, 505)
-  wait(1s)
-  tab.click("Play")
-  var parade = Parade(), player = Player(), unplayed = 0s
-  while not parade.traffic.is_cleared() {
-    var whistles = false
-    for _ in 0..30 {
-      parade.tick(Spot.nearest(street.middle))
-      whistles = player.whistles(parade)
-    }
-
-    unplayed += 250ms
-    if not whistles { continue }
-    wait(replace(edit unplayed, 0s))
-    tab.press("w")
-    parade.blow_whistle()
-  }
-
-  wait(unplayed)
-  parade.clock()
+  var twin = Twin(tab)
+  while not twin.parade.traffic.is_cleared() { twin.play_frame(tab) }
+  twin.wait_for_page()
+  twin.parade.clock()
 }
 
 test "clearing the intersection stamps the clock's time, which is kept, and the next round starts" {

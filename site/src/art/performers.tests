@@ -1,5 +1,5 @@
 import test_tabs { BrowserTab, TestColor, wait }
-import ../helpers as page { open_page, point_at_street, street_color }
+import ../helpers as page { open_paused, start_toward, street_color }
 import ../rules/school { School }
 
 with test_tabs
@@ -60,13 +60,9 @@ fn shows(tab: BrowserTab, school: School, feet: Point, offset: Point, color: Str
 
 // He dances and falls up by the floats, where he hides nobody and the tempos stay at 92 and 136.
 fn open_parade() -> BrowserTab {
-  tab = open_page()
+  tab = open_paused()
   tab.resize(1920, 1200)
-  tab.set_frame_rate(4)
-  tab.press("p")
-  point_at_street(tab, 500, 335)
-  wait(1s)
-  tab.press("p")
+  start_toward(tab, point(500, 335))
   tab
 }
 
