@@ -1,11 +1,10 @@
 import test_tabs { BrowserTab, TestColor, becomes_true, css, open_blank_tab, open_tab, wait }
-import ./rules/helpers as players { Player }
+import ./rules/helpers as players { Player, middle }
 import ./rules/parade { Parade }
 import ./rules/point { Point, point }
 import ./rules/school { School }
 import ./rules/signal { Signal }
 import ./rules/street
-import ./rules/trot { Spot }
 
 // His vest shows this color 165 above his feet, when he stands to attention.
 pub const orange = TestColor { r: 255, g: 122, b: 31, a: 255 }
@@ -116,7 +115,7 @@ pub fn Twin.new(tab: BrowserTab) -> Twin {
 pub fn Twin.play_frame(edit self, tab: BrowserTab) {
   var whistles = false
   for _ in 0..30 {
-    @parade.tick(Spot.nearest(street.middle))
+    @parade.tick(middle)
     whistles = @player.whistles(@parade)
   }
 

@@ -1,5 +1,4 @@
-import ../rules/anatomy { Part, part_count }
-import ../rules/helpers as poses { posed }
+import ../rules/helpers as poses { DrawnPose, posed }
 import ../rules/parade { Parade }
 import ../rules/pose { Pose }
 import ../rules/trot { Spot }
@@ -7,12 +6,6 @@ import ./helpers { number_area, painted, painted_arrows, revision_area }
 
 // He has to stay this far from the number, for it not to seem to sit on him.
 const gap = 4.0
-
-data Tangle { degrees: [i8; part_count], topple: i8 }
-
-fn Tangle.pose(self) -> Pose {
-  posed(Part.all.map(part => (part, F64(@degrees[Int(part)]) * 1.5)), topple: F64(@topple))
-}
 
 fn expect_readable(procedure: Procedure, shot: Snapshot, labels: Labels) {
   for dab in painted(procedure, shot, labels) {
@@ -41,11 +34,11 @@ fn expect_readable(procedure: Procedure, shot: Snapshot, labels: Labels) {
 }
 
 test "any pose and its arrows are wholly in any panel, clear of its labels and signs" (
-  tangles: [Tangle; 3],
+  drawn: [DrawnPose; 3],
   labels: Labels,
 ) {
-  run_up = [tangles[0].pose(), tangles[1].pose()]
-  shot = Snapshot { ..Parade().snapshot(), pose: tangles[2].pose(), run_up }
+  run_up = [drawn[0].pose(), drawn[1].pose()]
+  shot = Snapshot { ..Parade().snapshot(), pose: drawn[2].pose(), run_up }
   for procedure in Procedure.all { expect_readable(procedure, shot, labels) }
 }
 

@@ -1,5 +1,5 @@
-import ../rules/anatomy { Limb, Part, part_count }
-import ../rules/helpers as poses { posed }
+import ../rules/anatomy { Limb, Part }
+import ../rules/helpers as poses { DrawnPose, posed }
 import ../rules/pose { Pose }
 import ../rules/ticks { ticks_per_second }
 import ../rules/trot { Spot }
@@ -54,21 +54,15 @@ test "led to an edge as he falls, he slides toward it in sight, and is up in thr
 
 const corners = [point(0, 0), point(1000, 600)].map(corner => Spot.nearest(corner).point())
 
-test "any pose at all is in sight, wherever he can stand" (
-  degrees: [i8; part_count],
-  sway: Sway,
-  topple: i8,
-) {
-  bends = Part.all.map(part => (part, F64(degrees[Int(part)]) * 1.5)) + [(Part.hips, F64(sway))]
-  expect is_in_sight(posed(bends, topple: F64(topple)), corners)
+test "any pose at all is in sight, wherever he can stand" (drawn: DrawnPose, sway: Sway) {
+  expect is_in_sight(drawn.pose(fixed: [(Part.hips, F64(sway))]), corners)
 }
 
 // The proof stops at his joints and these margins, so this covers the rest of the way.
 test "his cap, gloves, shoes and clothes are within the margins that the proof allows" (
-  degrees: [i8; part_count],
-  topple: i8,
+  drawn: DrawnPose,
 ) {
-  pose = posed(Part.all.map(part => (part, F64(degrees[Int(part)]) * 1.5)), topple: F64(topple))
+  pose = drawn.pose()
   var margins = [pose.pelvis, pose.waist, pose.chest].map(at => (at, 23.0)) + [(pose.head, 36.9)]
   for limb in Limb.all {
     bones = pose.limb(limb)

@@ -1,5 +1,5 @@
-import ../rules/anatomy { Limb, Part, part_count }
-import ../rules/helpers as poses { drawn_walk, play_until, posed }
+import ../rules/anatomy { Limb, Part }
+import ../rules/helpers as poses { DrawnPose, drawn_walk, play_until, posed }
 import ../rules/parade { Parade }
 import ../rules/pose { Pose }
 import ../rules/trot { Spot }
@@ -48,11 +48,10 @@ fn most_hidden(pose: Pose, feet: Point) -> Int {
 }
 
 test "in any pose at all, and at any depth, he hides under half of a sign" (
-  degrees: [i8; part_count],
-  topple: i8,
+  drawn: DrawnPose,
   depth: u8,
 ) {
-  pose = posed(Part.all.map(part => (part, F64(degrees[Int(part)]) * 1.5)), topple: F64(topple))
+  pose = drawn.pose()
   for y in [335.0, 335.0 + F64(depth)] { expect most_hidden(pose, point(500, y)) < 50 }
 }
 

@@ -9,13 +9,26 @@ import ./school { School }
 import ./signal { Signal }
 import ./street
 import ./ticks { ticks_per_second }
+import ./traffic { Traffic }
 import ./trot { Spot }
+
+pub const middle = Spot.nearest(street.middle)
 
 // He stands to attention, apart from these joints.
 pub fn posed(bends: [(Part, F64)], topple: F64 = 0.0) -> Pose {
   var angles = [0.0; part_count]
   for (part, angle) in bends { angles[Int(part)] = angle }
   Pose(angles, topple: topple)
+}
+
+// Any pose at all, for a test to take as a parameter.
+pub data DrawnPose { degrees: [i8; part_count], topple: i8 }
+
+// `stretch` widens each drawn angle, which is at most 128 degrees. A joint in `fixed` ignores its
+// own.
+pub fn DrawnPose.pose(self, stretch: F64 = 1.5, fixed: [(Part, F64)] = []) -> Pose {
+  bends = Part.all.map(part => (part, F64(@degrees[Int(part)]) * stretch))
+  posed(bends + fixed, topple: F64(@topple))
 }
 
 // Sends a real ring out to a limb that's this far from the drums.
@@ -36,7 +49,7 @@ pub fn lead(edit parade: Parade, goal: Spot, seconds: Int) {
 
 // His goal in each tick of a minute, in which the pointer jumps every second or two.
 pub fn drawn_walk(seed: Int) -> List<Spot> {
-  var draws = random.new(u64(seed)), goal = Spot.nearest(street.middle), goals = List<Spot>()
+  var draws = random.new(u64(seed)), goal = middle, goals = List<Spot>()
   for _ in 0..60 * ticks_per_second {
     if draws.below(200) == 0 {
       goal = Spot.nearest(point(draws.float() * street.width, draws.float() * street.height))
@@ -50,6 +63,10 @@ pub fn drawn_walk(seed: Int) -> List<Spot> {
 
 pub fn signs(parade: Parade) -> List<Signal> {
   School.all.map(school => parade.traffic.truck(school).signal)
+}
+
+pub fn positions(traffic: Traffic) -> List<F64> {
+  School.all.map(school => traffic.position(school))
 }
 
 // From two seconds after unison, this player whistles whenever there's no break and both signs have
@@ -70,7 +87,7 @@ pub fn play_until(edit parade: Parade, is_done: fn(Parade) -> Bool) {
   var player = Player()
   for _ in 0..180 * ticks_per_second {
     if is_done(parade) { return }
-    parade.tick(Spot.nearest(street.middle))
+    parade.tick(middle)
     if player.whistles(parade) { parade.blow_whistle() }
   }
 

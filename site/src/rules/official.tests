@@ -1,11 +1,8 @@
-import ./helpers { drawn_walk, lead, signs }
+import ./helpers { drawn_walk, lead, middle, signs }
 import ./parade { Parade, post }
 import ./point { Point, point }
 import ./procedure { Procedure }
-import ./street
 import ./trot { Spot }
-
-const middle = Spot.nearest(street.middle)
 
 fn is_upright(parade: Parade) -> Bool { parade.warden.balance.stance() == :upright }
 

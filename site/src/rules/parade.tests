@@ -1,9 +1,7 @@
 import ./anatomy { Limb, part_count }
-import ./helpers { drawn_walk, lead, play_until, signs }
+import ./helpers { drawn_walk, lead, middle, play_until, positions, signs }
 import ./notice { Notice }
 import ./pose { Pose }
-
-const middle = Spot.nearest(street.middle)
 
 test "he doesn't move a muscle until the first ring reaches him, and then it's one forearm" {
   var parade = Parade()
@@ -236,10 +234,6 @@ test "a part that's held by two beats in a row swings between them, apart and in
   expect swung.size == part_count
 }
 
-fn positions(parade: Parade) -> List<F64> {
-  School.all.map(school => parade.traffic.position(school))
-}
-
 test "three minutes in the circle without the whistle get no float through" {
   var parade = Parade()
   for _ in 0..180 * ticks_per_second {
@@ -253,26 +247,26 @@ test "three minutes in the circle without the whistle get no float through" {
 test "whistling on green clears it, and five seconds later the next round starts afresh" {
   var parade = Parade()
   play_until(edit parade, it => it.traffic.is_cleared())
-  expect positions(parade)[0] >= 1000.0 and positions(parade)[1] <= 0.0
+  expect positions(parade.traffic)[0] >= 1000.0 and positions(parade.traffic)[1] <= 0.0
   (time, card) = (parade.clock(), copy parade.card)
   expect time == parade.ticks / 12 and time < 900
 
   goal = each(middle, post)
   for _ in 0..600 {
     expect parade.traffic.is_cleared() and parade.clock() == time and parade.glory() == 1.0
-    (places, tempo) = (positions(parade), parade.rhythm.tempo(:parrot))
+    (places, tempo) = (positions(parade.traffic), parade.rhythm.tempo(:parrot))
     parade.tick(goal)
     expect 0 <= tempo - parade.rhythm.tempo(:parrot) < 50
-    for i, place in positions(parade) {
+    for i, place in positions(parade.traffic) {
       expect (place - places[i]).abs() < 4.0
         or [place, places[i]].sorted_by(x => x > 0.0) == [-250.0, 1250.0]
     }
 
     // They're back in one lane before any of either is in the picture.
-    expect not -230.0 < positions(parade)[0] < 1000.0 or parade.traffic.separation() == 0.0
+    expect not -230.0 < positions(parade.traffic)[0] < 1000.0 or parade.traffic.separation() == 0.0
   }
 
-  expect positions(parade) == [255.0, 745.0] and parade.warden.spot == goal
+  expect positions(parade.traffic) == [255.0, 745.0] and parade.warden.spot == goal
   expect School.all.map(school => parade.rhythm.beats_a_minute(school)) == [92, 136]
   expect parade.rhythm.percent_agreed() == 0 and parade.clock() == 0
   expect Procedure.all.all(it => card.panel(it) is none or parade.card.panel(it) is not none)

@@ -1,4 +1,4 @@
-import ./helpers { posed }
+import ./helpers { DrawnPose, posed }
 
 test "at attention he is symmetrical, with his soles on the ground" {
   pose = Pose.at_attention()
@@ -13,8 +13,8 @@ test "an arm opens away from the body" {
   expect arm.tip.distance_to(arm.root + point(-94, 0)) < 1e-6
 }
 
-test "no bone stretches, and nothing sinks into the road" (degrees: [i8; part_count], topple: i8) {
-  pose = posed(Part.all.map(part => (part, F64(degrees[Int(part)]) * 2.0)), topple: F64(topple))
+test "no bone stretches, and nothing sinks into the road" (drawn: DrawnPose) {
+  pose = drawn.pose(stretch: 2.0)
   expect pose.points().all(at => at.y < -7.9)
   for limb in Limb.all {
     bones = pose.limb(limb)
@@ -24,10 +24,10 @@ test "no bone stretches, and nothing sinks into the road" (degrees: [i8; part_co
   }
 }
 
-test "a fall turns all of him together" (degrees: [i8; part_count], topple: i8) {
-  bends = Part.all.map(part => (part, F64(degrees[Int(part)])))
-  (upright, fallen) = (posed(bends), posed(bends, topple: F64(topple)))
-  (sin, cos) = (F64(topple).to_radians().sin(), F64(topple).to_radians().cos())
+test "a fall turns all of him together" (drawn: DrawnPose) {
+  upright = DrawnPose { ..drawn, topple: 0 }.pose(stretch: 1.0)
+  fallen = drawn.pose(stretch: 1.0)
+  (sin, cos) = (F64(drawn.topple).to_radians().sin(), F64(drawn.topple).to_radians().cos())
   for i, at in upright.points() {
     Point { x, y } = at - upright.pelvis
     expect fallen.points()[i]

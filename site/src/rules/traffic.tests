@@ -1,3 +1,4 @@
+import ./helpers { positions }
 import ./parade { Parade }
 import ./procedure { Procedure }
 import ./snapshot { Snapshot }
@@ -13,8 +14,6 @@ fn wave(
     traffic.tick(for_parrot, for_pineapple, is_in_unison: is_in_unison)
   }
 }
-
-fn positions(traffic: Traffic) -> List<F64> { School.all.map(school => traffic.position(school)) }
 
 test "waved on together, the floats bump once in the middle" {
   var traffic = Traffic()
