@@ -1,27 +1,12 @@
 """Drives the built site in Chromium through its debugging pipe, for what a page test has no step."""
 import contextlib, functools, http.server, json, os, shutil, signal, subprocess, sys, tempfile, threading, time
 
-# Makes each frame a quarter of a second, and leads him round the hints until the card is full.
-FILL_CARD = """(async () => {
-  const realFrame = requestAnimationFrame.bind(window), street = document.querySelector("#street");
-  let now = performance.now(), last;
-  window.requestAnimationFrame = show => realFrame(time => {
-    if (time != last) [now, last] = [now + 250, time];
-    show(now);
-  });
-  const route = [[330, 535, 8], [760, 480, 10], [500, 590, 15], [500, 335, 15], [500, 480, 50]];
-  while (document.querySelector(".blank")) {
-    for (const [x, y, seconds] of route) {
-      const box = street.getBoundingClientRect(), zoom = box.width / 1000;
-      const at = { clientX: box.x + x * zoom, clientY: box.y + y * zoom, bubbles: true };
-      street.dispatchEvent(new PointerEvent("pointermove", at));
-      for (let frame = 0; frame < seconds * 4; frame++) await new Promise(requestAnimationFrame);
-    }
-  }
-})()"""
+NEW_CARD, START_OVER = ".controls button:last-child", "dialog .danger"
 
+# Where to lead him, and for how many seconds, to follow the hints of all twelve panels.
+ROUTE = [(330, 535, 8), (760, 480, 10), (500, 590, 15), (500, 335, 15), (500, 480, 50)]
 
-# From here on the page's frames take no time, except in playFor.
+# From here on the page's frames take no time, except in playFor, where each takes up to a quarter of a second.
 HOLD_TIME = """{
   const realFrame = requestAnimationFrame.bind(window);
   let now = performance.now(), until = now, last;
@@ -73,8 +58,11 @@ class Tab:
         assert "exceptionDetails" not in answer, answer
         return answer["result"].get("value")
 
+    def has(self, selector):
+        return self.run(f"document.querySelector('{selector}') != null")
+
     def wait_for(self, selector):
-        while not self.run(f"document.querySelector('{selector}') != null"):
+        while not self.has(selector):
             time.sleep(0.01)
 
     def resize(self, width, height, is_phone=False):
@@ -103,6 +91,26 @@ class Tab:
     def click(self, label):
         self.run(f"[...document.querySelectorAll('button')].find(it => it.innerText == '{label}').click()")
 
+    def open_dialog(self, opener):
+        self.run(f"document.querySelector('{opener}').click()")
+        self.wait_for("dialog[open]")
+        self.finish_animations()
+
+    # Presses this button of the dialog, or else dismisses it as Escape would.
+    def close_dialog(self, answer=None):
+        if answer:
+            self.click(answer)
+        else:
+            self.run("document.querySelector('dialog[open]')?.requestClose()")
+        self.wait_for("body:not(:has(dialog[open]))")
+
+    def say_yes_to_new_card(self):
+        self.open_dialog(NEW_CARD)
+        self.close_dialog("Start over")
+
+    def finish_animations(self):
+        self.run("document.getAnimations().forEach(it => it.finish())")
+
     def box(self, selector):
         return self.run(f"document.querySelector('{selector}').getBoundingClientRect().toJSON()")
 
@@ -129,8 +137,13 @@ class Tab:
         self.play_for(2.5)
         self.click("Pause")
 
+    # It has to be playing, and is left paused with its time held.
     def fill_card(self):
-        self.run(FILL_CARD)
+        self.hold_time()
+        while self.has(".blank"):
+            for x, y, seconds in ROUTE:
+                self.point_at_street(x, y)
+                self.play_for(seconds)
         self.click("Pause")
 
     def kill_browser(self):

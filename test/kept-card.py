@@ -28,6 +28,7 @@ def reopened_card(tab):
 
 with new_profile() as profile:
     with blank_tab(profile) as tab:
+        tab.resize(900, 560)
         blank = reopened_card(tab)
         tab.visit()
         tab.fill_card()
@@ -40,9 +41,7 @@ with new_profile() as profile:
         tab.visit(is_paused=True)
         tab.wait_for(".spread:not(:has(.blank))")
         assert reopened_card(tab) == full, "the card isn't as it was"
-        tab.click("New card")
-        tab.wait_for("dialog[open]")
-        tab.click("Start over")
+        tab.say_yes_to_new_card()
         assert reopened_card(tab) == blank, "panels came back after New card"
 
         tab.click("Play")

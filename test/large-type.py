@@ -1,17 +1,17 @@
 #!/usr/bin/env python3
 """With a minimum font size, which a page test can't set, all lettering is whole and off the pictures."""
-import json, pathlib, re, sys
-from chromium import blank_tab, new_profile
+import json, pathlib, re
+import everywhere
+from chromium import NEW_CARD, blank_tab, new_profile
 
 LETTERING = pathlib.Path("test/lettering.js").read_text()
 NOTICES = re.findall(r'\| "(.*)"', pathlib.Path("site/src/rules/notice.stet").read_text())
 
+MINIMUMS = everywhere.minimums(usual=[0, 12, 14, 20])
+
 # Every report is opened in the first four windows.
-MINIMUMS = [0, 12, 14, 20]
 WINDOWS = [(360, 640), (900, 560), (1280, 640), (1440, 900), (700, 360), (1110, 900), (1850, 560), (2560, 1440)]
-if "--everywhere" in sys.argv:
-    MINIMUMS = [0, *range(6, 21)]
-    WINDOWS += [(width, height) for width in range(360, 2000, 23) for height in [360, 560, 900]]
+WINDOWS += everywhere.further_windows()
 
 # Tries each notice and the stamp, with the gauge at its widest and the clock past a day. A street that
 # moved would move his goal.
@@ -53,12 +53,9 @@ SCROLLS_AS_STAMPED = """{
 
 
 def dialog_faults(tab, minimum, opener):
-    tab.run(f"document.querySelector('{opener}').click()")
-    tab.wait_for("dialog[open]")
-    tab.run("document.getAnimations().forEach(it => it.finish())")
+    tab.open_dialog(opener)
     faults = tab.run(f"letteringFaults({minimum})")
-    tab.run("document.querySelector('dialog[open]').requestClose()")
-    tab.wait_for("body:not(:has(dialog[open]))")
+    tab.close_dialog()
     return faults
 
 
@@ -68,7 +65,7 @@ def card_faults(tab, minimum, is_full):
     tab.wait_for(".spread:not(:has(.blank))" if is_full else ".spread:not(:has(.print))")
     tab.wait_for_frames()
     tab.run("requestAnimationFrame = () => {}")  # Drawing the street would take most of the time.
-    tab.run("document.getAnimations().forEach(it => it.finish())")
+    tab.finish_animations()
     for i, window in enumerate(WINDOWS):
         tab.resize(*window)
         faults = tab.run(f"noticeFaults({minimum}, {json.dumps(NOTICES)})")
@@ -77,7 +74,7 @@ def card_faults(tab, minimum, is_full):
         if tab.run(SCROLLS_AS_STAMPED):
             faults.append("the page scrolls sideways as a panel is stamped")
         if not is_full and i < 4:
-            faults += dialog_faults(tab, minimum, ".controls button:last-child")
+            faults += dialog_faults(tab, minimum, NEW_CARD)
         elif is_full and (i < 4 or window[1] == 360):
             for number in range(1, 13) if i < 4 else [10]:
                 faults += dialog_faults(tab, minimum, f".panel:nth-child({number}) button")
@@ -88,6 +85,7 @@ assert len(NOTICES) >= 16
 faults = []
 with new_profile() as full:
     with blank_tab(full) as tab:
+        tab.resize(900, 560)
         tab.visit()
         tab.fill_card()
         tab.wait_for(".revision")

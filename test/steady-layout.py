@@ -1,18 +1,18 @@
 #!/usr/bin/env python3
 """In any window and size of type, the street, the buttons and the panels have one place each, whatever the card holds or a button says."""
-import concurrent.futures, json, random, sys
+import concurrent.futures, json, random
+import everywhere
 from chromium import blank_tab, new_profile
 
+MINIMUMS = everywhere.minimums(usual=[0, 14, 16, 18, 20])
+
+draws = random.Random(1)
+DRAWN_WINDOWS = [(draws.randrange(360, most), draws.randrange(320, 1200)) for most in [500, 900, 2000] * 3]
 WINDOWS = [(360, 640), (390, 800), (412, 800), (900, 560), (1366, 650), (1440, 900), (1920, 950)]
-if "--everywhere" in sys.argv:
-    MINIMUMS = [0, *range(6, 21)]
-    WINDOWS += [(width, height) for width in range(360, 2000, 23) for height in [360, 560, 900]]
-else:
-    MINIMUMS, draws = [0, 14, 16, 18, 20], random.Random(1)
-    WINDOWS += [(draws.randrange(360, most), draws.randrange(320, 1200)) for most in [500, 900, 2000] * 3]
+WINDOWS += everywhere.further_windows(usual=DRAWN_WINDOWS)
 
 # The buttons wrap differently every few pixels, so the first two cards, paused and playing, are tried at many more widths.
-PHONES = [(width, 801) for width in range(360, 560, 1 if "--everywhere" in sys.argv else 7)]
+PHONES = [(width, 801) for width in range(360, 560, 1 if everywhere.IS_ON else 7)]
 
 # Keeps the card's markup each time that a panel, the stamp or a button changes.
 RECORD = """{

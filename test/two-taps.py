@@ -1,9 +1,7 @@
 #!/usr/bin/env python3
 """Start over may open under New card, and a second tap there mustn't be a yes."""
 import concurrent.futures, random, time
-from chromium import blank_tab, new_profile
-
-NEW_CARD, START_OVER = ".controls button:last-child", "dialog .danger"
+from chromium import NEW_CARD, START_OVER, blank_tab, new_profile
 
 
 def fill_panel(tab):
@@ -16,7 +14,7 @@ def fill_panel(tab):
 
 
 def has_panel(tab):
-    return tab.run("document.querySelector('.print') != null")
+    return tab.has(".print")
 
 
 # It waits first, so that the browser doesn't take this for the second half of a double tap.
@@ -26,18 +24,11 @@ def ask(tab, place, is_mouse=False):
     return ended
 
 
-def close_question(tab):
-    tab.run("document.querySelector('dialog[open]')?.requestClose()")
-    tab.wait_for("body:not(:has(dialog[open]))")
-
-
 # Where the two buttons overlap, with the page scrolled to bring them together if it can be.
 def overlap(tab):
-    tab.click("New card")
-    tab.wait_for("dialog[open]")
-    tab.run("document.getAnimations().forEach(it => it.finish())")
+    tab.open_dialog(NEW_CARD)
     yes = tab.box(START_OVER)
-    close_question(tab)
+    tab.close_dialog()
     tab.run(f"scrollBy(0, {tab.box(NEW_CARD)['top'] - yes['top']})")
     tab.wait_for_frames()
     new = tab.box(NEW_CARD)
@@ -53,7 +44,7 @@ def try_place(minimum, window, place):
             ended = ask(tab, place)
             tab.tap(*place, at=ended + gap)
             assert has_panel(tab), f"two taps {gap} seconds apart erased the card in {window}"
-            close_question(tab)
+            tab.close_dialog()
 
         # The first tap is a second finger's, for which the browser sends no click.
         resting, tapping = {"id": 1, "x": 50, "y": 30}, {"id": 2, "x": place[0], "y": place[1]}
@@ -63,7 +54,7 @@ def try_place(minimum, window, place):
         tab.wait_for("dialog[open]")
         tab.tap(*place, at=at + 0.7)
         assert has_panel(tab), f"a tap that repeated a second finger's erased the card in {window}"
-        close_question(tab)
+        tab.close_dialog()
 
         ended = ask(tab, place)
         tab.tap(*place, at=ended + 2)
@@ -88,7 +79,7 @@ def try_drawn_places(minimum):
                 wobbled = [at + draws.uniform(-3, 3) for at in place]
                 ended = tab.tap(*wobbled, at=ended + gap, held=held, is_mouse=is_mouse)
                 assert has_panel(tab), f"at size {minimum} in {window}, presses at {place} after {gaps} seconds erased the card"
-            close_question(tab)
+            tab.close_dialog()
 
 
 # They mostly wait, so they run side by side.

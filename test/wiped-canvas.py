@@ -15,7 +15,7 @@ with new_profile() as profile, blank_tab(profile) as tab:
 
     # The parade stands still while a report is open.
     tab.wait_for(".print")
-    tab.run("document.querySelector('.print').click()")
+    tab.open_dialog(".print")
     tab.wait_for(".report canvas")
     before = tab.pictures("canvas")
     tab.run(WIPE)

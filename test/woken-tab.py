@@ -16,13 +16,6 @@ def start(tab):
     return tab
 
 
-def say_yes(tab):
-    tab.click("New card")
-    tab.wait_for("dialog[open]")
-    tab.click("Start over")
-    tab.wait_for("body:not(:has(dialog[open]))")
-
-
 def earn_stamp(tab):
     tab.clear_intersection()
     panels, stamp = card(tab)
@@ -58,7 +51,7 @@ def cards_then_reloaded(tabs):
 
 for is_b_closed in [False, True]:
     with new_profile() as profile, blank_tab(profile) as a:
-        say_yes(start(a))
+        start(a).say_yes_to_new_card()
         a.click("Play")
         a.play_for(2)
         a.click("Pause")
@@ -78,7 +71,7 @@ with new_profile() as profile, blank_tab(profile) as a:
     earn_stamp(start(a))
     freeze(a)
     b = start(Tab(a.browser))
-    say_yes(b)
+    b.say_yes_to_new_card()
     wake(a)
     for seen in cards_then_reloaded([a, b]):
         assert seen == BLANK, f"{seen} came back after New card"
