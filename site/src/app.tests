@@ -219,3 +219,8 @@ test "sound is off until it's asked for, and the parade carries on with it" {
   tab.click("Sound")
   expect tab.attribute("Sound", "aria-pressed") == "false"
 }
+
+test "random clicks and keys break nothing" {
+  set_time_limit(120s)
+  open_page().run_random_steps(30)
+}

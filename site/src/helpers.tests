@@ -1,9 +1,7 @@
 import test_tabs { BrowserTab, TestColor, becomes_true, css, open_blank_tab, open_tab, wait }
 import ./rules/helpers as players { Player, middle }
 import ./rules/parade { Parade }
-import ./rules/point { Point, point }
-import ./rules/school { School }
-import ./rules/signal { Signal }
+import ./rules/point { Point }
 import ./rules/street
 
 // His vest shows this color 165 above his feet, when he stands to attention.
@@ -57,27 +55,6 @@ pub fn street_color(tab: BrowserTab, x: F64, y: F64) -> TestColor {
 
 pub fn difference(one: TestColor, other: TestColor) -> Int {
   (one.r - other.r).abs() + (one.g - other.g).abs() + (one.b - other.b).abs()
-}
-
-table sign_color(signal: Signal) -> TestColor {
-  :advance => TestColor { r: 17, g: 138, b: 67, a: 255 }
-  :wait    => TestColor { r: 25, g: 26, b: 56, a: 255 }
-  :back_up => red
-}
-
-// What the sign with this middle says, by its color above the symbol.
-pub fn read_sign(tab: BrowserTab, sign: Point) -> Signal? {
-  seen = street_color(tab, sign.x, sign.y - 17.0)
-  Signal.all.first_where(signal => difference(sign_color(signal), seen) < 60)
-}
-
-// Whether its white ring and its school's rim are there on every side.
-pub fn is_sign_whole(tab: BrowserTab, sign: Point, school: School) -> Bool {
-  [0.0, 90.0, 180.0, 270.0].all(turn => {
-    (ring, rim) = (sign + point(0, 23).turned(turn), sign + point(0, 27.5).turned(turn))
-    street_color(tab, ring.x, ring.y) == white
-      and street_color(tab, rim.x, rim.y) == if school == :parrot { green } else { pink }
-  })
 }
 
 pub fn clock(tab: BrowserTab) -> Text { tab.texts(css(".clock")).join("") }

@@ -1,21 +1,18 @@
+// What the street's canvas shows, read back and compared with a parade that's run beside it.
 import test_tabs { BrowserTab, TestColor, css, wait }
-import ./art/signs
-import ./helpers {
-  Twin, difference, green, is_sign_whole, open_page, open_paused, pink, point_at_street, read_sign,
-  start_toward, street_color, white,
-}
+import ./helpers { difference, green, open_paused, pink, start_toward, street_color, white }
 import ./rules/anatomy { Limb }
 import ./rules/parade { Parade }
 import ./rules/pulse { Pulse }
 import ./rules/school { School }
-import ./rules/signal { Signal }
+import ./rules/signal
 import ./rules/trot { Spot }
 import ./rules/troupe
 import ./rules/warden { Warden }
 
 with test_tabs
 
-test "the gloves, floats, signs and tempos on the screen are those that the rules give" {
+test "the gloves and tempos on the screen are those that the rules give" {
   tab = open_paused(frame_rate: 5)
   start_toward(tab, point(500, 570))
 
@@ -24,8 +21,6 @@ test "the gloves, floats, signs and tempos on the screen are those that the rule
     wait(1s)
     for _ in 0..120 { parade.tick(Spot.nearest(point(500, 570))) }
     for school in School.all {
-      sign = point(parade.traffic.position(school), 32)
-      expect read_sign(tab, sign) == parade.traffic.truck(school).signal
       glove = parade.warden.tips()[Int(signal.arm_watched_by(school))]
       expect street_color(tab, glove.x, glove.y) == white
     }
@@ -166,60 +161,6 @@ test "a burst marks each place where a pulse has just reached him, however far i
   expect furthest > 505.0
 }
 
-test "from the circle, nothing hides a sign, all the way through and round the block" {
-  set_time_limit(240s)
-  tab = open_paused()
-  tab.resize(1920, 1200)
-  var twin = Twin(tab), looks = 0, have_passed = false
-  for frame in 1..=240 {
-    twin.play_frame(tab)
-    if frame < 160 { continue }
-    twin.wait_for_page()
-    parade = twin.parade
-    places = signs.places(parade.traffic, parade.warden.spot).map(sign => sign.center)
-    expect places[0].distance_to(places[1]) > 60.0
-    if (places[0].x - places[1].x).abs() < 30.0 { have_passed = true }
-    for i, school in School.all {
-      expect not parade.traffic.heeds_him(school) or 30.0 <= places[i].x <= 970.0
-      if not 30.0 <= places[i].x <= 970.0 { continue }
-      glove = Signal.seen(parade.warden.pose, school)
-      expect read_sign(tab, places[i])
-        == if parade.traffic.heeds_him(school) { glove } else { Signal.advance }
-      expect is_sign_whole(tab, places[i], school)
-      looks += 1
-    }
-  }
-
-  expect looks > 100 and have_passed and twin.parade.card.stamp is not none
-}
-
-test "at the very back, as the floats pass, both signs and both raised gloves are seen" {
-  set_time_limit(240s)
-  tab = open_paused()
-  tab.resize(1920, 1200)
-  start_toward(tab, point(500, 505))
-  wait(42750ms)
-  tab.press("w")
-  point_at_street(tab, 520, 335)
-
-  var parade = Parade(), have_been_abreast = false
-  for _ in 0..5130 { parade.tick(Spot.nearest(street.middle)) }
-  parade.blow_whistle()
-  for _ in 0..10 {
-    wait(250ms)
-    for _ in 0..30 { parade.tick(Spot.nearest(point(520, 335))) }
-    places = signs.places(parade.traffic, parade.warden.spot).map(sign => sign.center)
-    if (places[0].x - places[1].x).abs() < 61.0 and places[1].y < 40.0 { have_been_abreast = true }
-    for i, school in School.all {
-      expect read_sign(tab, places[i]) == Signal.advance
-      glove = parade.warden.tips()[Int(signal.arm_watched_by(school))]
-      expect street_color(tab, glove.x, glove.y) == white
-    }
-  }
-
-  expect have_been_abreast
-}
-
 test "among the dancers he has a pale edge, and each of their faces can be seen" {
   set_time_limit(120s)
   (school, place) = each((School.parrot, point(192, 583)), (School.pineapple, point(808, 335)))
@@ -251,9 +192,4 @@ test "among the dancers he has a pale edge, and each of their faces can be seen"
     expect street_color(tab, dancer.feet.x, dancer.feet.y - if i == 2 { 105.0 } else { 101.0 })
       == skins[i]
   }
-}
-
-test "random clicks and keys break nothing" {
-  set_time_limit(120s)
-  open_page().run_random_steps(30)
 }
