@@ -1,7 +1,5 @@
 import test_tabs { becomes_true, css, open_blank_tab, wait }
-import ./helpers {
-  answer_new_card, filled_panels, open_page, open_paused, orange, point_at_street, street_color,
-}
+import ./helpers { filled_panels, open_page, open_paused, orange, point_at_street, street_color }
 
 with test_tabs
 
@@ -147,48 +145,6 @@ test "time in another tab isn't made up afterward" {
   tab.show()
   wait(400ms)
   expect filled_panels(tab) == []
-}
-
-test "a new card has to be confirmed, and then starts blank" {
-  tab = open_page()
-  wait(3s)
-  answer_new_card(tab, "Cancel")
-  expect filled_panels(tab) == ["1"]
-  answer_new_card(tab, "Start over")
-  expect filled_panels(tab) == []
-  wait(3s)
-  expect filled_panels(tab) == ["1"]
-}
-
-test "the keys can say yes to New card at once, but Enter twice doesn't" {
-  tab = open_page()
-  wait(3s)
-  tab.press_in("New card", "enter")
-  tab.press("enter")
-  expect filled_panels(tab) == ["1"] and tab.count(css("dialog[open]")) == 0
-  if each("key", "pointer") == "key" {
-    tab.press_in("New card", "enter")
-  } else {
-    tab.click("New card")
-  }
-
-  tab.press_in("Start over", each("enter", "space"))
-  expect filled_panels(tab) == []
-}
-
-test "a browser that won't keep the card asks before a reload, and not for a blank card" {
-  tab = open_page()
-  tab.set_storage_full(true)
-  wait(3s)
-  expect filled_panels(tab) == ["1"]
-  tab.reload()
-  expect tab.browser_messages() == ["Leave site?"]
-
-  tab.reload()
-  wait(3s)
-  answer_new_card(tab, "Start over")
-  tab.reload()
-  expect tab.browser_messages().size == 1
 }
 
 test "on a phone the card fits, and a finger leads him even after it's interrupted" {

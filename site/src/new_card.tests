@@ -1,7 +1,36 @@
 import test_tabs { css, wait }
-import ./helpers { answer_new_card, clock, filled_panels, open_paused, orange, play, street_color }
+import ./helpers {
+  answer_new_card, clock, filled_panels, open_page, open_paused, orange, play, street_color,
+}
 
 with test_tabs
+
+test "a new card has to be confirmed, and then starts blank" {
+  tab = open_page()
+  wait(3s)
+  answer_new_card(tab, "Cancel")
+  expect filled_panels(tab) == ["1"]
+  answer_new_card(tab, "Start over")
+  expect filled_panels(tab) == []
+  wait(3s)
+  expect filled_panels(tab) == ["1"]
+}
+
+test "the keys can say yes to New card at once, but Enter twice doesn't" {
+  tab = open_page()
+  wait(3s)
+  tab.press_in("New card", "enter")
+  tab.press("enter")
+  expect filled_panels(tab) == ["1"] and tab.count(css("dialog[open]")) == 0
+  if each("key", "pointer") == "key" {
+    tab.press_in("New card", "enter")
+  } else {
+    tab.click("New card")
+  }
+
+  tab.press_in("Start over", each("enter", "space"))
+  expect filled_panels(tab) == []
+}
 
 test "while New card asks, the clock runs, and P and W do nothing" {
   tab = open_paused()

@@ -8,7 +8,7 @@ import ./rules/anatomy { Limb }
 import ./rules/parade { Parade, post }
 import ./rules/point { Point, point, rising }
 import ./rules/school { School }
-import ./saved_picture { Picture }
+import ./png_reader { Picture }
 
 with test_tabs
 

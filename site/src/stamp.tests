@@ -1,6 +1,6 @@
 import test_tabs { BrowserTab, TestColor, css, wait }
 import ./helpers { Twin, answer_new_card, clock, filled_panels, open_paused, play, saved_card }
-import ./saved_picture { Picture }
+import ./png_reader { Picture }
 
 with test_tabs
 

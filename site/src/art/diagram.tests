@@ -81,8 +81,8 @@ test "a pose too large to fit at any size is still given a framing" {
     == Framing { feet: point(100, 138), scale: 0.1, arrows: [] }
 }
 
-// This is how large he was drawn in panel 9 before the owner asked for more.
-fn former_inset_scale(shot: Snapshot) -> F64 {
+// The scale at which he and his arrows, with a margin, just fit a box of this size.
+fn scale_to_fit(shot: Snapshot, box: Point) -> F64 {
   points = [point(0, 0)]
     + (
       shot.pose.points()
@@ -94,10 +94,10 @@ fn former_inset_scale(shot: Snapshot) -> F64 {
     (left, right, top) = (min(left, at.x), max(right, at.x), min(top, at.y))
   }
 
-  min(0.6, min(68.0 / (right - left), 56.0 / -top))
+  min(box.x / (right - left), box.y / -top)
 }
 
-test "in panel 9 he is at least half as large again as he was" (
+test "in panel 9 he is large enough to fill a box of 102 by 84, across or down" (
   goal: Spot,
   wait: u8,
   labels: Labels,
@@ -105,5 +105,5 @@ test "in panel 9 he is at least half as large again as he was" (
   var parade = Parade()
   for _ in 0..Int(wait) * 4 { parade.tick(goal) }
   shot = parade.snapshot()
-  expect framing(:nosing, shot, labels).scale >= 1.5 * former_inset_scale(shot)
+  expect framing(:nosing, shot, labels).scale >= scale_to_fit(shot, point(102, 84))
 }

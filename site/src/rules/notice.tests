@@ -1,4 +1,5 @@
 import ./helpers { lead, play_until }
+import ./parade { drive_parrot }
 import ./street
 import ./trot { Spot }
 
@@ -25,4 +26,12 @@ test "each step of a round is taught as it comes" {
   })
 
   expect taught == [:welcome, :uniting, :fallen, :opening, :unison, :holding, :on_break, :cleared]
+}
+
+test "out of unison, the notice says so if the floats can still pass, or one has" {
+  var parade = Parade()
+  drive_parrot(edit parade, it => it.position(:parrot) >= 900.0)
+  expect Notice.about(parade) == :passing
+  drive_parrot(edit parade, it => it.position(:parrot) >= 1000.0, is_in_unison: false)
+  expect Notice.about(parade) == :one_through
 }

@@ -1,6 +1,5 @@
 import ./anatomy { Limb, part_count }
 import ./helpers { drawn_walk, lead, middle, play_until, positions, signs }
-import ./notice { Notice }
 import ./pose { Pose }
 
 test "he doesn't move a muscle until the first ring reaches him, and then it's one forearm" {
@@ -284,27 +283,20 @@ test "the clock is rounded down to a tenth" {
   expect parade.clock() == 2
 }
 
+// Waves the Parrot on, with nothing else in the parade moving.
+pub fn drive_parrot(edit parade: Parade, until: fn(Traffic) -> Bool, is_in_unison: Bool = true) {
+  while not until(parade.traffic) {
+    parade.traffic.tick(:advance, :wait, is_in_unison: is_in_unison)
+  }
+}
+
 test "with one float through, the clock runs on, and its glove doesn't bring it back" {
   var parade = Parade()
-  while not parade.traffic.truck(:parrot).is_through() {
-    parade.traffic.tick(:advance, :wait, is_in_unison: true)
-  }
-
+  drive_parrot(edit parade, it => it.truck(:parrot).is_through())
   while signs(parade)[0] != :back_up { parade.tick(post) }
   (time, place) = (parade.clock(), parade.traffic.position(:parrot))
   parade.blow_whistle()
   lead(edit parade, post, 3)
   expect signs(parade)[0] == :back_up and parade.traffic.position(:parrot) >= place >= 1000.0
   expect parade.clock() == time + 30 and not parade.traffic.is_cleared()
-}
-
-test "out of unison, the notice says so if the floats can still pass, or one has" {
-  var parade = Parade()
-  while parade.traffic.position(:parrot) < 900.0 {
-    parade.traffic.tick(:advance, :wait, is_in_unison: true)
-  }
-
-  expect Notice.about(parade) == :passing
-  for _ in 0..150 { parade.traffic.tick(:advance, :wait) }
-  expect Notice.about(parade) == :one_through
 }

@@ -1,8 +1,10 @@
-import ../rules/anatomy { Limb, Part }
+// All of him stays in the picture and off the dancers' faces, by the model of what's painted.
 import ../rules/helpers as poses { DrawnPose, posed }
-import ../rules/pose { Pose }
+import ../rules/parade { Parade }
+import ../rules/school { School }
 import ../rules/ticks { ticks_per_second }
 import ../rules/trot { Spot }
+import ../rules/troupe
 import ./helpers { flesh, placed }
 
 // A sway of the hips also slides him sideways, so it's the one angle whose size matters here.

@@ -276,6 +276,21 @@ test "if the browser won't keep the card, the page plays on, says so once, and a
   expect tab.browser_messages() == ["Leave site?"] and filled_panels(tab) == []
 }
 
+test "a browser that won't keep the card asks before a reload, and not for a blank card" {
+  tab = open_page()
+  tab.set_storage_full(true)
+  wait(3s)
+  expect filled_panels(tab) == ["1"]
+  tab.reload()
+  expect tab.browser_messages() == ["Leave site?"]
+
+  tab.reload()
+  wait(3s)
+  answer_new_card(tab, "Start over")
+  tab.reload()
+  expect tab.browser_messages().size == 1
+}
+
 test "once the browser has room again it keeps the panels that it refused, and doesn't ask" {
   set_time_limit(120s)
   tab = open_paused()

@@ -131,3 +131,20 @@ fn Code.next(self, edit bits: Reader) -> Int {
 
   panic("no symbol has this code")
 }
+
+// One picture, as zlib packs it in each kind of block. Each of its five rows has a different
+// filter.
+const stored: [u8] = embed "png_samples/stored.png"
+const fixed: [u8] = embed "png_samples/fixed.png"
+const dynamic: [u8] = embed "png_samples/dynamic.png"
+
+test "every pixel is read back, whichever way it was filtered and packed" {
+  picture = Picture(each(stored, fixed, dynamic))
+  expect (picture.width, picture.height()) == (12, 5)
+  for y in 0..5 {
+    for x in 0..12 {
+      expect picture.color_at(x, y)
+        == TestColor { r: x * 20, g: y * 50, b: x * y * 37 % 256, a: 255 }
+    }
+  }
+}
