@@ -5,7 +5,7 @@ import ./helpers {
   answer_new_card, clock, filled_panels, open_page, open_paused, orange, play, point_at_street,
   saved_card, start_toward, street_color,
 }
-import ./rules/entry { Entry }
+import ./rules/entry { PanelEntry }
 import ./rules/point { point }
 import ./rules/procedure { Procedure }
 
@@ -196,7 +196,7 @@ test "a tab that missed New card doesn't bring back its old panels" {
   } else {
     // A school still holds him, so panel 1 is taken afresh.
     play(tab, 330, 535, 3s)
-    entry = Entry.read(:first_contact, tab.stored(:unsent, "samba/panel/1") else "")
+    entry = PanelEntry.read(:first_contact, tab.stored(:unsent, "samba/panel/1") else "")
     expect entry is some(taken) and taken.panel.shot.tick > 3 * 120 and revisions(tab)[0] == 1
   }
 }
@@ -231,6 +231,25 @@ test "a tab mends a panel that another has stored a poorer or an outdated one ov
   for text in [poorer, outdated] {
     tab.store(:unsent, "samba/panel/1", text)
     expect tab.stored(:unsent, "samba/panel/1") == finer and revisions(tab)[0] == 2
+  }
+}
+
+test "the highest edition in storage is the card's, whether the yes, a panel or the stamp names it" {
+  set_time_limit(120s)
+  tab = open_paused()
+  play(tab, 330, 535, 3s)
+  panel = tab.stored(:unsent, "samba/panel/1") else panic("it wasn't kept")
+  stamp = `{"edition":0,"time":545}`
+  for (of_yes, of_panel, of_stamp) in [(5, 4, 3), (3, 5, 4), (4, 3, 5), (4, 5, 5)] {
+    tab.store(:unsent, "samba/edition", "{of_yes}", is_heard: false)
+    for (key, text, edition) in [("panel/1", panel, of_panel), ("stamp", stamp, of_stamp)] {
+      renumbered = text.replace(`"edition":0`, `"edition":` + "{edition}")
+      tab.store(:unsent, "samba/{key}", renumbered, is_heard: false)
+    }
+
+    tab.reload()
+    expect (filled_panels(tab) == ["1"]) == (of_panel == 5)
+    expect tab.has_text(css(".stamp"), "54.5 s") == (of_stamp == 5)
   }
 }
 
@@ -360,7 +379,7 @@ test "a full card from before the stamp opens with every pose, revision and repo
   expect tab.has_text(css(".stamp"), "to earn a stamp")
   for i, sample in samples {
     expect tab.stored(:unsent, "samba/panel/{i + 1}") == sample.entry.text()
-    entry = Entry.read(Procedure.all[i], sample.entry.text()) else panic("it can't be read")
+    entry = PanelEntry.read(Procedure.all[i], sample.entry.text()) else panic("it can't be read")
     expect sample.entry.text().contains(json.encode(entry.panel.shot.pose))
   }
 }

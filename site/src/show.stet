@@ -55,7 +55,7 @@ pub fn advance(seconds: F64) {
   if not @playback.is_running() { return }
 
   // What's earned from here on mustn't go with the old card, if this tab has yet to hear of a yes.
-  if @playback.parade.card.has_missed_yes(keeping.edition()) { share_card() }
+  if @playback.parade.card.has_missed_yes(keeping.last_yes()) { share_card() }
   rhythm_before = copy @playback.parade.rhythm
   pictures_before = copy @playback.parade.card.pictures_taken
   stamp_before = copy @playback.parade.card.stamp

@@ -16,6 +16,8 @@ pub type Card {
   // The kept card's edition, when this tab last read it.
   pub readonly edition: Int = 0,
   panels: [Panel?; procedure_count] = [none; procedure_count],
+
+  // The time that it's stamped with.
   pub readonly stamp: RoundTime? = none,
   pub readonly latest: Procedure? = none,
   pub readonly pictures_taken: Int = 0,

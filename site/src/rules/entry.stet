@@ -6,36 +6,37 @@ import ./pose { Pose, downward_reach, side_reach, upward_reach }
 import ./procedure { Procedure }
 import ./tangle
 
-pub data Entry { edition: Int, panel: Panel }
-pub Entry is Json { is_saved = true }
+// An entry names the edition of the card that it was earned on.
+pub data PanelEntry { edition: Int, panel: Panel }
+pub PanelEntry is Json { is_saved = true }
 
 // The page from before the second lane refuses a float that's beyond the first, and a tab of it
 // that's still open would store its own panel over this one again and again. It skips a field that
 // it doesn't know, so such a float's progress is stored under another name.
-pub fn Entry.text(self) -> Text {
+pub fn PanelEntry.text(self) -> Text {
   text = json.encode(self)
   if @panel.shot.traffic.fits_first_lane() { text } else { text.replace(`"progress"`, `"travel"`) }
 }
 
-pub fn Entry.read(procedure: Procedure, text: Str) -> Entry? {
+pub fn PanelEntry.read(procedure: Procedure, text: Str) -> PanelEntry? {
   claim if result is some(entry) {
     procedure.is_shown_by(entry.panel.shot)
       and entry.panel.revision >= 1
       and is_edition(entry.edition)
   }
 
-  entry = try json.try_decode<Entry>(text.replace(`"travel"`, `"progress"`))
+  entry = try json.try_decode<PanelEntry>(text.replace(`"travel"`, `"progress"`))
   if is_edition(entry.edition) and is_genuine(entry.panel, procedure) { entry } else { none }
 }
 
-pub data Stamp { edition: Int, time: RoundTime }
-pub Stamp is Json { is_saved = true }
+pub data StampEntry { edition: Int, time: RoundTime }
+pub StampEntry is Json { is_saved = true }
 
-pub fn Stamp.text(self) -> Text { json.encode(self) }
+pub fn StampEntry.text(self) -> Text { json.encode(self) }
 
 // No round goes on for four billion tenths of a second, which is 13 years.
-pub fn Stamp.read(text: Str) -> Stamp? {
-  stamp = try json.try_decode<Stamp>(text)
+pub fn StampEntry.read(text: Str) -> StampEntry? {
+  stamp = try json.try_decode<StampEntry>(text)
   if is_edition(stamp.edition) and u32.of(stamp.time) is not none { stamp } else { none }
 }
 

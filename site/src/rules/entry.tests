@@ -11,8 +11,12 @@ test "however he's led, each panel reads back as it was whenever it's filled or 
     parade.tick(goal)
     if parade.card.pictures_taken == pictures { continue }
     procedure = parade.card.latest else panic("a picture was just taken")
-    entry = Entry { edition, panel: parade.card.panel(procedure) else panic("it was just filled") }
-    expect Entry.read(procedure, entry.text()) == entry
+    entry = PanelEntry {
+      edition,
+      panel: parade.card.panel(procedure) else panic("it was just filled"),
+    }
+
+    expect PanelEntry.read(procedure, entry.text()) == entry
   }
 }
 
@@ -26,8 +30,8 @@ test "a panel from any moment of a round reads back, and the former page can rea
     shot = it.snapshot()
     procedure = Procedure.all.first_where(procedure => procedure.is_shown_by(shot))
     if it.ticks % 20 == 0 and procedure is some(shown) {
-      entry = Entry { edition: 0, panel: Panel { shot, revision: 1 } }
-      expect Entry.read(shown, entry.text()) == entry
+      entry = PanelEntry { edition: 0, panel: Panel { shot, revision: 1 } }
+      expect PanelEntry.read(shown, entry.text()) == entry
       former = json.parse(entry.text()).at("panel").at("shot").at("traffic").decode<FormerTraffic>()
       places = [former.parrot.progress, former.pineapple.progress]
       expect places.all(place => 0 <= place <= 21_000) and places.sum() <= 29_000
@@ -37,10 +41,13 @@ test "a panel from any moment of a round reads back, and the former page can rea
   })
 }
 
-fn first_entry() -> Entry {
+fn first_entry() -> PanelEntry {
   var parade = Parade()
   lead(edit parade, post, 2)
-  Entry { edition: 0, panel: parade.card.panel(:first_contact) else panic("the panel is blank") }
+  PanelEntry {
+    edition: 0,
+    panel: parade.card.panel(:first_contact) else panic("the panel is blank"),
+  }
 }
 
 test "nonsense, a text that's cut short and another panel's picture all count as blank" {
@@ -55,10 +62,10 @@ test "nonsense, a text that's cut short and another panel's picture all count as
     text[..text.size - 1],
     "[".repeat(100_000),
   ] {
-    expect Entry.read(:first_contact, nonsense) is none
+    expect PanelEntry.read(:first_contact, nonsense) is none
   }
 
-  expect Procedure.all.filter(procedure => Entry.read(procedure, text) is not none)
+  expect Procedure.all.filter(procedure => PanelEntry.read(procedure, text) is not none)
     == [:first_contact]
 }
 
@@ -74,24 +81,24 @@ test "so does a panel with a number that it could never have had" {
     else => entry.panel.shot.run_up[0].limbs[3].tip.y = F64(number) * 1e3
   }
 
-  expect Entry.read(:first_contact, entry.text()) is none
+  expect PanelEntry.read(:first_contact, entry.text()) is none
 }
 
 expect read_edition("7") == 7
 expect ["", "seven", "-1", "9223372036854775807"].all(text => read_edition(text) is none)
 
 test "a stamp reads back as it was" (edition: u32, spare: u16) {
-  stamp = Stamp { edition, time: 300 + Int(spare) }
-  expect Stamp.read(stamp.text()) == stamp
+  stamp = StampEntry { edition, time: 300 + Int(spare) }
+  expect StampEntry.read(stamp.text()) == stamp
 }
 
 test "a stamp that's nonsense, or has a time that no round could take, is blank" {
   for time in ["299", "0", "-545", "545.5", `"545"`, "null", "9223372036854775807"] {
-    expect Stamp.read(`{"edition":0,"time":` + time + "}") is none
+    expect StampEntry.read(`{"edition":0,"time":` + time + "}") is none
   }
 
-  expect ["", "545", "\{}", `{"edition":-1,"time":545}`].all(text => Stamp.read(text) is none)
-  expect Stamp.read(`{"edition":0,"time":545}`) == Stamp { edition: 0, time: 545 }
+  expect ["", "545", "\{}", `{"edition":-1,"time":545}`].all(text => StampEntry.read(text) is none)
+  expect StampEntry.read(`{"edition":0,"time":545}`) == StampEntry { edition: 0, time: 545 }
 }
 
 // Visitors' browsers hold texts like this. A change to the scoring or to what a caption needs could
@@ -99,6 +106,6 @@ test "a stamp that's nonsense, or has a time that no round could take, is blank"
 const sample: [u8] = embed "entry.sample.json"
 
 test "a panel that was kept by the first version to keep any is still read" {
-  entry = Entry.read(:first_contact, sample.utf8_lossy())
+  entry = PanelEntry.read(:first_contact, sample.utf8_lossy())
   expect entry?.panel.shot.tick == 189 and entry?.panel.revision == 1
 }
