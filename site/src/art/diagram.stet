@@ -11,6 +11,7 @@ import ./figure
 import ./floats
 import ./flourishes
 import ./pen { Pen }
+import ./signs
 
 part proofs/diagram
 
@@ -59,19 +60,20 @@ pub fn draw(pen: Pen, procedure: Procedure, shot: Snapshot, labels: Labels) {
     for arrow in arrows { arrow_art.draw(pen, arrow) }
   }, scale: scale)
 
-  // The framing leaves out his feathers, which go behind the signs.
-  if has_signs(procedure) { draw_signs(pen, shot) }
+  // The framing leaves out his feathers, which go behind the large signs.
+  if is_about_signals(procedure) { draw_large_signs(pen, shot) }
 }
 
-// Keeps him and his arrows clear of the labels and the signs, and the arrows off the little floats.
-// The arrows give way first, then he steps aside, and he shrinks only if neither makes room.
+// Keeps him and his arrows clear of the labels and the large signs, and the arrows off the little
+// floats. The arrows give way first, then he steps aside, and he shrinks only if neither makes
+// room.
 pub fn framing(procedure: Procedure, shot: Snapshot, labels: Labels) -> Framing {
   claim never panics
   claim if shot.pose.is_within_reach() { result.is_clear(shot.pose, patches_in(procedure, labels)) }
   claim if procedure is :wave_on | :send_back { result.has_arrows_off(small_float_patches) }
 
   patches = patches_in(procedure, labels)
-  floats_in_view: [Patch] = if has_signs(procedure) { small_float_patches } else { [] }
+  floats_in_view: [Patch] = if is_about_signals(procedure) { small_float_patches } else { [] }
   full = full_framing(procedure, shot)
   cover = figure.cover(shot.pose)
   for percent in reverse 1..=100 {
@@ -129,7 +131,7 @@ fn patches_in(procedure: Procedure, labels: Labels) -> List<Patch> {
   var patches = List<Patch>()
   if labels != :unlabeled { patches.push(number_patch) }
   if labels == :number_and_revision { patches.push(revision_patch) }
-  if has_signs(procedure) { patches.append(School.all.map(sign_patch)) }
+  if is_about_signals(procedure) { patches.append(School.all.map(sign_patch)) }
   patches
 }
 
@@ -176,7 +178,7 @@ fn draw_collision(pen: Pen, shot: Snapshot) {
   left = 175.0 - shot.traffic.position(:pineapple) * scale
   pen.placed(
     point(left, ground - 4.0),
-    () => floats.draw(pen, shot.traffic, _ => 0.5),
+    () => floats.draw_in_lanes(pen, shot.traffic, school => draw_float(pen, shot, school)),
     scale: scale,
   )
 
@@ -186,7 +188,8 @@ fn draw_collision(pen: Pen, shot: Snapshot) {
 
 fn edge_of(school: School) -> F64 { width / 2.0 - school.facing * width / 2.0 }
 
-fn has_signs(procedure: Procedure) -> Bool { procedure is :wave_on | :send_back }
+// Panels 7 and 8 have a little float in each lower corner, and a large sign above it.
+fn is_about_signals(procedure: Procedure) -> Bool { procedure is :wave_on | :send_back }
 
 fn sign_patch(school: School) -> Patch {
   Patch { center: point(edge_of(school) + school.facing * 24.0, 67), radius: 15 }
@@ -195,20 +198,24 @@ fn sign_patch(school: School) -> Patch {
 fn draw_small_floats(pen: Pen, shot: Snapshot) {
   for school in School.all {
     pen.placed(point(edge_of(school), ground + 11.0), () => {
-      pen.placed(point(14, 0), () => floats.draw_one(pen, shot.traffic, school, 0.5), scale: 0.11)
+      pen.placed(point(14, 0), () => draw_float(pen, shot, school), scale: 0.11)
     }, facing: school.facing)
   }
 }
 
-fn draw_signs(pen: Pen, shot: Snapshot) {
+// On the card a float is frozen between beats, and has its sign on its side.
+fn draw_float(pen: Pen, shot: Snapshot, school: School) {
+  floats.draw(pen, shot.traffic, school, 0.5)
+  signs.draw_on_side(pen, shot.traffic, school)
+}
+
+fn draw_large_signs(pen: Pen, shot: Snapshot) {
   for school in School.all {
-    sign = sign_patch(school)
-    pen.placed(
-      sign.center,
-      () => floats.draw_sign(pen, shot.traffic.truck(school).signal),
-      scale: sign.radius / floats.sign_radius,
-      facing: school.facing,
-    )
+    patch = sign_patch(school)
+    signs.draw_large(pen, shot.traffic, school, Circle {
+      center: patch.center,
+      radius: patch.radius,
+    })
   }
 }
 

@@ -1,15 +1,13 @@
 // The floats. Each is drawn facing right, with the ground beneath its middle at the origin.
+// Their signs are in signs.stet.
 import math { pi }
 import ../rules/point { Point, point, rising }
 import ../rules/school { School }
-import ../rules/signal { Signal }
 import ../rules/traffic { Traffic, Truck }
-import ./colors { Livery, gold, ink, livery, red, shadow, white }
+import ./colors { Livery, gold, ink, livery, shadow, white }
 import ./pen { Pen }
 
 pub const deck_y = -58.0
-const sign_at = point(20, -34)
-pub const sign_radius = 20.0
 const splash_ticks = 110
 const leaf_greens: List<Text> = ["#1f9d55", "#55cf5f"]
 
@@ -26,23 +24,18 @@ pub fn placing(traffic: Traffic, school: School) -> (Point, F64) {
   (ground, 1.0 + (scale - 1.0) * traffic.separation())
 }
 
-// Draws both floats about the lane y = 0. `count` is in beats, and moves wings and leaves. The
-// street draws their signs itself, up on poles.
-pub fn draw(pen: Pen, traffic: Traffic, count: fn(School) -> F64, has_signs: Bool = true) {
+// Has `draw_float` draw each float where it is, about the lane y = 0, and adds any splash over them.
+pub fn draw_in_lanes(pen: Pen, traffic: Traffic, draw_float: fn(School)) {
   for school in School.all {
     (ground, scale) = placing(traffic, school)
-    pen.placed(
-      ground,
-      () => draw_one(pen, traffic, school, count(school), has_sign: has_signs),
-      scale: scale,
-      facing: school.facing,
-    )
+    pen.placed(ground, () => draw_float(school), scale: scale, facing: school.facing)
   }
 
   draw_splash(pen, traffic)
 }
 
-pub fn draw_one(pen: Pen, traffic: Traffic, school: School, count: F64, has_sign: Bool = true) {
+// `count` is in beats, and moves wings and leaves.
+pub fn draw(pen: Pen, traffic: Traffic, school: School, count: F64) {
   truck = traffic.truck(school)
   swing = (count * pi).cos()
   pen.placed(
@@ -51,26 +44,6 @@ pub fn draw_one(pen: Pen, traffic: Traffic, school: School, count: F64, has_sign
     turn: truck.sway,
   )
   draw_truck(pen, truck, livery(school))
-  if has_sign { pen.placed(sign_at, () => draw_sign(pen, truck.signal)) }
-}
-
-// The sign on which a driver shows what the warden seems to have said.
-pub fn draw_sign(pen: Pen, signal: Signal) {
-  pen.disc(point(0, 0), sign_radius, white)
-  match signal {
-    :advance => {
-      pen.disc(point(0, 0), 17, "#118a43")
-      pen.shape("M-11 -4H0V-11L13 0L0 11V4H-11Z", white)
-    }
-    :back_up => {
-      pen.disc(point(0, 0), 17, red)
-      pen.shape("M11 -4H0V-11L-13 0L0 11V4H11Z", white)
-    }
-    :wait => {
-      pen.disc(point(0, 0), 17, ink)
-      pen.shape("M-8 -8H-2V8H-8ZM2 -8H8V8H2Z", white)
-    }
-  }
 }
 
 fn draw_truck(pen: Pen, truck: Truck, colors: Livery) {

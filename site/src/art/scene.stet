@@ -45,7 +45,7 @@ pub fn draw(pen: Pen, parade: Parade, goal: Point) {
   pen.placed(parade.warden.feet(), () => figure.draw_halo(pen, parade.warden.pose))
   flourishes.draw_whistle(pen, parade)
   flourishes.draw_viewfinder(pen, parade)
-  for school in School.all { signs.draw(pen, parade.traffic, school, places[Int(school)]) }
+  for school in School.all { signs.draw_in_street(pen, parade.traffic, school, places[Int(school)]) }
 
   // A burst is larger than a sign, so it only tints one that it's on.
   for pulse in parade.pulses { rings.draw_burst(pen, pulse, opacity: 0.25) }
@@ -62,10 +62,11 @@ fn draw_floats(pen: Pen, parade: Parade, places: [Circle; 2]) {
     signs.draw_pole(pen, school, deck, places[Int(school)])
   }
 
-  pen.placed(
-    point(0, lane_y),
-    () => floats.draw(pen, parade.traffic, school => parade.rhythm.count(school), has_signs: false),
-  )
+  pen.placed(point(0, lane_y), () => {
+    floats.draw_in_lanes(pen, parade.traffic, school => {
+      floats.draw(pen, parade.traffic, school, parade.rhythm.count(school))
+    })
+  })
 }
 
 fn draw_schools(pen: Pen, parade: Parade) {

@@ -1,5 +1,6 @@
-// The floats' signs in the street. He's drawn over everything, so they're on poles that keep them
-// above him.
+// The signs on which the drivers show what the warden seems to have said. In the street he's drawn
+// over everything, so they're on poles that keep them above him. On the card they're on the floats'
+// sides, and panels 7 and 8 also have them large.
 import ../rules/parade { Parade }
 import ../rules/point { Circle, Point, point }
 import ../rules/school { School }
@@ -7,14 +8,17 @@ import ../rules/signal { Signal }
 import ../rules/street
 import ../rules/traffic { Traffic }
 import ../rules/trot { Spot }
-import ./colors { ink, livery }
-import ./floats
+import ./colors { ink, livery, red, white }
 import ./pen { Pen }
 
 part proofs/signs
 
+// A sign in the street, and the face that's inside its rim.
 const radius = 30.0
 const face_radius = 25.0
+
+// A face on a float's side. Every other is this one, scaled.
+const side_face = Circle { center: point(20, -34), radius: 20 }
 
 // The y of a sign's middle at the top of its pole, and the least that the two middles are apart.
 const top = radius + 2.0
@@ -144,12 +148,44 @@ pub fn draw_pole(pen: Pen, school: School, foot: Point, sign: Circle) {
 }
 
 // A rim in its school's color says whose a sign is, even over the other float.
-pub fn draw(pen: Pen, traffic: Traffic, school: School, sign: Circle) {
+pub fn draw_in_street(pen: Pen, traffic: Traffic, school: School, sign: Circle) {
   pen.disc(sign.center, sign.radius, livery(school).main)
+  draw_face_in(pen, Circle { ..sign, radius: face_radius }, school, shown(traffic, school))
+}
+
+// A panel's signs go by his gloves, even for a float that has left.
+pub fn draw_large(pen: Pen, traffic: Traffic, school: School, sign: Circle) {
+  draw_face_in(pen, sign, school, traffic.truck(school).signal)
+}
+
+// Draws on a float that's at the origin, facing right.
+pub fn draw_on_side(pen: Pen, traffic: Traffic, school: School) {
+  pen.placed(side_face.center, () => draw_face(pen, traffic.truck(school).signal))
+}
+
+fn draw_face_in(pen: Pen, place: Circle, school: School, signal: Signal) {
   pen.placed(
-    sign.center,
-    () => floats.draw_sign(pen, shown(traffic, school)),
-    scale: face_radius / floats.sign_radius,
+    place.center,
+    () => draw_face(pen, signal),
+    scale: place.radius / side_face.radius,
     facing: school.facing,
   )
+}
+
+fn draw_face(pen: Pen, signal: Signal) {
+  pen.disc(point(0, 0), side_face.radius, white)
+  match signal {
+    :advance => {
+      pen.disc(point(0, 0), 17, "#118a43")
+      pen.shape("M-11 -4H0V-11L13 0L0 11V4H-11Z", white)
+    }
+    :back_up => {
+      pen.disc(point(0, 0), 17, red)
+      pen.shape("M11 -4H0V-11L-13 0L0 11V4H11Z", white)
+    }
+    :wait => {
+      pen.disc(point(0, 0), 17, ink)
+      pen.shape("M-8 -8H-2V8H-8ZM2 -8H8V8H2Z", white)
+    }
+  }
 }

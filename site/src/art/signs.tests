@@ -1,8 +1,8 @@
 // The street's signs, first by a model of what he covers, and then as they're read from the canvas.
 import test_tabs { BrowserTab, TestColor, css, wait }
 import ../helpers as page {
-  Twin, clock, difference, green, open_paused, orange, pink, point_at_street, red, start_toward,
-  street_color, white,
+  Twin, clock, difference, green, open_paused, orange, pink, point_at_street, start_toward,
+  street_color,
 }
 import ../rules/anatomy { Limb, Part }
 import ../rules/helpers as poses { DrawnPose, drawn_walk, play_until, posed }
@@ -106,7 +106,7 @@ test "the signs glide, but for one step if he's at the back as they pass over hi
 table sign_color(signal: Signal) -> TestColor {
   :advance => TestColor { r: 17, g: 138, b: 67, a: 255 }
   :wait    => TestColor { r: 25, g: 26, b: 56, a: 255 }
-  :back_up => red
+  :back_up => page.red
 }
 
 // What the sign with this middle says, by its color above the symbol.
@@ -119,7 +119,7 @@ fn read_sign(tab: BrowserTab, sign: Point) -> Signal? {
 fn is_sign_whole(tab: BrowserTab, sign: Point, school: School) -> Bool {
   [0.0, 90.0, 180.0, 270.0].all(turn => {
     (ring, rim) = (sign + point(0, 23).turned(turn), sign + point(0, 27.5).turned(turn))
-    street_color(tab, ring.x, ring.y) == white
+    street_color(tab, ring.x, ring.y) == page.white
       and street_color(tab, rim.x, rim.y) == if school == :parrot { green } else { pink }
   })
 }
@@ -137,7 +137,7 @@ fn stand_at(place: Point, width: Int, height: Int) -> BrowserTab {
 
 fn expect_waiting(tab: BrowserTab, school: School, sign: Point) {
   expect read_sign(tab, sign) == Signal.wait and is_sign_whole(tab, sign, school)
-  for bar in [-6.0, 6.0] { expect street_color(tab, sign.x + bar, sign.y) == white }
+  for bar in [-6.0, 6.0] { expect street_color(tab, sign.x + bar, sign.y) == page.white }
 }
 
 test "wherever he stands to attention, each float's sign is whole, over it, and says wait"
@@ -182,8 +182,8 @@ test "the Pineapple's sign says advance as it passes behind him, and the round t
   expect read_sign(tab, sign) == Signal.advance and is_sign_whole(tab, sign, :pineapple)
 
   // Its arrow points to the left, so it's wide on that side.
-  expect street_color(tab, sign.x - 3.0, sign.y + 8.0) == white
-  expect street_color(tab, sign.x + 4.0, sign.y + 8.0) != white
+  expect street_color(tab, sign.x - 3.0, sign.y + 8.0) == page.white
+  expect street_color(tab, sign.x + 4.0, sign.y + 8.0) != page.white
 
   run(tab, 44_205, 52_235)
   tab.press("w")
@@ -263,7 +263,7 @@ test "at the very back, as the floats pass, both signs and both raised gloves ar
     for i, school in School.all {
       expect read_sign(tab, middles[i]) == Signal.advance
       glove = parade.warden.tips()[Int(arm_watched_by(school))]
-      expect street_color(tab, glove.x, glove.y) == white
+      expect street_color(tab, glove.x, glove.y) == page.white
     }
   }
 
