@@ -5,6 +5,7 @@ import ./card { Panel, RoundTime }
 import ./pose { Pose, downward_reach, side_reach, upward_reach }
 import ./procedure { Procedure }
 import ./tangle
+import ./traffic { Traffic }
 
 // An entry names the edition of the card that it was earned on.
 pub data PanelEntry { edition: Int, panel: Panel }
@@ -15,7 +16,17 @@ pub PanelEntry is Json { is_saved = true }
 // it doesn't know, so such a float's progress is stored under another name.
 pub fn PanelEntry.text(self) -> Text {
   text = json.encode(self)
-  if @panel.shot.traffic.fits_first_lane() { text } else { text.replace(`"progress"`, `"travel"`) }
+  if suits_one_lane_page(@panel.shot.traffic) {
+    text
+  } else {
+    text.replace(`"progress"`, `"travel"`)
+  }
+}
+
+// These are that page's limits, so they stay the same whatever becomes of the street's.
+fn suits_one_lane_page(traffic: Traffic) -> Bool {
+  (parrot, pineapple) = (traffic.truck(:parrot).progress, traffic.truck(:pineapple).progress)
+  0 <= parrot <= 21_000 and 0 <= pineapple <= 21_000 and parrot + pineapple <= 29_000
 }
 
 pub fn PanelEntry.read(procedure: Procedure, text: Str) -> PanelEntry? {

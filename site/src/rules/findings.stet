@@ -1,10 +1,12 @@
-// An incident report's findings: what was responsible for which parts of a pose.
+// An incident report's findings: what was responsible for which parts of a pose, and what the
+// floats were doing.
 import ./anatomy { Part }
 import ./nerves { Nerves }
 import ./official { Official, watcher_of }
 import ./pulse { Touch }
 import ./school { School }
 import ./signal { Signal }
+import ./traffic { Traffic }
 
 // A part that was still his own is on `duty`.
 pub type Cause = duty | pulse(Touch) | whistle(Signal)
@@ -51,4 +53,16 @@ table order_of(signal: Signal) -> Str {
   :advance => "advance"
   :wait    => "wait"
   :back_up => "reverse"
+}
+
+// What a float did in the latest tick.
+pub fn doing(traffic: Traffic, school: School) -> Str {
+  truck = traffic.truck(school)
+  if traffic.is_cleared() { return "going round the block" }
+  if truck.is_through() { return "through the intersection" }
+  match truck.signal {
+    :advance => if truck.has_moved { "advancing" } else { "trying to advance" }
+    :wait => "waiting"
+    :back_up => if truck.has_moved { "reversing" } else { "trying to reverse" }
+  }
 }

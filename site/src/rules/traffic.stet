@@ -78,18 +78,6 @@ pub fn Traffic.truck(self, school: School) -> Truck {
   if school == :parrot { @parrot } else { @pineapple }
 }
 
-// What a float did in the latest tick, as a report puts it.
-pub fn Traffic.doing(self, school: School) -> Str {
-  truck = @truck(school)
-  if @is_cleared() { return "going round the block" }
-  if truck.is_through() { return "through the intersection" }
-  match truck.signal {
-    :advance => if truck.has_moved { "advancing" } else { "trying to advance" }
-    :wait => "waiting"
-    :back_up => if truck.has_moved { "reversing" } else { "trying to reverse" }
-  }
-}
-
 // Whether both floats are through, and the next round has yet to start.
 pub fn Traffic.is_cleared(self) -> Bool { @ticks_until_round > 0 }
 
@@ -98,10 +86,6 @@ pub fn Traffic.heeds_him(self, school: School) -> Bool {
 }
 
 pub fn Traffic.has_two_lanes(self) -> Bool { @parting == lane_change_ticks }
-
-pub fn Traffic.fits_first_lane(self) -> Bool {
-  @room() >= 0 and 0 <= @parrot.progress <= stop_line and 0 <= @pineapple.progress <= stop_line
-}
 
 // How far the floats have eased apart, from 0 in one lane to 1 in two.
 pub fn Traffic.separation(self) -> F64 {
@@ -227,39 +211,57 @@ pub fn Traffic.tick(
   claim @is_nosing_truly(old self) and @has_kept_to_rounds(old self)
   claim @has_not_jumped(old self, :parrot) and @has_not_jumped(old self, :pineapple)
 
-  if is_in_unison and not @is_cleared() {
+  if @is_cleared() {
+    @go_round_the_block(for_parrot, for_pineapple)
+  } else {
+    @change_lanes(is_in_unison)
+    @drive(for_parrot, for_pineapple)
+  }
+
+  @look_for_bump()
+}
+
+fn Traffic.change_lanes(edit self, is_in_unison: Bool) {
+  proved require not (is_in_unison and @is_cleared())
+
+  if is_in_unison {
     @parting = min(@parting + 1, lane_change_ticks)
   } else if @room() >= 0 {
     @parting = max(@parting - 1, 0)
   }
+}
 
-  has_two_lanes = @has_two_lanes()
-  if @is_cleared() {
-    @ticks_until_round -= 1
-    @parrot = @parrot.round_the_block(for_parrot, @ticks_until_round)
-    @pineapple = @pineapple.round_the_block(for_pineapple, @ticks_until_round)
-  } else {
-    // A float that's backing up goes first, which lets the other follow it.
-    if for_parrot == :back_up {
-      @parrot = @parrot.driven(for_parrot, @parrot.room_before(@pineapple, has_two_lanes))
-      @pineapple = @pineapple.driven(for_pineapple, @pineapple.room_before(@parrot, has_two_lanes))
-    } else {
-      @pineapple = @pineapple.driven(for_pineapple, @pineapple.room_before(@parrot, has_two_lanes))
-      @parrot = @parrot.driven(for_parrot, @parrot.room_before(@pineapple, has_two_lanes))
-    }
+fn Traffic.drive(edit self, for_parrot: Signal, for_pineapple: Signal) {
+  proved require not @is_cleared()
 
-    if @parrot.is_through() and @pineapple.is_through() { @ticks_until_round = celebration_ticks }
+  // The Pineapple moves first, unless the Parrot is backing up and leaves it room to follow.
+  (is_parrot_first, has_two_lanes) = (for_parrot == :back_up, @has_two_lanes())
+  if is_parrot_first {
+    @parrot = @parrot.driven(for_parrot, @pineapple, has_two_lanes)
   }
 
+  @pineapple = @pineapple.driven(for_pineapple, @parrot, has_two_lanes)
+  if not is_parrot_first {
+    @parrot = @parrot.driven(for_parrot, @pineapple, has_two_lanes)
+  }
+
+  if @parrot.is_through() and @pineapple.is_through() { @ticks_until_round = celebration_ticks }
+}
+
+// Between rounds the floats keep to a timetable, and not even unison keeps their lanes apart.
+fn Traffic.go_round_the_block(edit self, for_parrot: Signal, for_pineapple: Signal) {
+  proved require @is_cleared()
+
+  @change_lanes(false)
+  @ticks_until_round -= 1
+  @parrot = @parrot.round_the_block(for_parrot, @ticks_until_round)
+  @pineapple = @pineapple.round_the_block(for_pineapple, @ticks_until_round)
+}
+
+fn Traffic.look_for_bump(edit self) {
   @ticks_since_bump = @ticks_since_bump.map(ticks => ticks + 1)
   if @parting > 0 or @room() > clearance { @is_nosing = false }
   if @parting == 0 and @room() == 0 and not @is_nosing { @bump() }
-}
-
-// How far a float may advance. One that's beyond the line when its lane closes stays where it is.
-fn Truck.room_before(self, other: Truck, has_two_lanes: Bool) -> Int {
-  if has_two_lanes { return top_speed }
-  min(lane_length - @progress - other.progress, max(stop_line - @progress, 0))
 }
 
 fn Traffic.bump(edit self) {
@@ -269,14 +271,14 @@ fn Traffic.bump(edit self) {
   @pineapple.sway_speed -= 110.0
 }
 
-fn Truck.driven(self, signal: Signal, room: Int) -> Truck {
-  require room >= 0
+fn Truck.driven(self, signal: Signal, other: Truck, has_two_lanes: Bool) -> Truck {
+  require has_two_lanes or @progress + other.progress <= lane_length
 
   if @is_through() { return @driven_off(signal) }
   run_up = if signal == @signal { @speed } else { 0 }
   speed = if signal == :wait { 0 } else { min(run_up + acceleration, top_speed) }
   progress = match signal {
-    :advance => @progress + min(speed, room)
+    :advance => @progress + min(speed, @room_before(other, has_two_lanes))
     :wait => @progress
 
     // They reverse in a fluster, which leaves room for a good run at the next bump.
@@ -284,6 +286,12 @@ fn Truck.driven(self, signal: Signal, room: Int) -> Truck {
   }
 
   Truck { ..@moved_to(progress, signal), speed }
+}
+
+// How far a float may advance. One that's beyond the line when its lane closes stays where it is.
+fn Truck.room_before(self, other: Truck, has_two_lanes: Bool) -> Int {
+  if has_two_lanes { return top_speed }
+  min(lane_length - @progress - other.progress, max(stop_line - @progress, 0))
 }
 
 fn Truck.driven_off(self, signal: Signal) -> Truck {

@@ -1,3 +1,4 @@
+import ./findings
 import ./helpers { positions }
 import ./parade { Parade }
 import ./procedure { Procedure }
@@ -131,7 +132,7 @@ test "a float is through when its middle reaches the edge, and then no signal br
     traffic.tick(:advance, :wait)
   }
 
-  expect traffic.doing(:parrot) == "through the intersection"
+  expect findings.doing(traffic, :parrot) == "through the intersection"
   wave(edit traffic, :back_up, :back_up, 1000)
   expect positions(traffic) == [1250.0, 775.0] and traffic.has_two_lanes()
 }
