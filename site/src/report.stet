@@ -36,7 +36,9 @@ pub view Report(procedure: Procedure, shot: Snapshot, on.close) {
         }
       </ul>
       <p class="floats">
-        for school in School.all { "The {school.name} was {findings.doing(shot.traffic, school)}. " }
+        for school in School.all {
+          "The {school.name} was {findings.doing(shot.traffic, school)}. "
+        }
         "The warden was calm."
       </p>
       <button class="primary" on.click={on.close()}>"Return to the intersection"</button>

@@ -24,7 +24,8 @@ pub fn placing(traffic: Traffic, school: School) -> (Point, F64) {
   (ground, 1.0 + (scale - 1.0) * traffic.separation())
 }
 
-// Has `draw_float` draw each float where it is, about the lane y = 0, and adds any splash over them.
+// Has `draw_float` draw each float where it is, about the lane y = 0, and adds any splash over
+// them.
 pub fn draw_in_lanes(pen: Pen, traffic: Traffic, draw_float: fn(School)) {
   for school in School.all {
     (ground, scale) = placing(traffic, school)

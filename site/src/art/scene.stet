@@ -45,7 +45,9 @@ pub fn draw(pen: Pen, parade: Parade, goal: Point) {
   pen.placed(parade.warden.feet(), () => figure.draw_halo(pen, parade.warden.pose))
   flourishes.draw_whistle(pen, parade)
   flourishes.draw_viewfinder(pen, parade)
-  for school in School.all { signs.draw_in_street(pen, parade.traffic, school, places[Int(school)]) }
+  for school in School.all {
+    signs.draw_in_street(pen, parade.traffic, school, places[Int(school)])
+  }
 
   // A burst is larger than a sign, so it only tints one that it's on.
   for pulse in parade.pulses { rings.draw_burst(pen, pulse, opacity: 0.25) }
