@@ -4,13 +4,14 @@ import ./card { Card, KeptCard, is_shorter_of }
 import ./point { point }
 import ./procedure { Procedure }
 import ./pulse { Pulse, Tips, Touch }
-import ./rhythm { Link, Rhythm }
+import ./rhythm { Beat, Link, Rhythm }
+import ./round_clock { RoundClock }
 import ./school { School }
 import ./signal { Signal }
 import ./snapshot { Snapshot }
 import ./street
 import ./tangle
-import ./ticks { ticks_per_second, ticks_per_tenth }
+import ./ticks { ticks_per_second }
 import ./traffic { Traffic }
 import ./trot { Spot }
 import ./troupe { Sidesteps }
@@ -33,15 +34,15 @@ pub type Parade {
   pub readonly sidesteps: Sidesteps = Sidesteps(),
   pub readonly card: Card = Card(),
   pub readonly ticks_since_whistle: Int = break_ticks,
-  round_ticks: Int = 0,
+  round_clock: RoundClock = RoundClock(),
   glory_ticks: Int = 0,
 }
   // The tempos are back at 92 and 136 by the time that the next round starts.
   claim if @traffic.is_cleared() { @rhythm.accord <= 20 * @traffic.ticks_until_round }
 
   // Each round has to earn its own unison, and takes 30 seconds to open its second lane.
-  claim @traffic.is_cleared() or @rhythm.accord <= 3 * @round_ticks
-  claim if @traffic.is_cleared() or @traffic.parting > 0 { @round_ticks >= 3600 }
+  claim @traffic.is_cleared() or @rhythm.accord <= 3 * @round_clock.ticks
+  claim if @traffic.is_cleared() or @traffic.parting > 0 { @round_clock.ticks >= 3600 }
 
 pub fn Parade.new() -> Parade { Parade {} }
 
@@ -57,7 +58,7 @@ pub spec fn Parade.has_merged(self, before: Parade, kept: KeptCard) -> Bool {
 }
 
 // The round's time in tenths of a second, rounded down.
-pub fn Parade.clock(self) -> Int { @round_ticks / ticks_per_tenth }
+pub fn Parade.clock(self) -> Int { @round_clock.tenths() }
 
 // How far the celebrations have got, from 0 to 1. They take a second to start, and to stop.
 pub fn Parade.glory(self) -> F64 { F64(@glory_ticks) / F64(ticks_per_second) }
@@ -215,11 +216,11 @@ pub fn Parade.tick(edit self, goal: Spot) {
 
   // The clock counts every tick of a round, and then stands until the next starts from nothing.
   claim if not old @traffic.is_cleared() {
-    @round_ticks == old @round_ticks + 1
+    @round_clock.ticks == old @round_clock.ticks + 1
   } else if @traffic.is_cleared() {
-    @round_ticks == old @round_ticks
+    @round_clock.ticks == old @round_clock.ticks
   } else {
-    @round_ticks == 0 and @rhythm.tempo_gap() == 44_000 and @rhythm.percent_agreed() == 0
+    @round_clock.ticks == 0 and @rhythm.tempo_gap() == 44_000 and @rhythm.percent_agreed() == 0
   }
 
   // A panel can only take the pose that he's in right now.
@@ -228,19 +229,20 @@ pub fn Parade.tick(edit self, goal: Spot) {
 
   // The stamp changes only as the second float gets through, and then to the clock's time.
   claim if @traffic.is_cleared() and not old @traffic.is_cleared() {
-    is_shorter_of(@card.stamp, old @card.stamp, @round_ticks / 12)
+    is_shorter_of(@card.stamp, old @card.stamp, @round_clock.ticks / 12)
   } else {
     @card.stamp == old @card.stamp
   }
 
   @ticks += 1
   @ticks_since_whistle += 1
-  is_in_round = not @traffic.is_cleared()
-  if is_in_round { @round_ticks += 1 }
+  (is_on_break, was_cleared) = (@is_on_break(), @traffic.is_cleared())
+
   beats = @rhythm.tick(@link())
-  if not @is_on_break() { @pulses.append(beats.map(beat => Pulse(beat))) }
-  is_glorious = @rhythm.is_in_unison() or @traffic.is_cleared()
+  if not is_on_break { send_rings(edit @pulses, beats) }
+  is_glorious = @rhythm.is_in_unison() or was_cleared
   @glory_ticks = (@glory_ticks + if is_glorious { 1 } else { -1 }).clamp(0, ticks_per_second)
+
   touches = spread(edit @pulses, @warden.tips())
   @warden.tick(goal, touches, @rhythm.percent_agreed() < safe_percent_agreed)
   @sidesteps.tick(@warden.feet())
@@ -249,9 +251,26 @@ pub fn Parade.tick(edit self, goal: Spot) {
     Signal.seen(@warden.pose, :pineapple),
     is_in_unison: @rhythm.is_in_unison(),
   )
-  if not is_in_round and not @traffic.is_cleared() { @round_ticks = 0 }
-  if is_in_round and @traffic.is_cleared() { @card.record(@clock()) }
+
+  if @round_clock.tick(was_cleared, @traffic.is_cleared()) is some(time) { @card.record(time) }
   @card.watch(@snapshot())
+}
+
+fn send_rings(edit pulses: List<Pulse>, beats: [Beat]) {
+  claim every ring in old pulses {
+    any pulse in pulses { identical(pulse, ring) }
+  }
+
+  claim every beat in beats {
+    any pulse in pulses { identical(pulse, Pulse(beat)) }
+  }
+
+  claim every pulse in pulses {
+    (any ring in old pulses { identical(pulse, ring) })
+      or any beat in beats { identical(pulse, Pulse(beat)) }
+  }
+
+  pulses.append(beats.map(beat => Pulse(beat)))
 }
 
 fn spread(edit pulses: List<Pulse>, tips: Tips) -> List<Touch> {
