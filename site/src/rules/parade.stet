@@ -17,6 +17,8 @@ import ./trot { Spot }
 import ./troupe { Sidesteps }
 import ./warden { Warden }
 
+part parade_claims
+
 // Only one school can reach him as he stands here, so the first thing to happen is easy to follow.
 pub const post = Spot.nearest(point(330, 535))
 
@@ -125,114 +127,25 @@ pub fn Parade.snapshot(self) -> Snapshot {
   }
 }
 
+// parade_claims.stet says what each of these claims means.
 pub fn Parade.tick(edit self, goal: Spot) {
   claim @ticks == old @ticks + 1 and @ticks_since_whistle == old @ticks_since_whistle + 1
 
-  // Whatever else is going on, he gets nearer to the pointer, and nearer to being back on his feet.
-  claim @warden.spot == goal or @warden.spot.gap(goal) < old @warden.spot.gap(goal)
-  claim if old @warden.balance.ticks_until_up > 0 {
-    @warden.balance.ticks_until_up == old @warden.balance.ticks_until_up - 1
-  }
-
-  // Anything new in his nerves is from a ring that lay on that hand or foot in this very tick.
-  claim every touch: Touch {
-    if @warden.nerves.carries(touch) {
-      (old @warden.nerves).carries(touch)
-        or (touch.is_on(old @warden.tips()) and touch.is_from(@pulses))
-    }
-  }
-
-  // A school takes him over from that limb inward.
-  claim every part: Part { @warden.nerves.has_spread_inward(old @warden.nerves, part) }
-
-  // Every hold runs out, counting from the tick in which its ring touched him.
-  claim every touch: Touch {
-    touch.is_from(@pulses) or @warden.nerves.has_counted_down(old @warden.nerves, touch)
-  }
-
-  // A limb that a ring has just touched is held by one school or the other.
-  claim every pulse in @pulses {
-    if pulse.touch is some(touch) and not touch.is_among(old @pulses) {
-      @warden.nerves.hold_on(touch.limb.outer) is not none
-    }
-  }
-
+  claim @has_followed(old self, goal) and @is_getting_up(old self)
+  claim @has_felt_only_rings(old self) and @is_taken_inward(old self)
+  claim @have_holds_run_down(old self)
   claim @warden.is_moved_only_by_holds_trot_and_signal(old @warden)
   claim @warden.has_kept_holding(old @warden)
 
-  // No ring passes him untouched.
-  claim every pulse in @pulses { not pulse.has_missed(old @warden.tips()) }
+  claim every school: School { @has_drummed(old self, school) }
+  claim @have_rings_come_from_drums(old self)
+  claim @have_rings_lasted(old self) and @has_no_ring_missed_him(old self)
+  claim @have_tempos_drifted_truly(old self)
 
-  // A ring stays in the street until it has gone its range.
-  claim every ring in old @pulses {
-    ring.is_fading() or any pulse in @pulses { pulse.beat == ring.beat }
-  }
-
-  // One that has touched him stays long enough for a frame to show that, even beyond its range.
-  claim every ring in old @pulses {
-    if ring.is_crossing_him() {
-      any pulse in @pulses { pulse.has_grown_from(ring) }
-    }
-  }
-
-  // The tempos drift together through him, and in no other way.
-  claim (@rhythm.tempo_gap() < old @rhythm.tempo_gap())
-    == ((old self).is_dancing_midway() and old @rhythm.tempo_gap() > 0)
-
-  // At this rate they meet in 31 seconds, and in a round they can part only once he has left the
-  // circle.
-  claim if (old self).is_dancing_midway() {
-    @rhythm.tempo_gap() <= max(old @rhythm.tempo_gap() - 12, 0)
-  }
-
-  claim if street.is_midway(old @warden.feet()) and not old @traffic.is_cleared() {
-    @rhythm.tempo_gap() <= old @rhythm.tempo_gap()
-  }
-
-  // Whatever he does, the drummers keep time. Outside a break each beat sends a ring, and no ring
-  // starts in any other way, or skips any of the street.
-  claim every school: School { @rhythm.has_kept_time(old @rhythm, school) }
-  claim every school: School {
-    if @rhythm.has_struck(old @rhythm, school) and not @is_on_break() {
-      any pulse in @pulses { pulse.beat.school == school and pulse.radius <= 2.5 }
-    }
-  }
-
-  claim every pulse in @pulses {
-    (any ring in old @pulses { ring.beat == pulse.beat and not pulse.has_leapt_from(ring) })
-      or (@rhythm.has_struck(old @rhythm, pulse.beat.school)
-        and not @is_on_break()
-        and not (pulse.radius > 2.5))
-  }
-
-  // The floats obey the pose that's drawn.
-  claim every school: School {
-    @traffic.has_obeyed(old @traffic, school, Signal.shown_to(school, @warden.pose))
-  }
-
-  claim @traffic.has_changed_lanes_truly(old @traffic, @rhythm.is_in_unison())
-  claim @traffic.is_nosing_truly(old @traffic) and @traffic.has_kept_to_rounds(old @traffic)
-  claim every school: School { @traffic.has_not_jumped(old @traffic, school) }
-
-  // The clock counts every tick of a round, and then stands until the next starts from nothing.
-  claim if not old @traffic.is_cleared() {
-    @round_clock.ticks == old @round_clock.ticks + 1
-  } else if @traffic.is_cleared() {
-    @round_clock.ticks == old @round_clock.ticks
-  } else {
-    @round_clock.ticks == 0 and @rhythm.tempo_gap() == 44_000 and @rhythm.percent_agreed() == 0
-  }
-
-  // A panel can only take the pose that he's in right now.
-  claim every procedure: Procedure { @card.is_faithful(old @card, procedure, @snapshot()) }
-  claim @card.edition == old @card.edition
-
-  // The stamp changes only as the second float gets through, and then to the clock's time.
-  claim if @traffic.is_cleared() and not old @traffic.is_cleared() {
-    is_shorter_of(@card.stamp, old @card.stamp, @round_clock.ticks / 12)
-  } else {
-    @card.stamp == old @card.stamp
-  }
+  claim every school: School { @has_float_obeyed(old self, school) }
+  claim @has_kept_to_lanes_and_rounds(old self)
+  claim @has_timed_round(old self) and @has_stamped_truly(old self)
+  claim @has_pictured_truly(old self)
 
   @ticks += 1
   @ticks_since_whistle += 1
