@@ -26,7 +26,7 @@ pub fn of(nerves: Nerves, official: Official? = none) -> List<Finding> {
   findings
 }
 
-// A pulse may have reached a held arm, but it didn't move it.
+// A pulse may have reached an arm that's giving an official signal, but it didn't move it.
 fn cause_of(part: Part, nerves: Nerves, official: Official?) -> Cause {
   if official is some(signals) and watcher_of(part) is some(school) {
     return :whistle(signals.signal(school))

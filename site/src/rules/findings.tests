@@ -16,12 +16,12 @@ test "each part is put down to the pulse that holds it" {
   ]
 }
 
-test "a held arm is put down to the whistle, even if a pulse has reached it" {
+test "an official signal's arm is put down to the whistle, even if a pulse has reached it" {
   var nerves = Nerves()
   nerves.feel_all([touch_on(:left_arm, :parrot), touch_on(:right_leg, :pineapple)])
   nerves.tick()
-  held = of(nerves, official: Official { parrot: :advance, pineapple: :back_up })
-  expect held[1..].map(finding => "{finding.subject()}: {finding.explanation()}") == [
+  whistled = of(nerves, official: Official { parrot: :advance, pineapple: :back_up })
+  expect whistled[1..].map(finding => "{finding.subject()}: {finding.explanation()}") == [
     "left upper arm, left forearm: Holding the signal to advance, which the whistle made official.",
     "right upper arm, right forearm: Holding the signal to reverse, which the whistle made official.",
     "right shin: Pineapple pulse no. 1, which entered by the right foot.",

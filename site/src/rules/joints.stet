@@ -54,7 +54,7 @@ spec fn angle_danced(nerves: Nerves, part: Part, gait: Gait) -> F64 {
   }
 }
 
-// An arm that holds a signal is asked for that, and for no step or swing of its own.
+// An arm that gives an official signal is asked for that, and for no step or swing of its own.
 spec fn angle_asked(nerves: Nerves, part: Part, gait: Gait, official: Official?) -> F64 {
   signals = official else return angle_danced(nerves, part, gait)
   signals.angle(part, angle_danced(nerves, :shoulders, gait)) else angle_danced(nerves, part, gait)

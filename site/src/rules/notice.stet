@@ -7,7 +7,7 @@ pub table Notice | words: Str {
   unkept         | "This browser won't keep your card. Use Save card before you leave."
   paused         | "The samba is paused. Press Play when it is safe to do so."
   cleared        | "The intersection is clear. Traffic is flowing normally, round the block."
-  holding        | "The whistle makes it official. He holds that signal for three seconds."
+  official       | "The whistle makes it official. He holds that signal for three seconds."
   on_break       | "The drummers think that was a cue. Order is restored, briefly."
   fallen         | "The warden is inspecting the road. He will be up shortly."
   one_through    | "One float is through. Whistle when the other one's sign is green."
@@ -31,7 +31,7 @@ const panels_to_learn = 4
 pub fn Notice.about(parade: Parade) -> Notice {
   traffic = parade.traffic
   if traffic.is_cleared() { return :cleared }
-  if parade.warden.official is not none { return :holding }
+  if parade.warden.official is not none { return :official }
   if parade.is_on_break() { return :on_break }
   if parade.warden.balance.stance() != :upright { return :fallen }
   if School.all.any(school => traffic.truck(school).is_through()) { return :one_through }

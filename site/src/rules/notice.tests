@@ -25,7 +25,7 @@ test "each step of a round is taught as it comes" {
     it.traffic.is_cleared()
   })
 
-  expect taught == [:welcome, :uniting, :fallen, :opening, :unison, :holding, :on_break, :cleared]
+  expect taught == [:welcome, :uniting, :fallen, :opening, :unison, :official, :on_break, :cleared]
 }
 
 test "out of unison, the notice says so if the floats can still pass, or one has" {

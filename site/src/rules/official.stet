@@ -34,7 +34,7 @@ table regulation_arm(signal: Signal) -> (F64, F64) {
 }
 
 // The angle that's asked of a part of an arm, when `lean` is asked of his shoulders. An arm slants
-// by half of their lean, and all of his joints are alike, so asking for that back holds it steady.
+// by half of their lean, and all of his joints are alike, so asking for that back keeps it steady.
 pub fn Official.angle(self, part: Part, lean: F64) -> F64? {
   claim (result is none) == (watcher_of(part) is none)
   claim if result is some(angle) and lean.abs() <= 137.0 { angle.abs() <= 201.0 }

@@ -21,7 +21,7 @@ fn is_plain(at: Point, signal: Signal) -> Bool {
   }
 }
 
-test "advance and reverse are held and obeyed for three seconds, and then his arms hang" {
+test "advance and reverse are official and obeyed for three seconds, and then his arms hang" {
   var parade = Parade()
   lead(edit parade, middle, 3)
   while signs(parade) != [:advance, :back_up] { parade.tick(middle) }
@@ -50,8 +50,8 @@ test "advance and reverse are held and obeyed for three seconds, and then his ar
   }
 }
 
-// Whistles, and leads him on through the hold.
-fn expect_steady_hold(take parade: Parade, goals: [Spot]) {
+// Whistles, and leads him on for as long as his signals are official.
+fn expect_steady_signals(take parade: Parade, goals: [Spot]) {
   signals = signs(parade)
   parade.blow_whistle()
   var settled = List<Point>()
@@ -70,14 +70,14 @@ fn expect_steady_hold(take parade: Parade, goals: [Spot]) {
   }
 }
 
-test "whenever he's whistled, and however he's led, neither a ring nor his trot moves a held arm" (
+test "whenever he's whistled, and however he's led, neither a ring nor his trot moves a signal" (
   seed: u16,
 ) {
   var parade = Parade()
   goals = drawn_walk(seed)
   for tick, goal in goals[..1800] {
     parade.tick(goal)
-    if tick % 173 == 172 and is_upright(parade) { expect_steady_hold(parade, goals[tick..]) }
+    if tick % 173 == 172 and is_upright(parade) { expect_steady_signals(parade, goals[tick..]) }
   }
 }
 
@@ -85,23 +85,23 @@ test "a wait that's whistled in the middle of a wild swing is plain in half a se
   var parade = Parade()
   goals = drawn_walk(38408)
   for goal in goals[..1730] { parade.tick(goal) }
-  expect_steady_hold(parade, goals[1729..])
+  expect_steady_signals(parade, goals[1729..])
 }
 
-test "a hold is steady from any moment of a minute in the circle, apart or in unison" {
+test "official signals are steady from any moment of a minute in the circle, apart or in unison" {
   set_time_limit(120s)
-  var parade = Parade(), held = Set<List<Signal>>()
+  var parade = Parade(), whistled = Set<List<Signal>>()
   for tick in 0..60 * 120 {
     parade.tick(middle)
     if tick % 7 != 0 or not is_upright(parade) { continue }
-    expect_steady_hold(parade, List.filled(361, middle))
-    _ = held.add(signs(parade))
+    expect_steady_signals(parade, List.filled(361, middle))
+    _ = whistled.add(signs(parade))
   }
 
-  expect held.size == 9
+  expect whistled.size == 9
 }
 
-test "rings still reach a held arm" {
+test "rings still reach an arm that's giving an official signal" {
   var parade = Parade()
   lead(edit parade, middle, 6)
   parade.blow_whistle()
@@ -124,7 +124,7 @@ test "while he's down the whistle gives only the break, and he's up three second
   expect not parade.is_on_break()
 }
 
-test "a fall ends the hold for good" {
+test "a fall ends his official signals for good" {
   var parade = Parade(), unwhistled = Parade()
   while is_upright(unwhistled) { unwhistled.tick(middle) }
   while parade.ticks < unwhistled.ticks - 30 { parade.tick(middle) }

@@ -19,7 +19,8 @@ import ./warden { Warden }
 
 part parade_claims
 
-// Only one school can reach him as he stands here, so the first thing to happen is easy to follow.
+// At attention here he's just out of the Pineapple's range, so the first thing to happen is easy to
+// follow. Both schools reach him once the Parrot's steps have flung out his limbs.
 pub const post = Spot.nearest(point(330, 535))
 
 // Tempos that are at least this close can't pull him over.
@@ -72,10 +73,11 @@ pub fn Parade.blow_whistle(edit self) {
 
   if @is_on_break() { return }
   @ticks_since_whistle = 0
-  @warden.hold_signals()
+  @warden.make_signals_official()
 }
 
-// During a break it does nothing. Otherwise a break and his hold have begun, and nothing else.
+// During a break it does nothing. Otherwise it has only begun a break, and made his signals
+// official.
 pub spec fn Parade.has_heard_whistle(self, before: Parade) -> Bool {
   if before.is_on_break() { return identical(self, before) }
   @warden.has_heard_whistle(before.warden)
@@ -135,7 +137,7 @@ pub fn Parade.tick(edit self, goal: Spot) {
   claim @has_felt_only_rings(old self) and @is_taken_inward(old self)
   claim @have_holds_run_down(old self)
   claim @warden.is_moved_only_by_holds_trot_and_signal(old @warden)
-  claim @warden.has_kept_holding(old @warden)
+  claim @warden.has_kept_official_signals(old @warden)
 
   claim every school: School { @has_drummed(old self, school) }
   claim @have_rings_come_from_drums(old self)

@@ -31,7 +31,7 @@ pub fn Procedure.number(self) -> Int { Int(self) + 1 }
 // These may be over before the camera is ready, so their first picture doesn't wait for it.
 pub fn Procedure.is_fleeting(self) -> Bool { self is :first_contact | :nosing | :brace | :recover }
 
-// A held signal is too steady to have a peak, so its first picture doesn't wait for one.
+// An official signal is too steady to have a peak, so its first picture doesn't wait for one.
 pub fn Procedure.is_posed_for(self, shot: Snapshot) -> Bool {
   self is :wave_on | :send_back
     and shot.official is some(official)

@@ -27,7 +27,7 @@ pub type Warden {
   // A Spot leaves this much room round him, so he stays in the picture.
   claim @pose.is_within_reach()
 
-  // He holds no signal while he's down.
+  // No signal is official while he's down.
   claim @official is none or @balance.ticks_until_up == 0
 
 pub fn Warden.new(spot: Spot) -> Warden { Warden { spot } }
@@ -47,7 +47,7 @@ pub fn Warden.run_up(self) -> [Pose; 2] {
   [@recent_poses[0], @recent_poses[@recent_poses.size / 2]]
 }
 
-pub fn Warden.hold_signals(edit self) {
+pub fn Warden.make_signals_official(edit self) {
   claim @has_heard_whistle(old self)
 
   if @balance.stance() != :upright { return }
@@ -57,7 +57,7 @@ pub fn Warden.hold_signals(edit self) {
   }
 }
 
-// If he's on his feet, he has begun to hold just what his gloves say. Nothing else has changed.
+// If he's on his feet, just what his gloves say has become official. Nothing else has changed.
 pub spec fn Warden.has_heard_whistle(self, before: Warden) -> Bool {
   identical(self, Warden { ..before, official: @official }) and match @official {
     none => before.balance.ticks_until_up > 0
@@ -67,8 +67,8 @@ pub spec fn Warden.has_heard_whistle(self, before: Warden) -> Bool {
   }
 }
 
-// No hold starts by itself. One lasts, with the same signals, for 360 ticks or until he falls.
-pub spec fn Warden.has_kept_holding(self, before: Warden) -> Bool {
+// No signals become official by themselves. Once they are, they last 360 ticks or until he falls.
+pub spec fn Warden.has_kept_official_signals(self, before: Warden) -> Bool {
   was = before.official else return @official is none
   official = @official else return was.age == 360 or @balance.ticks_until_up > 0
   official.parrot == was.parrot
@@ -104,7 +104,7 @@ pub fn Warden.tick(edit self, goal: Spot, touches: [Touch], do_tempos_clash: Boo
     @nerves.has_counted_down(old @nerves, touch) or any given in touches { identical(given, touch) }
   }
 
-  // While he stands still and holds no signal, a joint that no school holds doesn't start to move.
+  // While he stands still with no official signal, a joint that no school holds stays at rest.
   claim every part: Part {
     if old @spot == goal
         and old @official is none
@@ -115,7 +115,7 @@ pub fn Warden.tick(edit self, goal: Spot, touches: [Touch], do_tempos_clash: Boo
   }
 
   claim @is_moved_only_by_holds_trot_and_signal(old self)
-  claim @has_kept_holding(old self)
+  claim @has_kept_official_signals(old self)
 
   before = @spot
   @spot = @spot.step_toward(goal)
