@@ -7,6 +7,7 @@ import ./art/poster { small_print }
 import ./controls { Controls }
 import ./gauge { Gauge }
 import ./keeping
+import ./keys
 import ./new_card
 import ./panels { Slot }
 import ./report { Report }
@@ -23,7 +24,7 @@ import ./stamp { RubberStamp }
 claim before Playback.start_over(_) { dialog.confirm returned true }
 claim before keeping.erase() { dialog.confirm returned true }
 claim never uses Parade.tick except [stage.animate]
-claim never uses Playback.lead_to except [stage.follow, controls.press]
+claim never uses Playback.lead_to except [stage.follow, keys.press]
 
 // Apart from that yes, nothing is stored except by the function that's proved to lose no panel.
 claim never uses Storage.set except [keeping.write, keeping.erase]
@@ -55,7 +56,7 @@ view Page() {
   // No handler gets round those claims by replacing the whole state.
   claim never uses Playback.new except [show.playback]
 
-  <div class="window" on.keydown={controls.press(event)}>
+  <div class="window" on.keydown={keys.press(event)}>
     <main class="safety-card light">
       <header>
         <hgroup>

@@ -2,26 +2,24 @@
 // tap that only repeats the last one isn't an answer.
 import browser
 import widgets/dialog
-import ./rules/point { Point, point }
 import ./show
+import ./tap { Tap }
 
 // A tap repeats one that ended this recently and this near. That's a second, with some to spare,
 // and a fingertip's width in pixels.
 const repeat_ms = 1250.0
 const repeat_distance = 60.0
 
-data Tap { place: Point, ended_at: F64 }
-
-// The tap on New card, or its latest repeat.
+// The end of the tap on New card, or of its latest repeat.
 var last_tap: Tap? = none
 
 // A press counts from when it began, however long it's held. A screen reader may click without one.
 var pressed_at: F64? = none
 
-pub action ask(tap: PointerEvent) {
+pub action ask(tap: Tap) {
   skip if running
 
-  @last_tap = Tap { place: point(tap.client_x, tap.client_y), ended_at: tap.time_stamp }
+  @last_tap = tap
   detail = "This card's panels and stamp will be lost."
   if await dialog.confirm(
     "Start a new card?",
@@ -39,27 +37,23 @@ pub view Question() {
 
 fn listen(holder: HTMLElement) {
   document.on_pointerdown(press => @pressed_at = press.time_stamp)
-  document.on_pointerup(lift => note_repeat(lift))
+  document.on_pointerup(lift => note_repeat(Tap.from_listener(lift)))
   holder.on_click(click => ignore_repeat(click), capture: true)
 }
 
-fn note_repeat(lift: browser.PointerEvent) {
-  if is_repeat(lift) {
-    @last_tap = Tap { place: place_of(lift), ended_at: lift.time_stamp }
-  }
+fn note_repeat(lift: Tap) {
+  if is_repeat(lift) { @last_tap = lift }
 }
 
 fn ignore_repeat(click: browser.PointerEvent) {
   is_by_key = click.detail == 0
   is_yes = click.target?.as<Element>()?.closest(".danger") is not none
-  if is_yes and not is_by_key and is_repeat(click) { click.stop_propagation() }
+  if is_yes and not is_by_key and is_repeat(Tap.from_listener(click)) { click.stop_propagation() }
   @pressed_at = none
 }
 
-fn is_repeat(event: browser.PointerEvent) -> Bool {
+fn is_repeat(tap: Tap) -> Bool {
   last = @last_tap else return false
-  (@pressed_at else event.time_stamp) - last.ended_at <= repeat_ms
-    and place_of(event).distance_to(last.place) <= repeat_distance
+  (@pressed_at else tap.time) - last.time <= repeat_ms
+    and tap.place.distance_to(last.place) <= repeat_distance
 }
-
-fn place_of(event: browser.PointerEvent) -> Point { point(event.client_x, event.client_y) }
