@@ -1,7 +1,9 @@
 import test_tabs { BrowserTab, TestColor, becomes_true, css, open_blank_tab, open_tab, wait }
-import ./rules/helpers as players { Player, middle }
-import ./rules/parade { Parade }
-import ./rules/point { Point }
+import ./rules/helpers as players { Player, lead, middle }
+import ./rules/parade { Parade, post }
+import ./rules/point { Point, rising }
+import ./rules/procedure { Procedure }
+import ./rules/snapshot { Snapshot }
 import ./rules/street
 
 // His vest shows this color 165 above his feet, when he stands to attention.
@@ -104,3 +106,19 @@ pub fn Twin.play_frame(edit self, tab: BrowserTab) {
 }
 
 pub fn Twin.wait_for_page(edit self) { wait(replace(edit @lag, 0s)) }
+
+// The parade once he has been left at his post for this long.
+pub fn left_at_post(seconds: Int) -> Parade {
+  var parade = Parade()
+  lead(edit parade, post, seconds)
+  parade
+}
+
+pub fn shot_at_post(procedure: Procedure, seconds: Int) -> Snapshot {
+  left_at_post(seconds).card.panel(procedure)?.shot else panic("the panel is blank")
+}
+
+// Places to look at, all the way round a circle.
+pub fn circle(center: Point, radius: F64) -> List<Point> {
+  List.filled_by(90, i => center + rising(F64(i) * 4.0) * radius)
+}
