@@ -28,6 +28,12 @@ body { background: var(--ink) }
   line-height: 1;
 }
 
+/* Whatever has data-longest keeps room for those words, by a hidden copy that's under its own. So
+   when its words change, nothing else moves under the pointer. */
+[data-longest] { display: grid }
+[data-longest]::before { content: attr(data-longest); visibility: hidden }
+[data-longest]::before, [data-longest] > * { grid-area: 1 / 1 }
+
 /* On a small screen the card is one column, with the panels under the street. */
 .safety-card { padding: .6em; background: var(--paper); color: var(--ink); font-size: 13px; line-height: 1.15 }
 
@@ -47,10 +53,9 @@ body { background: var(--ink) }
   p { margin: .1em 0 0; color: inherit; font-size: .95em }
 }
 
-/* Its place keeps the size of the hint, so that the street doesn't move when it's stamped. */
-.stamp { display: grid; flex: 1 1 0; min-width: max(15em, 11 * var(--least-type)); max-width: max(23em, 19 * var(--least-type)); margin-inline: auto; font-size: 1.1em; font-weight: 700; text-align: center; text-wrap: balance }
-.stamp::before { content: attr(data-longest); visibility: hidden; min-height: 3.4em }
-.stamp::before, .stamp > span { display: grid; grid-area: 1 / 1; align-items: center; padding: .3em .6em; border: .15em dashed; border-radius: .5em }
+.stamp { flex: 1 1 0; min-width: max(15em, 11 * var(--least-type)); max-width: max(23em, 19 * var(--least-type)); margin-inline: auto; font-size: 1.1em; font-weight: 700; text-align: center; text-wrap: balance }
+.stamp::before { min-height: 3.4em }
+.stamp::before, .stamp > span { display: grid; align-items: center; padding: .3em .6em; border: .15em dashed; border-radius: .5em }
 .stamped > span { padding: 0 .3em; border: .33em double; background: var(--paper); box-shadow: 0 0 0 .17em var(--paper); color: #22338f; font-size: 1.2em; font-weight: 800; line-height: 1.05; rotate: -2deg; animation: stamp .55s cubic-bezier(.2, 1.3, .4, 1) }
 
 .controls { display: flex; flex: 1 1 33em; flex-wrap: wrap; gap: .4em }
@@ -78,9 +83,6 @@ body { background: var(--ink) }
   &[aria-pressed="true"] { background: white; color: var(--red) }
 }
 
-/* A label keeps the width of its longest word, so that the buttons don't wrap anew as it changes. */
-.changing::before { content: attr(data-longest); display: block; visibility: hidden; height: 0 }
-
 /* The key is beside the icon, where there's room for it even in large type. */
 .keyed { display: flex; gap: .4em; align-items: center; height: 1.4em }
 .keyed kbd { min-width: 0; padding: .15em .25em; border: 0; border-radius: .25em; background: white; box-shadow: none; color: var(--ink); font: inherit }
@@ -94,26 +96,50 @@ body { background: var(--ink) }
 
 .stage { grid-column: 1 / -1; overflow: hidden; border-radius: .7em; background: var(--ink) }
 #street { display: block; width: min(100%, 150dvh); margin: auto; aspect-ratio: 5 / 3; cursor: crosshair; touch-action: none }
-.notice { display: grid; place-items: center; min-height: 3.2em; margin: 0; padding: 0 1em; color: white; font-size: 1.15em; font-weight: 700; text-align: center }
-
-/* There's always room for the longest notice, so that the street doesn't move under the pointer. */
-.notice::before { content: attr(data-longest); visibility: hidden; padding: .3em 0 }
-.notice::before, .notice > span { grid-area: 1 / 1 }
+.notice { place-items: center; min-height: 3.2em; margin: 0; padding: 0 1em; color: white; font-size: 1.15em; font-weight: 700; text-align: center }
+.notice::before { padding: .3em 0 }
 .notice.unkept { background: #ffc933; color: var(--ink) }
 
-/* The labels scale with the panel, so they stay on the patches that diagram.stet keeps clear. */
-.panel { container-type: inline-size; position: relative; display: grid; margin: 0 }
-.panel { overflow-anchor: none } /* The browser would scroll to follow one as it lands. */
-.panel:not(.blank) { border-radius: .7em; animation: stamp .55s cubic-bezier(.2, 1.3, .4, 1) }
+/* A panel is a room, which gives it its size and is all that shows while it's blank. Once it's
+   filled, a print lies over that. Its numeral is on top of either. */
+.panel {
+  container-type: inline-size;
+  position: relative;
+  display: grid;
+  margin: 0;
+  overflow-anchor: none; /* The browser would scroll to follow one as it lands. */
 
-/* A panel always has room for its hint, its caption and its revision, so that nothing moves as it's filled. */
-.room { display: grid; grid-area: 1 / 1; grid-template: auto 1fr / 100%; border: .15em dashed #b9b6a8; border-radius: .7em; color: #5d5c66 }
-.room::before, .room::after { grid-area: 1 / 1 / -1; margin-top: 75% }
-.room::before { content: attr(data-hint) }
-.room::after { content: attr(data-caption) }
-.room::before, .room::after, .print + .room { visibility: hidden }
-.placeholder { grid-area: 1 / 1 }
-.hint { grid-area: 2 / 1 }
+  &:not(.blank) { border-radius: .7em; animation: stamp .55s cubic-bezier(.2, 1.3, .4, 1) }
+}
+
+.room {
+  display: grid;
+  grid-area: 1 / 1;
+  grid-template: auto 1fr / 100%;
+  border: .15em dashed #b9b6a8;
+  border-radius: .7em;
+  color: #5d5c66;
+
+  /* It always fits a picture with either the hint or the caption, so nothing moves as it's filled. */
+  > [data-longest] { grid-area: 1 / 1 / -1; margin-top: 75% }
+  .print + & { visibility: hidden }
+}
+
+.placeholder {
+  display: grid;
+  grid-area: 1 / 1;
+  place-content: center;
+  justify-items: center;
+  gap: .6em;
+  width: 100%;
+  aspect-ratio: 4 / 3;
+  color: #75736a;
+  font-size: .8em;
+  letter-spacing: .08em;
+  text-transform: uppercase;
+
+  svg { width: 3.4em; height: 3.4em; margin-top: 2em; color: #cfccbd }
+}
 
 .print {
   position: relative;
@@ -132,26 +158,17 @@ body { background: var(--ink) }
   border: .15em solid var(--ink);
   border-radius: .7em;
   background: white;
+
+  canvas { width: 100%; aspect-ratio: 4 / 3; animation: flash .7s ease-out }
+  &:hover { box-shadow: 0 0 0 .25em var(--red) }
 }
 
-.print canvas { animation: flash .7s ease-out }
-.print:hover { box-shadow: 0 0 0 .25em var(--red) }
-.print canvas, .placeholder { width: 100%; aspect-ratio: 4 / 3 }
-.placeholder { display: grid; place-content: center; justify-items: center; gap: .6em; color: #75736a; font-size: .8em; letter-spacing: .08em; text-transform: uppercase }
-.placeholder svg { width: 3.4em; height: 3.4em; margin-top: 2em; color: #cfccbd }
-.caption, .hint, .room::before, .room::after { display: grid; align-items: center; min-height: 3em; padding: .3em .45em; text-align: center; text-wrap: balance }
-.caption, .room::after { font-size: .94em; font-weight: 700 }
-.revision { position: absolute; top: .5em; right: .6em; width: 4em; padding: .15em 0; border-radius: 1em; background: white; color: #4c6372; font-size: 5.9cqw; font-weight: 700; text-align: center; white-space: nowrap }
+/* The words under the picture, and the room that's kept for them. */
+.hint, .for-hint, .caption, .for-caption { display: grid; align-items: center; min-height: 3em; padding: .3em .45em; text-align: center; text-wrap: balance }
+.hint { grid-area: 2 / 1 }
+.caption, .for-caption { font-size: .94em; font-weight: 700 }
 
-/* A revision label that would outgrow its patch goes under the caption. */
-@property --is-label-large { syntax: "<integer>"; inherits: false; initial-value: 0 }
-.print, .room { --is-label-large: sign(var(--least-type) - 5.9cqw) }
-
-@container style(--is-label-large: 1) {
-  .revision { position: static; width: auto; padding: 0 0 .4em }
-  .room::after { margin-bottom: calc(1lh + .4 * 5.9cqw) }
-}
-
+/* The two labels scale with the panel, so they stay on the patches that diagram.stet keeps clear. */
 .numeral {
   position: absolute;
   top: .37em;
@@ -165,9 +182,20 @@ body { background: var(--ink) }
   color: white;
   font-size: 8.5cqw;
   pointer-events: none;
+
+  .blank & { background: #dedbcd; color: #5d5c66 }
 }
 
-.blank .numeral { background: #dedbcd; color: #5d5c66 }
+.revision { position: absolute; top: .5em; right: .6em; width: 4em; padding: .15em 0; border-radius: 1em; background: white; color: #4c6372; font-size: 5.9cqw; font-weight: 700; text-align: center; white-space: nowrap }
+
+/* A revision label that would outgrow its patch goes under the caption, where the room allows for it. */
+@property --is-label-large { syntax: "<integer>"; inherits: false; initial-value: 0 }
+.print, .room { --is-label-large: sign(var(--least-type) - 5.9cqw) }
+
+@container style(--is-label-large: 1) {
+  .revision { position: static; width: auto; padding: 0 0 .4em }
+  .for-caption { margin-bottom: calc(1lh + .4 * 5.9cqw) }
+}
 
 @keyframes flash {
   from { opacity: 0 }
@@ -227,11 +255,13 @@ dialog.report[open] { display: grid; gap: 1.4rem; align-items: center; width: mi
   dialog.report[open] { grid-template-columns: 3fr 2fr; row-gap: 0 }
 }
 
-/* With room, the whole card scales to fit the window, and the panels run round the street. Large
-   type needs a card that's 88 times as wide as the type, which may then be taller than the window. */
+/* With room, the whole card scales to fit the window, and the panels run round the street. */
 @media (min-width: 900px) and (min-height: 560px) {
+  /* The window's lh is the least size of type. The card needs 88 of those and takes 98.5% of the
+     window's width, so the window needs 90. In a narrower one the panels stay under the street. */
   @container window (min-width: 90lh) {
     .safety-card {
+      /* Large type keeps it that wide, even if it's then taller than the window. */
       --card-width: max(min(98.5cqw, 146dvh), 88 * var(--least-type));
       width: var(--card-width);
       margin: auto;

@@ -17,8 +17,10 @@ pub view Controls() {
     </TouchButton>
     <TouchButton aria-keyshortcuts="p" on.press={show.toggle_pause()}>
       <Icon name={if show.playback.is_paused { icons.play } else { icons.pause }}/>
-      <span class="changing" data-longest="Pause">
-        if show.playback.is_paused { "Play" } else { "Pause" }
+      <span data-longest="Pause">
+        <span>
+          if show.playback.is_paused { "Play" } else { "Pause" }
+        </span>
       </span>
     </TouchButton>
     <TouchButton on.press={save_card.download()}>

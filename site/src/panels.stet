@@ -29,7 +29,9 @@ pub view Slot(procedure: Procedure) {
         }
       </button>
     }
-    <div class="room" data-hint={procedure.hint} data-caption={procedure.caption}>
+    <div class="room">
+      <span class="for-hint" data-longest={procedure.hint}></span>
+      <span class="for-caption" data-longest={procedure.caption}></span>
       if @panel is none {
         <div class="placeholder"><Icon name={icons.camera}/>"Awaiting incident"</div>
         <span class="hint">{procedure.hint}</span>
