@@ -1,6 +1,9 @@
 import test_tabs { BrowserTab, TestColor, css, wait }
-import ./helpers { Twin, answer_new_card, clock, filled_panels, open_paused, play, saved_card }
+import ./helpers {
+  Twin, answer_new_card, clock, filled_panels, open_paused, play, saved_card, start_toward,
+}
 import ./png_reader { Picture }
+import ./rules/street
 
 with test_tabs
 
@@ -36,6 +39,19 @@ test "clearing the intersection stamps the clock's time, which is kept, and the 
 
   tab.reload()
   expect stamp(tab) == "Intersection cleared in 54.3 s" and clock(tab) == "0.0 s"
+}
+
+test "README.md's example earns the stamp that it shows" {
+  set_time_limit(240s)
+  tab = open_paused()
+  start_toward(tab, street.middle)
+  for time in [42750ms, 9500ms] {
+    wait(time)
+    tab.press("w")
+  }
+
+  wait(3s)
+  expect stamp(tab) == "Intersection cleared in 54.6 s"
 }
 
 test "the clock stands while the parade is paused, or a report is read" {
